@@ -1,0 +1,45 @@
+// The cloth and its woven pattern. Every measure is in whole centimetres.
+import ./area { Area }
+
+// These are well beyond any real bolt. They keep the drawing and the search to a workable size.
+pub const max_length = 20_000
+pub const max_width = 400
+
+pub type Length = Int where 1 <= it <= max_length, "Enter from 1 to 20,000 cm."
+pub type Width = Int where 1 <= it <= max_width, "Enter from 1 to 400 cm."
+pub type Distance = Int where 0 <= it <= max_length, "Enter from 0 to 20,000 cm."
+
+// In one direction, the point of the pattern that panels start at comes at `first`, and then after
+// each `step`. A step of 1 lets a panel start anywhere.
+pub data Repeat { step: Length = 1, first: Distance = 0 }
+
+pub fn Repeat.has_start_at(self, position: Int) -> Bool {
+  position >= @first and (position - @first) % @step == 0
+}
+
+// Returns the first place at or after `position` where a panel may start.
+pub fn Repeat.next_start(self, position: Int) -> Int {
+  claim result >= position and @has_start_at(result)
+  claim result == @first or result - @step < position
+
+  @first + max(position - @first, 0).ceil_div(@step) * @step
+}
+
+pub data Cloth {
+  length: Length,
+  width: Width,
+  along: Repeat = Repeat {},
+  across: Repeat = Repeat {},
+}
+
+pub fn Cloth.area(self) -> Area { Area { along: 0, across: 0, length: @length, width: @width } }
+
+pub fn Cloth.holds(self, area: Area) -> Bool {
+  area.along >= 0 and area.across >= 0 and area.end() <= @length and area.far_side() <= @width
+}
+
+test "the next start is on the pattern, and never before its first point" {
+  repeat = Repeat { step: 40, first: 55 }
+  expect [0, 15, 55, 56, 95].map(position => repeat.next_start(position)) == [55, 55, 55, 95, 95]
+  expect repeat.has_start_at(135) and not repeat.has_start_at(15) and not repeat.has_start_at(80)
+}

@@ -1,0 +1,73 @@
+// The panels that the wardrobe needs.
+import ./area { Area }
+import ./cloth { Distance, Length, Width }
+
+// A panel's size as it's cut. Its top is toward the cut end of the bolt, and the last `hem`
+// centimetres of its length are its hem allowance.
+pub data Shape { length: Length, width: Width, hem: Distance } where hem < length
+
+pub fn Shape.at(self, along: Int, across: Int) -> Area {
+  Area { along, across, length: @length, width: @width }
+}
+
+pub type Quantity = Int where 1 <= it <= 200, "Enter from 1 to 200."
+
+// One line of the wardrobe's list, such as four skirt panels.
+pub data Panel { name: Text, shape: Shape, quantity: Quantity }
+
+// One thing to cut. `line` is its panel's place in the list, and `number` counts that panel's
+// pieces from 1.
+pub data Piece { line: Int, number: Int, shape: Shape }
+
+pub fn pieces_of(panels: [Panel]) -> List<Piece> {
+  // Each piece that the list asks for is there once, and there are no others.
+  claim every piece: Piece {
+    result.count(other => other == piece) == if is_required(piece, panels) { 1 } else { 0 }
+  }
+
+  var pieces = List<Piece>()
+  for line, panel in panels {
+    invariant every piece: Piece {
+      pieces.count(other => other == piece)
+        == if is_required(piece, panels) and piece.line < line { 1 } else { 0 }
+    }
+
+    for done in 0..panel.quantity {
+      invariant every piece: Piece {
+        is_done = piece.line < line or (piece.line == line and piece.number <= done)
+        pieces.count(other => other == piece)
+          == if is_required(piece, panels) and is_done { 1 } else { 0 }
+      }
+
+      pieces.push(Piece { line, number: done + 1, shape: panel.shape })
+    }
+  }
+
+  pieces
+}
+
+pub spec fn is_required(piece: Piece, panels: [Panel]) -> Bool {
+  0 <= piece.line < panels.size
+    and 1 <= piece.number <= panels[piece.line].quantity
+    and piece.shape == panels[piece.line].shape
+}
+
+// Lines are lettered as a spreadsheet's columns are: A to Z, and then AA.
+pub fn letter_of(line: Int) -> Text {
+  last = "{Char(u8(65 + line % 26))}"
+  if line < 26 { last } else { letter_of(line / 26 - 1) + last }
+}
+
+// The mark that the cutter chalks on a piece, such as B2.
+pub fn Piece.mark(self) -> Text { "{letter_of(@line)}{@number}" }
+
+expect [0, 25, 26, 52].map(letter_of) == ["A", "Z", "AA", "BA"]
+
+test "a list of panels gives a marked piece for each one that's needed" {
+  shape = Shape { length: 100, width: 50, hem: 5 }
+  panels = [
+    Panel { name: "Cloak", shape, quantity: 1 },
+    Panel { name: "Skirt", shape, quantity: 2 },
+  ]
+  expect pieces_of(panels).map(piece => piece.mark()) == ["A1", "B1", "B2"]
+}
