@@ -1,0 +1,93 @@
+// Where the pieces are cut from a length of cloth. The brief's rules are the claims on `Layout`.
+import ./area { Area }
+import ./cloth { Cloth }
+import ./flaw { Flaw }
+import ./panel { Piece }
+
+// A piece, and the cloth that it's cut from.
+pub data Cut { piece: Piece, area: Area }
+
+// The part of a cut that shows when the costume is worn, which is all but its hem allowance.
+pub fn Cut.body(self) -> Area { Area { ..@area, length: @area.length - @piece.shape.hem } }
+
+// Other modules can read these fields but can't write them, so every Layout keeps the claims.
+pub type Layout {
+  pub readonly cloth: Cloth,
+  pub readonly flaws: List<Flaw>,
+  pub readonly required: List<Piece>,
+  pub readonly cuts: List<Cut>,
+  pub readonly missing: List<Piece>,
+}
+  // Placed panels never overlap.
+  claim every later in 0..@cuts.size {
+    every earlier in 0..later { not @cuts[earlier].area.overlaps(@cuts[later].area) }
+  }
+  // They never turn sideways: a panel's length runs along the cloth, and its width across.
+  claim every cut in @cuts {
+    cut.area.length == cut.piece.shape.length and cut.area.width == cut.piece.shape.width
+  }
+  // They never hang over an edge or an end of the cloth.
+  claim every cut in @cuts {
+    0 <= cut.area.along <= @cloth.length - cut.area.length
+      and 0 <= cut.area.across <= @cloth.width - cut.area.width
+  }
+  // They all start at the same point in the pattern.
+  claim every cut in @cuts {
+    (cut.area.along - @cloth.along.first) % @cloth.along.step == 0
+      and (cut.area.across - @cloth.across.first) % @cloth.across.step == 0
+  }
+  // They never contain any part of a visible flaw.
+  claim every cut in @cuts {
+    every flaw in @flaws {
+      if flaw.is_visible { not flaw.area().overlaps(cut.area) }
+    }
+  }
+  // If a flaw does touch a panel, none of it is above the hem allowance.
+  claim every cut in @cuts {
+    every flaw in @flaws {
+      if flaw.area().overlaps(cut.area) {
+        flaw.along >= cut.area.along + cut.area.length - cut.piece.shape.hem
+      }
+    }
+  }
+  // Every required piece is either placed once or listed as missing, and never both.
+  claim is_permutation(@cuts.map(cut => cut.piece) + @missing, @required)
+
+// Starts a layout in which every piece is still missing.
+pub fn Layout.new(cloth: Cloth, flaws: [Flaw], pieces: [Piece]) -> Layout {
+  Layout { cloth, flaws, required: pieces, cuts: [], missing: pieces }
+}
+
+fn Layout.allows(self, cut: Cut) -> Bool {
+  @cloth.holds(cut.area)
+    and @cloth.along.has_start_at(cut.area.along)
+    and @cloth.across.has_start_at(cut.area.across)
+    and @cuts.all(other => not other.area.overlaps(cut.area))
+    and @flaws.all(flaw => not spoils(flaw, cut))
+}
+
+fn spoils(flaw: Flaw, cut: Cut) -> Bool {
+  flaw.area().overlaps(if flaw.is_visible { cut.area } else { cut.body() })
+}
+
+// Places a missing piece with its top corner at this point. Returns false, and changes nothing, if
+// the piece isn't missing or a rule forbids it.
+pub fn Layout.place(edit self, piece: Piece, along: Int, across: Int) -> Bool {
+  claim @cloth == old @cloth and @flaws == old @flaws and @required == old @required
+  claim if result {
+    @cuts == old @cuts + [Cut { piece, area: piece.shape.at(along, across) }]
+  } else {
+    identical(self, old self)
+  }
+
+  position = @missing.find(piece) else return false
+  cut = Cut { piece, area: piece.shape.at(along, across) }
+  if not @allows(cut) { return false }
+
+  @missing.remove(position)
+  @cuts.push(cut)
+  true
+}
+
+// How far along the cloth the last piece ends.
+pub fn Layout.used(self) -> Int { @cuts.map(cut => cut.area.end()).max() else 0 }
