@@ -1,0 +1,104 @@
+import random
+import ./cloth { Repeat }
+import ./panel { Panel, pieces_of }
+
+fn pieces(
+  length: cloth.Length,
+  width: cloth.Width,
+  quantity: panel.Quantity,
+  hem: cloth.Distance = 0,
+) -> List<Piece> {
+  pieces_of([Panel { name: "Skirt", shape: Shape { length, width, hem }, quantity }])
+}
+
+fn corners(layout: Layout) -> List<(Int, Int)> {
+  layout.cuts.map(cut => (cut.area.along, cut.area.across)).sorted()
+}
+
+const brocade = Cloth { length: 500, width: 120, along: Repeat { step: 40, first: 5 } }
+
+test "pieces go side by side, and each row waits for the pattern" {
+  expect corners(lay_out(brocade, [], pieces(100, 60, 4))) == [(5, 0), (5, 60), (125, 0), (125, 60)]
+}
+
+test "a minor flaw is left in a hem, where a visible one pushes the piece on" {
+  snag = Flaw { number: 1, along: 98, across: 30, length: 2, width: 2 }
+  skirt = pieces(100, 120, 1, hem: 8)
+  expect corners(lay_out(brocade, [Flaw { ..snag, is_visible: false }], skirt)) == [(5, 0)]
+  expect corners(lay_out(brocade, [snag], skirt)) == [(125, 0)]
+}
+
+test "a piece that would only fit sideways is missing" {
+  expect lay_out(brocade, [], pieces(50, 121, 1)).missing.size == 1
+}
+
+test "a piece between two flaws leaves room for its neighbors" {
+  wide = Cloth { length: 900, width: 150 }
+  snag = Flaw { number: 1, along: 5, across: 10, length: 5, width: 2 }
+  layout = lay_out(wide, [snag, Flaw { ..snag, across: 140 }], pieces(200, 50, 3))
+  expect corners(layout) == [(0, 50), (10, 0), (10, 100)]
+}
+
+// Lower is better.
+fn score(layout: Layout) -> (Int, Int) {
+  (layout.missing.sum(piece => piece.shape.length * piece.shape.width), layout.used())
+}
+
+// Tries every piece at every point, and leaving it out too.
+fn best_possible(layout: Layout, waiting: [Piece]) -> (Int, Int) {
+  piece = waiting.first() else return score(layout)
+  var best = best_possible(layout, waiting[1..]), tried = copy layout
+  for along in 0..layout.cloth.length {
+    for across in 0..layout.cloth.width {
+      if not tried.place(piece, along, across) { continue }
+      best = min(best, best_possible(tried, waiting[1..]))
+      tried = layout
+    }
+  }
+
+  best
+}
+
+fn small_job(seed: Int) -> Layout {
+  var rng = random.new(u64(seed))
+  small = Cloth {
+    length: 6 + rng.below(9),
+    width: 2 + rng.below(5),
+    along: Repeat { step: 1 + rng.below(3), first: rng.below(2) },
+    across: Repeat { step: 1 + rng.below(2) },
+  }
+
+  flaws = List.filled_by(rng.below(4), number => Flaw {
+    number,
+    is_visible: rng.below(2) == 0,
+    along: rng.below(small.length),
+    across: rng.below(small.width),
+    length: 1 + rng.below(2),
+    width: 1 + rng.below(2),
+  })
+
+  wanted = List.filled_by(2 + rng.below(3), line => Piece {
+    line,
+    number: 1,
+    shape: Shape { length: 3 + rng.below(4), width: 1 + rng.below(4), hem: rng.below(3) },
+  })
+
+  Layout(small, flaws, wanted)
+}
+
+test "on small jobs, no layout at all is better than the search's" {
+  set_time_limit(120s)
+  job = small_job(each(0..600))
+  expect score(lay_out(job.cloth, job.flaws, job.required)) == best_possible(job, job.required)
+}
+
+test "the search never proposes a cut that's refused" (
+  bolt: Cloth,
+  flaws: List<Flaw>,
+  shapes: List<Shape>,
+) {
+  set_time_limit(120s)
+  wanted = pieces_of(shapes.map(shape => Panel { name: "Skirt", shape, quantity: 2 }))
+  layout = lay_out(bolt, flaws, wanted)
+  expect layout.cuts.size + layout.missing.size == wanted.size
+}
