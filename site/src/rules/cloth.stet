@@ -25,12 +25,7 @@ pub fn Repeat.next_start(self, position: Int) -> Int {
   @first + max(position - @first, 0).ceil_div(@step) * @step
 }
 
-pub data Cloth {
-  length: Length,
-  width: Width,
-  along: Repeat = Repeat {},
-  across: Repeat = Repeat {},
-}
+pub data Cloth { length: Size, width: Width, along: Repeat = Repeat {}, across: Repeat = Repeat {} }
 
 pub fn Cloth.area(self) -> Area { Area { along: 0, across: 0, length: @length, width: @width } }
 

@@ -91,3 +91,9 @@ pub fn Layout.place(edit self, piece: Piece, along: Int, across: Int) -> Bool {
 
 // How far along the cloth the last piece ends.
 pub fn Layout.used(self) -> Int { @cuts.map(cut => cut.area.end()).max() else 0 }
+
+// Returns the same cuts on cloth that has these flaws instead, or none if they spoil any.
+pub fn Layout.with_flaws(self, flaws: [Flaw]) -> Layout? {
+  if @cuts.any(cut => flaws.any(flaw => spoils(flaw, cut))) { return none }
+  Layout { ..self, flaws }
+}

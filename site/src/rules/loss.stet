@@ -1,0 +1,57 @@
+// How much cloth the flaws consumed, and how much to ask the mill for. Lengths are in centimetres.
+import ./cloth { Cloth }
+import ./layout { Layout }
+import ./plan { Comparison, Plan }
+
+// The cloth that a plan takes. `spoiled` is the stretch from the last panel to the last flaw.
+pub data Usage { cut: Size, spoiled: Size = 0, new_cloth: Size }
+
+pub fn Usage.total(self) -> Int { @cut + @spoiled + @new_cloth }
+
+pub data Loss { cloth: Cloth, actual: Usage, flawless: Usage }
+
+pub fn Loss.new(plans: Comparison) -> Loss {
+  var actual = usage(plans.actual)
+  flawless = usage(plans.flawless)
+
+  // Flaws past the last panel are only a loss if that cloth was needed.
+  if actual.new_cloth > flawless.new_cloth { actual.spoiled = spoiled_tail(plans.actual.bolt) }
+  Loss { cloth: plans.actual.bolt.cloth, actual, flawless }
+}
+
+fn usage(plan: Plan) -> Usage {
+  Usage { cut: plan.bolt.used(), new_cloth: plan.top_up.used() }
+}
+
+fn spoiled_tail(bolt: Layout) -> Int {
+  on_cloth = bolt.flaws.filter(flaw => flaw.area().overlaps(bolt.cloth.area()))
+  last_end = on_cloth.map(flaw => flaw.area().end()).max() else 0
+  max(min(last_end, bolt.cloth.length) - bolt.used(), 0)
+}
+
+// The extra cloth that the flaws consumed.
+pub fn Loss.extra(self) -> Int { max(@actual.total() - @flawless.total(), 0) }
+
+// The new cloth that's only needed because of the flaws. It can be more than the extra, since a
+// panel that's a few centimetres short has to be replaced whole.
+pub fn Loss.shortfall(self) -> Int { max(@actual.new_cloth - @flawless.new_cloth, 0) }
+
+// Patterned cloth is only useful in whole repeats, so the request is rounded up to those.
+pub fn Loss.to_replace(self) -> Int {
+  spec owed = max(@actual.total() - @flawless.total(), @actual.new_cloth - @flawless.new_cloth)
+
+  // The buyer isn't left short, unless she's already asking for the whole bolt again.
+  claim result == @cloth.length or (result >= owed and result % @cloth.along.step == 0)
+
+  // The mill isn't asked for more than it sent, or for a whole repeat more than was lost.
+  claim 0 <= result <= @cloth.length
+  claim if owed <= 0 { result == 0 } else { result < owed + @cloth.along.step }
+
+  step = @cloth.along.step
+  min(max(@extra(), @shortfall()).ceil_div(step) * step, @cloth.length)
+}
+
+// The new cloth that the replacement wouldn't cover, because the bolt was too short to begin with.
+pub fn Loss.to_buy(self) -> Int {
+  if @flawless.new_cloth == 0 { 0 } else { max(@actual.new_cloth - @to_replace(), 0) }
+}

@@ -1,0 +1,70 @@
+import ./cloth { Distance, Length, Repeat }
+import ./flaw { Flaw }
+import ./panel { Panel, Shape, pieces_of }
+import ./search { lay_out }
+
+const cloak = Panel {
+  name: "Cloak",
+  shape: Shape { length: 290, width: 100, hem: 10 },
+  quantity: 3,
+}
+
+// On sound cloth, the cloaks start at 0, 300 and 600, and the last ends at 890.
+fn loss_on(length: Length, flaws: [Flaw], panels: [Panel] = [cloak]) -> Loss {
+  brocade = Cloth { length, width: 100, along: Repeat { step: 50 } }
+  Loss(plan.compare(Plan(lay_out(brocade, [], pieces_of(panels))), flaws))
+}
+
+fn snag(along: Distance, length: Length = 2) -> Flaw {
+  Flaw { number: 1, along, across: 40, length, width: 2 }
+}
+
+fn figures(loss: Loss) -> (Int, Int, Int) { (loss.extra(), loss.to_replace(), loss.to_buy()) }
+
+test "flaws between panels, in a hem or in the spare cloth cost nothing" {
+  harmless = [snag(294), Flaw { ..snag(585), is_visible: false }, snag(950)]
+  expect figures(loss_on(1000, harmless)) == (0, 0, 0)
+}
+
+test "a flaw that pushes the panels along costs the repeats that they skip" {
+  loss = loss_on(1000, [snag(60)])
+  expect loss.actual == Usage { cut: 990, new_cloth: 0 }
+  expect figures(loss) == (100, 100, 0)
+}
+
+test "a panel that's pushed off the end is replaced whole" {
+  loss = loss_on(1000, [snag(110)])
+  expect loss.actual == Usage { cut: 740, new_cloth: 290 }
+  expect figures(loss) == (140, 300, 0)
+}
+
+test "cloth up to the last flaw counts when a panel needed it" {
+  loss = loss_on(1000, [snag(848), snag(1500)])
+  expect loss.actual == Usage { cut: 590, spoiled: 260, new_cloth: 290 }
+  expect figures(loss) == (250, 300, 0)
+}
+
+test "a streak from end to end costs the bolt, and no more" {
+  expect figures(loss_on(990, [snag(0, length: 2000)])) == (990, 990, 0)
+}
+
+test "the mill isn't blamed for a bolt that was ordered too short" {
+  expect figures(loss_on(700, [snag(650)])) == (0, 0, 290)
+  expect figures(loss_on(700, [snag(110)])) == (150, 300, 290)
+}
+
+test "nor for a panel that's wider than the cloth" {
+  train = Panel { name: "Train", shape: Shape { length: 50, width: 101, hem: 0 }, quantity: 1 }
+  expect figures(loss_on(1000, [snag(950)], panels: [cloak, train])) == (0, 0, 0)
+}
+
+test "with no panels there's nothing to claim" {
+  expect figures(loss_on(1000, [snag(60)], panels: [])) == (0, 0, 0)
+}
+
+type Along = Int where 0 <= it < 1000
+
+test "the missing panels can be cut from the replacement" (places: List<Along>) {
+  loss = loss_on(1000, places.map(along => snag(along)))
+  expect loss.actual.new_cloth <= loss.to_replace() <= 1000
+}

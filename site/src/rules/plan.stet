@@ -1,0 +1,55 @@
+// A whole cutting plan: what comes off this bolt, and the new cloth that the rest would need.
+import ./cloth { Cloth, Repeat }
+import ./flaw { Flaw }
+import ./layout { Layout }
+import ./search { lay_out }
+
+// `top_up` has the pieces that are missing from the bolt, on sound cloth. Any that it leaves out
+// too are wider than the cloth.
+pub type Plan { pub readonly bolt: Layout, pub readonly top_up: Layout }
+  claim @top_up.required == @bolt.missing
+
+pub fn Plan.new(bolt: Layout) -> Plan {
+  claim identical(result.bolt, bolt)
+
+  // The new cloth is cut to begin where panels start, and is as long as the pieces could need.
+  step = bolt.cloth.along.step
+  length = bolt.missing.sum(piece => piece.shape.length + step)
+  new_cloth = Cloth { ..bolt.cloth, length, along: Repeat { step } }
+  Plan { bolt, top_up: lay_out(new_cloth, [], bolt.missing) }
+}
+
+// The plan for the cloth as it came, beside the plan for the same cloth without its flaws.
+pub data Comparison { actual: Plan, flawless: Plan }
+
+pub fn compare(flawless: Plan, flaws: [Flaw]) -> Comparison {
+  claim result.actual.bolt.flaws == flaws
+  claim result.actual.bolt.cloth == flawless.bolt.cloth
+  claim result.actual.bolt.required == flawless.bolt.required
+
+  // Flaws that miss every panel change nothing.
+  claim if flawless.bolt.cuts.all(cut => flaws.all(flaw => not flaw.area().overlaps(cut.area))) {
+    result.actual.bolt.cuts == result.flawless.bolt.cuts
+      and result.actual.top_up.cuts == result.flawless.top_up.cuts
+  }
+
+  if flawless.with_flaws(flaws) is some(actual) { return Comparison { actual, flawless } }
+
+  // The search isn't exhaustive, so flaws can nudge it to a better plan. That plan would suit sound
+  // cloth too, and is then the fair one to compare with.
+  actual = Plan(lay_out(flawless.bolt.cloth, flaws, flawless.bolt.required))
+  if actual.cost() < flawless.cost() and actual.with_flaws([]) is some(better) {
+    return Comparison { actual, flawless: better }
+  }
+
+  Comparison { actual, flawless }
+}
+
+fn Plan.with_flaws(self, flaws: [Flaw]) -> Plan? {
+  Plan { bolt: try @bolt.with_flaws(flaws), top_up: @top_up }
+}
+
+// Plans are ranked as the search ranks its drafts.
+fn Plan.cost(self) -> (Int, Int) {
+  (@bolt.missing.sum(piece => piece.shape.length * piece.shape.width), @bolt.used())
+}
