@@ -13,7 +13,7 @@ pub table Kind | label: Str {
 
 // `is_visible` says that it would show from the audience. Any other flaw is minor.
 pub data Flaw {
-  key number: Int,
+  key number: Size,
   kind: Kind = :snag,
   is_visible: Bool = true,
   along: Distance,

@@ -24,9 +24,9 @@ fn usage(plan: Plan) -> Usage {
 }
 
 fn spoiled_tail(bolt: Layout) -> Int {
-  on_cloth = bolt.flaws.filter(flaw => flaw.area().overlaps(bolt.cloth.area()))
-  last_end = on_cloth.map(flaw => flaw.area().end()).max() else 0
-  max(min(last_end, bolt.cloth.length) - bolt.used(), 0)
+  on_cloth = bolt.flaws.filter_map(flaw => bolt.cloth.part_of(flaw.area()))
+  last_end = on_cloth.map(area => area.end()).max() else 0
+  max(last_end - bolt.used(), 0)
 }
 
 // The extra cloth that the flaws consumed.

@@ -1,0 +1,49 @@
+// What the page tests share.
+import json
+import test_tabs { BrowserTab, css, open_blank_tab }
+import ./rules/cloth { Cloth, Repeat }
+import ./rules/flaw { Flaw }
+import ./rules/job { Job, Order }
+import ./rules/panel { Panel, Shape }
+
+// A job that's easy to work by hand. Only one panel fits across, so on sound cloth the cloaks
+// start at 0, 3 and 6 m, and the last ends at 8.90 m.
+pub const cloaks = Job {
+  order: Order {
+    cloth_name: "Gold damask",
+    mill: "Holt Mill",
+    reference: "PO 7",
+    buyer: "Ana",
+    price: 80.50,
+  },
+  cloth: Cloth {
+    length: 1000,
+    width: 100,
+    along: Repeat { step: 50 },
+    across: Repeat { step: 50 },
+  },
+  panels: [Panel { name: "Cloak", shape: Shape { length: 290, width: 80, hem: 29 }, quantity: 3 }],
+}
+
+pub fn snag(number: Size, along: cloth.Distance, is_visible: Bool = true) -> Flaw {
+  Flaw { number, is_visible, along, across: 40, length: 10, width: 5 }
+}
+
+pub fn open_with(job: Job) -> BrowserTab {
+  tab = open_blank_tab()
+  tab.store(:local, "job", json.encode(job))
+  tab.visit("/")
+  tab
+}
+
+// The panels that can be cut, the extra cloth and the request.
+pub fn figures(tab: BrowserTab) -> List<Text> { tab.texts(css(".verdict .figure")) }
+
+// Reads boxes back from a drawing of the cloaks' bolt, as along, across, length and width in cm.
+pub fn measured(tab: BrowserTab, drawing: Str, part: Str) -> List<List<Int>> {
+  frame = tab.bounding_box(css(drawing))
+  tab.bounding_boxes(css("{drawing} {part}")).map(box => {
+    pixels = [box.x - frame.x, box.y - frame.y, box.width, box.height]
+    pixels.map(it => (it * 100.0 / frame.height).round().to_int() else panic("no height"))
+  })
+}

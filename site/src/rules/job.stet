@@ -1,0 +1,46 @@
+// Everything that the buyer enters about one bolt.
+import json { Json }
+import ./cloth { Cloth, max_length }
+import ./flaw { Flaw }
+import ./panel { Panel }
+
+pub type Money = Decimal(2)
+pub type Price = Money where 0 <= it <= 1_000_000, "Enter from 0 to 1,000,000."
+
+// What the claim says about the purchase. `price` is for a metre.
+pub data Order {
+  cloth_name: Text = "",
+  mill: Text = "",
+  reference: Text = "",
+  buyer: Text = "",
+  price: Price? = none,
+  currency: Text = "EUR",
+}
+
+pub fn Order.title(self) -> Text {
+  if @cloth_name.is_blank() { "Unnamed cloth" } else { @cloth_name.trim() }
+}
+
+// What a length in centimetres cost, to the nearest cent, or none if there's no price.
+pub fn Order.value_of(self, length: Int) -> Text? {
+  price = try @price
+  amount = Money.units((price.units * length + 50) / 100)
+  "{@currency.trim()} {amount.text().with_commas()}".trim()
+}
+
+expect Order { price: 1000.01 }.value_of(150) == "EUR 1,500.02"
+expect Order {}.value_of(150) is none
+
+pub data Job {
+  order: Order = Order {},
+  cloth: Cloth,
+  flaws: List<Flaw> = [],
+  panels: List<Panel> = [],
+} where 1 <= cloth.length <= max_length and is_numbered_in_order(flaws)
+
+pub Job is Json
+
+// No two flaws share a number.
+fn is_numbered_in_order(flaws: [Flaw]) -> Bool {
+  every i in 1..flaws.size { flaws[i - 1].number < flaws[i].number }
+}

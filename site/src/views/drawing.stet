@@ -1,0 +1,75 @@
+// A scale drawing of some cloth and the pieces on it.
+import ../desk
+import ../rules/area { Area }
+import ../rules/cloth { Cloth }
+import ../rules/layout { Cut, Layout }
+
+// `number` tells this drawing's woven pattern from the others on the page.
+pub view Drawing(number: Int, layout: Layout, children: view(), ...div) {
+  <div class="drawing" style.aspect-ratio={proportions(layout.cloth)} ...>
+    <Brocade number={number} cloth={layout.cloth}/>
+    // A fixed order keeps each piece's element in place, so that it slides when the plan changes.
+    for cut in layout.cuts.sorted_by(it => (it.piece.line, it.piece.number)) key cut.piece.mark() {
+      <Tissue cut={cut} cloth={layout.cloth}/>
+    }
+    children()
+  </div>
+}
+
+pub fn proportions(cloth: Cloth) -> F64 { F64(cloth.length) / F64(cloth.width) }
+
+pub fn percent(part: Int, whole: Int) -> F64 { F64(100 * part) / F64(whole) }
+
+// A box over an area of the cloth.
+pub view Over(area: Area, cloth: Cloth, children: view(), ...div) {
+  <div
+    class="over"
+    style.left="{percent(area.along, cloth.length)}%"
+    style.top="{percent(area.across, cloth.width)}%"
+    style.width="{percent(area.length, cloth.length)}%"
+    style.height="{percent(area.width, cloth.width)}%"
+    ...
+  >
+    children()
+  </div>
+}
+
+// A piece is drawn as its paper pattern.
+view Tissue(cut: Cut, cloth: Cloth) {
+  shape = cut.piece.shape
+
+  <Over area={cut.area} cloth={cloth} class="tissue tint-{cut.piece.line % 6}">
+    <span class="caption">
+      <b>{cut.piece.mark()}</b>
+      <span>{desk.panels.get(cut.piece.line)?.name else ""}</span>
+    </span>
+    <span class="hem" style.width="{percent(shape.hem, shape.length)}%"></span>
+  </Over>
+}
+
+// The motif is only a stand-in, but it repeats at the real cloth's intervals.
+view Brocade(number: Int, cloth: Cloth) {
+  (along, across) = (cloth.along, cloth.across)
+
+  <svg class="brocade" viewBox="0 0 {cloth.length} {cloth.width}" aria-hidden="true">
+    if along.step > 1 or across.step > 1 {
+      <pattern
+        id="weave-{number}"
+        patternUnits="userSpaceOnUse"
+        x={along.first}
+        y={across.first}
+        width={if along.step > 1 { along.step } else { across.step }}
+        height={if across.step > 1 { across.step } else { along.step }}
+        viewBox="0 0 40 40"
+        preserveAspectRatio="none"
+      >
+        <path class="vine" d="M0 20C9 20 9 0 20 0S31 20 40 20C31 20 31 40 20 40S9 20 0 20"/>
+        <path d="M16 18C18 11 28 13 28 20S18 29 16 22L11 24L13 21L9 20L13 19L11 16Z"/>
+        <path d="M30 19Q31 9 20 7Q28 11 30 19M30 21Q31 31 20 33Q28 29 30 21"/>
+        <path d="M0 0H5Q1 1 0 8M40 0H35Q39 1 40 8M0 40H5Q1 39 0 32M40 40H35Q39 39 40 32"/>
+        <path class="seeds" d="M18 20Q22 15 26 20Q22 25 18 20"/>
+      </pattern>
+      <rect width={cloth.length} height={cloth.width} fill="url(#weave-{number})"/>
+    }
+  </svg>
+}

@@ -1,0 +1,46 @@
+// The three figures that the buyer came for.
+import ../desk
+import ../rules/units { metres }
+
+pub view Verdict() {
+  (layout, loss) = (desk.layout, desk.loss)
+
+  <dl class="verdict" aria-live="polite">
+    <div class.short={not layout.missing.is_empty()}>
+      <dt>"Panels you can cut"</dt>
+      <dd class="figure">"{layout.cuts.size} of {layout.required.size}"</dd>
+      <dd>{missing_note()}</dd>
+    </div>
+    <div>
+      <dt>"Consumed by flaws"</dt>
+      <dd class="figure">{metres(loss.extra())}</dd>
+      <dd>"{metres(loss.actual.total())} needed, against {metres(loss.flawless.total())}"</dd>
+    </div>
+    <div>
+      <dt>"Ask the mill for"</dt>
+      <dd class="figure">{metres(loss.to_replace())}</dd>
+      <dd>{request_note()}</dd>
+    </div>
+  </dl>
+}
+
+fn missing_note() -> Text {
+  marks = desk.layout.missing.map(piece => piece.mark())
+  match marks.size {
+    0 if desk.panels.is_empty() => "No panels are listed yet"
+    0 => "None missing"
+    1..=6 => "Missing: {marks.join(", ")}"
+    else => "Missing: {marks[..5].join(", ")} and {marks.size - 5} more"
+  }
+}
+
+fn request_note() -> Text {
+  loss = desk.loss
+  if loss.to_buy() > 0 {
+    return "The bolt was short anyway, so buy {metres(loss.to_buy())} more"
+  }
+
+  if loss.to_replace() == 0 { return "Nothing to claim" }
+  value = desk.job.order.value_of(loss.to_replace()) else return "Add a price to see its value"
+  "Worth {value}"
+}

@@ -1,0 +1,37 @@
+.cutting-table {
+  --margin: clamp(0.9rem, 2vw, 1.4rem);
+  padding-block: 1rem;
+  border-radius: 12px;
+  color: var(--foreground);
+  background: radial-gradient(ellipse at 50% 0, #43302a, #251a18 75%);
+  box-shadow: 0 8px 24px -12px #2a1410;
+}
+
+.cutting-table > * { padding-inline: var(--margin); }
+.cutting-table > header { display: flex; flex-wrap: wrap; gap: 0.6rem 1.2rem; align-items: center; }
+.cutting-table hgroup { flex: 1 1 16rem; min-width: 0; overflow-wrap: anywhere; }
+.cutting-table h2 { color: #f3dfae; font-size: 1.35rem; font-weight: 500; }
+
+/* The padding leaves room for the heads of pins along the top edge. */
+.table-top { overflow: auto hidden; padding-block: 2.1rem 0.8rem; }
+
+/* The bolt fills the table, unless that would leave it too thin to work on or too tall to see. */
+.unrolled { width: clamp(var(--proportions) * 130px, 100%, var(--proportions) * 300px); }
+.unrolled .drawing { box-shadow: 0 -2px var(--gold), 0 2px var(--gold), 0 6px 14px #000a; }
+
+.tape {
+  position: relative;
+  overflow: hidden;
+  height: 1.5rem;
+  margin-top: 0.6rem;
+  color: var(--ink);
+  background: linear-gradient(90deg, var(--ink) 1px, transparent 1px) 0 0 / var(--tick) 5px repeat-x, #ecd48a;
+  font-size: 0.7rem;
+}
+
+.tape span { position: absolute; inset-block: 0; padding: 0.35rem 0.25rem 0; border-left: 1px solid; white-space: nowrap; }
+
+.legend { display: flex; flex-wrap: wrap; gap: 0.3rem 1.4rem; margin: 0; color: var(--muted-foreground); font-size: 0.8rem; list-style: none; }
+.legend li { display: flex; gap: 0.4rem; align-items: center; margin: 0; }
+.legend i { width: 0.85rem; height: 0.85rem; }
+.legend .swatch { background-color: #e4dfc6; }

@@ -1,0 +1,64 @@
+/* The cloth, and what lies on it. These keep their colors in dark mode and on paper. */
+:root { --flaw: #d92638; --flaw-text: white; }
+.minor { --flaw: #f7b733; --flaw-text: var(--ink); }
+
+.tint-0 { --tint: #fbf0d6; }
+.tint-1 { --tint: #f8dcd8; }
+.tint-2 { --tint: #d9ecf5; }
+.tint-3 { --tint: #dfefcf; }
+.tint-4 { --tint: #e8dcf5; }
+.tint-5 { --tint: #fbdab5; }
+
+.drawing { position: relative; min-height: 0; background: #12454c; user-select: none; print-color-adjust: exact; }
+.over { position: absolute; }
+
+.brocade { position: absolute; inset: 0; width: 100%; height: 100%; }
+.brocade path { fill: #ad9450; }
+.brocade .vine { fill: none; stroke: #ad9450; stroke-width: 0.9; }
+.brocade .seeds { fill: #12454c; }
+
+.tissue {
+  container-type: size;
+  display: flex;
+  overflow: hidden;
+  color: var(--ink);
+  background: color-mix(in srgb, var(--tint) 85%, transparent);
+  box-shadow: inset 0 0 0 1px #2a201980;
+}
+
+.tissue .caption { display: grid; flex: 1; place-content: center; min-width: 0; text-align: center; line-height: 1.2; }
+.tissue b { font: 700 min(1.15rem, 62cqh) / 1.1 var(--font-heading); font-variant-numeric: lining-nums; }
+.tissue .caption span { overflow: hidden; padding-inline: 0.2rem; font-size: 0.75rem; text-overflow: ellipsis; white-space: nowrap; }
+
+@container (height < 44px) or (width < 48px) { .tissue .caption span { display: none; } }
+@container (height < 12px) or (width < 20px) { .tissue b { display: none; } }
+
+.hem {
+  flex: none;
+  background-image: repeating-linear-gradient(135deg, #2a201955 0 1px, transparent 1px 4px);
+}
+
+.flaw { background: color-mix(in srgb, var(--flaw) 85%, transparent); outline: 1px solid var(--flaw-text); }
+
+.pin {
+  display: inline-grid;
+  place-content: center;
+  width: 1.5rem;
+  height: 1.5rem;
+  min-height: 0;
+  padding: 0;
+  border: 0;
+  border-radius: 50%;
+  color: var(--flaw-text);
+  background: radial-gradient(circle at 30% 22%, #fff8, transparent 38%), var(--flaw);
+  font: 700 0.75rem / 1 var(--font-sans);
+  print-color-adjust: exact;
+}
+
+/* On the cloth, a pin's head stands on its shaft, so that it doesn't hide the flaw. */
+.flaw .pin { position: absolute; z-index: 1; bottom: calc(100% + 8px); left: 50%; translate: -50%; box-shadow: 1px 2px 4px #0009; }
+.flaw .pin::after { content: ""; position: absolute; top: 100%; left: calc(50% - 1px); width: 2px; height: 9px; background: linear-gradient(90deg, #fff, #555); }
+
+@media (prefers-reduced-motion: no-preference) {
+  .tissue { transition: left 0.35s ease, top 0.35s ease; }
+}
