@@ -1,5 +1,6 @@
 // Flaws Along the Bolt: plans costume panels around the flaws in a length of cloth.
 import ./views/cutting_table { CuttingTable }
+import ./views/toolbar { Toolbar }
 import ./views/verdict { Verdict }
 
 view Page() {
@@ -9,6 +10,7 @@ view Page() {
         <h1>"Flaws Along the Bolt"</h1>
         <p>"Pin the flaws, see which panels can still be cut, and claim the rest from the mill."</p>
       </hgroup>
+      <Toolbar/>
     </header>
     <Verdict/>
     <CuttingTable/>

@@ -1,12 +1,19 @@
 // The job that's open, and all that follows from it.
 import storage
+import extra/undo
+import ./rules/flaw { Flaw }
+import ./rules/job { Job }
 import ./rules/example { example_job }
 import ./rules/loss { Loss }
 import ./rules/panel { pieces_of }
 import ./rules/plan { Plan, compare }
 import ./rules/search { lay_out }
 
-live store = storage.slot("job", example_job)
+var history = undo.History<Job>.new()
+var selected_number: Int? = none
+
+// Undo would erase what another tab has done, so its changes clear the history.
+live store = storage.slot("job", example_job, on.outside_change: @history.clear())
 
 pub live job = @store.value
 pub live cloth = @job.cloth
@@ -20,3 +27,34 @@ live flawless = Plan(lay_out(@cloth, [], @pieces))
 pub live plans = compare(@flawless, @flaws)
 pub live layout = @plans.actual.bolt
 pub live loss = Loss(@plans)
+
+pub live selected: Flaw? = @flaws.first_where(flaw => flaw.number == @selected_number)
+pub live can_undo = @history.can_undo()
+pub live can_redo = @history.can_redo()
+
+// Every edit comes through here, and is one step to undo.
+pub fn save(next: Job) {
+  if next == @job { return }
+  @history.record(@job)
+  @store.set(next)
+}
+
+pub fn step_back() {
+  var earlier = copy @job
+  if @history.undo(edit earlier) { @store.set(earlier) }
+}
+
+pub fn step_forward() {
+  var later = copy @job
+  if @history.redo(edit later) { @store.set(later) }
+}
+
+pub fn select(number: Int?) { @selected_number = number }
+
+// Adds or updates a flaw, and selects it.
+pub fn pin(flaw: Flaw) {
+  save(@job.with_flaw(flaw))
+  select(flaw.number)
+}
+
+pub fn unpin(number: Int) { save(@job.without_flaw(number)) }

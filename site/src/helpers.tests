@@ -41,6 +41,7 @@ pub fn figures(tab: BrowserTab) -> List<Text> { tab.texts(css(".verdict .figure"
 
 // Reads boxes back from a drawing of the cloaks' bolt, as along, across, length and width in cm.
 pub fn measured(tab: BrowserTab, drawing: Str, part: Str) -> List<List<Int>> {
+  if tab.count(css("{drawing} {part}")) == 0 { return [] }
   frame = tab.bounding_box(css(drawing))
   tab.bounding_boxes(css("{drawing} {part}")).map(box => {
     pixels = [box.x - frame.x, box.y - frame.y, box.width, box.height]

@@ -33,5 +33,25 @@
 
 .legend { display: flex; flex-wrap: wrap; gap: 0.3rem 1.4rem; margin: 0; color: var(--muted-foreground); font-size: 0.8rem; list-style: none; }
 .legend li { display: flex; gap: 0.4rem; align-items: center; margin: 0; }
-.legend i { width: 0.85rem; height: 0.85rem; }
+.cutting-table i { width: 0.85rem; height: 0.85rem; }
 .legend .swatch { background-color: #e4dfc6; }
+
+/* A finger on bare cloth scrolls the table, and a finger on a flaw drags it. */
+#bolt { cursor: crosshair; }
+#bolt .flaw, #bolt .pin { cursor: grab; touch-action: none; }
+#bolt .selected { z-index: 2; }
+#bolt .selected .pin { box-shadow: 0 0 0 2px white, 0 0 0 4px var(--ink); }
+
+.handle {
+  position: absolute;
+  top: 100%;
+  left: 100%;
+  width: 11px;
+  height: 11px;
+  border: 1px solid var(--ink);
+  border-radius: 0 50% 50%;
+  background: white;
+  cursor: nwse-resize;
+}
+
+@media (pointer: coarse) { .handle { width: 20px; height: 20px; } }

@@ -44,3 +44,19 @@ pub Job is Json
 fn is_numbered_in_order(flaws: [Flaw]) -> Bool {
   every i in 1..flaws.size { flaws[i - 1].number < flaws[i].number }
 }
+
+// A flaw that has the next number, and has yet to be given its place and size.
+pub fn Job.new_flaw(self, is_visible: Bool) -> Flaw {
+  number = (@flaws.last()?.number else 0) + 1
+  Flaw { number, is_visible, along: 0, across: 0, length: 1, width: 1 }
+}
+
+// Adds a flaw, or replaces the one that has its number.
+pub fn Job.with_flaw(self, flaw: Flaw) -> Job {
+  flaws = @without_flaw(flaw.number).flaws + [flaw]
+  Job { ..self, flaws: flaws.sorted_by(it => it.number) }
+}
+
+pub fn Job.without_flaw(self, number: Int) -> Job {
+  Job { ..self, flaws: @flaws.filter(flaw => flaw.number != number) }
+}

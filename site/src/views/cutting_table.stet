@@ -1,36 +1,37 @@
 // The bolt, unrolled beside a tape measure.
 import ../desk
-import ../rules/cloth { Cloth }
-import ../rules/flaw { Flaw }
 import ../rules/units { metres }
-import ./drawing { Drawing, Over, percent, proportions }
+import ./drawing { percent, proportions }
+import ./pins { PinnedBolt }
 
 pub view CuttingTable() {
-  <section class="cutting-table dark" aria-label="Cutting table">
+  var pins_visible = true
+
+  <section class="cutting-table dark" aria-label="Cutting table" tabindex="-1">
     <header>
       <hgroup>
         <h2>{desk.job.order.title()}</h2>
-        <p>"{metres(desk.cloth.length)} × {desk.cloth.width} cm"</p>
+        <p>
+          "{metres(desk.cloth.length)} × {desk.cloth.width} cm. Click the cloth to pin a snag, or drag along a streak."
+        </p>
       </hgroup>
+      <div class="segmented" role="group" aria-label="Next pin">
+        <button aria-pressed={@pins_visible} on.click={@pins_visible = true}>
+          <i class="pin"></i>"Pin visible flaws"
+        </button>
+        <button class="minor" aria-pressed={not @pins_visible} on.click={@pins_visible = false}>
+          <i class="pin"></i>"Pin minor flaws"
+        </button>
+      </div>
     </header>
     <div id="table-top" class="table-top">
       <div class="unrolled" style.--proportions={proportions(desk.cloth)}>
-        <Drawing id="bolt" number={0} layout={desk.layout}>
-          for flaw in desk.flaws { <Pin flaw={flaw} cloth={desk.cloth}/> }
-        </Drawing>
+        <PinnedBolt pins_visible={@pins_visible}/>
         <Tape length={desk.cloth.length}/>
       </div>
     </div>
     <Legend/>
   </section>
-}
-
-view Pin(flaw: Flaw, cloth: Cloth) {
-  area = cloth.part_of(flaw.area()) else return
-
-  <Over area={area} cloth={cloth} class="flaw" class.minor={not flaw.is_visible}>
-    <span class="pin">"{flaw.number}"</span>
-  </Over>
 }
 
 view Tape(length: Int) {
@@ -43,7 +44,7 @@ view Tape(length: Int) {
 
 view Legend() {
   <ul class="legend">
-    <li><i class="pin"></i>"Shows from the audience"</li>
+    <li><i class="pin"></i>"Visible from the audience"</li>
     <li class="minor"><i class="pin"></i>"Minor"</li>
     <li><i class="hem swatch"></i>"Hem allowance, where a minor flaw can hide"</li>
   </ul>

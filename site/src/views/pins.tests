@@ -1,0 +1,106 @@
+import json
+import test_tabs { BrowserTab, css, open_blank_tab }
+import ../helpers { cloaks, figures, measured, open_with, snag }
+import ../rules/job { Job }
+
+with test_tabs
+
+const snagged = Job { ..cloaks, flaws: [snag(1, 110)] }
+
+// Points at the middle of a square centimetre of the cloaks' bolt.
+fn point(tab: BrowserTab, along: F64, across: F64) {
+  scale = tab.bounding_box(css("#bolt")).width / 1000.0
+  tab.point_at(css("#bolt"), (along + 0.5) * scale, (across + 0.5) * scale)
+}
+
+fn flaws_drawn(tab: BrowserTab) -> List<List<Int>> { measured(tab, "#bolt", ".flaw") }
+
+test "a click pins a flaw, the panels move past it, and it's still there after a reload" {
+  tab = open_with(cloaks)
+  point(tab, 60.0, 30.0)
+  tab.pointer_down()
+  tab.pointer_up()
+  expect figures(tab) == ["3 of 3", "1.00 m", "1.00 m"]
+  tab.reload()
+  expect flaws_drawn(tab) == [[59, 29, 3, 3]]
+}
+
+test "a minor flaw that's dragged out inside a hem costs nothing" {
+  tab = open_with(cloaks)
+  tab.click("Pin minor flaws")
+  point(tab, 285.0, 50.0)
+  tab.pointer_down()
+  point(tab, 266.0, 11.0)
+  tab.pointer_up()
+  expect flaws_drawn(tab) == [[266, 11, 20, 40]]
+  expect tab.count(css("#bolt .flaw.minor")) == 1
+  expect figures(tab) == ["3 of 3", "0.00 m", "0.00 m"]
+}
+
+test "moving a flaw is one step to undo" {
+  tab = open_with(snagged)
+  point(tab, 115.0, 42.0)
+  tab.pointer_down()
+  point(tab, 500.0, 42.0)
+  point(tab, 955.0, 52.0)
+  tab.pointer_up()
+  expect flaws_drawn(tab) == [[950, 50, 10, 5]]
+  tab.click("Undo")
+  expect flaws_drawn(tab) == [[110, 40, 10, 5]] and tab.is_disabled("Undo")
+  tab.click("Redo")
+  expect figures(tab) == ["3 of 3", "0.00 m", "0.00 m"]
+}
+
+test "clicking a pin only selects it, and its handle then resizes it" {
+  tab = open_with(snagged)
+  tab.click("Flaw 1")
+  expect tab.is_disabled("Undo")
+  scale = tab.bounding_box(css("#bolt")).width / 1000.0
+  tab.point_at(css(".handle"), 5.0, 5.0)
+  tab.pointer_down()
+  tab.point_at(css(".handle"), 5.0 + 50.0 * scale, 5.0)
+  tab.pointer_up()
+  expect flaws_drawn(tab) == [[110, 40, 60, 5]]
+}
+
+test "Escape abandons a drag" {
+  tab = open_with(cloaks)
+  point(tab, 60.0, 30.0)
+  tab.pointer_down()
+  point(tab, 160.0, 40.0)
+  expect flaws_drawn(tab).size == 1
+  tab.press("escape")
+  tab.pointer_up()
+  expect flaws_drawn(tab).is_empty() and tab.is_disabled("Undo")
+}
+
+test "another tab's change cancels a drag, and can't be undone from here" {
+  tab = open_with(snagged)
+  tab.press_in("Flaw 1", "right")
+  point(tab, 115.0, 42.0)
+  tab.pointer_down()
+  point(tab, 500.0, 42.0)
+  tab.store(:local, "job", json.encode(cloaks))
+  tab.pointer_up()
+  expect flaws_drawn(tab).is_empty() and tab.is_disabled("Undo")
+}
+
+test "a finger that scrolls pins nothing, and a tap pins one flaw" {
+  tab = open_blank_tab()
+  tab.add_touch_screen()
+  tab.visit("/")
+  tab.finger_down(css("#bolt"), 50.0, 50.0)
+  tab.cancel_touch()
+  expect flaws_drawn(tab).size == 5
+  tab.finger_down(css("#bolt"), 50.0, 50.0)
+  tab.finger_up()
+  expect flaws_drawn(tab).size == 6
+}
+
+test "the keys move and remove a pin" {
+  tab = open_with(snagged)
+  for key in ["shift+right", "left", "down", "down", "up"] { tab.press_in("Flaw 1", key) }
+  expect flaws_drawn(tab) == [[119, 41, 10, 5]]
+  tab.press("delete")
+  expect flaws_drawn(tab).is_empty()
+}
