@@ -2,5 +2,6 @@
 @import "./styles/page.css";
 @import "./styles/drawing.css";
 @import "./styles/cutting_table.css";
+@import "./styles/sheets.css";
 
 @palette { color: #8f1d35; gray: warm }

@@ -1,5 +1,6 @@
 // Flaws Along the Bolt: plans costume panels around the flaws in a length of cloth.
 import ./views/cutting_table { CuttingTable }
+import ./views/flaw_list { FlawList }
 import ./views/toolbar { Toolbar }
 import ./views/verdict { Verdict }
 
@@ -14,5 +15,6 @@ view Page() {
     </header>
     <Verdict/>
     <CuttingTable/>
+    <div class="sheet"><FlawList/></div>
   </main>
 }

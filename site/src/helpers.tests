@@ -48,3 +48,8 @@ pub fn measured(tab: BrowserTab, drawing: Str, part: Str) -> List<List<Int>> {
     pixels.map(it => (it * 100.0 / frame.height).round().to_int() else panic("no height"))
   })
 }
+
+pub fn rows_of(tab: BrowserTab, table: Str) -> List<Text> {
+  cells = tab.texts(css("{table} tbody :is(td, th)"))
+  cells.chunks(tab.count(css("{table} thead th"))).map(row => row.join(" | "))
+}

@@ -45,10 +45,11 @@ fn is_numbered_in_order(flaws: [Flaw]) -> Bool {
   every i in 1..flaws.size { flaws[i - 1].number < flaws[i].number }
 }
 
+pub fn Job.next_flaw_number(self) -> Int { (@flaws.last()?.number else 0) + 1 }
+
 // A flaw that has the next number, and has yet to be given its place and size.
 pub fn Job.new_flaw(self, is_visible: Bool) -> Flaw {
-  number = (@flaws.last()?.number else 0) + 1
-  Flaw { number, is_visible, along: 0, across: 0, length: 1, width: 1 }
+  Flaw { number: @next_flaw_number(), is_visible, along: 0, across: 0, length: 1, width: 1 }
 }
 
 // Adds a flaw, or replaces the one that has its number.

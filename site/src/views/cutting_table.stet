@@ -2,6 +2,7 @@
 import ../desk
 import ../rules/units { metres }
 import ./drawing { percent, proportions }
+import ./flaw_fields { SelectedFlaw }
 import ./pins { PinnedBolt }
 
 pub view CuttingTable() {
@@ -31,6 +32,7 @@ pub view CuttingTable() {
       </div>
     </div>
     <Legend/>
+    if desk.selected is some(flaw) { <SelectedFlaw key={flaw.number} flaw={flaw}/> }
   </section>
 }
 

@@ -1,0 +1,104 @@
+// A flaw's exact measures, for the one that's selected and for one that's being typed in.
+import icons { Icon }
+import widgets/dialog
+import ../desk
+import ../rules/flaw { Flaw, Kind }
+import ../rules/units { Metres, metres }
+import ./measure { Measure }
+
+type Along = Metres where 0 <= it <= 200, "Enter from 0 to 200 m."
+
+pub view SelectedFlaw(flaw: Flaw) {
+  <div
+    class="flaw-fields"
+    role="group"
+    aria-label="Selected flaw"
+    class.minor={not flaw.is_visible}
+  >
+    <span class="pin">"{flaw.number}"</span>
+    <FlawFields flaw={flaw} on.update={desk.pin(value)}/>
+    <button on.click={desk.unpin(flaw.number)}><Icon name={icons.trash}/>"Unpin"</button>
+    <button class="ghost" on.click={desk.select(none)}>"Done"</button>
+  </div>
+}
+
+pub view NewFlawDialog(on.close) {
+  var draft = Flaw { number: 0, along: 0, across: 0, length: 3, width: 3 }
+  live is_on_cloth = desk.cloth.part_of(@draft.area()) is not none
+
+  fn submit() {
+    if not @is_on_cloth { return }
+    desk.pin(Flaw { ..@draft, number: desk.job.next_flaw_number() })
+    on.close()
+  }
+
+  <dialog.Dialog aria-label="New flaw" on.close={on.close()}>
+    <form on.submit={submit()}>
+      <h2>"Pin a flaw by its measurements"</h2>
+      <p class="advice" class.danger={not @is_on_cloth} role="status">
+        if @is_on_cloth {
+          "Measure to its nearest corner, from the cut end and from the top edge."
+        } else {
+          "That's off the cloth, which is {metres(desk.cloth.length)} by {desk.cloth.width} cm."
+        }
+      </p>
+      <div class="flaw-fields"><FlawFields flaw={@draft} on.update={@draft = value}/></div>
+      <footer>
+        <button type="button" on.click={on.close()}>"Cancel"</button>
+        <button class="primary">"Pin it"</button>
+      </footer>
+    </form>
+  </dialog.Dialog>
+}
+
+view FlawFields(flaw: Flaw, on.update: Flaw) {
+  live along: Along = Metres.units(flaw.along)
+
+  <label>
+    "Kind"
+    <select value={flaw.kind} on.change={on.update(Flaw { ..flaw, kind: value })}>
+      for kind in Kind.all { <option value={kind.name}>{kind.label}</option> }
+    </select>
+  </label>
+  <label class="shows">
+    <input
+      type="checkbox"
+      role="switch"
+      checked={flaw.is_visible}
+      on.change={on.update(Flaw { ..flaw, is_visible: checked })}
+    />
+    "Shows from the audience"
+  </label>
+  <Measure label="Along" unit="m">
+    <input
+      required
+      inputmode="decimal"
+      value={@along}
+      on.change={on.update(Flaw { ..flaw, along: value.units })}
+    />
+  </Measure>
+  <Measure label="Across">
+    <input
+      required
+      inputmode="numeric"
+      value={flaw.across}
+      on.change={on.update(Flaw { ..flaw, across: value })}
+    />
+  </Measure>
+  <Measure label="Length">
+    <input
+      required
+      inputmode="numeric"
+      value={flaw.length}
+      on.change={on.update(Flaw { ..flaw, length: value })}
+    />
+  </Measure>
+  <Measure label="Width">
+    <input
+      required
+      inputmode="numeric"
+      value={flaw.width}
+      on.change={on.update(Flaw { ..flaw, width: value })}
+    />
+  </Measure>
+}

@@ -1,0 +1,60 @@
+import test_tabs { css }
+import ../helpers { cloaks, figures, measured, open_with, rows_of, snag }
+import ../rules/job { Job }
+
+with test_tabs
+
+test "the list says where each flaw is, and what becomes of it" {
+  flaws = [snag(1, 10), snag(2, 320, is_visible: false), snag(3, 960), snag(4, 1000)]
+  tab = open_with(Job { ..cloaks, flaws })
+  expect rows_of(tab, "#flaws") == [
+    "1 | Snag | Visible | Cut around | 0.10 m | 40 cm | 10 × 5 cm",
+    "2 | Snag | Minor | In the hem of A1 | 3.20 m | 40 cm | 10 × 5 cm",
+    "3 | Snag | Visible | In the uncut cloth | 9.60 m | 40 cm | 10 × 5 cm",
+    "4 | Snag | Visible | Off the cloth | 10.00 m | 40 cm | 10 × 5 cm",
+  ]
+}
+
+test "a flaw in a hem starts to cost cloth when it's marked as visible" {
+  tab = open_with(Job { ..cloaks, flaws: [snag(1, 270, is_visible: false)] })
+  tab.click("Edit flaw 1")
+  tab.click("Shows from the audience")
+  expect figures(tab) == ["2 of 3", "2.90 m", "3.00 m"]
+  tab.click("Unpin")
+  expect tab.is_visible("No flaws yet. Click the cloth where you find one.")
+  expect not tab.is_visible("Unpin")
+}
+
+test "a flaw can be typed in, but not off the cloth" {
+  tab = open_with(cloaks)
+  tab.click("Pin by measurement")
+  for (field, text) in [
+    ("Kind", "Hole"), ("Along", "12"), ("Across", "20"), ("Length", "30"), ("Width", "8"),
+  ] {
+    tab.type(field, text)
+  }
+
+  tab.click("Pin it")
+  expect tab.is_visible("That's off the cloth, which is 10.00 m by 100 cm.")
+  tab.type("Along", "1.2")
+  tab.click("Pin it")
+  expect rows_of(tab, "#flaws") == ["1 | Hole | Visible | Cut around | 1.20 m | 20 cm | 30 × 8 cm"]
+}
+
+test "a half-filled form pins nothing" {
+  tab = open_with(cloaks)
+  tab.click("Pin by measurement")
+  tab.type("Along", each("", "two", "-1"))
+  tab.click("Pin it")
+  tab.click("Cancel")
+  expect tab.count(css("#bolt .flaw")) == 0
+}
+
+test "a measure that's being typed goes to its own flaw when another pin is pressed" {
+  tab = open_with(Job { ..cloaks, flaws: [snag(1, 100), snag(2, 500)] })
+  tab.click("Flaw 1")
+  tab.type("Along", "2")
+  tab.click("Flaw 2")
+  expect measured(tab, "#bolt", ".flaw") == [[200, 40, 10, 5], [500, 40, 10, 5]]
+  expect tab.value("Along") == "5.00"
+}

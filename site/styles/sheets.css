@@ -1,0 +1,23 @@
+/* The lists and forms under the cutting table. */
+.sheet { display: grid; grid-template-columns: minmax(0, 1fr); gap: 1rem; align-content: start; }
+.lead { display: flex; flex-wrap: wrap; gap: 0.5rem; align-items: center; }
+.lead p { flex: 1 1 20rem; margin: 0; color: var(--muted-foreground); }
+.listing { max-height: 80vh; border: 1px solid var(--border); border-radius: var(--radius); background: var(--card); }
+
+.measure input { width: 100%; min-width: 0; }
+
+.flaw-fields { display: grid; grid-template-columns: 1fr 1fr; gap: 0.75rem; align-items: end; }
+.flaw-fields .shows, .flaw-fields > .pin { margin-bottom: 0.45rem; }
+
+.cutting-table .flaw-fields {
+  display: flex;
+  flex-wrap: wrap;
+  margin-top: 0.9rem;
+  padding-top: 0.8rem;
+  border-top: 1px solid #fff2;
+}
+
+.cutting-table .measure { width: 6.5rem; }
+
+/* It keeps its height when it turns into a complaint, so that no button moves under the pointer. */
+.advice { min-height: 2lh; }
