@@ -1,6 +1,7 @@
 // Flaws Along the Bolt: plans costume panels around the flaws in a length of cloth.
+import widgets/toasts
 import ./views/cutting_table { CuttingTable }
-import ./views/flaw_list { FlawList }
+import ./views/sheets { Sheets }
 import ./views/toolbar { Toolbar }
 import ./views/verdict { Verdict }
 
@@ -15,6 +16,7 @@ view Page() {
     </header>
     <Verdict/>
     <CuttingTable/>
-    <div class="sheet"><FlawList/></div>
+    <Sheets/>
+    <toasts.ToastList/>
   </main>
 }

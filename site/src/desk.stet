@@ -39,6 +39,12 @@ pub fn save(next: Job) {
   @store.set(next)
 }
 
+pub fn change(make_change: fn(edit Job)) {
+  var next = copy @job
+  make_change(edit next)
+  save(next)
+}
+
 pub fn step_back() {
   var earlier = copy @job
   if @history.undo(edit earlier) { @store.set(earlier) }

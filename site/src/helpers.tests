@@ -53,3 +53,11 @@ pub fn rows_of(tab: BrowserTab, table: Str) -> List<Text> {
   cells = tab.texts(css("{table} tbody :is(td, th)"))
   cells.chunks(tab.count(css("{table} thead th"))).map(row => row.join(" | "))
 }
+
+// Types into each field, and then leaves it.
+pub fn enter(tab: BrowserTab, entries: [(Str, Str)]) {
+  for (field, text) in entries {
+    tab.type(field, text)
+    tab.press("tab")
+  }
+}

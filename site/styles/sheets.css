@@ -21,3 +21,16 @@
 
 /* It keeps its height when it turns into a complaint, so that no button moves under the pointer. */
 .advice { min-height: 2lh; }
+
+.listing input { width: 100%; }
+.listing input[inputmode] { width: 5rem; text-align: end; }
+
+.mark {
+  display: inline-block;
+  min-width: 2rem;
+  padding: 0.1rem 0.35rem;
+  border: 1px solid #2a201940;
+  color: var(--ink);
+  background: var(--tint);
+  text-align: center;
+}

@@ -34,6 +34,8 @@ pub fn Cloth.part_of(self, area: Area) -> Area? {
   if length > 0 and width > 0 { Area { ..area, length, width } } else { none }
 }
 
+pub fn Cloth.is_wide_enough_for(self, width: Int) -> Bool { @across.first + width <= @width }
+
 pub fn Cloth.holds(self, area: Area) -> Bool {
   area.along >= 0 and area.across >= 0 and area.end() <= @length and area.far_side() <= @width
 }

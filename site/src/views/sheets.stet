@@ -1,0 +1,31 @@
+// The tabs under the cutting table, in the order that the work is done.
+import widgets/tabs
+import ./flaw_list { FlawList }
+import ./panel_list { PanelList }
+
+pub table Sheet | label: Str {
+  flaws         | "Flaws"
+  panels        | "Panels"
+}
+
+var current = Sheet.flaws
+
+pub fn show(sheet: Sheet) { @current = sheet }
+
+pub view Sheets() {
+  <tabs.Tabs
+    id="sheets"
+    aria-label="Details"
+    items={Sheet.all}
+    selected={@current}
+    on.select={show(value)}
+  >
+    view label(sheet) { {sheet.label} }
+  </tabs.Tabs>
+  <tabs.Panel id="sheets" class="sheet">
+    match @current {
+      :flaws => <FlawList/>
+      :panels => <PanelList/>
+    }
+  </tabs.Panel>
+}
