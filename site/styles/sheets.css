@@ -5,6 +5,7 @@
 .listing { max-height: 80vh; border: 1px solid var(--border); border-radius: var(--radius); background: var(--card); }
 
 .measure input { width: 100%; min-width: 0; }
+.measure small { display: block; margin-top: 0.4rem; color: var(--muted-foreground); }
 
 .flaw-fields { display: grid; grid-template-columns: 1fr 1fr; gap: 0.75rem; align-items: end; }
 .flaw-fields .shows, .flaw-fields > .pin { margin-bottom: 0.45rem; }
@@ -34,3 +35,8 @@
   background: var(--tint);
   text-align: center;
 }
+
+.field-groups { display: grid; grid-template-columns: repeat(auto-fit, minmax(min(20rem, 100%), 1fr)); gap: 1.5rem 3rem; }
+.sheet fieldset { display: grid; grid-template-columns: 1fr 1fr; gap: 0.9rem; align-content: start; align-items: start; min-width: 0; }
+.sheet legend { margin-bottom: 0.6rem; font: 600 1.15rem var(--font-heading); }
+.whole-row { grid-column: 1 / -1; }

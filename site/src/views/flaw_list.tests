@@ -29,14 +29,15 @@ test "a flaw can be typed in, but not off the cloth" {
   tab = open_with(cloaks)
   tab.click("Pin by measurement")
   for (field, text) in [
-    ("Kind", "Hole"), ("Along", "12"), ("Across", "20"), ("Length", "30"), ("Width", "8"),
+    ("Kind", "Hole"), ("Along m", "12"), ("Across cm", "20"), ("Length cm", "30"),
+    ("Width cm", "8"),
   ] {
     tab.type(field, text)
   }
 
   tab.click("Pin it")
   expect tab.is_visible("That's off the cloth, which is 10.00 m by 100 cm.")
-  tab.type("Along", "1.2")
+  tab.type("Along m", "1.2")
   tab.click("Pin it")
   expect rows_of(tab, "#flaws") == ["1 | Hole | Visible | Cut around | 1.20 m | 20 cm | 30 × 8 cm"]
 }
@@ -44,7 +45,7 @@ test "a flaw can be typed in, but not off the cloth" {
 test "a half-filled form pins nothing" {
   tab = open_with(cloaks)
   tab.click("Pin by measurement")
-  tab.type("Along", each("", "two", "-1"))
+  tab.type("Along m", each("", "two", "-1"))
   tab.click("Pin it")
   tab.click("Cancel")
   expect tab.count(css("#bolt .flaw")) == 0
@@ -53,8 +54,8 @@ test "a half-filled form pins nothing" {
 test "a measure that's being typed goes to its own flaw when another pin is pressed" {
   tab = open_with(Job { ..cloaks, flaws: [snag(1, 100), snag(2, 500)] })
   tab.click("Flaw 1")
-  tab.type("Along", "2")
+  tab.type("Along m", "2")
   tab.click("Flaw 2")
   expect measured(tab, "#bolt", ".flaw") == [[200, 40, 10, 5], [500, 40, 10, 5]]
-  expect tab.value("Along") == "5.00"
+  expect tab.value("Along m") == "5.00"
 }

@@ -1,9 +1,11 @@
 // The tabs under the cutting table, in the order that the work is done.
 import widgets/tabs
+import ./cloth_form { ClothForm }
 import ./flaw_list { FlawList }
 import ./panel_list { PanelList }
 
 pub table Sheet | label: Str {
+  cloth         | "Cloth"
   flaws         | "Flaws"
   panels        | "Panels"
 }
@@ -24,6 +26,7 @@ pub view Sheets() {
   </tabs.Tabs>
   <tabs.Panel id="sheets" class="sheet">
     match @current {
+      :cloth => <ClothForm/>
       :flaws => <FlawList/>
       :panels => <PanelList/>
     }

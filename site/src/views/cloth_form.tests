@@ -1,0 +1,41 @@
+import test_tabs { css }
+import ../helpers { cloaks, enter, figures, measured, open_with, snag }
+import ../rules/job { Job }
+
+with test_tabs
+
+test "the panels and the drawn pattern both follow the repeat" {
+  tab = open_with(cloaks)
+  tab.set_reduced_motion(true)
+  tab.click("Cloth")
+  enter(tab, [
+    ("Repeat along cm", "80"),
+    ("First match along cm", "15"),
+    ("First match across cm", "7"),
+  ])
+  expect measured(tab, "#bolt", ".tissue")
+    == [[15, 7, 290, 80], [335, 7, 290, 80], [655, 7, 290, 80]]
+  tile = ["x", "y", "width", "height"].filter_map(name => tab.attribute(css("#bolt pattern"), name))
+  expect tile == ["15", "7", "80", "50"]
+
+  enter(tab, [("Repeat along cm", "")])
+  expect measured(tab, "#bolt", ".tissue").map(box => box[0]) == [15, 305, 595]
+}
+
+test "a wider cloth takes panels side by side" {
+  tab = open_with(cloaks)
+  tab.click("Cloth")
+  enter(tab, [("Length delivered m", "5.9")])
+  expect figures(tab)[0] == "2 of 3"
+  enter(tab, [("Usable width cm", "180")])
+  expect figures(tab)[0] == "3 of 3"
+}
+
+test "a slip in the length doesn't lose the flaws beyond it" {
+  tab = open_with(Job { ..cloaks, flaws: [snag(1, 950)] })
+  tab.click("Cloth")
+  enter(tab, [("Length delivered m", "0"), ("Length delivered m", "1")])
+  expect tab.count(css("#bolt .flaw")) == 0
+  enter(tab, [("Length delivered m", "10")])
+  expect measured(tab, "#bolt", ".flaw") == [[950, 40, 10, 5]]
+}
