@@ -62,3 +62,20 @@
 @media (prefers-reduced-motion: no-preference) {
   .tissue { transition: left 0.35s ease, top 0.35s ease; }
 }
+
+.plan { margin: 0; break-inside: avoid; }
+.plan figcaption { margin: 0 0 0.9rem; color: inherit; }
+
+/* The gap is set aside even when there's no new cloth, so that figures keep the same scale. */
+.lengths { display: flex; gap: 0.75rem; max-width: calc(var(--proportions) * 150px); }
+.lengths > div { flex: none; width: calc((100% - 0.75rem) * var(--share) / 100); }
+.lengths .pin { width: 1.05rem; height: 1.05rem; font-size: 0.6rem; }
+
+.extent {
+  margin: 0.35rem 0 0;
+  padding-top: 0.15rem;
+  border-top: 1px solid;
+  background: linear-gradient(currentColor 0 0) 0 0 / 1px 5px no-repeat, linear-gradient(currentColor 0 0) 100% 0 / 1px 5px no-repeat;
+  font: 0.75rem var(--font-sans);
+  text-align: center;
+}

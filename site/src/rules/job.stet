@@ -2,7 +2,7 @@
 import json { Json }
 import ./cloth { Cloth, max_length }
 import ./flaw { Flaw }
-import ./panel { Panel }
+import ./panel { Panel, Piece }
 
 pub type Money = Decimal(2)
 pub type Price = Money where 0 <= it <= 1_000_000, "Enter from 0 to 1,000,000."
@@ -60,4 +60,9 @@ pub fn Job.with_flaw(self, flaw: Flaw) -> Job {
 
 pub fn Job.without_flaw(self, number: Int) -> Job {
   Job { ..self, flaws: @flaws.filter(flaw => flaw.number != number) }
+}
+
+pub fn Job.name_of(self, piece: Piece) -> Text {
+  name = @panels.get(piece.line)?.name else ""
+  if name.is_blank() { "Panel" } else { name.trim() }
 }

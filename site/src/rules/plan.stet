@@ -19,6 +19,9 @@ pub fn Plan.new(bolt: Layout) -> Plan {
   Plan { bolt, top_up: lay_out(new_cloth, [], bolt.missing) }
 }
 
+// The length of the bolt and the new cloth, laid end to end.
+pub fn Plan.span(self) -> Int { @bolt.cloth.length + @top_up.used() }
+
 // The plan for the cloth as it came, beside the plan for the same cloth without its flaws.
 pub data Comparison { actual: Plan, flawless: Plan }
 

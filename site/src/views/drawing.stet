@@ -2,15 +2,15 @@
 import ../desk
 import ../rules/area { Area }
 import ../rules/cloth { Cloth }
-import ../rules/layout { Cut, Layout }
+import ../rules/layout { Cut }
 
 // `number` tells this drawing's woven pattern from the others on the page.
-pub view Drawing(number: Int, layout: Layout, children: view(), ...div) {
-  <div class="drawing" style.aspect-ratio={proportions(layout.cloth)} ...>
-    <Brocade number={number} cloth={layout.cloth}/>
+pub view Drawing(number: Int, cloth: Cloth, cuts: [Cut], children: view(), ...div) {
+  <div class="drawing" style.aspect-ratio={proportions(cloth)} ...>
+    <Brocade number={number} cloth={cloth}/>
     // A fixed order keeps each piece's element in place, so that it slides when the plan changes.
-    for cut in layout.cuts.sorted_by(it => (it.piece.line, it.piece.number)) key cut.piece.mark() {
-      <Tissue cut={cut} cloth={layout.cloth}/>
+    for cut in cuts.sorted_by(it => (it.piece.line, it.piece.number)) key cut.piece.mark() {
+      <Tissue cut={cut} cloth={cloth}/>
     }
     children()
   </div>
@@ -41,7 +41,7 @@ view Tissue(cut: Cut, cloth: Cloth) {
   <Over area={cut.area} cloth={cloth} class="tissue tint-{cut.piece.line % 6}">
     <span class="caption">
       <b>{cut.piece.mark()}</b>
-      <span>{desk.panels.get(cut.piece.line)?.name else ""}</span>
+      <span>{desk.job.name_of(cut.piece)}</span>
     </span>
     <span class="hem" style.width="{percent(shape.hem, shape.length)}%"></span>
   </Over>

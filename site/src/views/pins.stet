@@ -58,7 +58,8 @@ pub view PinnedBolt(pins_visible: Bool) {
   <Drawing
     id="bolt"
     number={0}
-    layout={desk.layout}
+    cloth={desk.cloth}
+    cuts={desk.layout.cuts}
     on.pointerdown={begin(event)}
     on.pointermove={follow(event)}
     on.pointerup={finish(event)}

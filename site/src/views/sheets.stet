@@ -1,6 +1,7 @@
 // The tabs under the cutting table, in the order that the work is done.
 import widgets/tabs
 import ./cloth_form { ClothForm }
+import ./cutting_list { CuttingList }
 import ./flaw_list { FlawList }
 import ./panel_list { PanelList }
 
@@ -8,6 +9,7 @@ pub table Sheet | label: Str {
   cloth         | "Cloth"
   flaws         | "Flaws"
   panels        | "Panels"
+  cuts          | "Cutting list"
 }
 
 var current = Sheet.flaws
@@ -29,6 +31,7 @@ pub view Sheets() {
       :cloth => <ClothForm/>
       :flaws => <FlawList/>
       :panels => <PanelList/>
+      :cuts => <CuttingList/>
     }
   </tabs.Panel>
 }
