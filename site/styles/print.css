@@ -2,6 +2,7 @@
 @media print {
   html, body { background: none; }
   main, .sheet { display: block; padding: 0; }
-  main > :not(.sheet), .lead { display: none; }
+  main > :not(.sheet), .lead, .claim aside { display: none; }
+  .paper { padding: 0; box-shadow: none; font-size: 11pt; }
   .listing { max-height: none; margin-top: 1rem; }
 }

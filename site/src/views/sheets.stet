@@ -1,5 +1,6 @@
 // The tabs under the cutting table, in the order that the work is done.
 import widgets/tabs
+import ./claim_sheet { ClaimSheet }
 import ./cloth_form { ClothForm }
 import ./cutting_list { CuttingList }
 import ./flaw_list { FlawList }
@@ -10,6 +11,7 @@ pub table Sheet | label: Str {
   flaws         | "Flaws"
   panels        | "Panels"
   cuts          | "Cutting list"
+  letter        | "Claim"
 }
 
 var current = Sheet.flaws
@@ -32,6 +34,7 @@ pub view Sheets() {
       :flaws => <FlawList/>
       :panels => <PanelList/>
       :cuts => <CuttingList/>
+      :letter => <ClaimSheet/>
     }
   </tabs.Panel>
 }

@@ -1,0 +1,148 @@
+// The words of the claim. The page and the plain text are both made from one Letter.
+import ./flaw { Flaw }
+import ./job { Job, Order }
+import ./loss { Loss }
+import ./plan { Plan }
+import ./units { metres }
+
+pub data Entry { key label: Text, length: Int }
+
+pub data Letter {
+  heading: List<Text>,
+  subject: Text,
+  opening: Text,
+  flaws: List<Text>,
+  effect: Text,
+  account: List<Entry>,
+  request: Text,
+  closing: List<Text>,
+}
+
+pub fn Letter.new(job: Job, plan: Plan, loss: Loss, date: Str) -> Letter {
+  order = job.order
+  flaws = job.flaws.filter(flaw => job.cloth.part_of(flaw.area()) is not none)
+  topic = if loss.to_replace() > 0 { "Claim for flawed cloth" } else { "Inspection report" }
+  Letter {
+    heading: filled_in([order.mill, date]),
+    subject: filled_in(["{topic}: {order.title()}", order.reference]).join(", "),
+    opening: opening(job.cloth.length, flaws),
+    flaws: flaws.map(describe),
+    effect: effect(job, plan),
+    account: account(loss),
+    request: request(order, loss),
+    closing: filled_in(["Yours faithfully,", order.buyer]),
+  }
+}
+
+pub fn Letter.text(self) -> Text {
+  sums = @account.map(entry => "{entry.label}: {metres(entry.length)}")
+  blocks: List<Text> = [
+    @heading.join("\n"),
+    @subject,
+    @opening,
+    @flaws.join("\n"),
+    @effect,
+    sums.join("\n"),
+    @request,
+    @closing.join("\n"),
+  ]
+  filled_in(blocks).join("\n\n")
+}
+
+fn filled_in(parts: [Text]) -> List<Text> {
+  parts.filter(part => not part.is_blank()).map(part => "{part.trim()}")
+}
+
+fn opening(length: Int, flaws: [Flaw]) -> Text {
+  start = "We have inspected the {metres(length)} that you supplied, and found"
+  if flaws.is_empty() { return "{start} no flaws." }
+  visible = flaws.count(flaw => flaw.is_visible)
+  "{start} {flaws.size.with_noun("flaw", "flaws")}, of which {visible} would show from the audience."
+}
+
+fn describe(flaw: Flaw) -> Text {
+  grade = if flaw.is_visible { "visible" } else { "minor" }
+  place = "{metres(flaw.along)} from the cut end and {flaw.across} cm from the edge"
+  "{flaw.number}. {flaw.kind.label} ({grade}), {flaw.length} × {flaw.width} cm, {place}"
+}
+
+fn effect(job: Job, plan: Plan) -> Text {
+  bolt = plan.bolt
+  pattern = if job.cloth.along.step > 1 {
+    "the {job.cloth.along.step} cm repeat matched and "
+  } else {
+    ""
+  }
+
+  var text = "We need {bolt.required.size.with_noun("panel", "panels")}. "
+  text += "With {pattern}minor flaws allowed in the hems, we can cut {bolt.cuts.size} from this bolt."
+
+  var wanted = List<Text>()
+  for line in 0..job.panels.size {
+    cuts = plan.top_up.cuts.filter(cut => cut.piece.line == line)
+    if cuts.first() is some(cut) { wanted.push("{cuts.size} × {job.name_of(cut.piece)}") }
+  }
+
+  if not wanted.is_empty() { text += " New cloth is needed for {wanted.join(", ")}." }
+  too_wide = plan.top_up.missing.size
+  if too_wide > 0 {
+    text += " The figures leave out {too_wide} for which the cloth is too narrow."
+  }
+
+  text
+}
+
+fn account(loss: Loss) -> List<Entry> {
+  actual = loss.actual
+  parts = [
+    Entry { label: "Cut from this bolt", length: actual.cut },
+    Entry { label: "Flawed cloth past the last panel", length: actual.spoiled },
+    Entry { label: "New cloth for missing panels", length: actual.new_cloth },
+  ]
+  totals = [
+    Entry { label: "Total needed", length: actual.total() },
+    Entry { label: "Needed had the cloth been flawless", length: loss.flawless.total() },
+    Entry { label: "Extra cloth consumed by the flaws", length: loss.extra() },
+  ]
+
+  parts.filter(part => part.length > 0) + totals
+}
+
+fn request(order: Order, loss: Loss) -> Text {
+  length = loss.to_replace()
+  if length == 0 {
+    return "We have lost no cloth to flaws, and ask for no replacement."
+  }
+
+  worth = order.value_of(length).map(value => ", worth {value}") else ""
+  "Please replace {metres(length)}{worth}. That is {grounds(loss)}.{delivery(loss)}"
+}
+
+fn grounds(loss: Loss) -> Text {
+  if loss.to_replace() == loss.cloth.length { return "the whole bolt" }
+
+  is_rounded = loss.to_replace() > max(loss.extra(), loss.shortfall())
+  rounding = if is_rounded { ", rounded up to whole repeats" } else { "" }
+  if loss.shortfall() > loss.extra() {
+    "the {metres(loss.shortfall())} of new cloth that the flaws make necessary{rounding}, since a panel has to be cut whole"
+  } else {
+    "the extra cloth consumed{rounding}"
+  }
+}
+
+// The missing panels only fit the new cloth if it comes as their plan assumes.
+fn delivery(loss: Loss) -> Text {
+  if loss.actual.new_cloth == 0 { return "" }
+
+  repeat = loss.cloth.along
+  var text = " Please send it in one length from the same dye lot"
+  if repeat.step > 1 {
+    text += ", beginning at the point in the pattern that is {repeat.first} cm from our cut end"
+  }
+
+  if loss.to_buy() > 0 {
+    text += ", and add {metres(loss.to_buy())} to that length at our expense"
+  }
+
+  text + "."
+}

@@ -1,0 +1,101 @@
+// The claim to send to the mill, beside the details of the order.
+import icons { Icon }
+import locale
+import widgets/toasts
+import ../desk
+import ../rules/letter { Letter }
+import ../rules/units { metres }
+import ./plan_figure { PlanFigure }
+
+pub view ClaimSheet() {
+  var today = locale.moment_date(Clock.now(), :long)
+  live letter = Letter(desk.job, desk.plans.actual, desk.loss, @today)
+
+  action copy_letter() {
+    skip if running
+
+    if await Clipboard.write(@letter.text()) {
+      toasts.show("Copied, ready to paste into an email.", kind: :success)
+    } else {
+      toasts.show(
+        "This browser wouldn't copy it. Select the letter and copy it by hand.",
+        kind: :error,
+      )
+    }
+  }
+
+  if desk.panels.is_empty() {
+    <p class="empty">
+      "List the panels first. The claim is for the cloth that they lose to the flaws."
+    </p>
+    return
+  }
+
+  <div class="claim">
+    <aside class="stack">
+      <OrderFields/>
+      <div class="row">
+        <button class="primary" on.click={Window.print()}>
+          <Icon name={icons.printer}/>"Print the claim"
+        </button>
+        <button on.click={copy_letter()}><Icon name={icons.clipboard}/>"Copy as text"</button>
+      </div>
+    </aside>
+    <Paper letter={@letter}/>
+  </div>
+}
+
+view OrderFields() {
+  order = desk.job.order
+
+  <fieldset>
+    <legend>"The order"</legend>
+    <label class="whole-row">
+      "Mill" <input value={order.mill} on.change={desk.change(job => job.order.mill = value)}/>
+    </label>
+    <label class="whole-row">
+      "Order reference"
+      <input value={order.reference} on.change={desk.change(job => job.order.reference = value)}/>
+    </label>
+    <label>
+      "Price per metre"
+      <input
+        inputmode="decimal"
+        value={order.price}
+        on.change={desk.change(job => job.order.price = value)}
+      />
+    </label>
+    <label>
+      "Currency"
+      <input value={order.currency} on.change={desk.change(job => job.order.currency = value)}/>
+    </label>
+    <label class="whole-row">
+      "Signed by"
+      <input value={order.buyer} on.change={desk.change(job => job.order.buyer = value)}/>
+    </label>
+  </fieldset>
+}
+
+view Paper(letter: Letter) {
+  (actual, flawless) = (desk.plans.actual, desk.plans.flawless)
+  span = max(actual.span(), flawless.span())
+
+  <article class="paper light">
+    <p class="lines">{letter.heading.join("\n")}</p>
+    <h2>{letter.subject}</h2>
+    <p>{letter.opening}</p>
+    <ul>
+      for line in letter.flaws { <li>{line}</li> }
+    </ul>
+    <p>{letter.effect}</p>
+    <PlanFigure number={1} plan={actual} span={span}><i>"As delivered"</i></PlanFigure>
+    <PlanFigure number={2} plan={flawless} span={span}><i>"Had it been flawless"</i></PlanFigure>
+    <dl class="account">
+      for entry in letter.account {
+        <div><dt>{entry.label}</dt><dd>{metres(entry.length)}</dd></div>
+      }
+    </dl>
+    <p class="request">{letter.request}</p>
+    <p class="lines">{letter.closing.join("\n")}</p>
+  </article>
+}

@@ -1,0 +1,98 @@
+import test_tabs { BrowserTab, css }
+import ../helpers { cloaks, enter, measured, open_with, snag }
+import ../rules/job { Job }
+
+with test_tabs
+
+const snagged = Job {
+  ..cloaks,
+  flaws: [snag(1, 110), snag(2, 720, is_visible: false), snag(3, 1200)],
+}
+
+fn open_claim(job: Job) -> BrowserTab {
+  tab = open_with(job)
+  tab.click("Claim")
+  tab
+}
+
+fn request(tab: BrowserTab) -> Text { tab.texts(css(".request"))[0] }
+
+test "the copied claim lists the flaws on the cloth, and shows its working" {
+  tab = open_claim(snagged)
+  tab.click("Copy as text")
+  copied = tab.copied() else ""
+  (heading, rest) = copied.cut_text("\n\n")
+  expect heading.starts_with("Holt Mill\n")
+  expect rest == """
+    Claim for flawed cloth: Gold damask, PO 7
+
+    We have inspected the 10.00 m that you supplied, and found 2 flaws, of which 1 would show from the audience.
+
+    1. Snag (visible), 10 × 5 cm, 1.10 m from the cut end and 40 cm from the edge
+    2. Snag (minor), 10 × 5 cm, 7.20 m from the cut end and 40 cm from the edge
+
+    We need 3 panels. With the 50 cm repeat matched and minor flaws allowed in the hems, we can cut 2 from this bolt. New cloth is needed for 1 × Cloak.
+
+    Cut from this bolt: 7.40 m
+    New cloth for missing panels: 2.90 m
+    Total needed: 10.30 m
+    Needed had the cloth been flawless: 8.90 m
+    Extra cloth consumed by the flaws: 1.40 m
+
+    Please replace 3.00 m, worth EUR 241.50. That is the 2.90 m of new cloth that the flaws make necessary, rounded up to whole repeats, since a panel has to be cut whole. Please send it in one length from the same dye lot, beginning at the point in the pattern that is 0 cm from our cut end.
+
+    Yours faithfully,
+    Ana
+    """
+}
+
+test "the claim draws both plans to one scale, above its sums" {
+  tab = open_claim(snagged)
+  expect tab.texts(css(".account dd")) == ["7.40 m", "2.90 m", "10.30 m", "8.90 m", "1.40 m"]
+  expect measured(tab, "#plan-1 .delivered", ".tissue").map(box => box[0]) == [150, 450]
+  expect measured(tab, "#plan-2 .delivered", ".tissue").map(box => box[0]) == [0, 300, 600]
+  expect tab.count(css("#plan-1 .flaw")) == 2 and tab.count(css("#plan-2 .flaw")) == 0
+  bolts = tab.bounding_boxes(css(".delivered"))
+  expect bolts[0].width == bolts[1].width
+}
+
+test "the order's details go into the letter" {
+  tab = open_claim(Job { ..cloaks, flaws: [snag(1, 60)] })
+  enter(tab, [("Mill", "Dale Weavers"), ("Order reference", ""), ("Signed by", "Bo")])
+  enter(tab, [("Price per metre", "1200.5"), ("Currency", "GBP")])
+  expect request(tab)
+    == "Please replace 1.00 m, worth GBP 1,200.50. That is the extra cloth consumed."
+  expect tab.texts(css(".paper h2")) == ["Claim for flawed cloth: Gold damask"]
+  ends = tab.texts(css(".paper .lines"))
+  expect ends[0].starts_with("Dale Weavers") and ends[1].ends_with("Bo")
+  enter(tab, [("Price per metre", "")])
+  expect request(tab) == "Please replace 1.00 m. That is the extra cloth consumed."
+}
+
+test "flaws that cost nothing are reported, and not claimed for" {
+  tab = open_claim(Job { ..cloaks, flaws: [snag(1, 950)] })
+  expect tab.is_visible("Inspection report: Gold damask, PO 7")
+  expect request(tab) == "We have lost no cloth to flaws, and ask for no replacement."
+}
+
+test "the buyer pays for the part that she under-ordered" {
+  var job = snagged
+  job.cloth.length = 700
+  expect request(open_claim(job)).ends_with("and add 2.90 m to that length at our expense.")
+}
+
+test "a ruined bolt is claimed whole" {
+  tab = open_claim(Job {
+    ..cloaks,
+    flaws: [snag(1, 250), snag(2, 500), snag(3, 750), snag(4, 990)],
+  })
+
+  expect tab.texts(css(".account dd")) == ["10.00 m", "8.90 m", "18.90 m", "8.90 m", "10.00 m"]
+  expect request(tab)
+    .starts_with("Please replace 10.00 m, worth EUR 805.00. That is the whole bolt.")
+}
+
+test "there's no letter until there are panels" {
+  tab = open_claim(Job { ..snagged, panels: [] })
+  expect tab.count(css(".paper")) == 0 and tab.has_text(css(".empty"), "List the panels first.")
+}
