@@ -16,7 +16,7 @@
 .table-top { overflow: auto hidden; padding-block: 2.1rem 0.8rem; }
 
 /* The bolt fills the table, unless that would leave it too thin to work on or too tall to see. */
-.unrolled { width: clamp(var(--proportions) * 130px, 100%, var(--proportions) * 300px); }
+.unrolled { width: calc(var(--zoom) * clamp(var(--proportions) * 130px, 100%, var(--proportions) * 300px)); }
 .unrolled .drawing { box-shadow: 0 -2px var(--gold), 0 2px var(--gold), 0 6px 14px #000a; }
 
 .tape {

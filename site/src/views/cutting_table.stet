@@ -1,12 +1,27 @@
 // The bolt, unrolled beside a tape measure.
+import icons { Icon }
+import page
 import ../desk
 import ../rules/units { metres }
 import ./drawing { percent, proportions }
 import ./flaw_fields { SelectedFlaw }
 import ./pins { PinnedBolt }
 
+const max_zoom = 3
+
 pub view CuttingTable() {
   var pins_visible = true
+  var zoom = 1
+
+  // Whatever is in the middle of the table stays there.
+  fn zoom_to(next: Int) {
+    if page.rect("#table-top") is some(frame) and page.rect("#bolt") is some(bolt) {
+      middle = (frame.x + frame.width / 2.0 - bolt.x) * F64(next) / F64(@zoom)
+      Window.scroll("table-top", (middle - frame.width / 2.0).round().to_int() else 0, 0)
+    }
+
+    @zoom = next
+  }
 
   <section class="cutting-table dark" aria-label="Cutting table" tabindex="-1">
     <header>
@@ -24,9 +39,27 @@ pub view CuttingTable() {
           <i class="pin"></i>"Pin minor flaws"
         </button>
       </div>
+      <div class="zoom">
+        <button
+          class="ghost icon"
+          aria-label="Zoom out"
+          disabled={@zoom == 1}
+          on.click={zoom_to(@zoom - 1)}
+        >
+          <Icon name={icons.zoom_out}/>
+        </button>
+        <button
+          class="ghost icon"
+          aria-label="Zoom in"
+          disabled={@zoom == max_zoom}
+          on.click={zoom_to(@zoom + 1)}
+        >
+          <Icon name={icons.zoom_in}/>
+        </button>
+      </div>
     </header>
     <div id="table-top" class="table-top">
-      <div class="unrolled" style.--proportions={proportions(desk.cloth)}>
+      <div class="unrolled" style.--zoom={@zoom} style.--proportions={proportions(desk.cloth)}>
         <PinnedBolt pins_visible={@pins_visible}/>
         <Tape length={desk.cloth.length}/>
       </div>

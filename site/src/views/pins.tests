@@ -104,3 +104,17 @@ test "the keys move and remove a pin" {
   tab.press("delete")
   expect flaws_drawn(tab).is_empty()
 }
+
+test "zooming keeps the middle in view, and pins still land under the pointer" {
+  tab = open_with(cloaks)
+  tab.resize(1440, 900)  // The whole bolt fits, so its middle is the table's.
+  before = tab.bounding_box(css("#bolt"))
+  tab.click("Zoom in")
+  after = tab.bounding_box(css("#bolt"))
+  expect (after.width - 2.0 * before.width).abs() < 1.0
+  expect (after.x + after.width / 2.0 - before.x - before.width / 2.0).abs() < 30.0
+  point(tab, 520.0, 30.0)
+  tab.pointer_down()
+  tab.pointer_up()
+  expect flaws_drawn(tab) == [[519, 29, 3, 3]]
+}
