@@ -1,12 +1,32 @@
 // Flaws Along the Bolt: plans costume panels around the flaws in a length of cloth.
+import widgets/dialog
+import widgets/shortcuts { Command }
 import widgets/toasts
+import ./desk
 import ./views/cutting_table { CuttingTable }
 import ./views/sheets { Sheets }
 import ./views/toolbar { Toolbar }
 import ./views/verdict { Verdict }
 
+type Shortcut = undo | redo
+
+const commands = [
+  Command { id: Shortcut.undo, label: "Undo", keys: "mod+z" },
+  Command { id: Shortcut.redo, label: "Redo", keys: "mod+shift+z" },
+]
+
 view Page() {
-  <main>
+  var listener = shortcuts.Listener()
+
+  fn press_key(event: KeyEvent) {
+    shortcut = @listener.press(event, commands) else return
+    match shortcut {
+      :undo => desk.step_back()
+      :redo => desk.step_forward()
+    }
+  }
+
+  <main on.keydown={press_key(event)}>
     <header class="masthead">
       <hgroup>
         <h1>"Flaws Along the Bolt"</h1>
@@ -14,9 +34,15 @@ view Page() {
       </hgroup>
       <Toolbar/>
     </header>
+    if desk.is_unreadable {
+      <p class="alert warning" role="alert">
+        "The bolt that was saved here couldn't be read, so this is the example."
+      </p>
+    }
     <Verdict/>
     <CuttingTable/>
     <Sheets/>
+    <dialog.ConfirmDialog/>
     <toasts.ToastList/>
   </main>
 }

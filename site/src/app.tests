@@ -41,3 +41,10 @@ test "panels, hems, flaws and the tape are drawn to one scale" {
   halfway = tab.bounding_box(css(".tape span", text: "5 m"))
   expect (halfway.x - bolt.x - bolt.width / 2.0).abs() < 1.0
 }
+
+test "the page says so if what was saved can't be read" {
+  tab = open_with(cloaks)
+  tab.store(:local, "job", "nonsense")
+  tab.reload()
+  expect tab.is_visible("The bolt that was saved here couldn't be read, so this is the example.")
+}

@@ -16,6 +16,8 @@ var selected_number: Int? = none
 live store = storage.slot("job", example_job, on.outside_change: @history.clear())
 
 pub live job = @store.value
+pub live is_unreadable = @store.is_unreadable
+pub live is_example = @job == example_job
 pub live cloth = @job.cloth
 pub live flaws = @job.flaws
 pub live panels = @job.panels

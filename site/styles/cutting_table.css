@@ -11,6 +11,7 @@
 .cutting-table > header { display: flex; flex-wrap: wrap; gap: 0.6rem 1.2rem; align-items: center; }
 .cutting-table hgroup { flex: 1 1 16rem; min-width: 0; overflow-wrap: anywhere; }
 .cutting-table h2 { color: #f3dfae; font-size: 1.35rem; font-weight: 500; }
+.cutting-table .badge { margin-inline-start: 0.6rem; font-family: var(--font-sans); vertical-align: middle; }
 
 /* The padding leaves room for the heads of pins along the top edge. */
 .table-top { overflow: auto hidden; padding-block: 2.1rem 0.8rem; }

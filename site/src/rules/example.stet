@@ -1,9 +1,12 @@
-// The bolt that a first visit opens with.
+// The jobs that the page can start from.
 import ./cloth { Cloth, Repeat }
 import ./flaw { Flaw }
 import ./job { Job, Order }
 import ./panel { Panel, Shape }
 
+pub const blank_job = Job { cloth: Cloth { length: 1000, width: 140 } }
+
+// A first visit opens with this one.
 pub const example_job = Job {
   order: Order {
     cloth_name: "Pomegranate silk brocade",

@@ -26,7 +26,10 @@ pub view CuttingTable() {
   <section class="cutting-table dark" aria-label="Cutting table" tabindex="-1">
     <header>
       <hgroup>
-        <h2>{desk.job.order.title()}</h2>
+        <h2>
+          {desk.job.order.title()}
+          if desk.is_example { <span class="badge">"Example"</span> }
+        </h2>
         <p>
           "{metres(desk.cloth.length)} × {desk.cloth.width} cm. Click the cloth to pin a snag, or drag along a streak."
         </p>

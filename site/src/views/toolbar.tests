@@ -1,0 +1,58 @@
+import json
+import test_tabs { BrowserTab, css, open_tab }
+import ../helpers { cloaks, figures, open_with, snag }
+import ../rules/job { Job }
+
+with test_tabs
+
+const snagged = Job { ..cloaks, flaws: [snag(1, 110), snag(2, 120)] }
+
+fn open_text(tab: BrowserTab, text: Str) {
+  tab.add_file("bolt.json", "application/json", text.bytes)
+  tab.type(css("input[type=file]"), "bolt.json")
+}
+
+test "a new bolt replaces the example at once, and starts at its cloth" {
+  tab = open_tab("/")
+  tab.click("New bolt")
+  expect figures(tab) == ["0 of 0", "0.00 m", "0.00 m"] and tab.value("Name of the cloth") == ""
+}
+
+test "the buyer's own work is only replaced if she agrees, and the keys can undo that" {
+  tab = open_with(snagged)
+  tab.click("New bolt")
+  tab.click("Cancel")
+  expect figures(tab)[0] == "2 of 3"
+  tab.click("New bolt")
+  tab.click("Replace")
+  expect figures(tab)[0] == "0 of 0"
+  tab.press("ctrl+z")
+  expect figures(tab)[0] == "2 of 3"
+  tab.press("ctrl+shift+z")
+  expect figures(tab)[0] == "0 of 0"
+}
+
+test "a saved file opens in another browser" {
+  tab = open_with(snagged)
+  tab.click("Save")
+  file = tab.downloads()[0]
+  expect file.name == "Gold damask.json"
+
+  other = open_tab("/", browser: "workroom")
+  open_text(other, file.text())
+  expect figures(other) == ["2 of 3", "1.40 m", "3.00 m"]
+}
+
+test "a damaged file changes nothing" {
+  (sound, damaged) = each(
+    (`"cloth"`, `"x"`),
+    (`"step":50`, `"step":0`),
+    (`"hem":29`, `"hem":290`),
+    (`"number":2`, `"number":1`),
+    (`"length":1000`, `"length":0`),
+  )
+  tab = open_tab("/")
+  open_text(tab, json.encode(snagged).replace(sound, damaged))
+  expect tab.is_visible("That file isn't a saved bolt, so nothing was changed.")
+  expect tab.count(css("#bolt .flaw")) == 5
+}
