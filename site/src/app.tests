@@ -1,6 +1,9 @@
 import test_tabs { css, open_tab }
 import ./helpers { cloaks, figures, measured, open_with, snag }
+import ./rules/cloth { Cloth, Repeat }
+import ./rules/flaw { Flaw }
 import ./rules/job { Job }
+import ./rules/panel { Panel, Shape }
 
 with test_tabs
 
@@ -47,4 +50,23 @@ test "the page says so if what was saved can't be read" {
   tab.store(:local, "job", "nonsense")
   tab.reload()
   expect tab.is_visible("The bolt that was saved here couldn't be read, so this is the example.")
+}
+
+test "a whole chorus fits on a long bolt with many flaws" {
+  set_time_limit(120s)
+  tab = open_with(Job {
+    cloth: Cloth { length: 15_000, width: 150, along: Repeat { step: 24 } },
+    flaws: List.filled_by(40, i => Flaw {
+      ..snag(i + 1, i * 251, is_visible: i % 2 == 0),
+      across: i * 37 % 145,
+    }),
+    panels: List.filled_by(6, i => Panel {
+      name: "Skirt",
+      shape: Shape { length: 100 + 17 * i, width: 38 + 9 * i, hem: 10 },
+      quantity: 20,
+    }),
+  })
+
+  tab.press_in("Flaw 1", "right")
+  expect figures(tab)[0] == "120 of 120"
 }

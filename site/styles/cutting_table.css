@@ -14,7 +14,7 @@
 .cutting-table .badge { margin-inline-start: 0.6rem; font-family: var(--font-sans); vertical-align: middle; }
 
 /* The padding leaves room for the heads of pins along the top edge. */
-.table-top { overflow: auto hidden; padding-block: 2.1rem 0.8rem; }
+.worktop { overflow: auto hidden; padding-block: 2.1rem 0.8rem; }
 
 /* The bolt fills the table, unless that would leave it too thin to work on or too tall to see. */
 .unrolled { width: calc(var(--zoom) * clamp(var(--proportions) * 130px, 100%, var(--proportions) * 300px)); }

@@ -5,7 +5,10 @@
   --gold: #d2a94f;
 }
 
-html, body { background: light-dark(#f7f1e6, #161110); }
+@media screen {
+  :root { --background: light-dark(#faf5eb, #161110); }
+}
+
 h2, h3 { font-family: var(--font-heading); }
 
 main {

@@ -1,6 +1,5 @@
 /* A printout is just the sheet that's open. */
 @media print {
-  html, body { background: none; }
   main, .sheet { display: block; padding: 0; }
   main > :not(.sheet), .lead, .claim aside { display: none; }
   .paper { padding: 0; box-shadow: none; font-size: 11pt; }

@@ -9,8 +9,10 @@ import ./lanes { Lane, lanes_for }
 import ./layout { Layout }
 import ./panel { Piece, Shape }
 
-// The search looks at about this many lanes in all, so that a large job is still quick.
-const effort = 400_000
+// The search does about as much work as looking at this many lanes, which takes a tenth of a second
+// or two. Ranking a batch's moves costs about as much as `ranking_effort` lanes do.
+const effort = 2_000_000
+const ranking_effort = 30
 const max_drafts = 300
 
 // Pieces of one shape are interchangeable, so the search only counts them.
@@ -86,8 +88,8 @@ fn seams_of(batches: [Batch], cloth: Cloth) -> Set<Int> {
 
 fn Search.best_draft(self) -> Draft {
   left: List<Int> = @batches.map(batch => batch.pieces.size)
-  lanes_per_draft = left.sum() * @batches.sum(batch => batch.lanes.size)
-  breadth = (effort / max(lanes_per_draft, 1)).clamp(1, max_drafts)
+  effort_per_draft = left.sum() * @batches.sum(batch => batch.lanes.size + ranking_effort)
+  breadth = (effort / max(effort_per_draft, 1)).clamp(1, max_drafts)
 
   var best = Draft { left, floor: @cloth.along.first }, drafts: List<Draft> = [best]
   while not drafts.is_empty() {

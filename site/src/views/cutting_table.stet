@@ -15,9 +15,9 @@ pub view CuttingTable() {
 
   // Whatever is in the middle of the table stays there.
   fn zoom_to(next: Int) {
-    if page.rect("#table-top") is some(frame) and page.rect("#bolt") is some(bolt) {
+    if page.rect("#worktop") is some(frame) and page.rect("#bolt") is some(bolt) {
       middle = (frame.x + frame.width / 2.0 - bolt.x) * F64(next) / F64(@zoom)
-      Window.scroll("table-top", (middle - frame.width / 2.0).round().to_int() else 0, 0)
+      Window.scroll("worktop", (middle - frame.width / 2.0).round().to_int() else 0, 0)
     }
 
     @zoom = next
@@ -61,7 +61,7 @@ pub view CuttingTable() {
         </button>
       </div>
     </header>
-    <div id="table-top" class="table-top">
+    <div id="worktop" class="worktop">
       <div class="unrolled" style.--zoom={@zoom} style.--proportions={proportions(desk.cloth)}>
         <PinnedBolt pins_visible={@pins_visible}/>
         <Tape length={desk.cloth.length}/>
