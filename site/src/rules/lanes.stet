@@ -10,15 +10,19 @@ pub type Lane {
   blocked: List<(Int, Int)>,
 }
 
+pub fn Lane.new(across: Int, shape: Shape, flaws: [Flaw]) -> Lane {
+  blocked = flaws
+    .filter(flaw => flaw.across < across + shape.width and across < flaw.across + flaw.width)
+    .map(flaw => starts_ruled_out(flaw, shape))
+
+  Lane { across, blocked: blocked.sorted() }
+}
+
 // Returns a lane for each place across the cloth where the pattern lets this shape start.
 pub fn lanes_for(shape: Shape, cloth: Cloth, flaws: [Flaw]) -> List<Lane> {
   var lanes = List<Lane>(), across: Int = cloth.across.first
   while across + shape.width <= cloth.width {
-    blocked = flaws
-      .filter(flaw => flaw.across < across + shape.width and across < flaw.across + flaw.width)
-      .map(flaw => starts_ruled_out(flaw, shape))
-
-    lanes.push(Lane { across, blocked: blocked.sorted() })
+    lanes.push(Lane(across, shape, flaws))
     across += cloth.across.step
   }
 

@@ -68,3 +68,18 @@ test "the missing panels can be cut from the replacement" (places: List<Along>) 
   loss = loss_on(1000, places.map(along => snag(along)))
   expect loss.actual.new_cloth <= loss.to_replace() <= 1000
 }
+
+// Sliding the flawless plan along by a panel and a repeat would always clear a single snag. A fresh
+// search of this job misses that, and would claim over three metres.
+test "one snag costs no more than a panel, even in a job too large to search fully" {
+  bolt = Cloth { length: 15_000, width: 140, along: Repeat { step: 44 } }
+  chorus = [(176, 73, 14), (143, 42, 7), (110, 71, 12), (163, 40, 5), (130, 69, 10)].map(
+    ((length, width, quantity)) => Panel {
+      name: "Skirt",
+      shape: Shape { length, width, hem: 10 },
+      quantity,
+    }
+  )
+  flawless = Plan(lay_out(bolt, [], pieces_of(chorus)))
+  expect Loss(plan.compare(flawless, [snag(664)])).extra() <= 176 + 44
+}

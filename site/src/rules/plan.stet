@@ -3,6 +3,7 @@ import ./cloth { Cloth, Repeat }
 import ./flaw { Flaw }
 import ./layout { Layout }
 import ./search { lay_out }
+import ./slide { slide_past }
 
 // `top_up` has the pieces that are missing from the bolt, on sound cloth. Any that it leaves out
 // too are wider than the cloth.
@@ -38,10 +39,15 @@ pub fn compare(flawless: Plan, flaws: [Flaw]) -> Comparison {
 
   if flawless.with_flaws(flaws) is some(actual) { return Comparison { actual, flawless } }
 
-  // The search isn't exhaustive, so flaws can nudge it to a better plan. That plan would suit sound
-  // cloth too, and is then the fair one to compare with.
-  actual = Plan(lay_out(flawless.bolt.cloth, flaws, flawless.bolt.required))
-  if actual.cost() < flawless.cost() and actual.with_flaws([]) is some(better) {
+  // The search isn't exhaustive, and the mill shouldn't pay for its bad luck. So it has to beat the
+  // flawless layout with its pieces slid past the flaws.
+  searched = lay_out(flawless.bolt.cloth, flaws, flawless.bolt.required)
+  slid = slide_past(flaws, flawless.bolt)
+  actual = Plan(if cost(searched) < cost(slid) { searched } else { slid })
+
+  // With good luck it can even beat the flawless layout. Its plan would suit sound cloth too, and
+  // is then the fair one to compare with.
+  if cost(actual.bolt) < cost(flawless.bolt) and actual.with_flaws([]) is some(better) {
     return Comparison { actual, flawless: better }
   }
 
@@ -52,7 +58,7 @@ fn Plan.with_flaws(self, flaws: [Flaw]) -> Plan? {
   Plan { bolt: try @bolt.with_flaws(flaws), top_up: @top_up }
 }
 
-// Plans are ranked as the search ranks its drafts.
-fn Plan.cost(self) -> (Int, Int) {
-  (@bolt.missing.sum(piece => piece.shape.length * piece.shape.width), @bolt.used())
+// Layouts are ranked as the search ranks its drafts.
+fn cost(layout: Layout) -> (Int, Int) {
+  (layout.missing.sum(piece => piece.shape.length * piece.shape.width), layout.used())
 }
