@@ -70,3 +70,13 @@ test "a whole chorus fits on a long bolt with many flaws" {
   tab.press_in("Flaw 1", "right")
   expect figures(tab)[0] == "120 of 120"
 }
+
+test "every sheet fits a phone" {
+  tab = open_tab("/")
+  tab.resize(360, 740)
+  tab.click("Flaw 1")
+  for sheet in ["Cloth", "Flaws", "Panels", "Cutting list", "Claim"] {
+    tab.click(sheet)
+    expect not tab.overflows_horizontally(css("html"))
+  }
+}

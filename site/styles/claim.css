@@ -17,7 +17,7 @@
 
 .paper > *, .paper li, .paper dd { margin: 0; }
 .paper h2 { padding-bottom: 0.4rem; border-bottom: 2px solid var(--gold); font-size: 1.3em; }
-.paper ul { padding-inline-start: 1rem; list-style: none; }
+.paper ul { padding-inline-start: 1rem; list-style: none; text-indent: -1rem; }
 .paper .lines { white-space: pre-line; }
 
 .account { display: block; max-width: 32rem; break-inside: avoid; }

@@ -55,4 +55,18 @@
   cursor: nwse-resize;
 }
 
-@media (pointer: coarse) { .handle { width: 20px; height: 20px; } }
+.touch-hint { display: none; }
+
+@media (pointer: coarse) {
+  .handle { width: 20px; height: 20px; }
+  .mouse-hint { display: none; }
+  .touch-hint { display: inline; }
+}
+
+@media (width < 40rem) {
+  .cutting-table > header { column-gap: 0; }
+  .cutting-table hgroup { flex-basis: 12rem; }
+  .cutting-table .segmented { order: 1; }
+  .cutting-table .measure { flex: 1 1 40%; }
+  .cutting-table .shows { flex: 1 1 10rem; }
+}

@@ -33,11 +33,18 @@ main {
 .verdict {
   display: grid;
   grid-template-columns: repeat(3, 1fr);
-  gap: clamp(0.5rem, 2vw, 2rem);
+  gap: 0 clamp(0.5rem, 2vw, 2rem);
   margin: 0;
 }
 
-.verdict > div { padding-inline-start: clamp(0.5rem, 1.2vw, 1rem); border-inline-start: 2px solid var(--gold); }
+.verdict > div {
+  display: grid;
+  grid-row: span 3;
+  grid-template-rows: subgrid;
+  padding-inline-start: clamp(0.5rem, 1.2vw, 1rem);
+  border-inline-start: 2px solid var(--gold);
+}
+
 .verdict dt, .verdict dd { margin: 0; color: var(--muted-foreground); font-size: 0.85rem; }
 .verdict dt { color: var(--foreground); font-weight: 600; }
 
@@ -48,3 +55,8 @@ main {
 }
 
 .verdict .short dd { color: var(--primary-text); }
+
+@media (width < 40rem) {
+  .toolbar { flex: 1; gap: 0; justify-content: space-between; }
+  .toolbar svg { display: none; }
+}

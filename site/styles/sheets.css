@@ -2,7 +2,8 @@
 .sheet { display: grid; grid-template-columns: minmax(0, 1fr); gap: 1rem; align-content: start; }
 .lead { display: flex; flex-wrap: wrap; gap: 0.5rem; align-items: center; }
 .lead p { flex: 1 1 20rem; margin: 0; color: var(--muted-foreground); }
-.listing { max-height: 80vh; }
+
+@media screen and (width >= 48rem) { .listing { max-height: 80vh; } }
 
 .measure input { width: 100%; min-width: 0; }
 .measure small { display: block; margin-top: 0.4rem; color: var(--muted-foreground); }

@@ -14,7 +14,7 @@ Row is fields.Fields
 pub view CuttingList() {
   live columns = [
     column("piece.line", "Mark", width: 80),
-    column("name", "Panel"),
+    column("name", "Panel", cell_class: "card-top"),
     column("area.along", "From the cut end"),
     column("area.across", "From the top edge"),
     column("piece.shape.length", "Size"),

@@ -31,7 +31,11 @@ pub view CuttingTable() {
           if desk.is_example { <span class="badge">"Example"</span> }
         </h2>
         <p>
-          "{metres(desk.cloth.length)} × {desk.cloth.width} cm. Click the cloth to pin a snag, or drag along a streak."
+          "{metres(desk.cloth.length)} × {desk.cloth.width} cm. "
+          <span class="mouse-hint">"Click the cloth to pin a snag, or drag along a streak."</span>
+          <span class="touch-hint">
+            "Tap the cloth to pin a flaw, and pull its corner to size it."
+          </span>
         </p>
       </hgroup>
       <div class="segmented" role="group" aria-label="Next pin">

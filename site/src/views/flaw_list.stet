@@ -17,7 +17,7 @@ pub view FlawList() {
   live rows = desk.flaws.map(flaw => Row { flaw, fate: fate_of(flaw, desk.layout) })
   live columns = [
     column("flaw.number", "Pin", width: 72),
-    column("flaw.kind", "Flaw"),
+    column("flaw.kind", "Flaw", cell_class: "card-top"),
     column("flaw.is_visible", "From the audience"),
     column("fate", "When you cut"),
     column("flaw.along", "From the cut end"),
