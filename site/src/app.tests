@@ -69,6 +69,9 @@ test "a whole chorus fits on a long bolt with many flaws" {
 
   tab.press_in("Flaw 1", "right")
   expect figures(tab)[0] == "120 of 120"
+  tab.click("Cutting list")
+  tab.set_printing(true)
+  expect tab.count(css("#cuts .mark")) == 120
 }
 
 test "every sheet fits a phone" {
@@ -79,4 +82,11 @@ test "every sheet fits a phone" {
     tab.click(sheet)
     expect not tab.overflows_horizontally(css("html"))
   }
+}
+
+test "random use never breaks the page" {
+  set_time_limit(5m)
+  tab = open_tab("/")
+  tab.click(each("Cloth", "Panels", "Claim"))
+  tab.run_random_steps(60)
 }

@@ -19,6 +19,9 @@ pub view SelectedFlaw(flaw: Flaw) {
     <FlawFields flaw={flaw} on.update={desk.pin(value)}/>
     <button on.click={desk.unpin(flaw.number)}><Icon name={icons.trash}/>"Unpin"</button>
     <button class="ghost" on.click={desk.select(none)}>"Done"</button>
+    if desk.cloth.part_of(flaw.area()) is none {
+      <p class="alert warning" role="alert">"This flaw is off the cloth, so it's being ignored."</p>
+    }
   </div>
 }
 

@@ -59,3 +59,11 @@ test "a measure that's being typed goes to its own flaw when another pin is pres
   expect measured(tab, "#bolt", ".flaw") == [[200, 40, 10, 5], [500, 40, 10, 5]]
   expect tab.value("Along m") == "5.00"
 }
+
+test "a slip that puts a flaw off the cloth is pointed out" {
+  tab = open_with(Job { ..cloaks, flaws: [snag(1, 110)] })
+  tab.click("Flaw 1")
+  tab.type("Along m", "11")
+  tab.press("enter")
+  expect tab.is_visible("This flaw is off the cloth, so it's being ignored.")
+}

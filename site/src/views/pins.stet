@@ -21,7 +21,11 @@ pub view PinnedBolt(pins_visible: Bool) {
 
   fn begin(event: PointerEvent) {
     (grip, flaw) = @gripped.take() else (Grip.mark, desk.job.new_flaw(pins_visible))
-    if event.button != 0 or @press is not none { return }
+
+    // On a Mac, Control and a click opens a menu. A second finger leaves the first one's drag
+    // alone.
+    if event.button != 0 or event.ctrl { return }
+    if @press is some(press) and press.pointer != event.id { return }
     gesture = Gesture { grip, flaw, from: point_of(event) }
     @press = Press { pointer: event.id, x: event.x, y: event.y, gesture }
   }

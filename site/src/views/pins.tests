@@ -118,3 +118,11 @@ test "zooming keeps the middle in view, and pins still land under the pointer" {
   tab.pointer_up()
   expect flaws_drawn(tab) == [[519, 29, 3, 3]]
 }
+
+test "a double click pins one flaw, and a right click none" {
+  tab = open_with(cloaks)
+  tab.right_click(css("#bolt"))
+  expect flaws_drawn(tab).is_empty()
+  tab.double_click(css("#bolt"))
+  expect flaws_drawn(tab).size == 1
+}
