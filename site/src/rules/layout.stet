@@ -90,7 +90,16 @@ pub fn Layout.place(edit self, piece: Piece, along: Int, across: Int) -> Bool {
 }
 
 // How far along the cloth the last piece ends.
-pub fn Layout.used(self) -> Int { @cuts.map(cut => cut.area.end()).max() else 0 }
+pub fn Layout.used(self) -> Int {
+  claim every cut in @cuts { cut.area.end() <= result }
+  claim if @cuts.is_empty() {
+    result == 0
+  } else {
+    any cut in @cuts { cut.area.end() == result }
+  }
+
+  @cuts.map(cut => cut.area.end()).max() else 0
+}
 
 // Returns the same cuts on cloth that has these flaws instead, or none if they spoil any.
 pub fn Layout.with_flaws(self, flaws: [Flaw]) -> Layout? {

@@ -1,7 +1,8 @@
 // How much cloth the flaws consumed, and how much to ask the mill for. Lengths are in centimetres.
 import ./cloth { Cloth }
+import ./flaw { Flaw }
 import ./layout { Layout }
-import ./plan { Comparison, Plan }
+import ./plan { Comparison, Plan, compare }
 
 // The cloth that a plan takes. `spoiled` is the stretch from the last panel to the last flaw.
 pub data Usage { cut: Size, spoiled: Size = 0, new_cloth: Size }
@@ -54,4 +55,10 @@ pub fn Loss.to_replace(self) -> Int {
 // The new cloth that the replacement wouldn't cover, because the bolt was too short to begin with.
 pub fn Loss.to_buy(self) -> Int {
   if @flawless.new_cloth == 0 { 0 } else { max(@actual.new_cloth - @to_replace(), 0) }
+}
+
+// The mill is never asked to pay for flaws that miss every panel of the flawless plan.
+pub proof fn harmless_flaws_cost_nothing(flawless: Plan, flaws: [Flaw]) {
+  require flawless.bolt.cuts.all(cut => flaws.all(flaw => not flaw.area().overlaps(cut.area)))
+  claim Loss(compare(flawless, flaws)).to_replace() == 0
 }
