@@ -19,7 +19,7 @@ test "the verdict gives the missing panel, the extra cloth and the request" {
     "2 of 3",
     "Missing: A3",
     "1.40 m",
-    "10.30 m needed, against 8.90 m",
+    "10.30 m needed, against 8.90 m if flawless",
     "3.00 m",
     "Worth EUR 241.50",
   ]

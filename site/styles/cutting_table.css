@@ -13,11 +13,23 @@
 .cutting-table h2 { color: #f3dfae; font-size: 1.35rem; font-weight: 500; }
 .cutting-table .badge { margin-inline-start: 0.6rem; font-family: var(--font-sans); vertical-align: middle; }
 
-/* The padding leaves room for the heads of pins along the top edge. */
-.worktop { overflow: auto hidden; padding-block: 2.1rem 0.8rem; }
+/* The height doesn't follow the bolt's, so the tabs below stay under the pointer when a new size is
+   entered. The padding leaves room for the heads of pins along the top edge. */
+.worktop {
+  --depth: clamp(130px, 14vw, 205px);
+  display: flex;
+  align-items: center;
+  overflow: auto hidden;
+  height: calc(var(--zoom) * var(--depth) + 5.2rem);
+  padding-top: 2rem;
+}
 
 /* The bolt fills the table, unless that would leave it too thin to work on or too tall to see. */
-.unrolled { width: calc(var(--zoom) * clamp(var(--proportions) * 130px, 100%, var(--proportions) * 300px)); }
+.unrolled {
+  flex: none;
+  width: calc(var(--zoom) * clamp(var(--proportions) * 130px, 100%, var(--proportions) * var(--depth)));
+}
+
 .unrolled .drawing { box-shadow: 0 -2px var(--gold), 0 2px var(--gold), 0 6px 14px #000a; }
 
 .tape {

@@ -39,3 +39,11 @@ test "a slip in the length doesn't lose the flaws beyond it" {
   enter(tab, [("Length delivered m", "10")])
   expect measured(tab, "#bolt", ".flaw") == [[950, 40, 10, 5]]
 }
+
+test "a tab can be clicked straight after typing a new length" {
+  tab = open_with(cloaks)
+  tab.click("Cloth")
+  tab.type("Length delivered m", "4")
+  tab.click("Panels")
+  expect tab.is_visible("2 missing")
+}

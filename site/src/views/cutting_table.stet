@@ -65,8 +65,8 @@ pub view CuttingTable() {
         </button>
       </div>
     </header>
-    <div id="worktop" class="worktop">
-      <div class="unrolled" style.--zoom={@zoom} style.--proportions={proportions(desk.cloth)}>
+    <div id="worktop" class="worktop" style.--zoom={@zoom}>
+      <div class="unrolled" style.--proportions={proportions(desk.cloth)}>
         <PinnedBolt pins_visible={@pins_visible}/>
         <Tape length={desk.cloth.length}/>
       </div>

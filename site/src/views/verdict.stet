@@ -14,7 +14,9 @@ pub view Verdict() {
     <div>
       <dt>"Consumed by flaws"</dt>
       <dd class="figure">{metres(loss.extra())}</dd>
-      <dd>"{metres(loss.actual.total())} needed, against {metres(loss.flawless.total())}"</dd>
+      <dd>
+        "{metres(loss.actual.total())} needed, against {metres(loss.flawless.total())} if flawless"
+      </dd>
     </div>
     <div>
       <dt>"Ask the mill for"</dt>
