@@ -72,6 +72,7 @@ test "the order's details go into the letter" {
 test "flaws that cost nothing are reported, and not claimed for" {
   tab = open_claim(Job { ..cloaks, flaws: [snag(1, 950)] })
   expect tab.is_visible("Inspection report: Gold damask, PO 7")
+  expect tab.has_text(css(".paper"), "found 1 flaw, of which 1 would show from the audience.")
   expect request(tab) == "We have lost no cloth to flaws, and ask for no replacement."
 }
 

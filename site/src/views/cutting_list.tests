@@ -42,3 +42,12 @@ test "a printout has the list without the controls" {
   expect tab.is_visible(css("#cuts")) and tab.is_visible(css(".plan"))
   expect not tab.is_visible(css("#bolt")) and not tab.is_visible("Print the cutting list")
 }
+
+test "a piece that's away from the top edge gives both its sides" {
+  var job = cloaks
+  job.cloth.across.first = 15
+  tab = open_with(job)
+  tab.click("Cutting list")
+  expect rows_of(tab, "#cuts")[0]
+    == "A1 | Cloak | 0.00 m to 2.90 m | 15 to 95 cm | 290 × 80 cm | Clear"
+}

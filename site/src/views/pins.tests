@@ -126,3 +126,13 @@ test "a double click pins one flaw, and a right click none" {
   tab.double_click(css("#bolt"))
   expect flaws_drawn(tab).size == 1
 }
+
+test "a press on the cloth keeps a half-entered measure, and still pins its own flaw" {
+  tab = open_with(snagged)
+  tab.click("Flaw 1")
+  tab.type("Length cm", "25")
+  point(tab, 600.0, 30.0)
+  tab.pointer_down()
+  tab.pointer_up()
+  expect flaws_drawn(tab) == [[110, 40, 25, 5], [599, 29, 3, 3]]
+}
