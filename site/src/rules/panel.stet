@@ -27,11 +27,6 @@ pub fn pieces_of(panels: [Panel]) -> List<Piece> {
 
   var pieces = List<Piece>()
   for line, panel in panels {
-    invariant every piece: Piece {
-      pieces.count(other => other == piece)
-        == if is_required(piece, panels) and piece.line < line { 1 } else { 0 }
-    }
-
     for done in 0..panel.quantity {
       invariant every piece: Piece {
         is_done = piece.line < line or (piece.line == line and piece.number <= done)
