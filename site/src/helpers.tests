@@ -29,6 +29,17 @@ pub fn snag(number: Size, along: cloth.Distance, is_visible: Bool = true) -> Fla
   Flaw { number, is_visible, along, across: 40, length: 10, width: 5 }
 }
 
+// These cloaks lie as the others do, but have a short hem, and no repeat across to match.
+pub const wide_cloaks = Job {
+  order: Order { price: 185.00 },
+  cloth: Cloth { length: 1000, width: 140, along: Repeat { step: 50 } },
+  panels: [Panel { name: "Cloak", shape: Shape { length: 290, width: 136, hem: 10 }, quantity: 3 }],
+}
+
+pub fn speck(number: Size, along: cloth.Distance, is_visible: Bool = true) -> Flaw {
+  Flaw { ..snag(number, along, is_visible), length: 2, width: 2 }
+}
+
 pub fn open_with(job: Job) -> BrowserTab {
   tab = open_blank_tab()
   tab.store(:local, "job", json.encode(job))

@@ -1,5 +1,7 @@
 import test_tabs { BrowserTab, css }
-import ../helpers { cloaks, enter, measured, open_with, snag }
+import ../helpers { cloaks, enter, figures, measured, open_with, snag, speck, wide_cloaks }
+import ../rules/example { example_job }
+import ../rules/flaw { Flaw }
 import ../rules/job { Job }
 
 with test_tabs
@@ -96,4 +98,40 @@ test "a ruined bolt is claimed whole" {
 test "there's no letter until there are panels" {
   tab = open_claim(Job { ..snagged, panels: [] })
   expect tab.count(css(".paper")) == 0 and tab.has_text(css(".empty"), "List the panels first.")
+}
+
+// The letter's line for the flawed cloth past the last panel, the cloth consumed and the request.
+fn charges(job: Job) -> List<Text> {
+  tab = open_claim(job)
+  line = tab.texts(css(".account dt")).find("Flawed cloth past the last panel")
+  stretch: Text = line.map(at => tab.texts(css(".account dd"))[at]) else "no line"
+  [stretch, figures(tab)[1], figures(tab)[2]]
+}
+
+fn charges_for(flaws: [Flaw]) -> List<Text> { charges(Job { ..wide_cloaks, flaws }) }
+
+test "a speck where no panel could be cut adds nothing to the claim" {
+  flaws = [speck(1, 110), speck(2, 980, is_visible: each(false, true))]
+  expect charges_for(flaws) == ["no line", "1.40 m", "3.00 m"]
+  expect request(open_claim(Job { ..wide_cloaks, flaws }))
+    .starts_with("Please replace 3.00 m, worth EUR 555.00.")
+}
+
+test "a flaw beyond the last free place isn't charged for" {
+  expect charges_for([speck(1, 848), speck(2, 995)]) == ["2.60 m", "2.50 m", "3.00 m"]
+}
+
+test "a minor flaw is only charged for if it's above a free place's hem" {
+  expect charges_for([speck(1, 848), speck(2, 980, is_visible: false)])
+    == ["2.60 m", "2.50 m", "3.00 m"]
+  expect charges_for([speck(1, 848), speck(2, 979, is_visible: false)])
+    == ["3.91 m", "3.81 m", "4.00 m"]
+}
+
+test "a streak down the whole bolt is charged from end to end" {
+  expect charges_for([Flaw { ..speck(1, 0), length: 1000 }]) == ["10.00 m", "10.00 m", "10.00 m"]
+}
+
+test "the example's stain spoils a place for a skirt, though no skirt is missing" {
+  expect charges(example_job) == ["0.62 m", "2.55 m", "2.56 m"]
 }
