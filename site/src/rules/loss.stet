@@ -1,10 +1,10 @@
 // How much cloth the flaws consumed, and how much to ask the mill for. Lengths are in centimetres.
 import ./cloth { Cloth }
 import ./flaw { Flaw }
-import ./layout { Layout }
 import ./plan { Comparison, Plan, compare }
+import ./tail { spoiled_tail }
 
-// The cloth that a plan takes. `spoiled` is the stretch from the last panel to the last flaw.
+// The cloth that a plan takes. `spoiled` is the flawed cloth past the last panel.
 pub data Usage { cut: Size, spoiled: Size = 0, new_cloth: Size }
 
 pub fn Usage.total(self) -> Int { @cut + @spoiled + @new_cloth }
@@ -12,6 +12,9 @@ pub fn Usage.total(self) -> Int { @cut + @spoiled + @new_cloth }
 pub data Loss { cloth: Cloth, actual: Usage, flawless: Usage }
 
 pub fn Loss.new(plans: Comparison) -> Loss {
+  claim result.actual.spoiled
+    == if result.shortfall() > 0 { spoiled_tail(plans.actual.bolt) } else { 0 }
+
   var actual = usage(plans.actual)
   flawless = usage(plans.flawless)
 
@@ -22,12 +25,6 @@ pub fn Loss.new(plans: Comparison) -> Loss {
 
 fn usage(plan: Plan) -> Usage {
   Usage { cut: plan.bolt.used(), new_cloth: plan.top_up.used() }
-}
-
-fn spoiled_tail(bolt: Layout) -> Int {
-  on_cloth = bolt.flaws.filter_map(flaw => bolt.cloth.part_of(flaw.area()))
-  last_end = on_cloth.map(area => area.end()).max() else 0
-  max(last_end - bolt.used(), 0)
 }
 
 // The extra cloth that the flaws consumed.
@@ -61,4 +58,12 @@ pub fn Loss.to_buy(self) -> Int {
 pub proof fn harmless_flaws_cost_nothing(flawless: Plan, flaws: [Flaw]) {
   require flawless.bolt.cuts.all(cut => flaws.all(flaw => not flaw.area().overlaps(cut.area)))
   claim Loss(compare(flawless, flaws)).to_replace() == 0
+}
+
+// However little of the tail is charged for, the buyer gets the new cloth that the flaws make
+// necessary, or else the whole bolt again.
+pub proof fn the_request_covers_the_new_cloth(plans: Comparison) {
+  spec request = Loss(plans).to_replace()
+  claim request >= plans.actual.top_up.used() - plans.flawless.top_up.used()
+    or request == plans.actual.bolt.cloth.length
 }
