@@ -43,6 +43,12 @@ These hold for the request to the mill ([loss.stet](site/src/rules/loss.stet)).
 - It's never more than the bolt's length.
 - Short of that limit, it covers the loss that was worked out, in whole repeats, with less than one
   repeat over. Adding up that loss from the layouts is only tested.
+- Short of that limit, it covers the new cloth that the plan needs beyond the flawless plan's.
+
+This holds for the flawed cloth past the last panel ([tail.stet](site/src/rules/tail.stet)).
+
+- It ends with the farthest flaw that spoils a free place, or with the bolt. A flaw that spoils none
+  never lengthens it.
 
 ### Only tested
 
@@ -60,7 +66,16 @@ These hold for the request to the mill ([loss.stet](site/src/rules/loss.stet)).
   end, and is part of its length. Panels may lie side by side.
 - If not all of them fit, the page places as much area as it can. The rest are laid out on new cloth.
 - The **extra cloth consumed** is what the panels need with the flaws, less what they'd need without.
-  Flaws past the last panel count only if the flaws have made more new cloth necessary.
+- That includes the **flawed cloth past the last panel**, but only if the flaws have made more new
+  cloth necessary. It runs from the end of the last panel to the farthest end of a flaw that spoils a
+  free place, and stops at the end of the bolt. If no such flaw reaches past the last panel, the
+  letter leaves the line out.
+  - A **free place** is anywhere that a panel of any size on the list could lie if there were no
+    flaws: wholly on the bolt, starting on the pattern, and overlapping no placed panel.
+  - A visible flaw spoils it if any of the flaw is inside. A minor one spoils it only if some of the
+    flaw is inside and above the hem allowance.
+  - This judges the panels as they lie, and tries no other arrangement. So a flaw that would only be
+    in the way if they were moved isn't charged for.
 - The **request** is that extra, or the new cloth that the flaws make necessary if that's more, since
   a panel has to be cut whole. It's rounded up to whole repeats.
 - The mill isn't asked to make up for a bolt that was ordered too short or too narrow.

@@ -21,6 +21,7 @@ pub fn Repeat.has_start_at(self, position: Int) -> Bool {
 pub fn Repeat.next_start(self, position: Int) -> Int {
   claim result >= position and @has_start_at(result)
   claim result == @first or result - @step < position
+  claim every skipped in position..result { not @has_start_at(skipped) }
 
   @first + max(position - @first, 0).ceil_div(@step) * @step
 }

@@ -29,7 +29,8 @@ pub fn lanes_for(shape: Shape, cloth: Cloth, flaws: [Flaw]) -> List<Lane> {
   lanes
 }
 
-fn starts_ruled_out(flaw: Flaw, shape: Shape) -> (Int, Int) {
+// The first and last starts at which a flaw that's in its lane would spoil this shape.
+pub fn starts_ruled_out(flaw: Flaw, shape: Shape) -> (Int, Int) {
   must_be_clear = if flaw.is_visible { shape.length } else { shape.length - shape.hem }
   (flaw.along - must_be_clear + 1, flaw.along + flaw.length - 1)
 }

@@ -1,5 +1,8 @@
 // The flawed cloth past the last panel, which only a flaw that spoils a free place adds to.
+import ./area { Area }
+import ./cloth { Repeat }
 import ./flaw { Flaw }
+import ./lanes { starts_ruled_out }
 import ./layout { Layout }
 import ./panel { Shape }
 
@@ -43,7 +46,61 @@ pub fn spoiled_tail(bolt: Layout) -> Int {
     }
   }
 
-  on_cloth = bolt.flaws.filter_map(flaw => bolt.cloth.part_of(flaw.area()))
-  last_end = on_cloth.map(area => area.end()).max() else 0
-  max(last_end - bolt.used(), 0)
+  used = bolt.used()
+  shapes = Set.of(bolt.required.map(piece => piece.shape))
+  var end = used
+  for flaw in bolt.flaws {
+    reach = min(flaw.area().end(), bolt.cloth.length)
+    if reach > end and shapes.any(shape => spoils_a_place_for(shape, flaw, bolt)) { end = reach }
+  }
+
+  end - used
+}
+
+fn spoils_a_place_for(shape: Shape, flaw: Flaw, bolt: Layout) -> Bool {
+  claim result == any across in 0..bolt.cloth.width {
+    any along in 0..bolt.cloth.length {
+      is_free_place(bolt, shape, along, across) and spoils_place(flaw, shape, along, across)
+    }
+  }
+
+  cloth = bolt.cloth
+  (first, last) = starts_ruled_out(flaw, shape)
+  taken =
+    bolt.cuts.map(cut => cut.area).filter(area => area.end() > first).sorted_by(area => area.along)
+  for across in 0..cloth.width {
+    is_lane = cloth.across.has_start_at(across) and across + shape.width <= cloth.width
+    meets_flaw = flaw.across < across + shape.width and across < flaw.across + flaw.width
+    if not (is_lane and meets_flaw) { continue }
+    start = first_free_start(shape, first, across, cloth.along, taken)
+    if start <= last and start + shape.length <= cloth.length {
+      prove is_free_place(bolt, shape, start, across)
+      prove spoils_place(flaw, shape, start, across)
+      return true
+    }
+  }
+
+  false
+}
+
+// Slides a shape down its lane, a repeat at a time, until it's clear of the cloth that's taken.
+fn first_free_start(shape: Shape, from: Int, across: Int, repeat: Repeat, taken: [Area]) -> Int {
+  proved require every later in 0..taken.size {
+    every earlier in 0..later { taken[earlier].along <= taken[later].along }
+  }
+
+  claim result >= from and repeat.has_start_at(result)
+  claim every area in taken { not area.overlaps(shape.at(result, across)) }
+  claim every along in from..result {
+    if repeat.has_start_at(along) {
+      any area in taken { area.overlaps(shape.at(along, across)) }
+    }
+  }
+
+  var start = repeat.next_start(from)
+  for area in taken {
+    if area.overlaps(shape.at(start, across)) { start = repeat.next_start(area.end()) }
+  }
+
+  start
 }

@@ -87,7 +87,7 @@ test "the buyer pays for the part that she under-ordered" {
 test "a ruined bolt is claimed whole" {
   tab = open_claim(Job {
     ..cloaks,
-    flaws: [snag(1, 250), snag(2, 500), snag(3, 750), snag(4, 990)],
+    flaws: [snag(1, 250), snag(2, 500), snag(3, 750), Flaw { ..snag(4, 989), length: 11 }],
   })
 
   expect tab.texts(css(".account dd")) == ["10.00 m", "8.90 m", "18.90 m", "8.90 m", "10.00 m"]
@@ -119,6 +119,11 @@ test "a speck where no panel could be cut adds nothing to the claim" {
 
 test "a flaw beyond the last free place isn't charged for" {
   expect charges_for([speck(1, 848), speck(2, 995)]) == ["2.60 m", "2.50 m", "3.00 m"]
+}
+
+test "a flaw that only touches the end of the last free place isn't charged for" {
+  flaws = [snag(1, 250), snag(2, 500), snag(3, 750), snag(4, 990)]
+  expect charges(Job { ..cloaks, flaws }) == ["7.60 m", "7.60 m", "9.00 m"]
 }
 
 test "a minor flaw is only charged for if it's above a free place's hem" {
