@@ -1,7 +1,14 @@
+import random
 import test_tabs { BoundingBox, BrowserTab, css }
 import ../helpers { figures, open_with, speck, wide_cloaks }
+import ../rules/area { Area }
+import ../rules/cloth { Cloth, Repeat }
+import ../rules/flaw { Flaw }
 import ../rules/job { Job }
-import ../rules/panel { Panel }
+import ../rules/layout { Layout }
+import ../rules/panel { Panel, Shape, pieces_of }
+import ../rules/plan { compare }
+import ../rules/search { lay_out }
 
 with test_tabs
 
@@ -47,4 +54,123 @@ test "all the marks on a long bolt can be read, on the screen and in print" {
   tab.resize(700, 1000)
   tab.set_printing(true)
   expect readable_marks(tab, figure) == marks
+}
+
+// Bolts are short or long, and some need new cloth. Flaws may be streaks, crowd together, lie along
+// the top edge or run off the cloth.
+fn drawn_job(seed: Int) -> Job {
+  var rng = random.new(u64(seed))
+  length = 200 + rng.below([1000, 4000, 8000][seed % 3])
+  width = [90, 140, 150, 400][rng.below(4)]
+  crowd = [0, rng.below(length), length - 20][rng.below(3)]
+  Job {
+    cloth: Cloth {
+      length,
+      width,
+      along: Repeat { step: 1 + rng.below(60) },
+      across: Repeat { step: 10 },
+    },
+    flaws: List.filled_by([3, 12, 40][rng.below(3)], i => Flaw {
+      number: i + 1,
+      is_visible: rng.below(2) == 0,
+      along: if i < 8 { rng.below(length) } else { crowd + rng.below(20) },
+      across: rng.below(2) * rng.below(width),
+      length: 1 + rng.below(if i == 0 { 3000 } else { 10 }),
+      width: 1 + rng.below(10),
+    }),
+    panels: List.filled_by(1 + rng.below(3), _ => Panel {
+      name: "Skirt",
+      shape: Shape { length: 50 + rng.below(250), width: 15 + rng.below(75), hem: rng.below(30) },
+      quantity: 1 + rng.below(2 + length / 300),
+    }),
+  }
+}
+
+// Joins the drawings of one cloth end to end, and expects them to show just what the layout has.
+// `scale` is in pixels to the centimetre.
+fn expect_true_to(layout: Layout, length: Int, tab: BrowserTab, drawings: Str, scale: F64) {
+  cuts = layout.cuts
+  hems = cuts.map(cut => Area { ..cut.area, along: cut.body().end(), length: cut.piece.shape.hem })
+  parts = [
+    (boxes(tab, "{drawings} .tissue"), cuts.map(cut => cut.area)),
+    (boxes(tab, "{drawings} .hem").filter(box => box.width > 0.0), hems),
+    (boxes(tab, "{drawings} .flaw"), layout.flaws.map(flaw => flaw.area())),
+  ]
+  (marks, mark_boxes) = (tab.texts(css("{drawings} b")), boxes(tab, "{drawings} b"))
+
+  var from = 0
+  for frame in boxes(tab, drawings) {
+    shown = area_of(frame, frame, from, scale)
+    expect shown.width == layout.cloth.width
+    for (drawn, areas) in parts {
+      here = drawn.filter(box => is_inside(box, frame)).map(box => area_of(box, frame, from, scale))
+      wanted = areas
+        .filter(area => area.overlaps(shown))
+        .map(
+          area => (
+            max(area.along, from),
+            min(area.end(), shown.end()),
+            area.across,
+            min(area.far_side(), shown.width),
+          )
+        )
+      expect here.map(it => (it.along, it.end(), it.across, it.far_side())).sorted()
+        == wanted.sorted()
+    }
+
+    for i, box in mark_boxes {
+      if not box.overlaps(frame) { continue }
+      middle = BoundingBox {
+        x: box.x + box.width / 2.0,
+        y: box.y + box.height / 2.0,
+        width: scale,
+        height: scale,
+      }
+
+      under = cuts.first_where(cut => cut.area.overlaps(area_of(middle, frame, from, scale)))
+      expect under?.piece.mark() == marks[i]
+    }
+
+    from = shown.end()
+  }
+
+  expect from == length
+}
+
+fn area_of(box: BoundingBox, frame: BoundingBox, from: Int, scale: F64) -> Area {
+  pixels = [box.x - frame.x, box.y - frame.y, box.width, box.height]
+  cm = pixels.map(it => (it / scale).round().to_int() else panic("no scale"))
+  Area { along: from + cm[0], across: cm[1], length: cm[2], width: cm[3] }
+}
+
+test "any plan is drawn true and to one scale, with its marks readable and nothing under a pin" {
+  set_time_limit(5m)
+  seed = each(0..16)
+  job = drawn_job(seed)
+  plans = compare(Plan(lay_out(job.cloth, [], pieces_of(job.panels))), job.flaws)
+  tab = open_with(job)
+
+  // The letter is at its narrowest in a window of about 1,000 pixels, and A4 has room for 700.
+  (sheet, window) =
+    [("Claim", 1000), ("Claim", 700), ("Cutting list", 1280), ("Cutting list", 700)][seed % 4]
+  tab.click(sheet)
+  tab.resize(window, 900)
+  tab.set_printing(window == 700)
+
+  scale = boxes(tab, "#plan-1 .delivered").sum(box => box.width) / F64(job.cloth.length)
+  for i, plan in [plans.actual, plans.flawless][..if sheet == "Claim" { 2 } else { 1 }] {
+    figure = "#plan-{i + 1}"
+    expect_true_to(plan.bolt, job.cloth.length, tab, "{figure} .delivered", scale)
+    expect_true_to(plan.top_up, plan.top_up.used(), tab, "{figure} .top-up", scale)
+    expect readable_marks(tab, figure)
+      == Set.of((plan.bolt.cuts + plan.top_up.cuts).map(cut => cut.piece.mark()))
+  }
+
+  pins = boxes(tab, ".plan .pin")
+  others = boxes(tab, ".plan :is(figcaption, p, .tissue, .flaw)")
+  for i, pin in pins {
+    expect not (others + pins[..i]).any(other => other.overlaps(pin))
+  }
+
+  expect not tab.overflows_horizontally(css("html"))
 }
