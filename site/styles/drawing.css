@@ -63,19 +63,42 @@
   .tissue { transition: left 0.35s ease, top 0.35s ease; }
 }
 
-.plan { margin: 0; break-inside: avoid; }
-.plan figcaption { margin: 0 0 0.9rem; color: inherit; }
+/* On a wide screen, a figure stops growing once its marks have room and its cloth is 150px high. */
+.plan { max-width: max(40rem, 150px * var(--row-length) / var(--width)); margin: 0; }
+.plan figcaption { margin: 0; color: inherit; break-after: avoid; }
 
-/* The gap is set aside even when there's no new cloth, so that figures keep the same scale. */
-.lengths { display: flex; gap: 0.75rem; max-width: calc(var(--proportions) * 150px); }
-.lengths > div { flex: none; width: calc((100% - 0.75rem) * var(--share) / 100); }
-.lengths .pin { width: 1.05rem; height: 1.05rem; font-size: 0.6rem; }
+/* The gap is set aside even when there's no new cloth, so that all rows keep the same scale. */
+.plan-row {
+  --cm: calc((100cqw - 0.75rem) / var(--row-length));
+  container-type: inline-size;
+  display: grid;
+  grid-template-columns: auto 1fr;
+  column-gap: 0.75rem;
+  padding-top: 0.6rem;
+  break-inside: avoid;
+}
+
+.plan-row > div { width: calc(var(--length) * var(--cm)); }
+.plan .reach { grid-column: 1 / -1; margin: 0 0 0.2rem; font: 600 0.75rem var(--font-sans); }
+.plan .drawing { width: 100%; height: calc(var(--width) * var(--cm)); }
+.plan .pin { width: 1.05rem; height: 1.05rem; font-size: 0.6rem; }
+
+/* A mark may use the whole piece, hem and all. A sliver at a break leaves it to the other row. */
+.plan .hem { position: absolute; inset: 0 0 0 auto; }
+.plan .tissue b { display: block; font-size: min(1.15rem, 75cqh, 135cqw / var(--letters)); white-space: nowrap; }
+@container (height < 9px) or (width < 16px) { .plan .tissue b { display: none; } }
 
 .extent {
   margin: 0.35rem 0 0;
   padding-top: 0.15rem;
+  min-height: 6px;
   border-top: 1px solid;
-  background: linear-gradient(currentColor 0 0) 0 0 / 1px 5px no-repeat, linear-gradient(currentColor 0 0) 100% 0 / 1px 5px no-repeat;
+  background:
+    linear-gradient(currentColor 0 0) 0 0 / 1px var(--start-tick, 5px) no-repeat,
+    linear-gradient(currentColor 0 0) 100% 0 / 1px var(--end-tick, 5px) no-repeat;
   font: 0.75rem var(--font-sans);
   text-align: center;
 }
+
+.extent.carried-on { --start-tick: 0; white-space: nowrap; }
+.extent.runs-on { --end-tick: 0; }

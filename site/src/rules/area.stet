@@ -13,6 +13,26 @@ pub fn Area.overlaps(self, other: Area) -> Bool {
     and max(@across, other.across) < min(@far_side(), other.far_side())
 }
 
+// The part of this area that's inside the frame, or none if they don't overlap.
+pub fn Area.within(self, frame: Area) -> Area? {
+  claim (result is none) == not @overlaps(frame)
+  claim every along: Int {
+    every across: Int {
+      (result is some(part) and covers(part, along, across))
+        == (covers(self, along, across) and covers(frame, along, across))
+    }
+  }
+
+  if not @overlaps(frame) { return none }
+  (along, across) = (max(@along, frame.along), max(@across, frame.across))
+  Area {
+    along,
+    across,
+    length: min(@end(), frame.end()) - along,
+    width: min(@far_side(), frame.far_side()) - across,
+  }
+}
+
 spec fn covers(area: Area, along: Int, across: Int) -> Bool {
   area.along <= along < area.along + area.length
     and area.across <= across < area.across + area.width

@@ -28,12 +28,10 @@ pub fn Repeat.next_start(self, position: Int) -> Int {
 
 pub data Cloth { length: Size, width: Width, along: Repeat = Repeat {}, across: Repeat = Repeat {} }
 
-// Trims an area to the cloth's far end and far side. Returns none if nothing is left.
-pub fn Cloth.part_of(self, area: Area) -> Area? {
-  length = min(area.end(), @length) - area.along
-  width = min(area.far_side(), @width) - area.across
-  if length > 0 and width > 0 { Area { ..area, length, width } } else { none }
-}
+pub fn Cloth.area(self) -> Area { Area { along: 0, across: 0, length: @length, width: @width } }
+
+// Trims an area to the cloth. Returns none if nothing is left.
+pub fn Cloth.part_of(self, area: Area) -> Area? { area.within(@area()) }
 
 pub fn Cloth.is_wide_enough_for(self, width: Int) -> Bool { @across.first + width <= @width }
 

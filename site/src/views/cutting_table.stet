@@ -66,7 +66,7 @@ pub view CuttingTable() {
       </div>
     </header>
     <div id="worktop" class="worktop" style.--zoom={@zoom}>
-      <div class="unrolled" style.--proportions={proportions(desk.cloth)}>
+      <div class="unrolled" style.--proportions={proportions(desk.cloth.area())}>
         <PinnedBolt pins_visible={@pins_visible}/>
         <Tape length={desk.cloth.length}/>
       </div>

@@ -4,30 +4,33 @@ import ../rules/area { Area }
 import ../rules/cloth { Cloth }
 import ../rules/layout { Cut }
 
-// `number` tells this drawing's woven pattern from the others on the page.
-pub view Drawing(number: Int, cloth: Cloth, cuts: [Cut], children: view(), ...div) {
-  <div class="drawing" style.aspect-ratio={proportions(cloth)} ...>
-    <Brocade number={number} cloth={cloth}/>
+// `shown` is the part of the cloth to draw. `number` tells this cloth's woven pattern from the
+// others on the page.
+pub view Drawing(number: Int, cloth: Cloth, shown: Area, cuts: [Cut], children: view(), ...div) {
+  in_view = cuts.filter(cut => cut.area.overlaps(shown))
+
+  <div class="drawing" style.aspect-ratio={proportions(shown)} ...>
+    <Brocade number={number} cloth={cloth} shown={shown}/>
     // A fixed order keeps each piece's element in place, so that it slides when the plan changes.
-    for cut in cuts.sorted_by(it => (it.piece.line, it.piece.number)) key cut.piece.mark() {
-      <Tissue cut={cut} cloth={cloth}/>
+    for cut in in_view.sorted_by(it => (it.piece.line, it.piece.number)) key cut.piece.mark() {
+      <Tissue cut={cut} shown={shown}/>
     }
     children()
   </div>
 }
 
-pub fn proportions(cloth: Cloth) -> F64 { F64(cloth.length) / F64(cloth.width) }
+pub fn proportions(area: Area) -> F64 { F64(area.length) / F64(area.width) }
 
 pub fn percent(part: Int, whole: Int) -> F64 { F64(100 * part) / F64(whole) }
 
 // A box over an area of the cloth.
-pub view Over(area: Area, cloth: Cloth, children: view(), ...div) {
+pub view Over(area: Area, shown: Area, children: view(), ...div) {
   <div
     class="over"
-    style.left="{percent(area.along, cloth.length)}%"
-    style.top="{percent(area.across, cloth.width)}%"
-    style.width="{percent(area.length, cloth.length)}%"
-    style.height="{percent(area.width, cloth.width)}%"
+    style.left="{percent(area.along - shown.along, shown.length)}%"
+    style.top="{percent(area.across - shown.across, shown.width)}%"
+    style.width="{percent(area.length, shown.length)}%"
+    style.height="{percent(area.width, shown.width)}%"
     ...
   >
     children()
@@ -35,26 +38,28 @@ pub view Over(area: Area, cloth: Cloth, children: view(), ...div) {
 }
 
 // A piece is drawn as its paper pattern.
-view Tissue(cut: Cut, cloth: Cloth) {
-  shape = cut.piece.shape
+view Tissue(cut: Cut, shown: Area) {
+  part = cut.area.within(shown) else return
+  hem = (part.end() - cut.body().end()).clamp(0, part.length)
+  mark = cut.piece.mark()
 
-  <Over area={cut.area} cloth={cloth} class="tissue tint-{cut.piece.line % 6}">
+  <Over area={part} shown={shown} class="tissue tint-{cut.piece.line % 6}">
     <span class="caption">
-      <b>{cut.piece.mark()}</b>
+      <b style.--letters={mark.size}>{mark}</b>
       <span>{desk.job.name_of(cut.piece)}</span>
     </span>
-    <span class="hem" style.width="{percent(shape.hem, shape.length)}%"></span>
+    <span class="hem" style.width="{percent(hem, part.length)}%"></span>
   </Over>
 }
 
 // The motif is only a stand-in, but it repeats at the real cloth's intervals.
-view Brocade(number: Int, cloth: Cloth) {
+view Brocade(number: Int, cloth: Cloth, shown: Area) {
   (along, across) = (cloth.along, cloth.across)
 
-  <svg class="brocade" viewBox="0 0 {cloth.length} {cloth.width}" aria-hidden="true">
+  <svg class="brocade" viewBox="{shown.along} {shown.across} {shown.length} {shown.width}" aria-hidden="true">
     if along.step > 1 or across.step > 1 {
       <pattern
-        id="weave-{number}"
+        id="weave-{number}-{shown.along}"
         patternUnits="userSpaceOnUse"
         x={along.first}
         y={across.first}
@@ -69,7 +74,7 @@ view Brocade(number: Int, cloth: Cloth) {
         <path d="M0 0H5Q1 1 0 8M40 0H35Q39 1 40 8M0 40H5Q1 39 0 32M40 40H35Q39 39 40 32"/>
         <path class="seeds" d="M18 20Q22 15 26 20Q22 25 18 20"/>
       </pattern>
-      <rect width={cloth.length} height={cloth.width} fill="url(#weave-{number})"/>
+      <rect x={shown.along} width={shown.length} height={cloth.width} fill="url(#weave-{number}-{shown.along})"/>
     }
   </svg>
 }

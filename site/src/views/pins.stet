@@ -63,6 +63,7 @@ pub view PinnedBolt(pins_visible: Bool) {
     id="bolt"
     number={0}
     cloth={desk.cloth}
+    shown={desk.cloth.area()}
     cuts={desk.layout.cuts}
     on.pointerdown={begin(event)}
     on.pointermove={follow(event)}
@@ -87,7 +88,7 @@ view Pin(flaw: Flaw, on.grip: Grip) {
 
   <Over
     area={area}
-    cloth={desk.cloth}
+    shown={desk.cloth.area()}
     class="flaw"
     class.minor={not flaw.is_visible}
     class.selected={@is_selected}

@@ -1,5 +1,5 @@
 import random
-import test_tabs { BoundingBox, BrowserTab, css }
+import test_tabs { BoundingBox, BrowserTab, css, open_tab }
 import ../helpers { figures, open_with, speck, wide_cloaks }
 import ../rules/area { Area }
 import ../rules/cloth { Cloth, Repeat }
@@ -54,6 +54,38 @@ test "all the marks on a long bolt can be read, on the screen and in print" {
   tab.resize(700, 1000)
   tab.set_printing(true)
   expect readable_marks(tab, figure) == marks
+}
+
+test "each row says which metres it shows, and new cloth is measured from its own start" {
+  var job = chorus
+  job.cloth.length = 3200
+  tab = open_with(job)
+  tab.click("Cutting list")
+  expect tab.texts(css(".reach")) == [
+    "0.00 m to 15.00 m",
+    "15.00 m to 30.00 m",
+    "30.00 m to 32.00 m",
+    "New cloth, 0.00 m to 15.00 m",
+    "New cloth, 15.00 m to 23.90 m",
+  ]
+  expect tab.texts(css(".extent")) == ["", "", "31.40 m", "", "23.90 m new"]
+}
+
+test "a panel or a flaw that crosses a break is in both rows" {
+  selvedge = Flaw { ..speck(2, 1490), across: 138, length: 20 }
+  tab = open_with(Job { ..chorus, flaws: chorus.flaws + [selvedge] })
+  tab.click("Cutting list")
+  expect tab.texts(css(".plan-row:nth-of-type(1) b")) == ["A1", "A2", "A3", "A4", "A5"]
+  expect tab.texts(css(".plan-row:nth-of-type(2) b")) == ["A5", "A6", "A7", "A8", "A9", "A10"]
+  expect tab.texts(css(".plan .pin")) == ["1", "2", "2"]
+}
+
+test "the example stays on one row" {
+  tab = open_tab("/")
+  tab.click("Cutting list")
+  expect tab.count(css(".plan-row")) == 1
+  tab.click("Claim")
+  expect tab.count(css("#plan-1 .plan-row")) == 1 and tab.count(css("#plan-2 .plan-row")) == 1
 }
 
 // Bolts are short or long, and some need new cloth. Flaws may be streaks, crowd together, lie along
