@@ -83,6 +83,17 @@ This holds for the flawed cloth past the last panel ([tail.stet](site/src/rules/
 - Measures are whole centimetres. A bolt can be up to 200 m by 400 cm, and a line of the list can ask
   for up to 200 pieces.
 
+## The drawings in the claim and the cutting list
+
+- A long plan is carried on over several rows, which each say which metres they show. Its new cloth
+  then has rows of its own. All the rows are at one scale, in both of the claim's drawings.
+- A row is 15 m, or as little as 4 m if the smallest panel's mark needs that. A piece under about
+  15 cm wide or 50 cm long, such as a waistband, may still be too small for its mark.
+- A panel or a flaw that crosses a break is in both rows. A sliver of a panel leaves its mark to the
+  other row.
+- The pins' heads stand apart, above the cloth, and each has a line to its flaw.
+- No row is split between printed pages.
+
 ## The code
 
 site/src/rules has the rules, with no vars or views. site/src/desk.stet has the state, and

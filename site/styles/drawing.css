@@ -78,13 +78,24 @@
   break-inside: avoid;
 }
 
-.plan-row > div { width: calc(var(--length) * var(--cm)); }
+.plan-row + .plan-row { padding-top: 1.1rem; }
+
+/* Each length of cloth has room for pins, its drawing and its extent, level with its neighbor's. */
+.plan-row > div { display: grid; grid-row: span 3; grid-template: subgrid / 100%; width: calc(var(--length) * var(--cm)); }
+.plan-row > div::before { content: ""; height: calc(var(--headroom, 0) * var(--cm)); }
 .plan .reach { grid-column: 1 / -1; margin: 0 0 0.2rem; font: 600 0.75rem var(--font-sans); }
 .plan .drawing { width: 100%; height: calc(var(--width) * var(--cm)); }
-.plan .pin { width: 1.05rem; height: 1.05rem; font-size: 0.6rem; }
 
-/* A mark may use the whole piece, hem and all. A sliver at a break leaves it to the other row. */
+.pin-room { z-index: 1; display: grid; place-items: center; grid-template: 100% / 100%; }
+.pin-room .pin { width: min(1.05rem, 95%); height: min(1.05rem, 95%); font-size: 0.6rem; }
+.shaft { position: absolute; inset: 0; overflow: visible; width: 100%; height: 100%; }
+.shaft line { stroke: var(--flaw); stroke-width: 1px; vector-effect: non-scaling-stroke; }
+
+/* A mark may use the whole piece, hem and all, and a pin's shaft passes behind it. A sliver at a
+   break leaves its mark to the other row. */
+.plan .tissue, .plan .caption > * { background: var(--tint); }
 .plan .hem { position: absolute; inset: 0 0 0 auto; }
+.plan .caption { z-index: 1; }
 .plan .tissue b { display: block; font-size: min(1.15rem, 75cqh, 135cqw / var(--letters)); white-space: nowrap; }
 @container (height < 9px) or (width < 16px) { .plan .tissue b { display: none; } }
 

@@ -1,8 +1,9 @@
 // A whole plan at a glance: the bolt, and after it the new cloth for any missing pieces.
 import ../rules/area { Area }
 import ../rules/layout { Layout }
+import ../rules/pin_heads { Head, heads_for }
 import ../rules/plan { Plan }
-import ../rules/rows { row_length_for, rows_of }
+import ../rules/rows { RowLength, row_length_for, rows_of }
 import ../rules/units { metres }
 import ./drawing { Drawing, Over, percent }
 
@@ -22,7 +23,7 @@ pub view PlanFigure(number: Int, plan: Plan, span: Int, children: view()) {
     <figcaption>children()</figcaption>
     if span <= row_length {
       <div class="plan-row">
-        <Delivered number={2 * number} bolt={bolt} shown={bolt_rows[0]}/>
+        <Delivered number={2 * number} bolt={bolt} shown={bolt_rows[0]} row_length={row_length}/>
         if new_rows.first() is some(shown) {
           <NewCloth number={2 * number + 1} top_up={top_up} shown={shown}/>
         }
@@ -31,7 +32,7 @@ pub view PlanFigure(number: Int, plan: Plan, span: Int, children: view()) {
       for shown in bolt_rows key shown.along {
         <div class="plan-row">
           <p class="reach">{reach_of(shown)}</p>
-          <Delivered number={2 * number} bolt={bolt} shown={shown}/>
+          <Delivered number={2 * number} bolt={bolt} shown={shown} row_length={row_length}/>
         </div>
       }
       for shown in new_rows key shown.along {
@@ -46,18 +47,38 @@ pub view PlanFigure(number: Int, plan: Plan, span: Int, children: view()) {
 
 fn reach_of(shown: Area) -> Text { "{metres(shown.along)} to {metres(shown.end())}" }
 
-view Delivered(number: Int, bolt: Layout, shown: Area) {
-  <div style.--length={shown.length}>
+view Delivered(number: Int, bolt: Layout, shown: Area, row_length: RowLength) {
+  heads = heads_for(bolt.flaws, shown, row_length)
+  headroom = heads.map(head => -head.room.across).max() else 0
+
+  <div style.--length={shown.length} style.--headroom={headroom}>
     <Drawing number={number} cloth={bolt.cloth} shown={shown} cuts={bolt.cuts} class="delivered">
-      for flaw in bolt.flaws {
-        area = flaw.area().within(shown) else continue
-        <Over area={area} shown={shown} class="flaw" class.minor={not flaw.is_visible}>
-          <span class="pin">"{flaw.number}"</span>
-        </Over>
-      }
+      for head in heads key head.flaw.number { <PinnedFlaw head={head} shown={shown}/> }
     </Drawing>
     <Extent used={bolt.used()} shown={shown}>{metres(bolt.used())}</Extent>
   </div>
+}
+
+view PinnedFlaw(head: Head, shown: Area) {
+  (from, to) = (middle_of(head.room), middle_of(head.part))
+
+  <div class.minor={not head.flaw.is_visible}>
+    <svg
+      class="shaft"
+      viewBox="{shown.along} {shown.across} {shown.length} {shown.width}"
+      aria-hidden="true"
+    >
+      <line x1={from.0} y1={from.1} x2={to.0} y2={head.part.across}/>
+    </svg>
+    <Over area={head.part} shown={shown} class="flaw"></Over>
+    <Over area={head.room} shown={shown} class="pin-room">
+      <span class="pin">"{head.flaw.number}"</span>
+    </Over>
+  </div>
+}
+
+fn middle_of(area: Area) -> (F64, F64) {
+  (F64(area.along + area.end()) / 2.0, F64(area.across + area.far_side()) / 2.0)
 }
 
 view NewCloth(number: Int, top_up: Layout, shown: Area) {

@@ -192,6 +192,7 @@ test "any plan is drawn true and to one scale, with its marks readable and nothi
   scale = boxes(tab, "#plan-1 .delivered").sum(box => box.width) / F64(job.cloth.length)
   for i, plan in [plans.actual, plans.flawless][..if sheet == "Claim" { 2 } else { 1 }] {
     figure = "#plan-{i + 1}"
+    expect not tab.overflows_horizontally(css(figure))
     expect_true_to(plan.bolt, job.cloth.length, tab, "{figure} .delivered", scale)
     expect_true_to(plan.top_up, plan.top_up.used(), tab, "{figure} .top-up", scale)
     expect readable_marks(tab, figure)
@@ -203,6 +204,4 @@ test "any plan is drawn true and to one scale, with its marks readable and nothi
   for i, pin in pins {
     expect not (others + pins[..i]).any(other => other.overlaps(pin))
   }
-
-  expect not tab.overflows_horizontally(css("html"))
 }
