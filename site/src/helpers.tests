@@ -72,3 +72,8 @@ pub fn enter(tab: BrowserTab, entries: [(Str, Str)]) {
     tab.press("tab")
   }
 }
+
+// All that the page is complaining of, wherever it says so.
+pub fn messages(tab: BrowserTab) -> List<Text> {
+  tab.texts(css("[role=alert], #notices, .toast")).filter(text => not text.is_blank())
+}

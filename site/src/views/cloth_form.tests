@@ -1,5 +1,5 @@
 import test_tabs { css }
-import ../helpers { cloaks, enter, figures, measured, open_with, snag }
+import ../helpers { cloaks, enter, figures, measured, messages, open_with, snag, wide_cloaks }
 import ../rules/job { Job }
 
 with test_tabs
@@ -46,4 +46,14 @@ test "a tab can be clicked straight after typing a new length" {
   tab.type("Length delivered m", "4")
   tab.click("Panels")
   expect tab.is_visible("2 missing")
+}
+
+test "a refused repeat says what's wanted, until it's put right" {
+  tab = open_with(wide_cloaks)
+  tab.click("Cloth")
+  enter(tab, [("Repeat along cm", "32.5")])
+  expect tab.value("Repeat along cm") == "50" and tab.is_disabled("Undo")
+  expect messages(tab) == ["Repeat along takes whole centimetres from 1 to 20,000, or a blank."]
+  enter(tab, [("Repeat along cm", "32")])
+  expect messages(tab) == [] and tab.attribute(css("#bolt pattern"), "width") == "32"
 }
