@@ -40,8 +40,9 @@ pub fn speck(number: Size, along: cloth.Distance, is_visible: Bool = true) -> Fl
   Flaw { ..snag(number, along, is_visible), length: 2, width: 2 }
 }
 
-pub fn open_with(job: Job) -> BrowserTab {
+pub fn open_with(job: Job, language: Str = "en-US") -> BrowserTab {
   tab = open_blank_tab()
+  tab.set_language(language)
   tab.store(:local, "job", json.encode(job))
   tab.visit("/")
   tab
@@ -75,5 +76,6 @@ pub fn enter(tab: BrowserTab, entries: [(Str, Str)]) {
 
 // All that the page is complaining of, wherever it says so.
 pub fn messages(tab: BrowserTab) -> List<Text> {
-  tab.texts(css("[role=alert], #notices, .toast")).filter(text => not text.is_blank())
+  shown = tab.texts(css("[role=alert], #notices [role=status], .toast"))
+  shown.filter(text => not text.is_blank()) + tab.browser_messages()
 }

@@ -1,0 +1,157 @@
+import test_tabs { BrowserTab, css }
+import ../helpers { cloaks, enter, messages, open_with, snag }
+import ../rules/job { Job }
+
+with test_tabs
+
+// `limits` has the number just below the range, its two ends, and the number just above it.
+data Case { field: Text, limits: List<Text>, message: Text }
+
+const lengths: List<Text> = ["0", "1", "20000", "20001"]
+const distances: List<Text> = ["-1", "0", "20000", "20001"]
+const widths: List<Text> = ["0", "1", "400", "401"]
+
+fn case(field: Str, limits: [Text], message: Str) -> Case { Case { field, limits, message } }
+
+fn flaw_cases(flaw: Str) -> List<Case> {
+  [
+    case(
+      "Along m",
+      ["-0.01", "0", "200", "200.01"],
+      "{flaw}: Along takes metres from 0 to 200, with up to two decimals.",
+    ),
+    case("Across cm", distances, "{flaw}: Across takes whole centimetres from 0 to 20,000."),
+    case("Length cm", lengths, "{flaw}: Length takes whole centimetres from 1 to 20,000."),
+    case("Width cm", widths, "{flaw}: Width takes whole centimetres from 1 to 400."),
+  ]
+}
+
+// The fields for numbers that a press on this button brings up.
+fn cases_behind(button: Str) -> List<Case> {
+  hem = "The hem has to be shorter than the panel."
+  match button {
+    "Cloth" => [
+      case(
+        "Length delivered m",
+        ["0", "0.01", "200", "200.01"],
+        "Length delivered takes metres from 0.01 to 200, with up to two decimals.",
+      ),
+      case("Usable width cm", widths, "Usable width takes whole centimetres from 1 to 400."),
+      case(
+        "Repeat along cm",
+        lengths,
+        "Repeat along takes whole centimetres from 1 to 20,000, or a blank.",
+      ),
+      case(
+        "First match along cm",
+        distances,
+        "First match along takes whole centimetres from 0 to 20,000.",
+      ),
+      case(
+        "Repeat across cm",
+        lengths,
+        "Repeat across takes whole centimetres from 1 to 20,000, or a blank.",
+      ),
+      case(
+        "First match across cm",
+        distances,
+        "First match across takes whole centimetres from 0 to 20,000.",
+      ),
+    ]
+    "Panels" => [
+      case(
+        "How many of A",
+        ["0", "1", "200", "201"],
+        "How many of A takes a whole number of pieces from 1 to 200.",
+      ),
+      case(
+        "Length of A",
+        ["29", "30", "20000", "20001"],
+        "Length of A takes whole centimetres from 30 to 20,000. {hem}",
+      ),
+      case("Width of A", widths, "Width of A takes whole centimetres from 1 to 400."),
+      case(
+        "Hem of A",
+        ["-1", "0", "289", "290"],
+        "Hem of A takes whole centimetres from 0 to 289. {hem}",
+      ),
+    ]
+    "Claim" => [
+      case(
+        "Price per metre",
+        ["-0.01", "0", "1000000", "1000000.01"],
+        "Price per metre takes an amount in EUR from 0 to 1,000,000, with up to two decimals, or a blank.",
+      ),
+    ]
+    "Flaw 1" => flaw_cases("Flaw 1")
+    "Pin by measurement" => flaw_cases("New flaw")
+    else => []
+  }
+}
+
+fn open_behind(button: Str) -> BrowserTab {
+  tab = open_with(Job { ..cloaks, flaws: [snag(1, 110)] })
+  tab.click(button)
+  tab
+}
+
+fn covers_a_field(tab: BrowserTab) -> Bool {
+  fields = tab.bounding_boxes(css("input, select"))
+  tab.bounding_boxes(css("[role=alert]")).any(box => fields.any(field => field.overlaps(box)))
+}
+
+test "every field for a number says what it takes, and takes just that" {
+  set_time_limit(5m)
+  button = each("Cloth", "Flaws", "Panels", "Cutting list", "Claim", "Flaw 1", "Pin by measurement")
+  tab = open_behind(button)
+  cases = cases_behind(button)
+  expect tab.count(css("input[inputmode], input[type=number]")) == cases.size
+
+  for Case { field, limits, message } in cases {
+    before = tab.value(field)
+    too_fine: Text = if message.contains("whole") { "32.5" } else { "0.1234" }
+    for (refused, accepted) in [
+      (limits[0], limits[1]),
+      (limits[3], limits[2]),
+      (too_fine, before),
+    ] {
+      saved = tab.stored(:local, "job")
+      enter(tab, [(field, refused)])
+      expect messages(tab) == [message] and not covers_a_field(tab)
+      expect tab.stored(:local, "job") == saved
+      enter(tab, [(field, accepted)])
+      expect messages(tab) == []
+    }
+
+    enter(tab, [(field, "")])
+    expect messages(tab).is_empty() == message.contains("or a blank")
+    enter(tab, [(field, before)])
+    expect messages(tab) == []
+  }
+}
+
+test "messages don't pile up over the fields, and each goes with its own mistake" {
+  set_time_limit(5m)
+  button = each("Cloth", "Panels", "Flaw 1", "Pin by measurement")
+  tab = open_behind(button)
+  cases = cases_behind(button)
+  for it in cases { enter(tab, [(it.field, "wide"), (it.field, "wider")]) }
+  for width in [360, 1280] {
+    tab.resize(width, 800)
+    expect not covers_a_field(tab) and not tab.overflows_horizontally(css("html"))
+  }
+
+  for i, it in cases {
+    expect messages(tab) == cases[i..].map(left => left.message)
+    enter(tab, [(it.field, if it.field == "Length of A" { "290" } else { "40" })])
+  }
+
+  expect messages(tab) == []
+}
+
+test "a number can be written as the buyer's language writes it" {
+  tab = open_with(cloaks, language: "de")
+  tab.click("Cloth")
+  enter(tab, [("Length delivered m", " 9,5 "), ("Usable width cm", "１２０")])
+  expect tab.has_text(css(".cutting-table hgroup"), "9.50 m × 120 cm.") and messages(tab) == []
+}
