@@ -20,6 +20,10 @@ It opens with an example. Press **New bolt** for your own, and work through the 
 4. **Cutting list.** Print where to cut each piece, and which are missing.
 5. **Claim.** Print the letter with its drawings, or copy it as text.
 
+If a number is refused, a message below its field says what the field takes, until it's put right.
+The field goes back to the value that it had, except in a new flaw, which can't be pinned meanwhile.
+If the field leaves the screen, its message moves to just under the tabs.
+
 The browser keeps one bolt at a time. **Save** and **Open** keep others as files.
 
 ## The rules

@@ -1,6 +1,7 @@
 // The job that's open, and all that follows from it.
 import storage
 import extra/undo
+import ./refusals
 import ./rules/flaw { Flaw }
 import ./rules/job { Job }
 import ./rules/example { example_job }
@@ -65,4 +66,7 @@ pub fn pin(flaw: Flaw) {
   select(flaw.number)
 }
 
-pub fn unpin(number: Int) { save(@job.without_flaw(number)) }
+pub fn unpin(number: Int) {
+  save(@job.without_flaw(number))
+  refusals.forget_all_of(:flaw(number))
+}

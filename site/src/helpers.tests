@@ -74,8 +74,8 @@ pub fn enter(tab: BrowserTab, entries: [(Str, Str)]) {
   }
 }
 
-// All that the page is complaining of, wherever it says so.
+// All that the page has refused, wherever it says so. A warning is about something that it took.
 pub fn messages(tab: BrowserTab) -> List<Text> {
-  shown = tab.texts(css("[role=alert], #notices [role=status], .toast"))
+  shown = tab.texts(css("[role=alert]:not(.warning), #notices [role=status], .toast"))
   shown.filter(text => not text.is_blank()) + tab.browser_messages()
 }

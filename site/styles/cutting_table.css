@@ -79,6 +79,6 @@
   .cutting-table > header { column-gap: 0; }
   .cutting-table hgroup { flex-basis: 12rem; }
   .cutting-table .segmented { order: 1; }
-  .cutting-table .measure { flex: 1 1 40%; }
+  .cutting-table .measure label { flex: 1 1 40%; }
   .cutting-table .shows { flex: 1 1 10rem; }
 }

@@ -7,6 +7,14 @@
 
 .measure input { width: 100%; min-width: 0; }
 .measure small { display: block; margin-top: 0.4rem; color: var(--muted-foreground); }
+.measure .refusal { margin: 0.4rem 0 0; font-size: 0.8rem; line-height: 1.3; white-space: normal; }
+.measure:has(.refusal) .input { border-color: var(--destructive); }
+.elsewhere > div { flex: 1; }
+.elsewhere p { margin: 0; }
+
+/* A flaw's fields are narrow, so their messages go on lines of their own, below them all. */
+.flaw-fields .measure { display: contents; }
+.flaw-fields .refusal { order: 1; flex-basis: 100%; grid-column: 1 / -1; margin: 0; }
 
 .flaw-fields { display: grid; grid-template-columns: 1fr 1fr; gap: 0.75rem; align-items: end; }
 .flaw-fields .shows, .flaw-fields > .pin { margin-bottom: 0.45rem; }
@@ -19,13 +27,18 @@
   border-top: 1px solid #fff2;
 }
 
-.cutting-table .measure { width: 6.5rem; }
+.cutting-table .measure label { width: 6.5rem; }
+
+/* It grows downward, so that a message doesn't move the field that's being typed in. */
+dialog:has(.flaw-fields) { margin-top: max(1rem, 50dvh - 16rem); }
 
 /* It keeps its height when it turns into a complaint, so that no button moves under the pointer. */
 .advice { min-height: 2lh; }
 
 .listing input { width: 100%; }
-.listing input[inputmode] { width: 5rem; text-align: end; }
+.listing .measure label { display: inline-block; width: 5rem; }
+.listing .measure input { text-align: end; }
+.listing tr:has(.refusal) > * { vertical-align: top; }
 
 .mark {
   display: inline-block;

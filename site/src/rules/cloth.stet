@@ -5,9 +5,9 @@ import ./area { Area }
 pub const max_length = 20_000
 pub const max_width = 400
 
-pub type Length = Int where 1 <= it <= max_length, "Enter from 1 to 20,000 cm."
-pub type Width = Int where 1 <= it <= max_width, "Enter from 1 to 400 cm."
-pub type Distance = Int where 0 <= it <= max_length, "Enter from 0 to 20,000 cm."
+pub type Length = Int where 1 <= it <= max_length
+pub type Width = Int where 1 <= it <= max_width
+pub type Distance = Int where 0 <= it <= max_length
 
 // In one direction, the point of the pattern that panels start at comes at `first`, and then after
 // each `step`. A step of 1 lets a panel start anywhere.

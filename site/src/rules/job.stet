@@ -5,7 +5,10 @@ import ./flaw { Flaw }
 import ./panel { Panel, Piece }
 
 pub type Money = Decimal(2)
-pub type Price = Money where 0 <= it <= 1_000_000, "Enter from 0 to 1,000,000."
+
+pub const max_price: Money = 1_000_000
+
+pub type Price = Money where 0 <= it <= max_price
 
 // What the claim says about the purchase. `price` is for a metre.
 pub data Order {

@@ -10,7 +10,9 @@ pub fn Shape.at(self, along: Int, across: Int) -> Area {
   Area { along, across, length: @length, width: @width }
 }
 
-pub type Quantity = Int where 1 <= it <= 200, "Enter from 1 to 200."
+pub const max_quantity = 200
+
+pub type Quantity = Int where 1 <= it <= max_quantity
 
 // One line of the wardrobe's list, such as four skirt panels.
 pub data Panel { name: Text, shape: Shape, quantity: Quantity }

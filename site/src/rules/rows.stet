@@ -38,8 +38,11 @@ pub fn rows_of(length: Size, width: Int, row_length: RowLength) -> List<Area> {
   } else {
     result.size > 0 and result[0].along == 0 and result[result.size - 1].end() == length
   }
+
   claim every i in 1..result.size { result[i].along == result[i - 1].end() }
-  claim every row in result { 0 < row.length <= row_length and row.across == 0 and row.width == width }
+  claim every row in result {
+    0 < row.length <= row_length and row.across == 0 and row.width == width
+  }
 
   List.filled_by(length.ceil_div(row_length), i => Area {
     along: i * row_length,

@@ -3,8 +3,11 @@ import icons { Icon }
 import locale
 import widgets/toasts
 import ../desk
+import ../rules/job { Money, max_price }
 import ../rules/letter { Letter }
+import ../rules/range { Range }
 import ../rules/units { metres }
+import ./measure { Measure }
 import ./plan_figure { PlanFigure }
 
 pub view ClaimSheet() {
@@ -57,14 +60,19 @@ view OrderFields() {
       "Order reference"
       <input value={order.reference} on.change={desk.change(job => job.order.reference = value)}/>
     </label>
-    <label>
-      "Price per metre"
-      <input
-        inputmode="decimal"
-        value={order.price}
-        on.change={desk.change(job => job.order.price = value)}
-      />
-    </label>
+    <Measure
+      label="Price per metre"
+      unit=""
+      range={Range {
+        unit: :money(order.currency),
+        least: 0,
+        most: max_price.units,
+        allows_blank: true,
+      }}
+      value={order.price?.units}
+      on.update={desk.change(job => job.order.price = Money.units(value))}
+      on.clear={desk.change(job => job.order.price = none)}
+    />
     <label>
       "Currency"
       <input value={order.currency} on.change={desk.change(job => job.order.currency = value)}/>

@@ -1,14 +1,10 @@
 // The size of the bolt, and how its pattern repeats.
 import ../desk
-import ../rules/cloth { Length, Repeat }
-import ../rules/units { Metres }
+import ../rules/cloth { Repeat, max_length, max_width }
+import ../rules/range { Range, centimetres }
 import ./measure { Measure }
 
-type BoltLength = Metres where 0 < it <= 200, "Enter from 0.01 to 200 m."
-
 pub view ClothForm() {
-  live length: BoltLength = Metres.units(desk.cloth.length)
-
   <div class="field-groups">
     <fieldset>
       <legend>"The bolt"</legend>
@@ -20,20 +16,20 @@ pub view ClothForm() {
           on.change={desk.change(job => job.order.cloth_name = value)}
         />
       </label>
-      <Measure label="Length delivered" unit="m">
-        <input
-          inputmode="decimal"
-          value={@length}
-          on.change={desk.change(job => job.cloth.length = value.units)}
-        />
-      </Measure>
-      <Measure label="Usable width" hint="Between the selvedges.">
-        <input
-          inputmode="numeric"
-          value={desk.cloth.width}
-          on.change={desk.change(job => job.cloth.width = value)}
-        />
-      </Measure>
+      <Measure
+        label="Length delivered"
+        unit="m"
+        range={Range { unit: :metres, least: 1, most: max_length }}
+        value={desk.cloth.length}
+        on.update={desk.change(job => job.cloth.length = value)}
+      />
+      <Measure
+        label="Usable width"
+        hint="Between the selvedges."
+        range={centimetres(1, max_width)}
+        value={desk.cloth.width}
+        on.update={desk.change(job => job.cloth.width = value)}
+      />
     </fieldset>
     <RepeatFields
       way="along"
@@ -51,29 +47,22 @@ pub view ClothForm() {
 }
 
 view RepeatFields(way: Str, origin: Str, repeat: Repeat, on.update: Repeat) {
-  live step: Length? = if repeat.step > 1 { repeat.step } else { none }
-
   <fieldset>
     <legend>"The pattern {way} the bolt"</legend>
     <Measure
       label="Repeat {way}"
       hint="From one motif to the next. Leave it blank if panels needn't match this way."
-    >
-      <input
-        inputmode="numeric"
-        value={@step}
-        on.change={on.update(Repeat { ..repeat, step: value else 1 })}
-      />
-    </Measure>
+      range={Range { ..centimetres(1, max_length), allows_blank: true }}
+      value={if repeat.step > 1 { repeat.step } else { none }}
+      on.update={on.update(Repeat { ..repeat, step: value })}
+      on.clear={on.update(Repeat { ..repeat, step: 1 })}
+    />
     <Measure
       label="First match {way}"
       hint="From the {origin} to the point in the motif where every panel starts."
-    >
-      <input
-        inputmode="numeric"
-        value={repeat.first}
-        on.change={on.update(Repeat { ..repeat, first: value })}
-      />
-    </Measure>
+      range={centimetres(0, max_length)}
+      value={repeat.first}
+      on.update={on.update(Repeat { ..repeat, first: value })}
+    />
   </fieldset>
 }

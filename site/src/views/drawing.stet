@@ -56,7 +56,11 @@ view Tissue(cut: Cut, shown: Area) {
 view Brocade(number: Int, cloth: Cloth, shown: Area) {
   (along, across) = (cloth.along, cloth.across)
 
-  <svg class="brocade" viewBox="{shown.along} {shown.across} {shown.length} {shown.width}" aria-hidden="true">
+  <svg
+    class="brocade"
+    viewBox="{shown.along} {shown.across} {shown.length} {shown.width}"
+    aria-hidden="true"
+  >
     if along.step > 1 or across.step > 1 {
       <pattern
         id="weave-{number}-{shown.along}"
@@ -74,7 +78,12 @@ view Brocade(number: Int, cloth: Cloth, shown: Area) {
         <path d="M0 0H5Q1 1 0 8M40 0H35Q39 1 40 8M0 40H5Q1 39 0 32M40 40H35Q39 39 40 32"/>
         <path class="seeds" d="M18 20Q22 15 26 20Q22 25 18 20"/>
       </pattern>
-      <rect x={shown.along} width={shown.length} height={cloth.width} fill="url(#weave-{number}-{shown.along})"/>
+      <rect
+        x={shown.along}
+        width={shown.length}
+        height={cloth.width}
+        fill="url(#weave-{number}-{shown.along})"
+      />
     }
   </svg>
 }

@@ -2,11 +2,12 @@
 import icons { Icon }
 import widgets/dialog
 import ../desk
+import ../refusals { Subject }
+import ../rules/cloth { max_length, max_width }
 import ../rules/flaw { Flaw, Kind }
-import ../rules/units { Metres, metres }
+import ../rules/range { Range, centimetres }
+import ../rules/units { metres }
 import ./measure { Measure }
-
-type Along = Metres where 0 <= it <= 200, "Enter from 0 to 200 m."
 
 pub view SelectedFlaw(flaw: Flaw) {
   <div
@@ -16,7 +17,7 @@ pub view SelectedFlaw(flaw: Flaw) {
     class.minor={not flaw.is_visible}
   >
     <span class="pin">"{flaw.number}"</span>
-    <FlawFields flaw={flaw} on.update={desk.pin(value)}/>
+    <FlawFields flaw={flaw} subject={:flaw(flaw.number)} on.update={desk.pin(value)}/>
     <button on.click={desk.unpin(flaw.number)}><Icon name={icons.trash}/>"Unpin"</button>
     <button class="ghost" on.click={desk.select(none)}>"Done"</button>
     if desk.cloth.part_of(flaw.area()) is none {
@@ -30,13 +31,21 @@ pub view NewFlawDialog(on.close) {
   live is_on_cloth = desk.cloth.part_of(@draft.area()) is not none
 
   fn submit() {
-    if not @is_on_cloth { return }
+    if not @is_on_cloth or refusals.by_field.any((field, _) => field.subject == :new_flaw) {
+      return
+    }
+
     desk.pin(Flaw { ..@draft, number: desk.job.next_flaw_number() })
     on.close()
   }
 
-  <dialog.Dialog aria-label="New flaw" on.close={on.close()}>
-    <form on.submit={submit()}>
+  fn cancel() {
+    refusals.forget_all_of(:new_flaw)
+    on.close()
+  }
+
+  <dialog.Dialog aria-label="New flaw" on.close={cancel()}>
+    <form novalidate on.submit={submit()}>
       <h2>"Pin a flaw by its measurements"</h2>
       <p class="advice" class.danger={not @is_on_cloth} role="status">
         if @is_on_cloth {
@@ -45,18 +54,18 @@ pub view NewFlawDialog(on.close) {
           "That's off the cloth, which is {metres(desk.cloth.length)} by {desk.cloth.width} cm."
         }
       </p>
-      <div class="flaw-fields"><FlawFields flaw={@draft} on.update={@draft = value}/></div>
+      <div class="flaw-fields">
+        <FlawFields flaw={@draft} subject={:new_flaw} on.update={@draft = value}/>
+      </div>
       <footer>
-        <button type="button" on.click={on.close()}>"Cancel"</button>
+        <button type="button" on.click={cancel()}>"Cancel"</button>
         <button class="primary">"Pin it"</button>
       </footer>
     </form>
   </dialog.Dialog>
 }
 
-view FlawFields(flaw: Flaw, on.update: Flaw) {
-  live along: Along = Metres.units(flaw.along)
-
+view FlawFields(flaw: Flaw, subject: Subject, on.update: Flaw) {
   <label>
     "Kind"
     <select value={flaw.kind} on.change={on.update(Flaw { ..flaw, kind: value })}>
@@ -72,36 +81,33 @@ view FlawFields(flaw: Flaw, on.update: Flaw) {
     />
     "Shows from the audience"
   </label>
-  <Measure label="Along" unit="m">
-    <input
-      required
-      inputmode="decimal"
-      value={@along}
-      on.change={on.update(Flaw { ..flaw, along: value.units })}
-    />
-  </Measure>
-  <Measure label="Across">
-    <input
-      required
-      inputmode="numeric"
-      value={flaw.across}
-      on.change={on.update(Flaw { ..flaw, across: value })}
-    />
-  </Measure>
-  <Measure label="Length">
-    <input
-      required
-      inputmode="numeric"
-      value={flaw.length}
-      on.change={on.update(Flaw { ..flaw, length: value })}
-    />
-  </Measure>
-  <Measure label="Width">
-    <input
-      required
-      inputmode="numeric"
-      value={flaw.width}
-      on.change={on.update(Flaw { ..flaw, width: value })}
-    />
-  </Measure>
+  <Measure
+    label="Along"
+    unit="m"
+    subject={subject}
+    range={Range { unit: :metres, least: 0, most: max_length }}
+    value={flaw.along}
+    on.update={on.update(Flaw { ..flaw, along: value })}
+  />
+  <Measure
+    label="Across"
+    subject={subject}
+    range={centimetres(0, max_length)}
+    value={flaw.across}
+    on.update={on.update(Flaw { ..flaw, across: value })}
+  />
+  <Measure
+    label="Length"
+    subject={subject}
+    range={centimetres(1, max_length)}
+    value={flaw.length}
+    on.update={on.update(Flaw { ..flaw, length: value })}
+  />
+  <Measure
+    label="Width"
+    subject={subject}
+    range={centimetres(1, max_width)}
+    value={flaw.width}
+    on.update={on.update(Flaw { ..flaw, width: value })}
+  />
 }

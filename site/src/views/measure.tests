@@ -1,5 +1,5 @@
-import test_tabs { BrowserTab, css }
-import ../helpers { cloaks, enter, messages, open_with, snag }
+import test_tabs { BrowserTab, css, open_tab }
+import ../helpers { cloaks, enter, measured, messages, open_with, snag }
 import ../rules/job { Job }
 
 with test_tabs
@@ -154,4 +154,74 @@ test "a number can be written as the buyer's language writes it" {
   tab.click("Cloth")
   enter(tab, [("Length delivered m", " 9,5 "), ("Usable width cm", "１２０")])
   expect tab.has_text(css(".cutting-table hgroup"), "9.50 m × 120 cm.") and messages(tab) == []
+  enter(tab, [("Usable width cm", "1,000")])
+  expect messages(tab) == ["Usable width takes whole centimetres from 1 to 400."]
+}
+
+test "a refusal is still seen if the press that ended the entry takes its field away" {
+  message: Text = "Usable width takes whole centimetres from 1 to 400."
+  tab = open_behind("Cloth")
+  tab.type("Usable width cm", "0")
+  tab.click("Panels")
+  expect messages(tab) == [message] and not covers_a_field(tab)
+  tab.click("Cloth")
+  expect messages(tab) == [message] and not tab.is_visible("Dismiss")
+  tab.click("Claim")
+  tab.click("Dismiss")
+  expect messages(tab) == []
+}
+
+test "a message goes with the bolt, the panel, the flaw or the value that it was about" {
+  (button, field, remover) = each(
+    ("Cloth", "Usable width cm", "New bolt"),
+    ("Panels", "Width of B", "Remove B"),
+    ("Flaw 1", "Width cm", "Unpin"),
+    ("Pin by measurement", "Width cm", "Cancel"),
+    ("Cloth", "Usable width cm", "Undo"),
+  )
+  tab = open_tab("/")
+  tab.click(button)
+  if remover == "Undo" { enter(tab, [(field, "150")]) }
+  enter(tab, [(field, "0")])
+  expect messages(tab).size == 1
+  tab.click(remover)
+  expect messages(tab) == []
+}
+
+test "a new flaw isn't pinned until its refused measure is put right" {
+  tab = open_behind("Pin by measurement")
+  tab.type("Width cm", "2.5")
+  tab.press("enter")
+  tab.click("Pin it")
+  expect messages(tab) == ["New flaw: Width takes whole centimetres from 1 to 400."]
+  expect tab.value("Width cm") == "2.5"
+  tab.type("Width cm", "25")
+  tab.press("enter")
+  expect measured(tab, "#bolt", ".flaw") == [[110, 40, 10, 5], [0, 0, 3, 25]]
+  expect messages(tab) == []
+}
+
+test "a new flaw can be canceled straight after a slip" {
+  tab = open_behind("Pin by measurement")
+  tab.type("Along m", "two")
+  tab.click("Cancel")
+  expect not tab.is_visible("Cancel") and messages(tab) == []
+}
+
+test "a field shows the value that's in use, after Enter, Undo or a reload" {
+  tab = open_behind("Cloth")
+  for (typed, shown) in [("32", "32"), ("32.5", "32"), ("1", ""), ("1", ""), ("40", "40")] {
+    tab.type("Repeat along cm", typed)
+    tab.press("enter")
+    expect tab.value("Repeat along cm") == shown
+  }
+
+  tab.click("Undo")
+  expect tab.value("Repeat along cm") == ""
+  tab.click("Redo")
+  tab.type("Repeat along cm", "7.5")
+  tab.reload()
+  tab.click("Cloth")
+  expect tab.value("Repeat along cm") == "40" and tab.value("Length delivered m") == "10.00"
+  expect messages(tab) == []
 }

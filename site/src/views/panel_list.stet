@@ -2,10 +2,14 @@
 import fields
 import icons { Icon }
 import extra/data_table { actions_column, column }
-import widgets/toasts
 import ../desk
-import ../rules/cloth { Distance, Length, Width }
-import ../rules/panel { Panel, Shape, letter_of }
+import ../refusals
+import ../rules/cloth { max_length, max_width }
+import ../rules/panel { Panel, Shape, letter_of, max_quantity }
+import ../rules/range { Range, centimetres }
+import ./measure { Measure }
+
+const hem_rule = "The hem has to be shorter than the panel."
 
 // A new panel starts at a usual size for its garment.
 table Garment | label: Str | shape: Shape {
@@ -66,35 +70,49 @@ view Cell(row: Row, field: Str) {
       value={panel.name}
       on.change={update(line, Panel { ..panel, name: value })}
     />
-    "panel.quantity" => <input
-      inputmode="numeric"
-      aria-label="How many of {letter}"
-      value={panel.quantity}
-      on.change={update(line, Panel { ..panel, quantity: value })}
+    "panel.quantity" => <NumberCell
+      label="How many of {letter}"
+      range={Range { unit: :pieces, least: 1, most: max_quantity }}
+      number={panel.quantity}
+      on.update={update(line, Panel { ..panel, quantity: value })}
     />
-    "panel.shape.length" => <input
-      inputmode="numeric"
-      aria-label="Length of {letter}"
-      value={shape.length}
-      on.change={resize(row, value, shape.width, shape.hem)}
+    "panel.shape.length" => <NumberCell
+      label="Length of {letter}"
+      range={centimetres(shape.hem + 1, max_length)}
+      note={hem_rule}
+      number={shape.length}
+      on.update={resize(row, Shape { ..shape, length: value })}
     />
-    "panel.shape.width" => <input
-      inputmode="numeric"
-      aria-label="Width of {letter}"
-      value={shape.width}
-      on.change={resize(row, shape.length, value, shape.hem)}
+    "panel.shape.width" => <NumberCell
+      label="Width of {letter}"
+      range={centimetres(1, max_width)}
+      number={shape.width}
+      on.update={resize(row, Shape { ..shape, width: value })}
     />
-    "panel.shape.hem" => <input
-      inputmode="numeric"
-      aria-label="Hem of {letter}"
-      value={shape.hem}
-      on.change={resize(row, shape.length, shape.width, value)}
+    "panel.shape.hem" => <NumberCell
+      label="Hem of {letter}"
+      range={centimetres(0, shape.length - 1)}
+      note={hem_rule}
+      number={shape.hem}
+      on.update={resize(row, Shape { ..shape, hem: value })}
     />
     "missing" => <Outcome row={row}/>
     else => <button class="ghost icon" aria-label="Remove {letter}" on.click={remove(line)}>
       <Icon name={icons.trash}/>
     </button>
   }
+}
+
+view NumberCell(label: Str, range: Range, number: Int, note: Str = "", on.update: Int) {
+  <Measure
+    label={label}
+    unit=""
+    subject={:panels}
+    range={range}
+    note={note}
+    value={number}
+    on.update={on.update(value)}
+  />
 }
 
 view Outcome(row: Row) {
@@ -116,13 +134,10 @@ fn add(garment: Garment) {
 
 fn update(line: Int, panel: Panel) { desk.change(job => job.panels[line] = panel) }
 
-fn remove(line: Int) { desk.change(job => job.panels.remove(line)) }
-
-fn resize(row: Row, length: Length, width: Width, hem: Distance) {
-  if hem >= length {
-    toasts.show("The hem has to be shorter than the panel, so that wasn't changed.", kind: :warning)
-    return
-  }
-
-  update(row.line, Panel { ..row.panel, shape: Shape { length, width, hem } })
+// The later lines change their letters, so a message could end up beside the wrong one.
+fn remove(line: Int) {
+  desk.change(job => job.panels.remove(line))
+  refusals.forget_all_of(:panels)
 }
+
+fn resize(row: Row, shape: Shape) { update(row.line, Panel { ..row.panel, shape }) }

@@ -38,8 +38,12 @@ test "each line says whether its pieces fit" {
 
 test "a size that makes no sense is turned down" {
   tab = open_panels()
-  enter(tab, [each(("Hem of A", "290"), ("Length of A", "29"))])
-  expect tab.is_visible("The hem has to be shorter than the panel, so that wasn't changed.")
+  (field, typed, range) =
+    each(("Hem of A", "290", "0 to 289"), ("Length of A", "29", "30 to 20,000"))
+  enter(tab, [(field, typed)])
+  expect tab.is_visible(
+    "{field} takes whole centimetres from {range}. The hem has to be shorter than the panel."
+  )
   expect tab.value("Hem of A") == "29" and tab.value("Length of A") == "290"
   enter(tab, [("How many of A", "0"), ("Width of A", "wide")])
   expect tab.is_disabled("Undo")

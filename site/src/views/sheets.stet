@@ -4,6 +4,7 @@ import ./claim_sheet { ClaimSheet }
 import ./cloth_form { ClothForm }
 import ./cutting_list { CuttingList }
 import ./flaw_list { FlawList }
+import ./measure { RefusalsElsewhere }
 import ./panel_list { PanelList }
 
 pub table Sheet | label: Str {
@@ -28,6 +29,7 @@ pub view Sheets() {
   >
     view label(sheet) { {sheet.label} }
   </tabs.Tabs>
+  <RefusalsElsewhere/>
   <tabs.Panel id="sheets" class="sheet">
     match @current {
       :cloth => <ClothForm/>

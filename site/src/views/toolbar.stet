@@ -6,6 +6,7 @@ import uploads
 import widgets/dialog
 import widgets/toasts
 import ../desk
+import ../refusals
 import ../rules/example { blank_job }
 import ../rules/job { Job }
 import ./sheets
@@ -56,5 +57,6 @@ action switch_to(job: Job, sheet: sheets.Sheet) {
 
   desk.save(job)
   desk.select(none)
+  refusals.forget_all()
   sheets.show(sheet)
 }
