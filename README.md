@@ -49,10 +49,11 @@ These hold for the request to the mill ([loss.stet](site/src/rules/loss.stet)).
   repeat over. Adding up that loss from the layouts is only tested.
 - Short of that limit, it covers the new cloth that the plan needs beyond the flawless plan's.
 
-This holds for the flawed cloth past the last panel ([tail.stet](site/src/rules/tail.stet)).
+These hold for the flawed cloth past the last panel ([tail.stet](site/src/rules/tail.stet)).
 
-- It ends with the farthest flaw that spoils a free place, or with the bolt. A flaw that spoils none
-  never lengthens it.
+- It runs just to the farthest end of a flaw that spoils a free place (see below), and never past the
+  end of the bolt. With the panels as they lie, a flaw that spoils none never lengthens it.
+- It's charged only if the flaws have made more new cloth necessary.
 
 ### Only tested
 
@@ -62,6 +63,10 @@ This holds for the flawed cloth past the last panel ([tail.stet](site/src/rules/
   too high or too low.
 - **What the page shows.** Page tests read back the figures, the lists, the letter and the drawings'
   positions, and compare them with answers that were worked by hand.
+- **That a plan is drawn true and can be read.** Tests measure every panel, hem, flaw, mark and pin
+  in the drawings of 16 random jobs, on the screen or in print styles. No test sees page breaks, which
+  were checked by eye in a PDF.
+- **That each field for a number takes just what its message says,** at both ends of its range.
 - Dragging, the forms, undo, saving and files.
 
 ## Where the brief was silent
@@ -91,7 +96,7 @@ This holds for the flawed cloth past the last panel ([tail.stet](site/src/rules/
 
 - A long plan is carried on over several rows, which each say which metres they show. Its new cloth
   then has rows of its own. All the rows are at one scale, in both of the claim's drawings.
-- A row is 15 m, or as little as 4 m if the smallest panel's mark needs that. A piece under about
+- A row is up to 15 m, or as little as 4 m if the smallest panel's mark needs that. A piece under about
   15 cm wide or 50 cm long, such as a waistband, may still be too small for its mark.
 - A panel or a flaw that crosses a break is in both rows. A sliver of a panel leaves its mark to the
   other row.
@@ -100,8 +105,8 @@ This holds for the flawed cloth past the last panel ([tail.stet](site/src/rules/
 
 ## The code
 
-site/src/rules has the rules, with no vars or views. site/src/desk.stet has the state, and
-site/src/views draws it.
+site/src/rules has the rules, with no vars or views. site/src/desk.stet and refusals.stet have the
+state, and site/src/views draws it. Every field for a number is a `Measure`.
 
 The page uses Stet's look, data_table, tabs, dialog, toasts, shortcuts, uploads, undo and icons. It
 leaves out extra/zoomable, where a drag pans the picture, because here a drag marks a flaw and the
