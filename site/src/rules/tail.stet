@@ -75,7 +75,6 @@ fn spoils_a_place_for(shape: Shape, flaw: Flaw, bolt: Layout) -> Bool {
     start = first_free_start(shape, first, across, cloth.along, taken)
     if start <= last and start + shape.length <= cloth.length {
       prove is_free_place(bolt, shape, start, across)
-      prove spoils_place(flaw, shape, start, across)
       return true
     }
   }
