@@ -3,9 +3,17 @@
 // `along` is measured from the cut end of the bolt, and `across` from its top edge.
 pub data Area { along: Int, across: Int, length: Int, width: Int }
 
-pub fn Area.end(self) -> Int { @along + @length }
+pub fn Area.end(self) -> Int {
+  claim result - @along == @length
 
-pub fn Area.far_side(self) -> Int { @across + @width }
+  @along + @length
+}
+
+pub fn Area.far_side(self) -> Int {
+  claim result - @across == @width
+
+  @across + @width
+}
 
 // Areas that only touch don't overlap, since one cut of the shears parts them.
 pub fn Area.overlaps(self, other: Area) -> Bool {
@@ -33,7 +41,8 @@ pub fn Area.within(self, frame: Area) -> Area? {
   }
 }
 
-spec fn covers(area: Area, along: Int, across: Int) -> Bool {
+// The square centimetre that has its top corner at this point is part of the area.
+pub spec fn covers(area: Area, along: Int, across: Int) -> Bool {
   area.along <= along < area.along + area.length
     and area.across <= across < area.across + area.width
 }

@@ -1,5 +1,5 @@
 // The cloth and its woven pattern. Every measure is in whole centimetres.
-import ./area { Area }
+import ./area { Area, covers }
 
 // These are well beyond any real bolt. They keep the drawing and the search to a workable size.
 pub const max_length = 20_000
@@ -17,6 +17,18 @@ pub fn Repeat.has_start_at(self, position: Int) -> Bool {
   position >= @first and (position - @first) % @step == 0
 }
 
+// This ties `has_start_at` to its plain meaning: the first point and every whole repeat after it,
+// with nothing before or between them.
+pub proof fn starts_are_whole_repeats_apart(
+  repeat: Repeat,
+  position: Int,
+  repeats: Int,
+  over: Int,
+) {
+  require position == repeat.first + repeats * repeat.step + over and 0 <= over < repeat.step
+  claim repeat.has_start_at(position) == (repeats >= 0 and over == 0)
+}
+
 // Returns the first place at or after `position` where a panel may start.
 pub fn Repeat.next_start(self, position: Int) -> Int {
   claim result >= position and @has_start_at(result)
@@ -31,11 +43,31 @@ pub data Cloth { length: Size, width: Width, along: Repeat = Repeat {}, across: 
 pub fn Cloth.area(self) -> Area { Area { along: 0, across: 0, length: @length, width: @width } }
 
 // Trims an area to the cloth. Returns none if nothing is left.
-pub fn Cloth.part_of(self, area: Area) -> Area? { area.within(@area()) }
+pub fn Cloth.part_of(self, area: Area) -> Area? {
+  claim every along: Int {
+    every across: Int {
+      (result is some(part) and covers(part, along, across))
+        == (covers(area, along, across) and 0 <= along < @length and 0 <= across < @width)
+    }
+  }
 
-pub fn Cloth.is_wide_enough_for(self, width: Int) -> Bool { @across.first + width <= @width }
+  claim if result is some(part) { part.length > 0 and part.width > 0 }
+
+  area.within(@area())
+}
+
+pub fn Cloth.is_wide_enough_for(self, width: Width) -> Bool {
+  // A panel is only called too wide if it would hang over the edge wherever the pattern let it
+  // start.
+  claim result == any across in 0..=@width - width { @across.has_start_at(across) }
+
+  @across.first + width <= @width
+}
 
 pub fn Cloth.holds(self, area: Area) -> Bool {
+  claim result
+    == (0 <= area.along <= @length - area.length and 0 <= area.across <= @width - area.width)
+
   area.along >= 0 and area.across >= 0 and area.end() <= @length and area.far_side() <= @width
 }
 

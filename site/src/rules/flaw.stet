@@ -1,5 +1,5 @@
 // A fault in the cloth, and the rectangle that it spoils.
-import ./area { Area }
+import ./area { Area, covers }
 import ./cloth { Distance, Length, Width }
 
 pub table Kind | label: Str {
@@ -23,5 +23,13 @@ pub data Flaw {
 }
 
 pub fn Flaw.area(self) -> Area {
+  // Every rule about flaws rests on this: the area is all the cloth that was marked, and no more.
+  claim every along: Int {
+    every across: Int {
+      covers(result, along, across)
+        == (0 <= along - @along < @length and 0 <= across - @across < @width)
+    }
+  }
+
   Area { along: @along, across: @across, length: @length, width: @width }
 }

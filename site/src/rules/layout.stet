@@ -1,5 +1,5 @@
 // Where the pieces are cut from a length of cloth. The brief's rules are the claims on `Layout`.
-import ./area { Area }
+import ./area { Area, covers }
 import ./cloth { Cloth }
 import ./flaw { Flaw }
 import ./panel { Piece }
@@ -36,6 +36,10 @@ pub type Layout {
     (cut.area.along - @cloth.along.first) % @cloth.along.step == 0
       and (cut.area.across - @cloth.across.first) % @cloth.across.step == 0
   }
+  // None starts before the pattern's first match.
+  claim every cut in @cuts {
+    cut.area.along >= @cloth.along.first and cut.area.across >= @cloth.across.first
+  }
   // They never contain any part of a visible flaw.
   claim every cut in @cuts {
     every flaw in @flaws {
@@ -52,6 +56,16 @@ pub type Layout {
   }
   // Every required piece is either placed once or listed as missing, and never both.
   claim is_permutation(@cuts.map(cut => cut.piece) + @missing, @required)
+
+// No flaw ever shows on a costume. This goes by the measurements as they were entered, a square
+// centimetre at a time, so it shares no helper with the code.
+pub proof fn no_flaw_shows(layout: Layout, cut: Cut, flaw: Flaw, along: Int, across: Int) {
+  require layout.cuts.has(cut) and covers(cut.area, along, across)
+  require layout.flaws.has(flaw)
+  require 0 <= along - flaw.along < flaw.length and 0 <= across - flaw.across < flaw.width
+  claim not flaw.is_visible
+  claim along - cut.area.along >= cut.piece.shape.length - cut.piece.shape.hem
+}
 
 // Starts a layout in which every piece is still missing.
 pub fn Layout.new(cloth: Cloth, flaws: [Flaw], pieces: [Piece]) -> Layout {

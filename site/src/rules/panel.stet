@@ -1,5 +1,5 @@
 // The panels that the wardrobe needs.
-import ./area { Area }
+import ./area { Area, covers }
 import ./cloth { Distance, Length, Width }
 
 // A panel's size as it's cut. Its top is toward the cut end of the bolt, and the last `hem`
@@ -7,6 +7,13 @@ import ./cloth { Distance, Length, Width }
 pub data Shape { length: Length, width: Width, hem: Distance } where hem < length
 
 pub fn Shape.at(self, along: Int, across: Int) -> Area {
+  // From this corner, the panel's length runs along the cloth, and its width across.
+  claim every down: Int {
+    every over: Int {
+      covers(result, down, over) == (0 <= down - along < @length and 0 <= over - across < @width)
+    }
+  }
+
   Area { along, across, length: @length, width: @width }
 }
 
