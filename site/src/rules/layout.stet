@@ -2,7 +2,7 @@
 import ./area { Area, covers }
 import ./cloth { Cloth }
 import ./flaw { Flaw }
-import ./panel { Piece }
+import ./panel { Piece, Shape }
 
 // A piece, and the cloth that it's cut from.
 pub data Cut { piece: Piece, area: Area }
@@ -72,6 +72,25 @@ pub fn Layout.new(cloth: Cloth, flaws: [Flaw], pieces: [Piece]) -> Layout {
   Layout { cloth, flaws, required: pieces, cuts: [], missing: pieces }
 }
 
+// A panel of this shape could lie here, beside those that are placed, if there were no flaws.
+pub spec fn is_free_place(bolt: Layout, shape: Shape, along: Int, across: Int) -> Bool {
+  bolt.cloth.holds(shape.at(along, across))
+    and bolt.cloth.along.has_start_at(along)
+    and bolt.cloth.across.has_start_at(across)
+    and every cut in bolt.cuts { not cut.area.overlaps(shape.at(along, across)) }
+}
+
+pub spec fn spoils_place(flaw: Flaw, shape: Shape, along: Int, across: Int) -> Bool {
+  flaw.area().overlaps(shape.at(along, across))
+    and (flaw.is_visible or flaw.along < along + shape.length - shape.hem)
+}
+
+// The rules would let one more panel of this shape lie here, with the others left as they are.
+pub spec fn fits_at(bolt: Layout, shape: Shape, along: Int, across: Int) -> Bool {
+  is_free_place(bolt, shape, along, across)
+    and every flaw in bolt.flaws { not spoils_place(flaw, shape, along, across) }
+}
+
 fn Layout.allows(self, cut: Cut) -> Bool {
   @cloth.holds(cut.area)
     and @cloth.along.has_start_at(cut.area.along)
@@ -87,6 +106,8 @@ fn spoils(flaw: Flaw, cut: Cut) -> Bool {
 // Places a missing piece with its top corner at this point. Returns false, and changes nothing, if
 // the piece isn't missing or a rule forbids it.
 pub fn Layout.place(edit self, piece: Piece, along: Int, across: Int) -> Bool {
+  // It never refuses a cut that the rules allow, such as one with a minor flaw in its hem.
+  claim result == (old @missing.has(piece) and fits_at(old self, piece.shape, along, across))
   claim @cloth == old @cloth and @flaws == old @flaws and @required == old @required
   claim if result {
     @cuts == old @cuts + [Cut { piece, area: piece.shape.at(along, across) }]

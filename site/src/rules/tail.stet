@@ -3,21 +3,8 @@ import ./area { Area }
 import ./cloth { Repeat }
 import ./flaw { Flaw }
 import ./lanes { starts_ruled_out }
-import ./layout { Layout }
+import ./layout { Layout, is_free_place, spoils_place }
 import ./panel { Shape }
-
-// A panel of this shape could lie here, beside those that are placed, if there were no flaws.
-spec fn is_free_place(bolt: Layout, shape: Shape, along: Int, across: Int) -> Bool {
-  bolt.cloth.holds(shape.at(along, across))
-    and bolt.cloth.along.has_start_at(along)
-    and bolt.cloth.across.has_start_at(across)
-    and every cut in bolt.cuts { not cut.area.overlaps(shape.at(along, across)) }
-}
-
-spec fn spoils_place(flaw: Flaw, shape: Shape, along: Int, across: Int) -> Bool {
-  flaw.area().overlaps(shape.at(along, across))
-    and (flaw.is_visible or flaw.along < along + shape.length - shape.hem)
-}
 
 // The place may be for any size on the list, even one that has no piece missing.
 spec fn spoils_a_free_place(flaw: Flaw, bolt: Layout) -> Bool {
