@@ -1,10 +1,9 @@
 // The flawed cloth past the last panel, which only a flaw that spoils a free place adds to.
-import ./area { Area }
-import ./cloth { Repeat }
 import ./flaw { Flaw }
 import ./lanes { starts_ruled_out }
 import ./layout { Layout, is_free_place, spoils_place }
 import ./panel { Shape }
+import ./room { first_free_start }
 
 // The place may be for any size on the list, even one that has no piece missing.
 spec fn spoils_a_free_place(flaw: Flaw, bolt: Layout) -> Bool {
@@ -67,26 +66,4 @@ fn spoils_a_place_for(shape: Shape, flaw: Flaw, bolt: Layout) -> Bool {
   }
 
   false
-}
-
-// Slides a shape down its lane, a repeat at a time, until it's clear of the cloth that's taken.
-fn first_free_start(shape: Shape, from: Int, across: Int, repeat: Repeat, taken: [Area]) -> Int {
-  proved require every later in 0..taken.size {
-    every earlier in 0..later { taken[earlier].along <= taken[later].along }
-  }
-
-  claim result >= from and repeat.has_start_at(result)
-  claim every area in taken { not area.overlaps(shape.at(result, across)) }
-  claim every along in from..result {
-    if repeat.has_start_at(along) {
-      any area in taken { area.overlaps(shape.at(along, across)) }
-    }
-  }
-
-  var start = repeat.next_start(from)
-  for area in taken {
-    if area.overlaps(shape.at(start, across)) { start = repeat.next_start(area.end()) }
-  }
-
-  start
 }

@@ -1,0 +1,88 @@
+// Where one more piece could be cut, with the others left as they lie.
+import ./area { Area }
+import ./cloth { Repeat }
+import ./layout { Layout, fits_at }
+import ./panel { Shape }
+
+pub spec fn has_room(layout: Layout, shape: Shape) -> Bool {
+  any across in 0..layout.cloth.width {
+    any along in 0..layout.cloth.length { fits_at(layout, shape, along, across) }
+  }
+}
+
+// Returns the top corner, as along and across, of the room that's nearest to the cut end.
+pub fn first_room(layout: Layout, shape: Shape) -> (Int, Int)? {
+  claim if result is some((along, across)) { fits_at(layout, shape, along, across) }
+  claim (result is none) == not has_room(layout, shape)
+
+  cloth = layout.cloth
+  ruled_out = corners_ruled_out(layout, shape)
+  var first: (Int, Int)? = none
+  for across in 0..cloth.width - shape.width + 1 {
+    invariant if first is some(found) { fits_at(layout, shape, found.0, found.1) }
+    invariant if first is none {
+      every lane in 0..across {
+        every start in 0..cloth.length { not fits_at(layout, shape, start, lane) }
+      }
+    }
+
+    if not cloth.across.has_start_at(across) { continue }
+    along = first_free_start(corner, 0, across, cloth.along, ruled_out)
+    if along + shape.length > cloth.length { continue }
+    first = min(first else (along, across), (along, across))
+  }
+
+  first
+}
+
+// The square centimetre at a panel's top corner.
+const corner = Shape { length: 1, width: 1, hem: 0 }
+
+// Where this shape's top corner can't be, because of a cut or a flaw, in order along the cloth.
+fn corners_ruled_out(layout: Layout, shape: Shape) -> List<Area> {
+  by_cuts = layout.cuts.map(cut => corners_reaching(cut.area, shape.length, shape.width))
+  by_flaws = layout.flaws.map(flaw => {
+    must_be_clear = if flaw.is_visible { shape.length } else { shape.length - shape.hem }
+    corners_reaching(flaw.area(), must_be_clear, shape.width)
+  })
+
+  (by_cuts + by_flaws).sorted_by(area => area.along)
+}
+
+// The top corners from which a rectangle of this size would reach into the area.
+fn corners_reaching(area: Area, length: Int, width: Int) -> Area {
+  Area {
+    along: area.along - length + 1,
+    across: area.across - width + 1,
+    length: area.length + length - 1,
+    width: area.width + width - 1,
+  }
+}
+
+// Slides a shape down its lane, a repeat at a time, until it's clear of the cloth that's taken.
+pub fn first_free_start(
+  shape: Shape,
+  from: Int,
+  across: Int,
+  repeat: Repeat,
+  taken: [Area],
+) -> Int {
+  proved require every later in 0..taken.size {
+    every earlier in 0..later { taken[earlier].along <= taken[later].along }
+  }
+
+  claim result >= from and repeat.has_start_at(result)
+  claim every area in taken { not area.overlaps(shape.at(result, across)) }
+  claim every along in from..result {
+    if repeat.has_start_at(along) {
+      any area in taken { area.overlaps(shape.at(along, across)) }
+    }
+  }
+
+  var start = repeat.next_start(from)
+  for area in taken {
+    if area.overlaps(shape.at(start, across)) { start = repeat.next_start(area.end()) }
+  }
+
+  start
+}
