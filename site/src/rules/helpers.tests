@@ -2,8 +2,11 @@
 import random
 import ./cloth { Cloth, Repeat }
 import ./flaw { Flaw }
+import ./job { Job }
 import ./layout { Layout }
-import ./panel { Piece, Shape }
+import ./panel { Panel, Piece, Shape, pieces_of }
+import ./plan { Comparison, Plan, compare }
+import ./search { lay_out }
 
 // The pieces are scattered, so there are gaps between and beside them, as well as after them.
 pub fn scattered(seed: Int) -> Layout {
@@ -38,4 +41,51 @@ pub fn scattered(seed: Int) -> Layout {
   }
 
   bolt
+}
+
+// A job of a real size, which is often too large to search fully, on a bolt that's often too short.
+pub fn wardrobe_job(seed: Int) -> Job {
+  var rng = random.new(u64(seed))
+  bolt = Cloth {
+    length: 300 + rng.below(1200),
+    width: 110 + rng.below(41),
+    along: Repeat { step: 10 + rng.below(50), first: rng.below(40) },
+    across: Repeat {
+      step: if rng.below(2) == 0 { 1 } else { 5 + rng.below(30) },
+      first: rng.below(3) * 4,
+    },
+  }
+
+  panels = List.filled_by(2 + rng.below(4), _ => Panel {
+    name: "Skirt",
+    shape: Shape { length: 60 + rng.below(170), width: 25 + rng.below(100), hem: rng.below(15) },
+    quantity: 1 + rng.below(5),
+  })
+
+  flaws = List.filled_by(1 + rng.below(8), i => Flaw {
+    number: i + 1,
+    is_visible: rng.below(3) > 0,
+    along: rng.below(bolt.length),
+    across: rng.below(bolt.width),
+    length: 1 + rng.below(if i == 4 { 200 } else { 10 }),
+    width: 1 + rng.below(10),
+  })
+
+  Job { cloth: bolt, flaws, panels }
+}
+
+pub fn plans_for(job: Job) -> Comparison {
+  compare(Plan(lay_out(job.cloth, [], pieces_of(job.panels))), job.flaws)
+}
+
+// Asks the layout at every point in turn.
+pub fn first_place_taken(layout: Layout, piece: Piece) -> (Int, Int)? {
+  var tried = copy layout
+  for along in 0..layout.cloth.length {
+    for across in 0..layout.cloth.width {
+      if tried.place(piece, along, across) { return (along, across) }
+    }
+  }
+
+  none
 }

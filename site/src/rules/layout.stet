@@ -141,3 +141,5 @@ pub fn Layout.with_flaws(self, flaws: [Flaw]) -> Layout? {
   if @cuts.any(cut => flaws.any(flaw => spoils(flaw, cut))) { return none }
   Layout { ..self, flaws }
 }
+
+pub fn Layout.without_flaws(self) -> Layout { Layout { ..self, flaws: [] } }

@@ -1,7 +1,7 @@
 // How much cloth the flaws consumed, and how much to ask the mill for. Lengths are in centimetres.
 import ./cloth { Cloth }
 import ./flaw { Flaw }
-import ./plan { Comparison, Plan, compare }
+import ./plan { Comparison, FlawlessPlan, Plan, compare }
 import ./tail { spoiled_tail }
 
 // The cloth that a plan takes. `spoiled` is the flawed cloth past the last panel.
@@ -55,7 +55,7 @@ pub fn Loss.to_buy(self) -> Int {
 }
 
 // The mill is never asked to pay for flaws that miss every panel of the flawless plan.
-pub proof fn harmless_flaws_cost_nothing(flawless: Plan, flaws: [Flaw]) {
+pub proof fn harmless_flaws_cost_nothing(flawless: FlawlessPlan, flaws: [Flaw]) {
   require flawless.bolt.cuts.all(cut => flaws.all(flaw => not flaw.area().overlaps(cut.area)))
   claim Loss(compare(flawless, flaws)).to_replace() == 0
 }

@@ -2,6 +2,7 @@
 import ./cloth { Cloth, Repeat }
 import ./flaw { Flaw }
 import ./layout { Layout }
+import ./room { fill_gaps, is_full }
 import ./search { lay_out }
 import ./slide { slide_past }
 
@@ -9,8 +10,11 @@ import ./slide { slide_past }
 // too are wider than the cloth.
 pub type Plan { pub readonly bolt: Layout, pub readonly top_up: Layout }
   claim @top_up.required == @bolt.missing
+  // No piece is called missing, or has cloth bought for it, while the bolt has room for it.
+  claim is_full(@bolt)
 
 pub fn Plan.new(bolt: Layout) -> Plan {
+  proved require is_full(bolt)
   claim identical(result.bolt, bolt)
 
   // The new cloth is cut to begin where panels start, and is as long as the pieces could need.
@@ -23,10 +27,12 @@ pub fn Plan.new(bolt: Layout) -> Plan {
 // The length of the bolt and the new cloth, laid end to end.
 pub fn Plan.span(self) -> Int { @bolt.cloth.length + @top_up.used() }
 
+pub type FlawlessPlan = Plan where it.bolt.flaws.is_empty()
+
 // The plan for the cloth as it came, beside the plan for the same cloth without its flaws.
 pub data Comparison { actual: Plan, flawless: Plan }
 
-pub fn compare(flawless: Plan, flaws: [Flaw]) -> Comparison {
+pub fn compare(flawless: FlawlessPlan, flaws: [Flaw]) -> Comparison {
   claim result.actual.bolt.flaws == flaws
   claim result.actual.bolt.cloth == flawless.bolt.cloth
   claim result.actual.bolt.required == flawless.bolt.required
@@ -37,7 +43,7 @@ pub fn compare(flawless: Plan, flaws: [Flaw]) -> Comparison {
       and result.actual.top_up.cuts == result.flawless.top_up.cuts
   }
 
-  if flawless.with_flaws(flaws) is some(actual) { return Comparison { actual, flawless } }
+  if with_flaws(flawless, flaws) is some(actual) { return Comparison { actual, flawless } }
 
   // The search isn't exhaustive, and the mill shouldn't pay for its bad luck. So it has to beat the
   // flawless layout with its pieces slid past the flaws.
@@ -47,15 +53,23 @@ pub fn compare(flawless: Plan, flaws: [Flaw]) -> Comparison {
 
   // With good luck it can even beat the flawless layout. Its plan would suit sound cloth too, and
   // is then the fair one to compare with.
-  if cost(actual.bolt) < cost(flawless.bolt) and actual.with_flaws([]) is some(better) {
-    return Comparison { actual, flawless: better }
+  if cost(actual.bolt) < cost(flawless.bolt) {
+    return Comparison { actual, flawless: without_flaws(actual) }
   }
 
   Comparison { actual, flawless }
 }
 
-fn Plan.with_flaws(self, flaws: [Flaw]) -> Plan? {
-  Plan { bolt: try @bolt.with_flaws(flaws), top_up: @top_up }
+// Returns the same plan on flawed cloth, or none if the flaws spoil a cut.
+fn with_flaws(flawless: FlawlessPlan, flaws: [Flaw]) -> Plan? {
+  Plan { bolt: try flawless.bolt.with_flaws(flaws), top_up: flawless.top_up }
+}
+
+// Keeps the plan's cuts, and adds any missing piece that only the flaws kept out.
+fn without_flaws(plan: Plan) -> FlawlessPlan {
+  var bolt = plan.bolt.without_flaws()
+  fill_gaps(edit bolt)
+  if bolt.missing == plan.bolt.missing { Plan { bolt, top_up: plan.top_up } } else { Plan(bolt) }
 }
 
 // Layouts are ranked as the search ranks its drafts.

@@ -10,6 +10,34 @@ pub spec fn has_room(layout: Layout, shape: Shape) -> Bool {
   }
 }
 
+// No missing piece could be added.
+pub spec fn is_full(layout: Layout) -> Bool {
+  every piece in layout.missing { not has_room(layout, piece.shape) }
+}
+
+// Places each missing piece that has room, beginning with the largest.
+pub fn fill_gaps(edit layout: Layout) {
+  claim is_full(layout)
+  claim layout.cloth == old layout.cloth and layout.flaws == old layout.flaws
+  claim layout.required == old layout.required
+
+  // It only adds.
+  claim every cut in old layout.cuts { layout.cuts.has(cut) }
+  claim if is_full(old layout) { identical(layout, old layout) }
+
+  var without_room = Set<Shape>()
+  loop {
+    waiting = layout.missing.filter(piece => not without_room.has(piece.shape))
+    piece = waiting.max_by(it => it.shape.length * it.shape.width) else return
+    if first_room(layout, piece.shape) is some((along, across)) {
+      is_placed = layout.place(piece, along, across)
+      prove is_placed
+    } else {
+      without_room.add(piece.shape)
+    }
+  }
+}
+
 // Returns the top corner, as along and across, of the room that's nearest to the cut end.
 pub fn first_room(layout: Layout, shape: Shape) -> (Int, Int)? {
   claim if result is some((along, across)) { fits_at(layout, shape, along, across) }

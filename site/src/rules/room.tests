@@ -1,17 +1,6 @@
-import ./helpers { scattered }
+import ./cloth { Cloth }
+import ./helpers { first_place_taken, scattered }
 import ./panel { Piece }
-
-// Asks the layout at every point in turn.
-fn first_place_taken(layout: Layout, piece: Piece) -> (Int, Int)? {
-  var tried = copy layout
-  for along in 0..layout.cloth.length {
-    for across in 0..layout.cloth.width {
-      if tried.place(piece, along, across) { return (along, across) }
-    }
-  }
-
-  none
-}
 
 // Takes up every other piece, so that some of those that are missing have room.
 fn thinned(layout: Layout) -> Layout {
@@ -28,4 +17,16 @@ test "the first room is the first point at which a layout would take the piece" 
   bolt = thinned(scattered(each(0..1000)))
   expect bolt.missing.map(piece => first_room(bolt, piece.shape))
     == bolt.missing.map(piece => first_place_taken(bolt, piece))
+}
+
+test "a gap goes to the largest piece that it will hold" {
+  pieces = [60, 120, 90].map(length => Piece {
+    line: length,
+    number: 1,
+    shape: Shape { length, width: 50, hem: 0 },
+  })
+
+  var layout = Layout(Cloth { length: 100, width: 50 }, [], pieces)
+  fill_gaps(edit layout)
+  expect layout.cuts.map(cut => cut.area.length) == [90]
 }

@@ -8,6 +8,7 @@ import ./flaw { Flaw }
 import ./lanes { Lane, lanes_for }
 import ./layout { Layout }
 import ./panel { Piece, Shape }
+import ./room { fill_gaps, is_full }
 
 // The search does about as much work as looking at this many lanes, which takes a tenth of a second
 // or two. Ranking a batch's moves costs about as much as `ranking_effort` lanes do.
@@ -40,6 +41,7 @@ data Option { draft: Int, move: Move, waste: Int }
 
 pub fn lay_out(cloth: Cloth, flaws: [Flaw], pieces: [Piece]) -> Layout {
   claim result.cloth == cloth and result.flaws == flaws and result.required == pieces
+  claim is_full(result)
 
   search = Search(cloth, flaws, pieces)
   var layout = Layout(cloth, flaws, pieces), taken = List.filled(search.batches.size, 0)
@@ -51,6 +53,8 @@ pub fn lay_out(cloth: Cloth, flaws: [Flaw], pieces: [Piece]) -> Layout {
     }
   }
 
+  // The search never looks back, so it can leave a gap that would hold a missing piece.
+  fill_gaps(edit layout)
   layout
 }
 

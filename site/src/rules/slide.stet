@@ -2,10 +2,12 @@
 import ./flaw { Flaw }
 import ./lanes { Lane }
 import ./layout { Layout }
+import ./room { fill_gaps, is_full }
 
 pub fn slide_past(flaws: [Flaw], original: Layout) -> Layout {
   claim result.flaws == flaws
   claim result.cloth == original.cloth and result.required == original.required
+  claim is_full(result)
 
   cloth = original.cloth
   var slid = Layout(cloth, flaws, original.required)
@@ -17,10 +19,11 @@ pub fn slide_past(flaws: [Flaw], original: Layout) -> Layout {
       if is_in_lane { from = max(from, cloth.along.next_start(earlier.area.end())) }
     }
 
-    // A piece that slides off the end is refused, and stays missing.
+    // A piece that slides off the end is refused, and stays missing unless a gap will hold it.
     start = Lane(area.across, cut.piece.shape, flaws).first_clear_start(from, cloth)
     _ = slid.place(cut.piece, start, area.across)
   }
 
+  fill_gaps(edit slid)
   slid
 }

@@ -1,0 +1,46 @@
+import ./cloth { Distance, Width }
+import ./helpers { first_place_taken, plans_for, wardrobe_job }
+import ./panel { Panel, Shape, pieces_of }
+
+fn speck(along: Distance, across: Distance, width: Width, is_visible: Bool = true) -> Flaw {
+  Flaw { number: 1, is_visible, along, across, length: 2, width }
+}
+
+// The search works down the cloth and never looks back, so it passes over the room for B3.
+test "a piece isn't called missing when it has room beside the others" {
+  bolt = Cloth { length: 2700, width: 140, along: Repeat { step: 45, first: 27 } }
+  sizes = [(142, 67, 12, 5), (104, 35, 7, 3), (133, 71, 5, 1), (147, 41, 13, 2), (220, 110, 8, 8)]
+  panels = sizes.map(((length, width, hem, quantity)) => Panel {
+    name: "Skirt",
+    shape: Shape { length, width, hem },
+    quantity,
+  })
+
+  flaws = [
+    speck(93, 91, 8),
+    speck(250, 79, 6),
+    speck(701, 72, 6),
+    speck(1178, 29, 5, is_visible: false),
+    speck(1384, 83, 8, is_visible: false),
+  ]
+
+  layout = compare(Plan(lay_out(bolt, [], pieces_of(panels))), flaws).actual.bolt
+  b3 = layout.cuts.first_where(cut => cut.piece.mark() == "B3")
+  expect b3.map(cut => (cut.area.along, cut.area.across)) == some((1287, 76))
+}
+
+test "on jobs of a real size, neither plan would take a missing piece at any point" {
+  set_time_limit(120s)
+  plans = plans_for(wardrobe_job(each(0..24)))
+  for bolt in [plans.actual.bolt, plans.flawless.bolt] {
+    expect bolt.missing.all(piece => first_place_taken(bolt, piece) is none)
+  }
+}
+
+test "a piece that only a flaw kept out is placed when the flaw is taken away" {
+  skirts = Panel { name: "Skirt", shape: Shape { length: 100, width: 50, hem: 0 }, quantity: 2 }
+  plan = Plan(lay_out(Cloth { length: 200, width: 50 }, [speck(150, 20, 2)], pieces_of([skirts])))
+  expect (plan.bolt.used(), plan.top_up.used()) == (100, 100)
+  sound = without_flaws(plan)
+  expect (sound.bolt.used(), sound.top_up.used()) == (200, 0)
+}
