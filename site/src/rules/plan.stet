@@ -2,26 +2,53 @@
 import ./cloth { Cloth, Repeat }
 import ./flaw { Flaw }
 import ./layout { Layout }
-import ./room { fill_gaps, is_full }
+import ./room { ample_cloth_has_room, ample_length, fill_gaps, is_full }
 import ./search { lay_out }
 import ./slide { slide_past }
+import ./panel
 
-// `top_up` has the pieces that are missing from the bolt, on sound cloth. Any that it leaves out
-// too are wider than the cloth.
+// `top_up` has the pieces that are missing from the bolt, on new cloth.
 pub type Plan { pub readonly bolt: Layout, pub readonly top_up: Layout }
   claim @top_up.required == @bolt.missing
   // No piece is called missing, or has cloth bought for it, while the bolt has room for it.
   claim is_full(@bolt)
+  // The new cloth is sound, has the bolt's width and pattern, and begins where panels start.
+  claim @top_up.flaws.is_empty()
+  claim @top_up.cloth.width == @bolt.cloth.width and @top_up.cloth.across == @bolt.cloth.across
+  claim @top_up.cloth.along == Repeat { step: @bolt.cloth.along.step, first: 0 }
+  // The letter says that the cloth is too narrow for any piece that it leaves out.
+  claim every piece in @top_up.missing { not @bolt.cloth.is_wide_enough_for(piece.shape.width) }
 
 pub fn Plan.new(bolt: Layout) -> Plan {
   proved require is_full(bolt)
   claim identical(result.bolt, bolt)
 
-  // The new cloth is cut to begin where panels start, and is as long as the pieces could need.
-  step = bolt.cloth.along.step
-  length = bolt.missing.sum(piece => piece.shape.length + step)
-  new_cloth = Cloth { ..bolt.cloth, length, along: Repeat { step } }
-  Plan { bolt, top_up: lay_out(new_cloth, [], bolt.missing) }
+  top_up = lay_out(new_cloth_for(bolt), [], bolt.missing)
+  prove every piece in top_up.missing { not bolt.cloth.is_wide_enough_for(piece.shape.width) } by {
+    ample_cloth_has_room(top_up, piece.shape)
+  }
+
+  Plan { bolt, top_up }
+}
+
+// This can't run out, however badly the pieces are laid. Only the part that's used is paid for.
+fn new_cloth_for(bolt: Layout) -> Cloth {
+  along = Repeat { step: bolt.cloth.along.step }
+  Cloth { ..bolt.cloth, length: bolt.missing.size * ample_length, along }
+}
+
+// Each piece that's narrow enough is cut once, from the bolt or the new cloth, and the others are
+// just the ones that are left out.
+pub proof fn only_wide_pieces_are_left_out(plan: Plan, piece: panel.Piece) {
+  spec wanted = plan.bolt.required.count(other => other == piece)
+  spec cut_pieces = plan.bolt.cuts.map(cut => cut.piece) + plan.top_up.cuts.map(cut => cut.piece)
+  spec times_cut = cut_pieces.count(other => other == piece)
+  spec left_out = plan.top_up.missing.count(other => other == piece)
+  claim if plan.bolt.cloth.across.first + piece.shape.width <= plan.bolt.cloth.width {
+    times_cut == wanted and left_out == 0
+  } else {
+    times_cut == 0 and left_out == wanted
+  }
 }
 
 // The length of the bolt and the new cloth, laid end to end.

@@ -1,7 +1,7 @@
 // Where one more piece could be cut, with the others left as they lie.
 import ./area { Area }
-import ./cloth { Repeat }
-import ./layout { Layout, fits_at }
+import ./cloth { Repeat, max_length }
+import ./layout { Cut, Layout, fits_at }
 import ./panel { Shape }
 
 pub spec fn has_room(layout: Layout, shape: Shape) -> Bool {
@@ -113,4 +113,39 @@ pub fn first_free_start(
   }
 
   start
+}
+
+// The most that one cut can push a piece along: its own length, the piece's and a repeat.
+pub const ample_length = 3 * max_length
+
+// Sound cloth with that much for each piece has room for one that's narrow enough, wherever the
+// others lie.
+pub proof fn ample_cloth_has_room(layout: Layout, shape: Shape) {
+  spec cloth = layout.cloth
+
+  require layout.flaws.is_empty() and cloth.along.first == 0
+  require cloth.length >= (layout.cuts.size + 1) * ample_length
+
+  claim if cloth.is_wide_enough_for(shape.width) { has_room(layout, shape) }
+
+  spec along = clear_start(layout.cuts, shape, cloth.along, 0)
+  prove if cloth.is_wide_enough_for(shape.width) {
+    fits_at(layout, shape, along, cloth.across.first)
+  }
+}
+
+// Steps past one cut at a time, until none is level with the shape.
+spec fn clear_start(cuts: [Cut], shape: Shape, repeat: Repeat, from: Int) -> Int {
+  require from >= 0 and from % repeat.step == 0
+  require every cut in cuts { cut.area.length <= max_length }
+  claim from <= result <= from + cuts.size * ample_length and result % repeat.step == 0
+  claim every cut in cuts {
+    cut.area.along + cut.area.length <= result or result + shape.length <= cut.area.along
+  }
+
+  at = cuts.find_where(
+    cut => from < cut.area.along + cut.area.length and cut.area.along < from + shape.length
+  ) else return from
+  end = cuts[at].area.along + cuts[at].area.length
+  clear_start(cuts.without(at), shape, repeat, end.ceil_div(repeat.step) * repeat.step)
 }

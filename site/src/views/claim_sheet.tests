@@ -3,6 +3,7 @@ import ../helpers { cloaks, enter, figures, measured, open_with, snag, speck, wi
 import ../rules/example { example_job }
 import ../rules/flaw { Flaw }
 import ../rules/job { Job }
+import ../rules/panel { Panel, Shape }
 
 with test_tabs
 
@@ -82,6 +83,22 @@ test "the buyer pays for the part that she under-ordered" {
   var job = snagged
   job.cloth.length = 700
   expect request(open_claim(job)).ends_with("and add 2.90 m to that length at our expense.")
+}
+
+test "the letter leaves out just the pieces that are too wide, counting from the first match" {
+  var job = snagged
+  job.cloth.across.first = 15
+  job.panels += [
+    Panel { name: "Train", shape: Shape { length: 1100, width: 85, hem: 5 }, quantity: 2 },
+    Panel { name: "Veil", shape: Shape { length: 50, width: 86, hem: 5 }, quantity: 4 },
+  ]
+
+  tab = open_claim(job)
+  expect tab.has_text(
+    css(".paper"),
+    "we can cut 2 from this bolt. New cloth is needed for 1 × Cloak, 2 × Train. The figures leave out 4 for which the cloth is too narrow.",
+  )
+  expect tab.texts(css(".account dd")) == ["7.40 m", "24.90 m", "32.30 m", "30.90 m", "1.40 m"]
 }
 
 test "a ruined bolt is claimed whole" {
