@@ -1,6 +1,7 @@
 // How much cloth the flaws consumed, and how much to ask the mill for. Lengths are in centimetres.
 import ./cloth { Cloth }
 import ./flaw { Flaw }
+import ./layout { Layout }
 import ./plan { Comparison, FlawlessPlan, Plan, compare }
 import ./tail { spoiled_tail }
 
@@ -12,6 +13,13 @@ pub fn Usage.total(self) -> Int { @cut + @spoiled + @new_cloth }
 pub data Loss { cloth: Cloth, actual: Usage, flawless: Usage }
 
 pub fn Loss.new(plans: Comparison) -> Loss {
+  // Each figure can be measured on the plans that the letter draws.
+  claim result.cloth == plans.actual.bolt.cloth
+  claim ends_at(plans.actual.bolt, result.actual.cut)
+  claim ends_at(plans.actual.top_up, result.actual.new_cloth)
+  claim ends_at(plans.flawless.bolt, result.flawless.cut)
+  claim ends_at(plans.flawless.top_up, result.flawless.new_cloth)
+  claim result.flawless.spoiled == 0
   claim result.actual.spoiled
     == if result.shortfall() > 0 { spoiled_tail(plans.actual.bolt) } else { 0 }
 
@@ -23,12 +31,28 @@ pub fn Loss.new(plans: Comparison) -> Loss {
   Loss { cloth: plans.actual.bolt.cloth, actual, flawless }
 }
 
+// Every piece is within this length of the cloth, and no shorter length would do.
+spec fn ends_at(layout: Layout, length: Int) -> Bool {
+  (every cut in layout.cuts { cut.area.along + cut.piece.shape.length <= length })
+    and (length == 0
+      or any cut in layout.cuts { cut.area.along + cut.piece.shape.length == length })
+}
+
 fn usage(plan: Plan) -> Usage {
   Usage { cut: plan.bolt.used(), new_cloth: plan.top_up.used() }
 }
 
 // The extra cloth that the flaws consumed.
-pub fn Loss.extra(self) -> Int { max(@actual.total() - @flawless.total(), 0) }
+pub fn Loss.extra(self) -> Int {
+  claim result == max(
+    0,
+    (@actual.cut - @flawless.cut)
+      + (@actual.spoiled - @flawless.spoiled)
+      + (@actual.new_cloth - @flawless.new_cloth),
+  )
+
+  max(@actual.total() - @flawless.total(), 0)
+}
 
 // The new cloth that's only needed because of the flaws. It can be more than the extra, since a
 // panel that's a few centimetres short has to be replaced whole.
@@ -66,4 +90,20 @@ pub proof fn the_request_covers_the_new_cloth(plans: Comparison) {
   spec request = Loss(plans).to_replace()
   claim request >= plans.actual.top_up.used() - plans.flawless.top_up.used()
     or request == plans.actual.bolt.cloth.length
+}
+
+// The whole sum, from the four layouts to the request, with none of the arithmetic above.
+pub proof fn the_request_follows_from_the_layouts(plans: Comparison) {
+  spec cloth = plans.actual.bolt.cloth
+  spec more_bolt = plans.actual.bolt.used() - plans.flawless.bolt.used()
+  spec more_new = plans.actual.top_up.used() - plans.flawless.top_up.used()
+  spec consumed = more_bolt
+    + more_new
+    + if more_new > 0 { spoiled_tail(plans.actual.bolt) } else { 0 }
+  spec owed = max(max(consumed, more_new), 0)
+  spec loss = Loss(plans)
+  spec request = loss.to_replace()
+  claim loss.extra() == max(consumed, 0) and loss.shortfall() == max(more_new, 0)
+  claim request <= cloth.length and request < owed + cloth.along.step
+  claim request == cloth.length or (request >= owed and request % cloth.along.step == 0)
 }

@@ -2,10 +2,10 @@
 import ./cloth { Cloth, Repeat }
 import ./flaw { Flaw }
 import ./layout { Layout }
-import ./room { ample_cloth_has_room, ample_length, fill_gaps, is_full }
+import ./room { ample_cloth_has_room, ample_length, fill_gaps, is_full, missing_area }
 import ./search { lay_out }
 import ./slide { slide_past }
-import ./panel
+import ./panel { Piece }
 
 // `top_up` has the pieces that are missing from the bolt, on new cloth.
 pub type Plan { pub readonly bolt: Layout, pub readonly top_up: Layout }
@@ -39,7 +39,7 @@ fn new_cloth_for(bolt: Layout) -> Cloth {
 
 // Each piece that's narrow enough is cut once, from the bolt or the new cloth, and the others are
 // just the ones that are left out.
-pub proof fn only_wide_pieces_are_left_out(plan: Plan, piece: panel.Piece) {
+pub proof fn only_wide_pieces_are_left_out(plan: Plan, piece: Piece) {
   spec wanted = plan.bolt.required.count(other => other == piece)
   spec cut_pieces = plan.bolt.cuts.map(cut => cut.piece) + plan.top_up.cuts.map(cut => cut.piece)
   spec times_cut = cut_pieces.count(other => other == piece)
@@ -57,7 +57,15 @@ pub fn Plan.span(self) -> Int { @bolt.cloth.length + @top_up.used() }
 pub type FlawlessPlan = Plan where it.bolt.flaws.is_empty()
 
 // The plan for the cloth as it came, beside the plan for the same cloth without its flaws.
-pub data Comparison { actual: Plan, flawless: Plan }
+pub type Comparison { pub readonly actual: Plan, pub readonly flawless: FlawlessPlan }
+  // The flaws are the only difference, so the mill can't be charged for any other.
+  claim @flawless.bolt.cloth == @actual.bolt.cloth
+  claim @flawless.bolt.required == @actual.bolt.required
+  // Flaws never seem to help: the flawless plan places more, or as much in no more of the bolt.
+  claim missing_area(@flawless.bolt) <= missing_area(@actual.bolt)
+  claim if missing_area(@flawless.bolt) == missing_area(@actual.bolt) {
+    @flawless.bolt.used() <= @actual.bolt.used()
+  }
 
 pub fn compare(flawless: FlawlessPlan, flaws: [Flaw]) -> Comparison {
   claim result.actual.bolt.flaws == flaws
@@ -94,6 +102,10 @@ fn with_flaws(flawless: FlawlessPlan, flaws: [Flaw]) -> Plan? {
 
 // Keeps the plan's cuts, and adds any missing piece that only the flaws kept out.
 fn without_flaws(plan: Plan) -> FlawlessPlan {
+  claim result.bolt.cloth == plan.bolt.cloth and result.bolt.required == plan.bolt.required
+  claim missing_area(result.bolt) < missing_area(plan.bolt)
+    or (result.bolt.cuts == plan.bolt.cuts and result.bolt.missing == plan.bolt.missing)
+
   var bolt = plan.bolt.without_flaws()
   fill_gaps(edit bolt)
   if bolt.missing == plan.bolt.missing { Plan { bolt, top_up: plan.top_up } } else { Plan(bolt) }

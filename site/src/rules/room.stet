@@ -15,6 +15,10 @@ pub spec fn is_full(layout: Layout) -> Bool {
   every piece in layout.missing { not has_room(layout, piece.shape) }
 }
 
+pub spec fn missing_area(layout: Layout) -> Int {
+  layout.missing.sum(piece => piece.shape.length * piece.shape.width)
+}
+
 // Places each missing piece that has room, beginning with the largest.
 pub fn fill_gaps(edit layout: Layout) {
   claim is_full(layout)
@@ -23,6 +27,7 @@ pub fn fill_gaps(edit layout: Layout) {
 
   // It only adds.
   claim every cut in old layout.cuts { layout.cuts.has(cut) }
+  claim identical(layout, old layout) or missing_area(layout) < missing_area(old layout)
   claim if is_full(old layout) { identical(layout, old layout) }
 
   var without_room = Set<Shape>()
