@@ -75,7 +75,14 @@ pub fn Loss.to_replace(self) -> Int {
 
 // The new cloth that the replacement wouldn't cover, because the bolt was too short to begin with.
 pub fn Loss.to_buy(self) -> Int {
-  if @flawless.new_cloth == 0 { 0 } else { max(@actual.new_cloth - @to_replace(), 0) }
+  // With the replacement it covers the new cloth, and she buys no more than that takes.
+  claim result >= 0 and @to_replace() + result >= @actual.new_cloth
+  claim result == 0 or @to_replace() + result == @actual.new_cloth
+
+  // She buys no more than she would have anyway, unless the mill is replacing the whole bolt.
+  claim result <= @flawless.new_cloth or @to_replace() == @cloth.length
+
+  max(@actual.new_cloth - @to_replace(), 0)
 }
 
 // The mill is never asked to pay for flaws that miss every panel of the flawless plan.
@@ -106,4 +113,10 @@ pub proof fn the_request_follows_from_the_layouts(plans: Comparison) {
   claim loss.extra() == max(consumed, 0) and loss.shortfall() == max(more_new, 0)
   claim request <= cloth.length and request < owed + cloth.along.step
   claim request == cloth.length or (request >= owed and request % cloth.along.step == 0)
+}
+
+// The page gives a short bolt as the reason for any purchase.
+pub proof fn a_long_enough_bolt_leaves_nothing_to_buy(plans: Comparison) {
+  require plans.flawless.top_up.cuts.is_empty()
+  claim Loss(plans).to_buy() == 0
 }

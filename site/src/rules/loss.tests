@@ -48,6 +48,23 @@ test "a streak from end to end costs the bolt, and no more" {
   expect figures(loss_on(990, [snag(0, length: 2000)])) == (990, 990, 0)
 }
 
+// A fresh search lays these out in 7.16 m of new cloth, though they fitted the 7.15 m bolt.
+test "a ruined bolt that was just long enough is made good by its replacement" {
+  bolt = Cloth { length: 715, width: 140, along: Repeat { step: 12 } }
+  panels = [(116, 37, 1), (168, 91, 1), (130, 40, 5), (207, 84, 2)].map(
+    ((length, width, quantity)) => Panel {
+      name: "Skirt",
+      shape: Shape { length, width, hem: 10 },
+      quantity,
+    }
+  )
+  stain = Flaw { number: 1, along: 0, across: 0, length: 715, width: 140 }
+  loss = Loss(plan.compare(Plan(lay_out(bolt, [], pieces_of(panels))), [stain]))
+  expect loss.flawless.new_cloth == 0
+  expect (loss.to_replace(), loss.to_buy()) == (715, 0)
+  expect loss.actual.new_cloth == loss.flawless.cut
+}
+
 test "the mill isn't blamed for a bolt that was ordered too short" {
   expect figures(loss_on(700, [snag(650)])) == (0, 0, 290)
   expect figures(loss_on(700, [snag(110)])) == (150, 300, 290)

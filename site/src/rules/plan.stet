@@ -1,7 +1,7 @@
 // A whole cutting plan: what comes off this bolt, and the new cloth that the rest would need.
 import ./cloth { Cloth, Repeat }
 import ./flaw { Flaw }
-import ./layout { Layout }
+import ./layout { Layout, fits_at }
 import ./room { ample_cloth_has_room, ample_length, fill_gaps, is_full, missing_area }
 import ./search { lay_out }
 import ./slide { slide_past }
@@ -40,16 +40,18 @@ fn new_cloth_for(bolt: Layout) -> Cloth {
 // Each piece that's narrow enough is cut once, from the bolt or the new cloth, and the others are
 // just the ones that are left out.
 pub proof fn only_wide_pieces_are_left_out(plan: Plan, piece: Piece) {
-  spec wanted = plan.bolt.required.count(other => other == piece)
+  spec wanted = times(piece, plan.bolt.required)
   spec cut_pieces = plan.bolt.cuts.map(cut => cut.piece) + plan.top_up.cuts.map(cut => cut.piece)
-  spec times_cut = cut_pieces.count(other => other == piece)
-  spec left_out = plan.top_up.missing.count(other => other == piece)
+  spec times_cut = times(piece, cut_pieces)
+  spec left_out = times(piece, plan.top_up.missing)
   claim if plan.bolt.cloth.across.first + piece.shape.width <= plan.bolt.cloth.width {
     times_cut == wanted and left_out == 0
   } else {
     times_cut == 0 and left_out == wanted
   }
 }
+
+spec fn times(piece: Piece, pieces: [Piece]) -> Int { pieces.count(other => other == piece) }
 
 // The length of the bolt and the new cloth, laid end to end.
 pub fn Plan.span(self) -> Int { @bolt.cloth.length + @top_up.used() }
@@ -66,6 +68,8 @@ pub type Comparison { pub readonly actual: Plan, pub readonly flawless: Flawless
   claim if missing_area(@flawless.bolt) == missing_area(@actual.bolt) {
     @flawless.bolt.used() <= @actual.bolt.used()
   }
+  // If a sound bolt would have been enough, then so is a replacement for the whole of it.
+  claim if @flawless.top_up.cuts.is_empty() { @actual.top_up.used() <= @actual.bolt.cloth.length }
 
 pub fn compare(flawless: FlawlessPlan, flaws: [Flaw]) -> Comparison {
   claim result.actual.bolt.flaws == flaws
@@ -88,11 +92,47 @@ pub fn compare(flawless: FlawlessPlan, flaws: [Flaw]) -> Comparison {
 
   // With good luck it can even beat the flawless layout. Its plan would suit sound cloth too, and
   // is then the fair one to compare with.
-  if cost(actual.bolt) < cost(flawless.bolt) {
-    return Comparison { actual, flawless: without_flaws(actual) }
+  fair = if cost(actual.bolt) < cost(flawless.bolt) { without_flaws(actual) } else { flawless }
+
+  // With bad luck it needs more new cloth for some of the pieces than the bolt had for them all.
+  if fair.top_up.cuts.is_empty() and actual.top_up.used() > actual.bolt.cloth.length {
+    return Comparison { actual: topped_up_like(fair, actual), flawless: fair }
   }
 
-  Comparison { actual, flawless }
+  Comparison { actual, flawless: fair }
+}
+
+// Lays a plan's missing pieces on the new cloth just as they lie on the model's bolt.
+fn topped_up_like(model: Plan, plan: Plan) -> Plan {
+  proved require model.bolt.cloth == plan.bolt.cloth and model.bolt.required == plan.bolt.required
+  proved require model.top_up.cuts.is_empty()
+  claim identical(result.bolt, plan.bolt)
+  claim result.top_up.used() <= plan.bolt.cloth.length
+
+  (bolt, cuts, lead) = (plan.bolt, model.bolt.cuts, plan.bolt.cloth.along.first)
+  prove every piece: Piece { times(piece, bolt.missing) <= times(piece, bolt.required) }
+
+  var top_up = Layout(Cloth { ..new_cloth_for(bolt), length: bolt.cloth.length }, [], bolt.missing)
+  for at, cut in cuts {
+    // The places still to come are free, so each of them takes a piece if one is waiting.
+    invariant every placed in top_up.cuts {
+      every later in cuts[at..] {
+        not placed.area.overlaps(later.piece.shape.at(later.area.along - lead, later.area.across))
+      }
+    }
+
+    invariant every piece: Piece {
+      times(piece, top_up.missing)
+        <= times(piece, cuts[at..].map(it => it.piece)) + times(piece, model.bolt.missing)
+    }
+
+    prove fits_at(top_up, cut.piece.shape, cut.area.along - lead, cut.area.across)
+
+    // A piece that isn't missing is refused.
+    _ = top_up.place(cut.piece, cut.area.along - lead, cut.area.across)
+  }
+
+  Plan { bolt, top_up }
 }
 
 // Returns the same plan on flawed cloth, or none if the flaws spoil a cut.

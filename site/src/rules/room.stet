@@ -32,11 +32,14 @@ pub fn fill_gaps(edit layout: Layout) {
 
   var without_room = Set<Shape>()
   loop {
+    invariant identical(layout, old layout) or missing_area(layout) < missing_area(old layout)
+
     waiting = layout.missing.filter(piece => not without_room.has(piece.shape))
     piece = waiting.max_by(it => it.shape.length * it.shape.width) else return
     if first_room(layout, piece.shape) is some((along, across)) {
-      is_placed = layout.place(piece, along, across)
-      prove is_placed
+      spec area_before = missing_area(layout)
+      _ = layout.place(piece, along, across)
+      prove missing_area(layout) < area_before
     } else {
       without_room.add(piece.shape)
     }
