@@ -26,9 +26,15 @@ pub fn Order.title(self) -> Text {
 
 // What a length in centimetres cost, to the nearest cent, or none if there's no price.
 pub fn Order.value_of(self, length: Int) -> Text? {
-  price = try @price
-  amount = Money.units((price.units * length + 50) / 100)
+  amount = cost_of(length, try @price)
   "{@currency.trim()} {amount.text().with_commas()}".trim()
+}
+
+fn cost_of(length: Size, price: Price) -> Money {
+  // It's out by half a cent at most, and that half is rounded up.
+  claim -50 < 100 * result.units - price.units * length <= 50
+
+  Money.units((price.units * length + 50) / 100)
 }
 
 expect Order { price: 1000.01 }.value_of(150) == "EUR 1,500.02"
@@ -48,7 +54,12 @@ fn is_numbered_in_order(flaws: [Flaw]) -> Bool {
   every i in 1..flaws.size { flaws[i - 1].number < flaws[i].number }
 }
 
-pub fn Job.next_flaw_number(self) -> Int { (@flaws.last()?.number else 0) + 1 }
+pub fn Job.next_flaw_number(self) -> Int {
+  // A new pin never replaces an old one.
+  claim every flaw in @flaws { flaw.number < result }
+
+  (@flaws.last()?.number else 0) + 1
+}
 
 // A flaw that has the next number, and has yet to be given its place and size.
 pub fn Job.new_flaw(self, is_visible: Bool) -> Flaw {
@@ -57,11 +68,25 @@ pub fn Job.new_flaw(self, is_visible: Bool) -> Flaw {
 
 // Adds a flaw, or replaces the one that has its number.
 pub fn Job.with_flaw(self, flaw: Flaw) -> Job {
+  // The layout can only avoid the flaws that it's given, so no other is lost, changed or made up.
+  claim every other: Flaw {
+    result.flaws.has(other)
+      == if other.number == flaw.number { other == flaw } else { @flaws.has(other) }
+  }
+
+  claim result.order == @order and result.cloth == @cloth and result.panels == @panels
+
   flaws = @without_flaw(flaw.number).flaws + [flaw]
   Job { ..self, flaws: flaws.sorted_by(it => it.number) }
 }
 
 pub fn Job.without_flaw(self, number: Int) -> Job {
+  claim every flaw: Flaw {
+    result.flaws.has(flaw) == (@flaws.has(flaw) and flaw.number != number)
+  }
+
+  claim result.order == @order and result.cloth == @cloth and result.panels == @panels
+
   Job { ..self, flaws: @flaws.filter(flaw => flaw.number != number) }
 }
 

@@ -20,7 +20,7 @@ pub data Letter {
 
 pub fn Letter.new(job: Job, plan: Plan, loss: Loss, date: Str) -> Letter {
   order = job.order
-  flaws = job.flaws.filter(flaw => job.cloth.part_of(flaw.area()) is not none)
+  flaws = flaws_on_cloth(job)
   topic = if loss.to_replace() > 0 { "Claim for flawed cloth" } else { "Inspection report" }
   Letter {
     heading: filled_in([order.mill, date]),
@@ -47,6 +47,13 @@ pub fn Letter.text(self) -> Text {
     @closing.join("\n"),
   ]
   filled_in(blocks).join("\n\n")
+}
+
+fn flaws_on_cloth(job: Job) -> List<Flaw> {
+  claim result
+    == job.flaws.filter(flaw => flaw.along < job.cloth.length and flaw.across < job.cloth.width)
+
+  job.flaws.filter(flaw => job.cloth.part_of(flaw.area()) is not none)
 }
 
 fn filled_in(parts: [Text]) -> List<Text> {
@@ -93,6 +100,14 @@ fn effect(job: Job, plan: Plan) -> Text {
 }
 
 fn account(loss: Loss) -> List<Entry> {
+  // The mill can check the sum: the parts add up to the total, and the last line is what that is
+  // over the flawless figure.
+  spec total = result.size - 3
+  claim total >= 0 and result[..total].sum(part => part.length) == result[total].length
+  claim result[total].length == loss.actual.total()
+  claim result[total + 1].length == loss.flawless.total()
+  claim result[total + 2].length == max(result[total].length - result[total + 1].length, 0)
+
   actual = loss.actual
   parts = [
     Entry { label: "Cut from this bolt", length: actual.cut },
