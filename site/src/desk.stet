@@ -31,6 +31,12 @@ pub live plans = compare(@flawless, @flaws)
 pub live layout = @plans.actual.bolt
 pub live loss = Loss(@plans)
 
+// The proofs are about whatever the rules are given. This checks, after each event of every page
+// test, that they're given the job that's open.
+tested claim @layout.cloth == @job.cloth
+  and @layout.flaws == @job.flaws
+  and @layout.required == pieces_of(@job.panels)
+
 pub live selected: Flaw? = @flaws.first_where(flaw => flaw.number == @selected_number)
 pub live can_undo = @history.can_undo()
 pub live can_redo = @history.can_redo()
