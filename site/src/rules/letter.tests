@@ -1,0 +1,68 @@
+import ./cloth { Cloth, Repeat }
+import ./helpers { plans_for, wardrobe_job }
+import ./panel { Panel, Shape }
+
+// On sound cloth, the cloaks start at 20, 320 and 620, and the last ends at 910.
+const cloaks = Job {
+  cloth: Cloth { length: 1000, width: 100, along: Repeat { step: 50, first: 20 } },
+  flaws: [Flaw { number: 1, along: 130, across: 40, length: 2, width: 2 }],
+  panels: [Panel { name: "Cloak", shape: Shape { length: 290, width: 100, hem: 10 }, quantity: 3 }],
+}
+
+fn letter_for(job: Job) -> Letter {
+  plans = plans_for(job)
+  Letter(job, plans.actual, Loss(plans), "1 March")
+}
+
+// One cloak is cut, from 170 to 460, where two would have been. The new cloth is 590 and not 290.
+test "a short bolt's request tells the mill's share from the buyer's, and where to begin" {
+  var job = cloaks
+  job.cloth.length = 700
+  expect letter_for(job).request
+    == "Please replace 3.00 m. That is the 3.00 m of new cloth that the flaws make necessary, since a panel has to be cut whole. Please send it in one length from the same dye lot, beginning at the point in the pattern that is 20 cm from our cut end, and add 2.90 m to that length at our expense."
+}
+
+test "the letter about plain cloth speaks of no pattern" {
+  var job = cloaks
+  job.cloth.along = Repeat {}
+  letter = letter_for(job)
+  expect letter.effect
+    == "We need 3 panels. With minor flaws allowed in the hems, we can cut 2 from this bolt. New cloth is needed for 1 × Cloak."
+  expect letter.request
+    == "Please replace 2.90 m. That is the 2.90 m of new cloth that the flaws make necessary, since a panel has to be cut whole. Please send it in one length from the same dye lot."
+}
+
+// The sash would have lain beside the cloak. The bolt gives 310 either way, and it now needs 100
+// more.
+test "a piece that's lost from beside another is claimed for" {
+  sash = Panel { name: "Sash", shape: Shape { length: 100, width: 20, hem: 0 }, quantity: 1 }
+  letter = letter_for(Job {
+    cloth: Cloth { ..cloaks.cloth, length: 310, width: 120 },
+    flaws: [Flaw { number: 1, along: 0, across: 110, length: 310, width: 2 }],
+    panels: [Panel { ..cloaks.panels[0], quantity: 1 }, sash],
+  })
+
+  expect letter.effect.ends_with("New cloth is needed for 1 × Sash.")
+  expect letter.account.map(entry => entry.length) == [310, 100, 410, 310, 100]
+}
+
+test "a letter that asks for cloth is a claim, even if no more is consumed in all" {
+  shifted = Loss {
+    cloth: cloaks.cloth,
+    actual: loss.Usage { cut: 600, new_cloth: 290 },
+    flawless: loss.Usage { cut: 910, new_cloth: 0 },
+  }
+
+  letter = Letter(cloaks, plans_for(cloaks).actual, shifted, "1 March")
+  expect letter.subject == "Claim for flawed cloth: Unnamed cloth"
+  expect letter.request.starts_with("Please replace 3.00 m.")
+}
+
+test "flaws that are just off the cloth don't change a word of the letter" {
+  set_time_limit(120s)
+  job = wardrobe_job(each(0..24))
+  stain = Flaw { ..job.new_flaw(true), length: 300, width: 50 }
+  past_the_end = Flaw { ..stain, along: job.cloth.length }
+  past_the_edge = Flaw { ..stain, number: stain.number + 1, across: job.cloth.width }
+  expect letter_for(job.with_flaw(past_the_end).with_flaw(past_the_edge)) == letter_for(job)
+}
