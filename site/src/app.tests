@@ -25,6 +25,14 @@ test "the verdict gives the missing panel, the extra cloth and the request" {
   ]
 }
 
+test "the verdict names up to six missing pieces, and then counts the rest" {
+  (quantity, note) =
+    each((9, "Missing: A4, A5, A6, A7, A8, A9"), (10, "Missing: A4, A5, A6, A7, A8 and 2 more"))
+  var job = cloaks
+  job.panels[0].quantity = quantity
+  expect open_with(job).texts(css(".verdict dd"))[1] == note
+}
+
 test "a bolt that was always too short is for the buyer to top up" {
   var job = cloaks
   job.cloth.length = 700

@@ -67,6 +67,8 @@ pub fn Piece.mark(self) -> Text { "{letter_of(@line)}{@number}" }
 
 expect [0, 25, 26, 52].map(letter_of) == ["A", "Z", "AA", "BA"]
 
+test "no two lines share a letter" { expect Set.of(List.filled_by(1000, letter_of)).size == 1000 }
+
 test "a list of panels gives a marked piece for each one that's needed" {
   shape = Shape { length: 100, width: 50, hem: 5 }
   panels = [

@@ -1,6 +1,7 @@
 import random
 import ./cloth { Repeat }
 import ./panel { Panel, pieces_of }
+import ./plan { Plan, compare }
 
 fn pieces(
   length: cloth.Length,
@@ -89,7 +90,12 @@ fn small_job(seed: Int) -> Layout {
 test "on small jobs, no layout at all is better than the search's" {
   set_time_limit(120s)
   job = small_job(each(0..600))
-  expect score(lay_out(job.cloth, job.flaws, job.required)) == best_possible(job, job.required)
+  best = best_possible(job, job.required)
+  expect score(lay_out(job.cloth, job.flaws, job.required)) == best
+
+  // The page shows the layout that `compare` chooses, which needn't be that one.
+  flawless = Plan(lay_out(job.cloth, [], job.required))
+  expect score(compare(flawless, job.flaws).actual.bolt) == best
 }
 
 test "the search never proposes a cut that's refused" (

@@ -51,3 +51,23 @@ test "a piece that's away from the top edge gives both its sides" {
   expect rows_of(tab, "#cuts")[0]
     == "A1 | Cloak | 0.00 m to 2.90 m | 15 to 95 cm | 290 × 80 cm | Clear"
 }
+
+test "a piece is too wide if the first match leaves it no room" {
+  var job = cloaks
+  job.cloth.across.first = 21
+  tab = open_with(job)
+  tab.click("Cutting list")
+  expect rows_of(tab, "#cuts")[0]
+    == "A1 | Cloak | — | — | 290 × 80 cm | Missing: too wide for this cloth"
+}
+
+test "the cutter is told of every flaw in a hem" {
+  tab = open_with(Job {
+    ..cloaks,
+    flaws: [snag(1, 261, is_visible: false), snag(2, 289, is_visible: false), snag(3, 290)],
+  })
+
+  tab.click("Cutting list")
+  expect rows_of(tab, "#cuts")[0]
+    == "A1 | Cloak | 0.00 m to 2.90 m | 0 to 80 cm | 290 × 80 cm | Flaws 1, 2 in its hem"
+}

@@ -43,6 +43,16 @@ test "a saved file opens in another browser" {
   expect figures(other) == ["2 of 3", "1.40 m", "3.00 m"]
 }
 
+test "a file only replaces the buyer's own work if she agrees" {
+  tab = open_with(snagged)
+  open_text(tab, json.encode(cloaks))
+  tab.click("Cancel")
+  expect figures(tab)[0] == "2 of 3"
+  open_text(tab, json.encode(cloaks))
+  tab.click("Replace")
+  expect figures(tab)[0] == "3 of 3"
+}
+
 test "a damaged file changes nothing" {
   (sound, damaged) = each(
     (`"cloth"`, `"x"`),
