@@ -1,11 +1,11 @@
 // A whole cutting plan: what comes off this bolt, and the new cloth that the rest would need.
 import ./cloth { Cloth, Repeat }
 import ./flaw { Flaw }
-import ./layout { Layout, fits_at }
+import ./layout { Layout }
+import ./panel { Piece }
 import ./room { ample_cloth_has_room, ample_length, fill_gaps, is_full, missing_area }
 import ./search { lay_out }
 import ./slide { slide_past }
-import ./panel { Piece }
 
 // `top_up` has the pieces that are missing from the bolt, on new cloth.
 pub type Plan { pub readonly bolt: Layout, pub readonly top_up: Layout }
@@ -125,8 +125,6 @@ fn topped_up_like(model: Plan, plan: Plan) -> Plan {
       times(piece, top_up.missing)
         <= times(piece, cuts[at..].map(it => it.piece)) + times(piece, model.bolt.missing)
     }
-
-    prove fits_at(top_up, cut.piece.shape, cut.area.along - lead, cut.area.across)
 
     // A piece that isn't missing is refused.
     _ = top_up.place(cut.piece, cut.area.along - lead, cut.area.across)

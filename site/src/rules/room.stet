@@ -32,6 +32,8 @@ pub fn fill_gaps(edit layout: Layout) {
 
   var without_room = Set<Shape>()
   loop {
+    // Adding a piece never makes room for another.
+    invariant every shape in without_room { not has_room(layout, shape) }
     invariant identical(layout, old layout) or missing_area(layout) < missing_area(old layout)
 
     waiting = layout.missing.filter(piece => not without_room.has(piece.shape))
@@ -39,7 +41,9 @@ pub fn fill_gaps(edit layout: Layout) {
     if first_room(layout, piece.shape) is some((along, across)) {
       spec area_before = missing_area(layout)
       _ = layout.place(piece, along, across)
-      prove missing_area(layout) < area_before
+
+      // The piece is never refused, so the loop moves on.
+      prove missing_area(layout) == area_before - piece.shape.length * piece.shape.width
     } else {
       without_room.add(piece.shape)
     }
