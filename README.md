@@ -33,21 +33,34 @@ The browser keeps one bolt at a time. **Save** and **Open** keep others as files
 These hold for every layout that the code can make ([layout.stet](site/src/rules/layout.stet)).
 
 - Placed panels never overlap, turn sideways or hang off the cloth.
-- They all start at the same point in the pattern, for each repeat that's entered.
+- They all start at the same point in the pattern, for each repeat that's entered, and never before
+  its first match.
 - No panel contains any part of a visible flaw.
 - A minor flaw touches a panel only within its hem allowance.
 - Every required panel is either placed exactly once or listed as missing.
 
-They hold because each cut that the search proposes is checked as it's placed. The check is proved,
-and the search isn't. If it proposed a bad cut, the page would show an error and not the cut.
+They hold because each cut that the search proposes is checked as it's placed. The check is proved to
+take every cut that these rules allow, and no other. The search isn't proved.
+
+These hold for both plans, as delivered and flawless ([plan.stet](site/src/rules/plan.stet)).
+
+- A piece is only missing if the bolt has no room for it, with the others as they lie.
+- Every missing piece that's narrow enough is placed once on the new cloth, which is sound and has
+  the bolt's width and pattern. Those that are left out are just the ones that are too wide.
+- The two plans are for the same cloth and pieces, and the flawless one has no flaws. It places more
+  area, or as much in no more of the bolt.
 
 These hold for the request to the mill ([loss.stet](site/src/rules/loss.stet)).
 
-- It's nothing if the flaws all miss the panels of the flawless plan.
-- It's never more than the bolt's length.
-- Short of that limit, it covers the loss that was worked out, in whole repeats, with less than one
-  repeat over. Adding up that loss from the layouts is only tested.
-- Short of that limit, it covers the new cloth that the plan needs beyond the flawless plan's.
+- The extra cloth consumed, and the new cloth that the flaws make necessary, are added up as described
+  below, from where the last piece ends on each plan's bolt and new cloth.
+- The request is never more than the bolt's length. Short of that limit, it covers the larger of those
+  two figures, in whole repeats, with less than one repeat over.
+- It's nothing if the flaws all miss the panels as they were first laid out on sound cloth.
+- The request and the buyer's own purchase together cover the new cloth, and she buys no more than
+  that takes.
+- She buys nothing if the flawless plan needs no new cloth. Otherwise she buys no more than that plan
+  needs, unless the whole bolt is being replaced.
 
 These hold for the flawed cloth past the last panel ([tail.stet](site/src/rules/tail.stet)).
 
@@ -55,13 +68,34 @@ These hold for the flawed cloth past the last panel ([tail.stet](site/src/rules/
   end of the bolt. With the panels as they lie, a flaw that spoils none never lengthens it.
 - It's charged only if the flaws have made more new cloth necessary.
 
+These hold for the letter's figures and the list of flaws ([letter.stet](site/src/rules/letter.stet),
+[job.stet](site/src/rules/job.stet)). Putting them into words is only tested.
+
+- The lines of the account add up, and a length is priced to the nearest cent.
+- The flaws that are picked for the letter are just those with some part on the cloth.
+- Adding, changing or removing a flaw changes nothing else in the job, and a new flaw's number isn't
+  in use.
+
+The claims share a few helpers with the code, such as a flaw's area, what overlaps and what's on the
+pattern. Those have claims of their own, in terms of the measurements as they're entered.
+
+The proofs stop at site/src/rules. They're about calls that return, so none says that the page can't
+stop with an error, or how long it takes.
+
+### Checked as the page runs
+
+- If the search proposed a bad cut, the page would show an error and not the cut.
+- A job's measures are in range, each hem is shorter than its panel, and no two flaws share a number.
+  A file that breaks any of these isn't opened.
+
 ### Only tested
 
-- **That the layout is a good one.** Listing every panel as missing would keep all the rules above.
-  The search matches a trial of every possible layout on 600 small jobs. On a large job it can miss
-  the best, so a panel may be called missing that could have been fitted in, and the claim may be
-  too high or too low.
-- **What the page shows.** Page tests read back the figures, the lists, the letter and the drawings'
+- **That the layout is the best one.** It matches a trial of every possible layout on 600 small jobs.
+  On a large job the search can miss the best. So a panel may be called missing that would fit if the
+  others were moved, the new cloth may be longer than it need be, and the claim may be too high or
+  too low.
+- **That the plan is for the job that's open.** This is checked after each event of every page test.
+- **What the page shows.** Tests read back the figures, the lists, the letter and the drawings'
   positions, and compare them with answers that were worked by hand.
 - **That a plan is drawn true and can be read.** Tests measure every panel, hem, flaw, mark and pin
   in the drawings of 16 random jobs, on the screen or in print styles. No test sees page breaks, which
@@ -87,7 +121,8 @@ These hold for the flawed cloth past the last panel ([tail.stet](site/src/rules/
     in the way if they were moved isn't charged for.
 - The **request** is that extra, or the new cloth that the flaws make necessary if that's more, since
   a panel has to be cut whole. It's rounded up to whole repeats.
-- The mill isn't asked to make up for a bolt that was ordered too short or too narrow.
+- The mill isn't asked to make up for a bolt that was ordered too short or too narrow. The buyer's own
+  **purchase** is whatever new cloth the request doesn't cover.
 - A flaw that's off the cloth stays in the list, but is left out of the claim.
 - Measures are whole centimetres. A bolt can be up to 200 m by 400 cm, and a line of the list can ask
   for up to 200 pieces.
