@@ -100,3 +100,22 @@ test "one snag costs no more than a panel, even in a job too large to search ful
   flawless = Plan(lay_out(bolt, [], pieces_of(chorus)))
   expect Loss(plan.compare(flawless, [snag(664)])).extra() <= 176 + 44
 }
+
+test "four trains that are too wide to cut don't turn harmless flaws into a claim" {
+  bolt = Cloth { length: 727, width: 145, along: Repeat { step: 27, first: 29 } }
+  sizes = [(186, 38, 13, 2), (84, 32, 8, 2), (80, 42, 5, 4), (169, 27, 11, 1), (107, 57, 7, 4)]
+  trains = (200, 160, 5, 4)
+  panels = (sizes[..] + [trains]).map(((length, width, hem, quantity)) => Panel {
+    name: "Skirt",
+    shape: Shape { length, width, hem },
+    quantity,
+  })
+
+  flaws = [
+    Flaw { number: 1, is_visible: false, along: 237, across: 132, length: 5, width: 7 },
+    Flaw { number: 2, along: 157, across: 55, length: 7, width: 9 },
+  ]
+
+  loss = Loss(plan.compare(Plan(lay_out(bolt, [], pieces_of(panels))), flaws))
+  expect (loss.actual.cut, loss.to_replace()) == (514, 0)
+}
