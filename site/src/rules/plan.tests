@@ -51,3 +51,24 @@ test "the new cloth holds the longest pieces at the most wasteful repeat" {
   top_up = Plan(lay_out(bolt, [], pieces_of([drops]))).top_up
   expect top_up.missing.is_empty() and top_up.used() == 199 * 39_998 + 20_000
 }
+
+fn all_cuts(plans: Comparison) -> List<List<layout.Cut>> {
+  (actual, flawless) = (plans.actual, plans.flawless)
+  [actual.bolt.cuts, actual.top_up.cuts, flawless.bolt.cuts, flawless.top_up.cuts]
+}
+
+test "pieces that are too wide move no other piece, in either plan or on its new cloth" {
+  set_time_limit(120s)
+  seed = each(0..24)
+  var job = wardrobe_job(seed)
+  without = plans_for(job)
+
+  usable = job.cloth.width - job.cloth.across.first
+  job.panels += List.filled_by(1 + seed % 3, i => Panel {
+    name: "Train",
+    shape: Shape { length: 200, width: usable + 1 + i, hem: 5 },
+    quantity: 1 + 8 * seed,
+  })
+
+  expect all_cuts(plans_for(job)) == all_cuts(without)
+}
