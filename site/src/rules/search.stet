@@ -59,8 +59,10 @@ pub fn lay_out(cloth: Cloth, flaws: [Flaw], pieces: [Piece]) -> Layout {
 }
 
 fn Search.new(cloth: Cloth, flaws: [Flaw], pieces: [Piece]) -> Search {
+  // A piece that's too wide can't be placed, so it mustn't take a share of the effort.
+  narrow_enough = pieces.filter(piece => cloth.is_wide_enough_for(piece.shape.width))
   var by_shape = Map<Shape, List<Piece>>()
-  for piece in pieces { by_shape.get_or_insert(piece.shape, []).push(piece) }
+  for piece in narrow_enough { by_shape.get_or_insert(piece.shape, []).push(piece) }
 
   var batches = by_shape.map((shape, alike) => Batch {
     shape,
