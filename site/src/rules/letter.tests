@@ -66,3 +66,17 @@ test "flaws that are just off the cloth don't change a word of the letter" {
   past_the_edge = Flaw { ..stain, number: stain.number + 1, across: job.cloth.width }
   expect letter_for(job.with_flaw(past_the_end).with_flaw(past_the_edge)) == letter_for(job)
 }
+
+// A sound bolt gives six skirts, and this one five. The lost skirt lies beside the seventh on the
+// new cloth, so that's no longer.
+test "the letter doesn't say that no cloth was lost when a flaw has cost a panel" {
+  skirts = Panel { name: "Skirt", shape: Shape { length: 120, width: 65, hem: 10 }, quantity: 7 }
+  letter = letter_for(Job {
+    cloth: Cloth { length: 360, width: 140 },
+    flaws: [Flaw { number: 1, along: 300, across: 30, length: 3, width: 3 }],
+    panels: [skirts],
+  })
+
+  expect letter.request
+    == "The flaws leave less that we can cut from this bolt. They add nothing to the new cloth that we needed anyway, so we ask for no replacement."
+}
