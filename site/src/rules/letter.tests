@@ -80,3 +80,14 @@ test "the letter doesn't say that no cloth was lost when a flaw has cost a panel
   expect letter.request
     == "The flaws leave less that we can cut from this bolt. They add nothing to the new cloth that we needed anyway, so we ask for no replacement."
 }
+
+fn area_cut(plan: plan.Plan) -> Int { plan.bolt.cuts.sum(cut => cut.area.length * cut.area.width) }
+
+test "the letter says that no cloth was lost just when the bolt gives as much, at no cost" {
+  set_time_limit(120s)
+  job = wardrobe_job(each(0..24))
+  plans = plans_for(job)
+  gives_as_much = area_cut(plans.actual) == area_cut(plans.flawless)
+  expect letter_for(job).text().contains("lost no cloth")
+    == (gives_as_much and Loss(plans).to_replace() == 0)
+}
