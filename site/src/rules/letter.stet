@@ -2,7 +2,7 @@
 import ./flaw { Flaw }
 import ./job { Job, Order }
 import ./loss { Loss }
-import ./plan { Plan }
+import ./plan { Comparison, Plan }
 import ./units { metres }
 
 pub data Entry { key label: Text, length: Int }
@@ -18,7 +18,7 @@ pub data Letter {
   closing: List<Text>,
 }
 
-pub fn Letter.new(job: Job, plan: Plan, loss: Loss, date: Str) -> Letter {
+pub fn Letter.new(job: Job, plans: Comparison, loss: Loss, date: Str) -> Letter {
   order = job.order
   flaws = flaws_on_cloth(job)
   topic = if loss.to_replace() > 0 { "Claim for flawed cloth" } else { "Inspection report" }
@@ -27,9 +27,9 @@ pub fn Letter.new(job: Job, plan: Plan, loss: Loss, date: Str) -> Letter {
     subject: filled_in(["{topic}: {order.title()}", order.reference]).join(", "),
     opening: opening(job.cloth.length, flaws),
     flaws: flaws.map(describe),
-    effect: effect(job, plan),
+    effect: effect(job, plans.actual),
     account: account(loss),
-    request: request(order, loss),
+    request: request(order, plans, loss),
     closing: filled_in(["Yours faithfully,", order.buyer]),
   }
 }
@@ -123,8 +123,12 @@ fn account(loss: Loss) -> List<Entry> {
   parts.filter(part => part.length > 0) + totals
 }
 
-fn request(order: Order, loss: Loss) -> Text {
+fn request(order: Order, plans: Comparison, loss: Loss) -> Text {
   length = loss.to_replace()
+  if length == 0 and plans.bolt_gives_less() {
+    return "The flaws leave less that we can cut from this bolt. They add nothing to the new cloth that we needed anyway, so we ask for no replacement."
+  }
+
   if length == 0 {
     return "We have lost no cloth to flaws, and ask for no replacement."
   }

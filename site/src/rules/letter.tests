@@ -11,7 +11,7 @@ const cloaks = Job {
 
 fn letter_for(job: Job) -> Letter {
   plans = plans_for(job)
-  Letter(job, plans.actual, Loss(plans), "1 March")
+  Letter(job, plans, Loss(plans), "1 March")
 }
 
 // One cloak is cut, from 170 to 460, where two would have been. The new cloth is 590 and not 290.
@@ -53,7 +53,7 @@ test "a letter that asks for cloth is a claim, even if no more is consumed in al
     flawless: loss.Usage { cut: 910, new_cloth: 0 },
   }
 
-  letter = Letter(cloaks, plans_for(cloaks).actual, shifted, "1 March")
+  letter = Letter(cloaks, plans_for(cloaks), shifted, "1 March")
   expect letter.subject == "Claim for flawed cloth: Unnamed cloth"
   expect letter.request.starts_with("Please replace 3.00 m.")
 }

@@ -71,6 +71,9 @@ pub type Comparison { pub readonly actual: Plan, pub readonly flawless: Flawless
   // If a sound bolt would have been enough, then so is a replacement for the whole of it.
   claim if @flawless.top_up.cuts.is_empty() { @actual.top_up.used() <= @actual.bolt.cloth.length }
 
+// Whether the flaws keep some of the panels' area off the bolt. That needn't take more new cloth.
+pub fn Comparison.bolt_gives_less(self) -> Bool { cost(@actual.bolt).0 > cost(@flawless.bolt).0 }
+
 pub fn compare(flawless: FlawlessPlan, flaws: [Flaw]) -> Comparison {
   claim result.actual.bolt.flaws == flaws
   claim result.actual.bolt.cloth == flawless.bolt.cloth

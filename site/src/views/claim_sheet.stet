@@ -12,7 +12,7 @@ import ./plan_figure { PlanFigure }
 
 pub view ClaimSheet() {
   var today = locale.moment_date(Clock.now(), :long)
-  live letter = Letter(desk.job, desk.plans.actual, desk.loss, @today)
+  live letter = Letter(desk.job, desk.plans, desk.loss, @today)
 
   action copy_letter() {
     skip if running
