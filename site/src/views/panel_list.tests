@@ -36,6 +36,13 @@ test "each line says whether its pieces fit" {
   expect tab.value("Name of B") == "Skirt" and figures(tab)[0] == "4 of 6"
 }
 
+test "a double click removes one line, and not the one that moves up into its place" {
+  tab = open_panels()
+  tab.click("Add a skirt panel")
+  tab.double_click("Remove A")
+  expect tab.texts(css("#bolt .caption span")) == ["Skirt"]
+}
+
 test "a size that makes no sense is turned down" {
   tab = open_panels()
   (field, typed, range) =
