@@ -92,6 +92,20 @@ test "every sheet fits a phone" {
   }
 }
 
+test "a double click takes away no more than one click does" {
+  set_time_limit(120s)
+  button = each("Remove A", "Remove B", "Remove C", "Unpin", "Done", "New bolt")
+  (once, twice) = (open_tab("/"), open_tab("/", browser: "workroom"))
+  for tab in [once, twice] {
+    tab.click("Panels")
+    tab.click("Flaw 2")
+  }
+
+  once.click(button)
+  twice.double_click(button)
+  expect twice.stored(:local, "job") == once.stored(:local, "job")
+}
+
 test "random use never breaks the page" {
   set_time_limit(5m)
   tab = open_tab("/")
