@@ -97,7 +97,12 @@ view Cell(row: Row, field: Str) {
       on.update={resize(row, Shape { ..shape, hem: value })}
     />
     "missing" => <Outcome row={row}/>
-    else => <button class="ghost icon" aria-label="Remove {letter}" on.click={remove(line)}>
+    // The second half of a double click lands on the line that has moved up.
+    else => <button
+      class="ghost icon"
+      aria-label="Remove {letter}"
+      on.click={if event.click_count < 2 { remove(line) }}
+    >
       <Icon name={icons.trash}/>
     </button>
   }
