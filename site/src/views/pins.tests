@@ -85,6 +85,17 @@ test "another tab's change cancels a drag, and can't be undone from here" {
   expect flaws_drawn(tab).is_empty() and tab.is_disabled("Undo")
 }
 
+test "a tab that slept through another's work doesn't erase it" {
+  tab = open_with(snagged)
+  theirs = snagged.with_flaw(snag(2, 500))
+  tab.hide()
+  tab.store(:local, "job", json.encode(theirs), is_heard: false)
+  tab.show()
+  tab.press_in("Flaw 1", "right")
+  tab.reload()
+  expect flaws_drawn(tab).has([500, 40, 10, 5])
+}
+
 test "a finger that scrolls pins nothing, and a tap pins one flaw" {
   tab = open_blank_tab()
   tab.add_touch_screen()
