@@ -1,6 +1,7 @@
 // The job that's open, and all that follows from it.
 import storage
 import extra/undo
+import widgets/toasts
 import ./refusals
 import ./rules/flaw { Flaw }
 import ./rules/job { Job }
@@ -45,7 +46,25 @@ pub live can_redo = @history.can_redo()
 pub fn save(next: Job) {
   if next == @job { return }
   @history.record(@job)
-  @store.set(next)
+  write(next)
+}
+
+// A frozen tab misses what the others save. Its edit would erase that, and can't be made on top of
+// it either, since its lines and pins may no longer be the same ones.
+fn write(next: Job) {
+  shown = copy @job
+  was_current = @store.change(saved => {
+    if saved != shown { return false }
+    saved = next
+    true
+  })
+
+  if not was_current {
+    toasts.show(
+      "Another tab had changed this bolt. Check it, and make your change again.",
+      kind: :error,
+    )
+  }
 }
 
 pub fn change(make_change: fn(edit Job)) {
@@ -56,12 +75,12 @@ pub fn change(make_change: fn(edit Job)) {
 
 pub fn step_back() {
   var earlier = copy @job
-  if @history.undo(edit earlier) { @store.set(earlier) }
+  if @history.undo(edit earlier) { write(earlier) }
 }
 
 pub fn step_forward() {
   var later = copy @job
-  if @history.redo(edit later) { @store.set(later) }
+  if @history.redo(edit later) { write(later) }
 }
 
 pub fn select(number: Int?) { @selected_number = number }

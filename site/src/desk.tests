@@ -34,3 +34,11 @@ test "edits can be made and undone when the browser has no room to save them" {
   expect measured(tab, "#bolt", ".flaw") == [[112, 40, 10, 5]]
   expect messages(tab) == ["Your changes couldn't be saved on this device. Dismiss"]
 }
+
+test "the example can be edited when what was saved can't be read" {
+  tab = open_with(snagged)
+  tab.store(:local, "job", "nonsense")
+  tab.reload()
+  tab.press_in("Flaw 1", "delete")
+  expect tab.count(css("#bolt .flaw")) == 4 and messages(tab) == []
+}
