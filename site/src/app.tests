@@ -60,6 +60,14 @@ test "the page says so if what was saved can't be read" {
   expect tab.is_visible("The bolt that was saved here couldn't be read, so this is the example.")
 }
 
+test "a width that was the last thing typed is kept when the page is reloaded" {
+  tab = open_with(cloaks)
+  tab.click("Cloth")
+  tab.type("Usable width cm", "120")
+  tab.reload()
+  expect tab.has_text(css(".cutting-table hgroup"), "10.00 m × 120 cm.")
+}
+
 test "a whole chorus fits on a long bolt with many flaws" {
   set_time_limit(120s)
   tab = open_with(Job {
