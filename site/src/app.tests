@@ -1,5 +1,5 @@
-import test_tabs { css, open_tab }
-import ./helpers { cloaks, figures, measured, open_with, snag }
+import test_tabs { css, open_blank_tab, open_tab }
+import ./helpers { cloaks, enter, figures, measured, open_with, snag }
 import ./rules/cloth { Cloth, Repeat }
 import ./rules/flaw { Flaw }
 import ./rules/job { Job }
@@ -66,6 +66,42 @@ test "a width that was the last thing typed is kept when the page is reloaded" {
   tab.type("Usable width cm", "120")
   tab.reload()
   expect tab.has_text(css(".cutting-table hgroup"), "10.00 m × 120 cm.")
+}
+
+fn fields_behind(button: Str) -> List<Text> {
+  match button {
+    "Cloth" => [
+      "Name of the cloth",
+      "Length delivered m",
+      "Usable width cm",
+      "Repeat along cm",
+      "First match along cm",
+      "Repeat across cm",
+      "First match across cm",
+    ]
+    "Flaw 1" => ["Along m", "Across cm", "Length cm", "Width cm"]
+    "Panels" => ["Name of A", "How many of A", "Length of A", "Width of A", "Hem of A"]
+    "Claim" => ["Mill", "Order reference", "Price per metre", "Currency", "Signed by"]
+    else => []
+  }
+}
+
+test "closing the page saves any field just as leaving the field does" {
+  set_time_limit(5m)
+  button = each("Cloth", "Flaw 1", "Panels", "Claim")
+  fields = fields_behind(button)
+  job = Job { ..cloaks, flaws: [snag(1, 110)] }
+  for field in fields {
+    tab = open_with(job)
+    tab.click(button)
+    expect tab.count(css("input:not([type=file], [type=checkbox])")) == fields.size
+    enter(tab, [(field, "33")])
+    saved = tab.stored(:local, "job")
+    tab.click("Undo")
+    tab.type(field, "33")
+    tab.close()
+    expect open_blank_tab().stored(:local, "job") == saved
+  }
 }
 
 test "a whole chorus fits on a long bolt with many flaws" {
