@@ -1,4 +1,5 @@
 // Flaws Along the Bolt: plans costume panels around the flaws in a length of cloth.
+import browser
 import widgets/dialog
 import widgets/shortcuts { Command }
 import widgets/toasts
@@ -14,6 +15,16 @@ const commands = [
   Command { id: Shortcut.undo, label: "Undo", keys: "mod+z" },
   Command { id: Shortcut.redo, label: "Redo", keys: "mod+shift+z" },
 ]
+
+// A field is saved when the focus leaves it, which closing or reloading the page doesn't bring
+// about.
+task finish_entry_before_leaving {
+  window.on_pagehide(_ => {
+    if document.active_element?.as<HTMLElement>() is some(field) { field.blur() }
+  })
+
+  await until false
+}
 
 view Page() {
   var listener = shortcuts.Listener()
