@@ -1,4 +1,4 @@
-import test_tabs { BrowserTab, css }
+import test_tabs { BrowserTab, css, wait }
 import ../helpers { cloaks, enter, figures, measured, open_with, snag, speck, wide_cloaks }
 import ../rules/example { example_job }
 import ../rules/flaw { Flaw }
@@ -70,6 +70,16 @@ test "the order's details go into the letter" {
   expect ends[0].starts_with("Dale Weavers") and ends[1].ends_with("Bo")
   enter(tab, [("Price per metre", "")])
   expect request(tab) == "Please replace 1.00 m. That is the extra cloth consumed."
+}
+
+test "a letter that's been left open has the date that a fresh one would" {
+  tab = open_claim(snagged)
+  opened = tab.texts(css(".paper .lines"))
+  wait(25h)
+  left_open = tab.texts(css(".paper .lines"))
+  tab.reload()
+  tab.click("Claim")
+  expect left_open == tab.texts(css(".paper .lines")) and left_open != opened
 }
 
 test "flaws that cost nothing are reported, and not claimed for" {
