@@ -82,6 +82,18 @@ test "a letter that's been left open has the date that a fresh one would" {
   expect left_open == tab.texts(css(".paper .lines")) and left_open != opened
 }
 
+test "at any hour, what's copied doesn't depend on how long the letter has been open" {
+  set_time_limit(120s)
+  tab = open_claim(snagged)
+  for hours in [1, 5, 11, 12, 30] {
+    wait(1h * hours + 2m)
+    tab.click("Copy as text")
+    left_open = tab.copied()
+    for button in ["Cloth", "Claim", "Copy as text"] { tab.click(button) }
+    expect left_open == tab.copied()
+  }
+}
+
 test "flaws that cost nothing are reported, and not claimed for" {
   tab = open_claim(Job { ..cloaks, flaws: [snag(1, 950)] })
   expect tab.is_visible("Inspection report: Gold damask, PO 7")
