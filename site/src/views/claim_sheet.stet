@@ -11,8 +11,15 @@ import ./measure { Measure }
 import ./plan_figure { PlanFigure }
 
 pub view ClaimSheet() {
-  var today = locale.moment_date(Clock.now(), :long)
+  var today = todays_date()
   live letter = Letter(desk.job, desk.plans, desk.loss, @today)
+
+  task follow_the_calendar {
+    loop {
+      await sleep(1m)
+      @today = todays_date()
+    }
+  }
 
   action copy_letter() {
     skip if running
@@ -47,6 +54,8 @@ pub view ClaimSheet() {
     <Paper letter={@letter}/>
   </div>
 }
+
+fn todays_date() -> Text { locale.moment_date(Clock.now(), :long) }
 
 view OrderFields() {
   order = desk.job.order
