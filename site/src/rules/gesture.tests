@@ -27,6 +27,12 @@ test "moving keeps a flaw's size, and resizing keeps its corner" {
   expect dragged(:resize, 215, -999) == Flaw { ..hole, length: 20, width: 1 }
 }
 
+test "a streak that runs off the end is shortened from where its corner is drawn" {
+  streak = Flaw { ..hole, length: 2000 }
+  (from, to) = (Point { along: 500, across: 54 }, Point { along: 400, across: 54 })
+  expect Gesture { grip: :resize, flaw: streak, from, to }.outcome(plain).length == 200
+}
+
 test "no drag takes a flaw off the cloth" (grip: Grip, along: i16, across: i16) {
   expect plain.holds(dragged(grip, along, across).area())
 }
