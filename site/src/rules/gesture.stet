@@ -15,6 +15,21 @@ pub data Gesture { grip: Grip, flaw: Flaw, from: Point, to: Point? = none }
 
 // Returns the flaw as it would be if the pointer were lifted now.
 pub fn Gesture.outcome(self, cloth: Cloth) -> Flaw {
+  // No drag makes a visible flaw minor, or puts it in another's place in the list.
+  claim result.number == @flaw.number and result.is_visible == @flaw.is_visible
+
+  // The corner that's drawn follows the pointer, as far as the opposite one and the cloth's edges.
+  claim if @grip == :resize
+      and @to is some(pointer)
+      and cloth.part_of(@flaw.area()) is some(drawn) {
+    end = drawn.end() + pointer.along - @from.along
+    far_side = drawn.far_side() + pointer.across - @from.across
+    result.along == drawn.along
+      and result.across == drawn.across
+      and result.along + result.length == min(max(end, drawn.along + 1), cloth.length)
+      and result.across + result.width == min(max(far_side, drawn.across + 1), cloth.width)
+  }
+
   to = @to else return if @grip == :mark { pinned(@flaw, @from, cloth) } else { @flaw }
   (along, across) = (to.along - @from.along, to.across - @from.across)
   corner = Point { along: @flaw.along, across: @flaw.across }
