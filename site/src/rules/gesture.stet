@@ -40,9 +40,10 @@ pub fn Gesture.outcome(self, cloth: Cloth) -> Flaw {
     }
     :move => moved(@flaw, along, across, cloth)
     :resize => {
+      drawn = cloth.part_of(@flaw.area()) else return @flaw
       opposite = Point {
-        along: corner.along + max(@flaw.length + along - 1, 0),
-        across: corner.across + max(@flaw.width + across - 1, 0),
+        along: corner.along + max(drawn.length + along - 1, 0),
+        across: corner.across + max(drawn.width + across - 1, 0),
       }
 
       spanning(@flaw, corner, opposite, cloth)
