@@ -188,6 +188,15 @@ test "a message goes with the bolt, the panel, the flaw or the value that it was
   expect messages(tab) == []
 }
 
+test "a new line doesn't inherit the message of one that was undone" {
+  tab = open_behind("Panels")
+  tab.click("Add a skirt panel")
+  enter(tab, [("Width of B", "0")])
+  tab.click("Undo")
+  tab.click("Add a skirt panel")
+  expect messages(tab) == []
+}
+
 test "a new flaw isn't pinned until its refused measure is put right" {
   tab = open_behind("Pin by measurement")
   tab.type("Width cm", "2.5")
