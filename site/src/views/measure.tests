@@ -1,4 +1,4 @@
-import test_tabs { BrowserTab, css, open_tab }
+import test_tabs { BrowserTab, css, open_tab, role }
 import ../helpers { cloaks, enter, measured, messages, open_with, snag }
 import ../rules/job { Job }
 
@@ -195,6 +195,32 @@ test "a new line doesn't inherit the message of one that was undone" {
   tab.click("Undo")
   tab.click("Add a skirt panel")
   expect messages(tab) == []
+}
+
+test "a message stays while its line or flaw does, and goes with it by Undo or Redo too" {
+  set_time_limit(120s)
+  (is_flaw, step) = (each(false, true), each("Undo", "Redo"))
+  (adder, remover, field) = if is_flaw {
+    (css("#bolt"), "Unpin", "Width cm")
+  } else {
+    (role(:button, "Add a skirt panel"), "Remove B", "Width of B")
+  }
+
+  tab = open_behind("Panels")
+  tab.click(adder)
+  if step == "Redo" {
+    for button in [remover, "Undo"] { tab.click(button) }
+  }
+
+  enter(tab, [(field, "0")])
+  expect messages(tab).size == 1
+  tab.click(step)
+  expect messages(tab) == []
+
+  tab.click(adder)
+  enter(tab, [(field, "0")])
+  tab.click("Add a cloak panel")
+  expect messages(tab).size == 1
 }
 
 test "a new flaw isn't pinned until its refused measure is put right" {
