@@ -59,7 +59,9 @@ fn write(next: Job) {
     true
   })
 
-  if not was_current {
+  if was_current {
+    refusals.forget_those_removed(shown, next)
+  } else {
     toasts.show(
       "Another tab had changed this bolt. Check it, and make your change again.",
       kind: :error,
@@ -91,7 +93,4 @@ pub fn pin(flaw: Flaw) {
   select(flaw.number)
 }
 
-pub fn unpin(number: Int) {
-  save(@job.without_flaw(number))
-  refusals.forget_all_of(:flaw(number))
-}
+pub fn unpin(number: Int) { save(@job.without_flaw(number)) }

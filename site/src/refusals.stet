@@ -1,5 +1,6 @@
 // The numbers that were refused and haven't been put right. They're kept here, and not in their
 // fields, since the press that ends an entry may also take its field off the screen.
+import ./rules/job { Job }
 
 // What a field belongs to.
 pub type Subject = job | panels | flaw(number: Int) | new_flaw
@@ -24,6 +25,16 @@ pub fn add(field: Field, refusal: Refusal) { @by_field[field] = refusal }
 pub fn forget(field: Field) { @by_field.retain((other, _) => other != field) }
 
 pub fn forget_all_of(subject: Subject) { @by_field.retain((field, _) => field.subject != subject) }
+
+pub fn forget_those_removed(before: Job, after: Job) {
+  kept = Set.of(after.flaws.map(flaw => flaw.number))
+  for flaw in before.flaws {
+    if not kept.has(flaw.number) { forget_all_of(:flaw(flaw.number)) }
+  }
+
+  // The later lines change their letters, so a message could end up beside the wrong one.
+  if after.panels.size < before.panels.size { forget_all_of(:panels) }
+}
 
 pub fn forget_undrawn() { @by_field.retain((_, refusal) => refusal.is_field_drawn) }
 

@@ -3,7 +3,6 @@ import fields
 import icons { Icon }
 import extra/data_table { actions_column, column }
 import ../desk
-import ../refusals
 import ../rules/cloth { max_length, max_width }
 import ../rules/panel { Panel, Shape, letter_of, max_quantity }
 import ../rules/range { Range, centimetres }
@@ -139,10 +138,6 @@ fn add(garment: Garment) {
 
 fn update(line: Int, panel: Panel) { desk.change(job => job.panels[line] = panel) }
 
-// The later lines change their letters, so a message could end up beside the wrong one.
-fn remove(line: Int) {
-  desk.change(job => job.panels.remove(line))
-  refusals.forget_all_of(:panels)
-}
+fn remove(line: Int) { desk.change(job => job.panels.remove(line)) }
 
 fn resize(row: Row, shape: Shape) { update(row.line, Panel { ..row.panel, shape }) }
