@@ -67,3 +67,11 @@ test "a slip that puts a flaw off the cloth is pointed out" {
   tab.press("enter")
   expect tab.is_visible("This flaw is off the cloth, so it's being ignored.")
 }
+
+test "the list's button for a flaw that's off the cloth brings up its fields" {
+  tab = open_with(Job { ..cloaks, flaws: List.filled_by(12, i => snag(i + 1, i * 100)) })
+  tab.resize(390, 700)
+  tab.click("Edit flaw 12")
+  fields = tab.bounding_box(css(".flaw-fields"))
+  expect -fields.height < fields.y < 700.0
+}
