@@ -75,3 +75,13 @@ test "the list's button for a flaw that's off the cloth brings up its fields" {
   fields = tab.bounding_box(css(".flaw-fields"))
   expect -fields.height < fields.y < 700.0
 }
+
+test "wherever a flaw lies, its button takes the keyboard to the cutting table" {
+  places = [(10, 40), (995, 98), (1000, 40), (10, 100)]
+  flaws = List.filled_by(places.size, i => Flaw { ..snag(i + 1, places[i].0), across: places[i].1 })
+  tab = open_with(Job { ..cloaks, flaws })
+  for flaw in flaws {
+    tab.press_in("Edit flaw {flaw.number}", "enter")
+    expect tab.count(css(".cutting-table :focus")) == 1
+  }
+}
