@@ -11,8 +11,10 @@ import ./measure { Measure }
 
 pub view SelectedFlaw(flaw: Flaw) {
   <div
+    id="selected-flaw"
     class="flaw-fields"
     role="group"
+    tabindex="-1"
     aria-label="Selected flaw"
     class.minor={not flaw.is_visible}
   >

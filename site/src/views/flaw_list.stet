@@ -57,7 +57,7 @@ view Cell(row: Row, field: Str) {
       class="pin"
       class.minor={not flaw.is_visible}
       aria-label="Edit flaw {flaw.number}"
-      on.click={go_to(flaw.number)}
+      on.click={go_to(flaw)}
     >
       "{flaw.number}"
     </button>
@@ -70,7 +70,8 @@ view Cell(row: Row, field: Str) {
   }
 }
 
-fn go_to(number: Int) {
-  desk.select(number)
-  Window.focus("pin-{number}")
+fn go_to(flaw: Flaw) {
+  desk.select(flaw.number)
+  has_pin = desk.cloth.part_of(flaw.area()) is not none
+  Window.focus(if has_pin { "pin-{flaw.number}" } else { "selected-flaw" })
 }
