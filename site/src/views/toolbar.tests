@@ -59,6 +59,7 @@ test "a damaged file changes nothing" {
     (`"step":50`, `"step":0`),
     (`"hem":29`, `"hem":290`),
     (`"number":2`, `"number":1`),
+    (`"number":2`, `"number":72057594037927936`),
     (`"length":1000`, `"length":0`),
   )
   tab = open_tab("/")
