@@ -49,6 +49,8 @@ pub data Job {
 
 pub Job is Json
 
+pub fn Job.from_file(text: Str) -> Job? { json.try_decode<Job>(text) }
+
 // No two flaws share a number.
 fn is_numbered_in_order(flaws: [Flaw]) -> Bool {
   every i in 1..flaws.size { flaws[i - 1].number < flaws[i].number }

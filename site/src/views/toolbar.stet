@@ -39,7 +39,7 @@ fn download() {
 action open_file(file: File) {
   queue if running
 
-  if await Files.read_text(file) is some(text) and json.try_decode<Job>(text) is some(job) {
+  if await Files.read_text(file) is some(text) and Job.from_file(text) is some(job) {
     switch_to(job, :flaws)
   } else {
     toasts.show("That file isn't a saved bolt, so nothing was changed.", kind: :error)
