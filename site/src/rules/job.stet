@@ -49,7 +49,14 @@ pub data Job {
 
 pub Job is Json
 
-pub fn Job.from_file(text: Str) -> Job? { json.try_decode<Job>(text) }
+// Pins are numbered one at a time, so only a damaged file gets this far.
+const implausible_flaw_number = 1_000_000_000
+
+pub fn Job.from_file(text: Str) -> Job? {
+  job = try json.try_decode<Job>(text)
+  if job.flaws.any(flaw => flaw.number >= implausible_flaw_number) { return none }
+  job
+}
 
 // No two flaws share a number.
 fn is_numbered_in_order(flaws: [Flaw]) -> Bool {
