@@ -136,6 +136,15 @@ pub fn Layout.used(self) -> Int {
   @cuts.map(cut => cut.area.end()).max() else 0
 }
 
+// Each flaw misses every piece, or is minor and only in hems.
+pub spec fn are_harmless(flaws: [Flaw], layout: Layout) -> Bool {
+  every cut in layout.cuts {
+    every flaw in flaws {
+      not spoils_place(flaw, cut.piece.shape, cut.area.along, cut.area.across)
+    }
+  }
+}
+
 // Returns the same cuts on cloth that has these flaws instead, or none if they spoil any.
 pub fn Layout.with_flaws(self, flaws: [Flaw]) -> Layout? {
   if @cuts.any(cut => flaws.any(flaw => spoils(flaw, cut))) { return none }

@@ -101,7 +101,7 @@ fn effect(job: Job, plan: Plan) -> Text {
 
 fn account(loss: Loss) -> List<Entry> {
   // The mill can check the sum: the parts add up to the total, and the last line is what that is
-  // over the flawless figure.
+  // over the flawless figure, or nothing if it's under.
   spec total = result.size - 3
   claim total >= 0 and result[..total].sum(part => part.length) == result[total].length
   claim result[total].length == loss.actual.total()

@@ -1,7 +1,7 @@
 // How much cloth the flaws consumed, and how much to ask the mill for. Lengths are in centimetres.
 import ./cloth { Cloth }
 import ./flaw { Flaw }
-import ./layout { Layout }
+import ./layout { Layout, are_harmless }
 import ./plan { Comparison, FlawlessPlan, Plan, compare }
 import ./tail { spoiled_tail }
 
@@ -85,9 +85,9 @@ pub fn Loss.to_buy(self) -> Int {
   max(@actual.new_cloth - @to_replace(), 0)
 }
 
-// The mill is never asked to pay for flaws that miss every panel of the flawless plan.
+// The mill is never asked to pay for flaws that spoil no panel of the flawless plan.
 pub proof fn harmless_flaws_cost_nothing(flawless: FlawlessPlan, flaws: [Flaw]) {
-  require flawless.bolt.cuts.all(cut => flaws.all(flaw => not flaw.area().overlaps(cut.area)))
+  require are_harmless(flaws, flawless.bolt)
   claim Loss(compare(flawless, flaws)).to_replace() == 0
 }
 

@@ -1,7 +1,7 @@
 // A whole cutting plan: what comes off this bolt, and the new cloth that the rest would need.
 import ./cloth { Cloth, Repeat }
 import ./flaw { Flaw }
-import ./layout { Layout }
+import ./layout { Layout, are_harmless }
 import ./panel { Piece }
 import ./room { ample_cloth_has_room, ample_length, fill_gaps, is_full, missing_area }
 import ./search { lay_out }
@@ -63,7 +63,8 @@ pub type Comparison { pub readonly actual: Plan, pub readonly flawless: Flawless
   // The flaws are the only difference, so the mill can't be charged for any other.
   claim @flawless.bolt.cloth == @actual.bolt.cloth
   claim @flawless.bolt.required == @actual.bolt.required
-  // Flaws never seem to help: the flawless plan places more, or as much in no more of the bolt.
+  // The flawless plan places more, or as much in no more of the bolt. It may still need more new
+  // cloth, or more in all, since plans aren't ranked by those.
   claim missing_area(@flawless.bolt) <= missing_area(@actual.bolt)
   claim if missing_area(@flawless.bolt) == missing_area(@actual.bolt) {
     @flawless.bolt.used() <= @actual.bolt.used()
@@ -79,8 +80,8 @@ pub fn compare(flawless: FlawlessPlan, flaws: [Flaw]) -> Comparison {
   claim result.actual.bolt.cloth == flawless.bolt.cloth
   claim result.actual.bolt.required == flawless.bolt.required
 
-  // Flaws that miss every panel change nothing.
-  claim if flawless.bolt.cuts.all(cut => flaws.all(flaw => not flaw.area().overlaps(cut.area))) {
+  // Flaws that miss every panel, or are minor and only in hems, change nothing.
+  claim if are_harmless(flaws, flawless.bolt) {
     result.actual.bolt.cuts == result.flawless.bolt.cuts
       and result.actual.top_up.cuts == result.flawless.top_up.cuts
   }
