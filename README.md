@@ -9,6 +9,29 @@ experimental, and this one has only been tried in Chromium.
     stet prove
     stet release        # writes the site to site/dist
 
+## Questions for the owner
+
+The brief settles none of these. The first three can put the request out, so decide them before a
+release. Panels are given as length × width, in centimetres.
+
+1. **When not every panel fits, should the page cut the most area, or need the least new cloth?** It
+   cuts the most area. Take a plain bolt of 5.80 m by 140 cm with a flaw right across it at 4.50 m, a
+   400 × 60 train and a 180 × 140 skirt. It cuts the skirt and asks for 4.00 m, where cutting the
+   train would leave 1.80 m to find. The same rule can make the flawless plan the longer one. The
+   letter then shows a total that's under the flawless figure, and gives the extra as 0.00 m.
+2. **Should the mill pay for spoiled cloth if the bolt was too short anyway?** It only pays if the
+   flaws add to the length that's needed. With that train and two 180 × 60 skirts, a 2 m bolt that's
+   ruined from end to end gets no request, since the skirts fit beside the train on its new cloth.
+   The page could ask for the spoiled length as well.
+3. **Should the page keep its last layout until it finds a better one?** It searches afresh, so one
+   job always gives one letter. But about one harmless pin in a thousand leads it to a worse layout,
+   and has raised a request from nothing to 0.82 m. Keeping the layout would stop that, and make the
+   figures depend on the order in which the flaws were pinned.
+4. **Should a first match still count when its repeat is blank?** It does, as a margin. So a first
+   match across of 10 cm leaves a 136 cm panel too wide for 140 cm cloth, until it's set to 0.
+5. **Should the letter trim a flaw that runs off the cloth?** It gives the size that was entered,
+   though it only draws and charges for the part that's on the cloth.
+
 ## Using it
 
 It opens with an example. Press **New bolt** for your own, and work through the tabs.
@@ -24,7 +47,9 @@ If a number is refused, a message below its field says what the field takes, unt
 The field goes back to the value that it had, except in a new flaw, which can't be pinned meanwhile.
 If the field leaves the screen, its message moves to just under the tabs.
 
-The browser keeps one bolt at a time. **Save** and **Open** keep others as files.
+The browser keeps one bolt at a time. **Save** and **Open** keep others as files. A field is
+saved when it's left, or when the page is closed, but a browser that's killed can lose the last minute.
+A tab that has missed another's change shows that change, and asks for its own to be made again.
 
 ## The rules
 
@@ -48,7 +73,7 @@ These hold for both plans, as delivered and flawless ([plan.stet](site/src/rules
 - Every missing piece that's narrow enough is placed once on the new cloth, which is sound and has
   the bolt's width and pattern. Those that are left out are just the ones that are too wide.
 - The two plans are for the same cloth and pieces, and the flawless one has no flaws. It places more
-  area, or as much in no more of the bolt.
+  area, or as much in no more of the bolt. It may still need more new cloth (question 1).
 
 These hold for the request to the mill ([loss.stet](site/src/rules/loss.stet)).
 
@@ -56,7 +81,8 @@ These hold for the request to the mill ([loss.stet](site/src/rules/loss.stet)).
   below, from where the last piece ends on each plan's bolt and new cloth.
 - The request is never more than the bolt's length. Short of that limit, it covers the larger of those
   two figures, in whole repeats, with less than one repeat over.
-- It's nothing if the flaws all miss the panels as they were first laid out on sound cloth.
+- It's nothing if the flaws all miss the panels as they were first laid out on sound cloth, or are
+  minor and only in their hems.
 - The request and the buyer's own purchase together cover the new cloth, and she buys no more than
   that takes.
 - She buys nothing if the flawless plan needs no new cloth. Otherwise she buys no more than that plan
@@ -71,10 +97,16 @@ These hold for the flawed cloth past the last panel ([tail.stet](site/src/rules/
 These hold for the letter's figures and the list of flaws ([letter.stet](site/src/rules/letter.stet),
 [job.stet](site/src/rules/job.stet)). Putting them into words is only tested.
 
-- The lines of the account add up, and a length is priced to the nearest cent.
+- The account's parts add up to its total. The extra is what that is over the flawless figure, or
+  nothing if it's under.
+- A length is priced to the nearest cent.
 - The flaws that are picked for the letter are just those with some part on the cloth.
 - Adding, changing or removing a flaw changes nothing else in the job, and a new flaw's number isn't
   in use.
+
+A drag never changes a flaw's number or whether it shows, and a corner that's dragged follows the
+pointer as far as it can ([gesture.stet](site/src/rules/gesture.stet)). Finding the pointer's place on
+the cloth is only tested.
 
 The claims share a few helpers with the code, such as a flaw's area, what overlaps and what's on the
 pattern. Those have claims of their own, in terms of the measurements as they're entered.
@@ -86,14 +118,15 @@ stop with an error, or how long it takes.
 
 - If the search proposed a bad cut, the page would show an error and not the cut.
 - A job's measures are in range, each hem is shorter than its panel, and no two flaws share a number.
-  A file that breaks any of these isn't opened.
+  A file that breaks any of these isn't opened, and nor is one with a flaw numbered a billion or more.
 
 ### Only tested
 
 - **That the layout is the best one.** It matches a trial of every possible layout on 600 small jobs.
-  On a large job the search can miss the best. So a panel may be called missing that would fit if the
-  others were moved, the new cloth may be longer than it need be, and the claim may be too high or
-  too low.
+  Those have up to four pieces, and with a dozen the search can miss the best. So a panel may be
+  called missing that would fit if the others were moved, the new cloth may be longer than it need be,
+  and the claim may be too high or too low.
+- **That a piece which is too wide moves no other,** and so changes no length in the claim.
 - **That the plan is for the job that's open.** This is checked after each event of every page test.
 - **What the page shows.** Tests read back the figures, the lists, the letter and the drawings'
   positions, and compare them with answers that were worked by hand.
@@ -123,9 +156,11 @@ stop with an error, or how long it takes.
   a panel has to be cut whole. It's rounded up to whole repeats.
 - The mill isn't asked to make up for a bolt that was ordered too short or too narrow. The buyer's own
   **purchase** is whatever new cloth the request doesn't cover.
+- The letter only says that no cloth was lost if it asks for none, and the bolt gives as much area of
+  panels as a flawless one would.
 - A flaw that's off the cloth stays in the list, but is left out of the claim.
 - Measures are whole centimetres. A bolt can be up to 200 m by 400 cm, and a line of the list can ask
-  for up to 200 pieces.
+  for up to 200 pieces. A job of a thousand pieces can take several seconds after each change.
 
 ## The drawings in the claim and the cutting list
 
