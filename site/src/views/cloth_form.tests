@@ -1,6 +1,10 @@
 import test_tabs { css }
-import ../helpers { cloaks, enter, figures, measured, messages, open_with, snag, wide_cloaks }
+import ../helpers {
+  cloaks, enter, figures, measured, messages, open_with, rows_of, snag, wide_cloaks,
+}
+import ../rules/cloth { Cloth, Repeat }
 import ../rules/job { Job }
+import ../rules/panel { Panel, Shape }
 
 with test_tabs
 
@@ -56,4 +60,30 @@ test "a refused repeat says what's wanted, until it's put right" {
   expect messages(tab) == ["Repeat along takes whole centimetres from 1 to 20,000, or a blank."]
   enter(tab, [("Repeat along cm", "32")])
   expect messages(tab) == [] and tab.attribute(css("#bolt pattern"), "width") == "32"
+}
+
+test "a first match is kept while its repeat is blank, and only counts once one is entered" {
+  tab = open_with(Job {
+    cloth: Cloth {
+      length: 200,
+      width: 140,
+      along: Repeat { first: 6 },
+      across: Repeat { first: 10 },
+    },
+    panels: [
+      Panel { name: "Cloak", shape: Shape { length: 200, width: 136, hem: 10 }, quantity: 1 },
+    ],
+  })
+
+  cut = "A1 | Cloak | 0.00 m to 2.00 m | 0 to 136 cm | 200 × 136 cm | Clear"
+  too_wide = "A1 | Cloak | — | — | 200 × 136 cm | Missing: too wide for this cloth"
+  tab.click("Cutting list")
+  expect rows_of(tab, "#cuts") == [cut]
+  for (repeat, row) in [("35", too_wide), ("", cut)] {
+    tab.click("Cloth")
+    enter(tab, [("Repeat across cm", repeat)])
+    expect tab.value("First match across cm") == "10" and tab.value("First match along cm") == "6"
+    tab.click("Cutting list")
+    expect rows_of(tab, "#cuts") == [row]
+  }
 }
