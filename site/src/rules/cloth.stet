@@ -14,6 +14,9 @@ pub type Distance = Int where 0 <= it <= max_length
 pub data Repeat { step: Length = 1, first: Distance = 0 }
 
 pub fn Repeat.has_start_at(self, position: Int) -> Bool {
+  // A blank repeat rules out no place on the cloth, whatever its first match is.
+  claim if @step == 1 { result == (position >= 0) }
+
   position >= @first and (position - @first) % @step == 0
 }
 

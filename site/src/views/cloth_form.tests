@@ -87,3 +87,33 @@ test "a first match is kept while its repeat is blank, and only counts once one 
     expect rows_of(tab, "#cuts") == [row]
   }
 }
+
+// The words of the sheets that show a plan, and where the woven pattern is drawn from.
+fn all_that_shows(job: Job) -> List<Text> {
+  tab = open_with(job)
+  var shown = List<Text>()
+  if tab.count(css("#bolt pattern")) > 0 {
+    shown += ["x", "y"].filter_map(name => tab.attribute(css("#bolt pattern"), name))
+  }
+
+  for sheet in ["Flaws", "Panels", "Cutting list", "Claim"] {
+    tab.click(sheet)
+    shown.push(tab.screen())
+  }
+
+  tab.close()
+  shown
+}
+
+test "the first match of a blank repeat changes nothing that the page shows" {
+  set_time_limit(120s)
+  (along, across) = each((1, 1), (50, 1), (1, 50))
+  var job = Job { ..cloaks, flaws: [snag(1, 150)] }
+  job.cloth = Cloth { ..job.cloth, along: Repeat { step: along }, across: Repeat { step: across } }
+  from_zero = all_that_shows(job)
+
+  first = each(7, 20_000)
+  if along == 1 { job.cloth.along.first = first }
+  if across == 1 { job.cloth.across.first = first }
+  expect all_that_shows(job) == from_zero
+}
