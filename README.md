@@ -27,8 +27,6 @@ release. Panels are given as length × width, in centimetres.
    job always gives one letter. But about one harmless pin in a thousand leads it to a worse layout,
    and has raised a request from nothing to 0.82 m. Keeping the layout would stop that, and make the
    figures depend on the order in which the flaws were pinned.
-4. **Should a first match still count when its repeat is blank?** It does, as a margin. So a first
-   match across of 10 cm leaves a 136 cm panel too wide for 140 cm cloth, until it's set to 0.
 5. **Should the letter trim a flaw that runs off the cloth?** It gives the size that was entered,
    though it only draws and charges for the part that's on the cloth.
 
@@ -59,7 +57,7 @@ These hold for every layout that the code can make ([layout.stet](site/src/rules
 
 - Placed panels never overlap, turn sideways or hang off the cloth.
 - They all start at the same point in the pattern, for each repeat that's entered, and never before
-  its first match.
+  its first match. A blank repeat rules out no place.
 - No panel contains any part of a visible flaw.
 - A minor flaw touches a panel only within its hem allowance.
 - Every required panel is either placed exactly once or listed as missing.
@@ -140,6 +138,8 @@ stop with an error, or how long it takes.
 
 - A panel is a rectangle with its top toward the cut end. Its hem allowance is the strip at its other
   end, and is part of its length. Panels may lie side by side.
+- While a repeat is blank, its first match has no effect on any plan, drawing or figure. The field
+  keeps its number, which counts again once a repeat is entered. A repeat of 1 cm is a blank.
 - If not all of them fit, the page places as much area as it can. The rest are laid out on new cloth.
 - The **extra cloth consumed** is what the panels need with the flaws, less what they'd need without.
 - That includes the **flawed cloth past the last panel**, but only if the flaws have made more new

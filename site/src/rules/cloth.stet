@@ -10,24 +10,31 @@ pub type Width = Int where 1 <= it <= max_width
 pub type Distance = Int where 0 <= it <= max_length
 
 // In one direction, the point of the pattern that panels start at comes at `first`, and then after
-// each `step`. A step of 1 lets a panel start anywhere.
+// each `step`. A blank repeat has a step of 1, and lets a panel start anywhere.
 pub data Repeat { step: Length = 1, first: Distance = 0 }
+
+// The first place where a panel may start. Read this and not `first`, which a blank repeat only
+// keeps for its field.
+pub fn Repeat.first_start(self) -> Distance {
+  if @step > 1 { @first } else { 0 }
+}
 
 pub fn Repeat.has_start_at(self, position: Int) -> Bool {
   // A blank repeat rules out no place on the cloth, whatever its first match is.
   claim if @step == 1 { result == (position >= 0) }
 
-  position >= @first and (position - @first) % @step == 0
+  position >= @first_start() and (position - @first_start()) % @step == 0
 }
 
-// This ties `has_start_at` to its plain meaning: the first point and every whole repeat after it,
-// with nothing before or between them.
+// For a repeat that's entered, this ties `has_start_at` to its plain meaning: the first point and
+// every whole repeat after it, with nothing before or between them.
 pub proof fn starts_are_whole_repeats_apart(
   repeat: Repeat,
   position: Int,
   repeats: Int,
   over: Int,
 ) {
+  require repeat.step > 1
   require position == repeat.first + repeats * repeat.step + over and 0 <= over < repeat.step
   claim repeat.has_start_at(position) == (repeats >= 0 and over == 0)
 }
@@ -35,10 +42,11 @@ pub proof fn starts_are_whole_repeats_apart(
 // Returns the first place at or after `position` where a panel may start.
 pub fn Repeat.next_start(self, position: Int) -> Int {
   claim result >= position and @has_start_at(result)
-  claim result == @first or result - @step < position
+  claim result == @first_start() or result - @step < position
   claim every skipped in position..result { not @has_start_at(skipped) }
 
-  @first + max(position - @first, 0).ceil_div(@step) * @step
+  first = @first_start()
+  first + max(position - first, 0).ceil_div(@step) * @step
 }
 
 pub data Cloth { length: Size, width: Width, along: Repeat = Repeat {}, across: Repeat = Repeat {} }
@@ -64,7 +72,9 @@ pub fn Cloth.is_wide_enough_for(self, width: Width) -> Bool {
   // start.
   claim result == any across in 0..=@width - width { @across.has_start_at(across) }
 
-  @across.first + width <= @width
+  first = @across.first_start()
+  prove @across.has_start_at(first)
+  first + width <= @width
 }
 
 pub fn Cloth.holds(self, area: Area) -> Bool {

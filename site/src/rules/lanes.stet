@@ -20,7 +20,7 @@ pub fn Lane.new(across: Int, shape: Shape, flaws: [Flaw]) -> Lane {
 
 // Returns a lane for each place across the cloth where the pattern lets this shape start.
 pub fn lanes_for(shape: Shape, cloth: Cloth, flaws: [Flaw]) -> List<Lane> {
-  var lanes = List<Lane>(), across: Int = cloth.across.first
+  var lanes = List<Lane>(), across: Int = cloth.across.first_start()
   while across + shape.width <= cloth.width {
     lanes.push(Lane(across, shape, flaws))
     across += cloth.across.step

@@ -33,12 +33,12 @@ pub type Layout {
   }
   // They all start at the same point in the pattern.
   claim every cut in @cuts {
-    (cut.area.along - @cloth.along.first) % @cloth.along.step == 0
-      and (cut.area.across - @cloth.across.first) % @cloth.across.step == 0
+    (cut.area.along - @cloth.along.first_start()) % @cloth.along.step == 0
+      and (cut.area.across - @cloth.across.first_start()) % @cloth.across.step == 0
   }
   // None starts before the pattern's first match.
   claim every cut in @cuts {
-    cut.area.along >= @cloth.along.first and cut.area.across >= @cloth.across.first
+    cut.area.along >= @cloth.along.first_start() and cut.area.across >= @cloth.across.first_start()
   }
   // They never contain any part of a visible flaw.
   claim every cut in @cuts {

@@ -44,7 +44,7 @@ pub proof fn only_wide_pieces_are_left_out(plan: Plan, piece: Piece) {
   spec cut_pieces = plan.bolt.cuts.map(cut => cut.piece) + plan.top_up.cuts.map(cut => cut.piece)
   spec times_cut = times(piece, cut_pieces)
   spec left_out = times(piece, plan.top_up.missing)
-  claim if plan.bolt.cloth.across.first + piece.shape.width <= plan.bolt.cloth.width {
+  claim if plan.bolt.cloth.across.first_start() + piece.shape.width <= plan.bolt.cloth.width {
     times_cut == wanted and left_out == 0
   } else {
     times_cut == 0 and left_out == wanted
@@ -113,7 +113,7 @@ fn topped_up_like(model: Plan, plan: Plan) -> Plan {
   claim identical(result.bolt, plan.bolt)
   claim result.top_up.used() <= plan.bolt.cloth.length
 
-  (bolt, cuts, lead) = (plan.bolt, model.bolt.cuts, plan.bolt.cloth.along.first)
+  (bolt, cuts, lead) = (plan.bolt, model.bolt.cuts, plan.bolt.cloth.along.first_start())
   prove every piece: Piece { times(piece, bolt.missing) <= times(piece, bolt.required) }
 
   var top_up = Layout(Cloth { ..new_cloth_for(bolt), length: bolt.cloth.length }, [], bolt.missing)

@@ -63,7 +63,7 @@ test "pieces that are too wide move no other piece, in either plan or on its new
   var job = wardrobe_job(seed)
   without = plans_for(job)
 
-  usable = job.cloth.width - job.cloth.across.first
+  usable = job.cloth.width - job.cloth.across.first_start()
   job.panels += List.filled_by(1 + seed % 3, i => Panel {
     name: "Train",
     shape: Shape { length: 200, width: usable + 1 + i, hem: 5 },

@@ -135,14 +135,14 @@ pub const ample_length = 3 * max_length
 pub proof fn ample_cloth_has_room(layout: Layout, shape: Shape) {
   spec cloth = layout.cloth
 
-  require layout.flaws.is_empty() and cloth.along.first == 0
+  require layout.flaws.is_empty() and cloth.along.first_start() == 0
   require cloth.length >= (layout.cuts.size + 1) * ample_length
 
   claim if cloth.is_wide_enough_for(shape.width) { has_room(layout, shape) }
 
   spec along = clear_start(layout.cuts, shape, cloth.along, 0)
   prove if cloth.is_wide_enough_for(shape.width) {
-    fits_at(layout, shape, along, cloth.across.first)
+    fits_at(layout, shape, along, cloth.across.first_start())
   }
 }
 

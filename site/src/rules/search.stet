@@ -80,7 +80,7 @@ fn Search.new(cloth: Cloth, flaws: [Flaw], pieces: [Piece]) -> Search {
 fn seams_of(batches: [Batch], cloth: Cloth) -> Set<Int> {
   narrowest = batches.map(batch => batch.shape.width).min() else 0
   var seams = Set<Int>()
-  seams.add(cloth.across.first)
+  seams.add(cloth.across.first_start())
   for across in 0..cloth.width {
     if not seams.has(across) { continue }
     for batch in batches {
@@ -97,7 +97,7 @@ fn Search.best_draft(self) -> Draft {
   effort_per_draft = left.sum() * @batches.sum(batch => batch.lanes.size + ranking_effort)
   breadth = (effort / max(effort_per_draft, 1)).clamp(1, max_drafts)
 
-  var best = Draft { left, floor: @cloth.along.first }, drafts: List<Draft> = [best]
+  var best = Draft { left, floor: @cloth.along.first_start() }, drafts: List<Draft> = [best]
   while not drafts.is_empty() {
     drafts = @next_drafts(drafts, breadth)
     for draft in drafts {

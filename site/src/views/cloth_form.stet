@@ -59,7 +59,7 @@ view RepeatFields(way: Str, origin: Str, repeat: Repeat, on.update: Repeat) {
     />
     <Measure
       label="First match {way}"
-      hint="From the {origin} to the point in the motif where every panel starts."
+      hint="From the {origin} to the point in the motif where every panel starts. It's kept while the repeat is blank, but only counts once a repeat is entered."
       range={centimetres(0, max_length)}
       value={repeat.first}
       on.update={on.update(Repeat { ..repeat, first: value })}

@@ -23,7 +23,7 @@ test "the panels and the drawn pattern both follow the repeat" {
   expect tile == ["15", "7", "80", "50"]
 
   enter(tab, [("Repeat along cm", "")])
-  expect measured(tab, "#bolt", ".tissue").map(box => box[0]) == [15, 305, 595]
+  expect measured(tab, "#bolt", ".tissue").map(box => box[0]) == [0, 290, 580]
 }
 
 test "a wider cloth takes panels side by side" {
@@ -86,6 +86,10 @@ test "a first match is kept while its repeat is blank, and only counts once one 
     tab.click("Cutting list")
     expect rows_of(tab, "#cuts") == [row]
   }
+
+  tab.click("Cloth")
+  hint = "It's kept while the repeat is blank, but only counts once a repeat is entered."
+  expect tab.texts(css(".measure small")).count(text => text.ends_with(hint)) == 2
 }
 
 // The words of the sheets that show a plan, and where the woven pattern is drawn from.

@@ -65,8 +65,8 @@ view Brocade(number: Int, cloth: Cloth, shown: Area) {
       <pattern
         id="weave-{number}-{shown.along}"
         patternUnits="userSpaceOnUse"
-        x={along.first}
-        y={across.first}
+        x={along.first_start()}
+        y={across.first_start()}
         width={if along.step > 1 { along.step } else { across.step }}
         height={if across.step > 1 { across.step } else { along.step }}
         viewBox="0 0 40 40"
