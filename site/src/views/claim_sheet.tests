@@ -1,5 +1,6 @@
 import test_tabs { BrowserTab, css, wait }
 import ../helpers { cloaks, enter, figures, measured, open_with, snag, speck, wide_cloaks }
+import ../rules/cloth { Cloth }
 import ../rules/example { example_job }
 import ../rules/flaw { Flaw }
 import ../rules/job { Job }
@@ -178,4 +179,28 @@ test "a streak down the whole bolt is charged from end to end" {
 
 test "the example's stain spoils a place for a skirt, though no skirt is missing" {
   expect charges(example_job) == ["0.62 m", "2.55 m", "2.56 m"]
+}
+
+test "the letter gives the part of a flaw that's on the cloth, and the job keeps all of it" {
+  tab = open_with(Job {
+    cloth: Cloth { length: 300, width: 140 },
+    flaws: [Flaw { number: 1, along: 270, across: 130, length: 80, width: 40 }],
+    panels: [
+      Panel { name: "Skirt", shape: Shape { length: 140, width: 140, hem: 10 }, quantity: 2 },
+    ],
+  })
+
+  saved = tab.stored(:local, "job")
+  line = "1. Snag (visible), 30 × 10 cm, 2.70 m from the cut end and 130 cm from the edge"
+  tab.click("Claim")
+  expect tab.texts(css(".paper li")) == [line]
+  tab.click("Copy as text")
+  expect tab.copied()?.contains(line) == true
+  expect figures(tab)[2] == "1.60 m"
+
+  tab.click("Flaws")
+  expect tab.is_visible("80 × 40 cm")
+  tab.click("Flaw 1")
+  expect tab.value("Length cm") == "80" and tab.value("Width cm") == "40"
+  expect tab.stored(:local, "job") == saved
 }
