@@ -50,8 +50,18 @@ pub fn Letter.text(self) -> Text {
 }
 
 fn flaws_on_cloth(job: Job) -> List<Flaw> {
-  claim result
-    == job.flaws.filter(flaw => flaw.along < job.cloth.length and flaw.across < job.cloth.width)
+  // The mill can measure all that the letter describes.
+  claim every flaw in result { job.cloth.holds(flaw.area()) }
+
+  // Each flaw that starts on the cloth is there, and loses just what runs off it.
+  spec entered =
+    job.flaws.filter(flaw => flaw.along < job.cloth.length and flaw.across < job.cloth.width)
+  claim result.size == entered.size
+  claim every i, flaw in entered {
+    Flaw { ..result[i], length: flaw.length, width: flaw.width } == flaw
+      and result[i].length == min(flaw.length, job.cloth.length - flaw.along)
+      and result[i].width == min(flaw.width, job.cloth.width - flaw.across)
+  }
 
   job.flaws.filter(flaw => job.cloth.part_of(flaw.area()) is not none)
 }
