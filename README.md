@@ -27,8 +27,6 @@ release. Panels are given as length × width, in centimetres.
    job always gives one letter. But about one harmless pin in a thousand leads it to a worse layout,
    and has raised a request from nothing to 0.82 m. Keeping the layout would stop that, and make the
    figures depend on the order in which the flaws were pinned.
-5. **Should the letter trim a flaw that runs off the cloth?** It gives the size that was entered,
-   though it only draws and charges for the part that's on the cloth.
 
 ## Using it
 
@@ -98,7 +96,8 @@ These hold for the letter's figures and the list of flaws ([letter.stet](site/sr
 - The account's parts add up to its total. The extra is what that is over the flawless figure, or
   nothing if it's under.
 - A length is priced to the nearest cent.
-- The flaws that are picked for the letter are just those with some part on the cloth.
+- The flaws that are picked for the letter are just those with some part on the cloth, and each has
+  the size of just that part.
 - Adding, changing or removing a flaw changes nothing else in the job, and a new flaw's number isn't
   in use.
 
@@ -158,7 +157,9 @@ stop with an error, or how long it takes.
   **purchase** is whatever new cloth the request doesn't cover.
 - The letter only says that no cloth was lost if it asks for none, and the bolt gives as much area of
   panels as a flawless one would.
-- A flaw that's off the cloth stays in the list, but is left out of the claim.
+- A flaw that's off the cloth stays in the list, but is left out of the claim. If it runs off the
+  cloth, the letter gives the size of the part that's on it, so that the mill can measure it. Its
+  fields, the list and the saved job keep what was entered.
 - Measures are whole centimetres. A bolt can be up to 200 m by 400 cm, and a line of the list can ask
   for up to 200 pieces. A job of a thousand pieces can take several seconds after each change.
 

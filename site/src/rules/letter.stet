@@ -63,7 +63,10 @@ fn flaws_on_cloth(job: Job) -> List<Flaw> {
       and result[i].width == min(flaw.width, job.cloth.width - flaw.across)
   }
 
-  job.flaws.filter(flaw => job.cloth.part_of(flaw.area()) is not none)
+  job.flaws.filter_map(flaw => {
+    part = try job.cloth.part_of(flaw.area())
+    Flaw { ..flaw, length: part.length, width: part.width }
+  })
 }
 
 fn filled_in(parts: [Text]) -> List<Text> {
