@@ -40,6 +40,11 @@ pub fn speck(number: Size, along: cloth.Distance, is_visible: Bool = true) -> Fl
   Flaw { ..snag(number, along, is_visible), length: 2, width: 2 }
 }
 
+// Panels by their length, width and quantity, with 10 cm hems.
+pub fn panels_of(sizes: [(cloth.Length, cloth.Width, panel.Quantity)]) -> List<Panel> {
+  sizes.map(((length, width, quantity)) => Panel { name: "Skirt", shape: Shape { length, width, hem: 10 }, quantity })
+}
+
 pub fn open_with(job: Job, language: Str = "en-US") -> BrowserTab {
   tab = open_blank_tab()
   tab.set_language(language)

@@ -1,6 +1,8 @@
 import test_tabs { BrowserTab, css, wait }
-import ../helpers { cloaks, enter, figures, measured, open_with, snag, speck, wide_cloaks }
-import ../rules/cloth { Cloth }
+import ../helpers {
+  cloaks, enter, figures, measured, open_with, panels_of, snag, speck, wide_cloaks,
+}
+import ../rules/cloth { Cloth, Repeat }
 import ../rules/example { example_job }
 import ../rules/flaw { Flaw }
 import ../rules/job { Job }
@@ -203,4 +205,58 @@ test "the letter gives the part of a flaw that's on the cloth, and the job keeps
   tab.click("Flaw 1")
   expect tab.value("Length cm") == "80" and tab.value("Width cm") == "40"
   expect tab.stored(:local, "job") == saved
+}
+
+fn sums(tab: BrowserTab) -> List<Text> { tab.texts(css(".account dd")) }
+
+fn verdict(tab: BrowserTab) -> List<Text> { tab.texts(css(".verdict dd")) }
+
+const train_and_skirt = Job {
+  cloth: Cloth { length: 580, width: 140 },
+  flaws: [Flaw { number: 1, along: 450, across: 0, length: 2, width: 140 }],
+  panels: panels_of([(400, 60, 1), (180, 140, 1)]),
+}
+
+test "a long train is cut before a larger skirt, which needs less new cloth" {
+  tab = open_claim(train_and_skirt)
+  expect sums(tab) == ["4.00 m", "0.52 m", "1.80 m", "6.32 m", "5.80 m", "0.52 m"]
+  expect verdict(tab)[1] == "Missing: B1" and figures(tab) == ["1 of 2", "0.52 m", "1.80 m"]
+}
+
+test "the train is cut from a short, sound bolt too, so the buyer buys less" {
+  tab = open_claim(Job { ..train_and_skirt, cloth: Cloth { length: 450, width: 140 }, flaws: [] })
+  expect verdict(tab)[1] == "Missing: B1"
+  expect verdict(tab)[4..] == ["0.00 m", "The bolt was short anyway, so buy 1.80 m more"]
+}
+
+test "the example leaves two skirts, which lie side by side on the new cloth" {
+  tab = open_claim(example_job)
+  expect sums(tab) == ["8.00 m", "0.62 m", "1.22 m", "9.84 m", "7.97 m", "1.87 m"]
+  expect verdict(tab) == [
+    "7 of 9",
+    "Missing: C5, C6",
+    "1.87 m",
+    "9.84 m needed, against 7.97 m if flawless",
+    "1.92 m",
+    "Worth EUR 355.20",
+  ]
+}
+
+test "of two panels that would need the same new cloth, the larger is cut" {
+  tab = open_claim(Job {
+    cloth: Cloth { length: 200, width: 140 },
+    panels: panels_of([(150, 100, 1), (150, 60, 1)]),
+  })
+
+  expect verdict(tab)[1] == "Missing: B1" and sums(tab)[1] == "1.50 m"
+}
+
+test "a snag in a full bolt costs no more new cloth than the panel that it spoils" {
+  tab = open_claim(Job {
+    cloth: Cloth { length: 2200, width: 120, across: Repeat { step: 30 } },
+    flaws: [Flaw { number: 1, along: 1425, across: 78, length: 3, width: 3 }],
+    panels: panels_of([(189, 98, 6), (227, 36, 6), (184, 47, 4)]),
+  })
+
+  expect tab.texts(css("#plan-1 .extent")).last() == "1.84 m new"
 }
