@@ -74,9 +74,12 @@ pub fn wardrobe_job(seed: Int) -> Job {
   Job { cloth: bolt, flaws, panels }
 }
 
-pub fn plans_for(job: Job) -> Comparison {
-  compare(Plan(lay_out(job.cloth, [], pieces_of(job.panels))), job.flaws)
+// Plans a job as the desk does.
+pub fn plans_on(bolt: Cloth, flaws: [Flaw], pieces: [Piece]) -> Comparison {
+  compare(Plan(lay_out(bolt, [], pieces)), flaws)
 }
+
+pub fn plans_for(job: Job) -> Comparison { plans_on(job.cloth, job.flaws, pieces_of(job.panels)) }
 
 // Asks the layout at every point in turn.
 pub fn first_place_taken(layout: Layout, piece: Piece) -> (Int, Int)? {

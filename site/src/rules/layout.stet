@@ -145,6 +145,15 @@ pub spec fn are_harmless(flaws: [Flaw], layout: Layout) -> Bool {
   }
 }
 
+// The flaws are harmless to every cut but the one at this index.
+pub spec fn spoil_only(flaws: [Flaw], layout: Layout, at: Int) -> Bool {
+  every other, cut in layout.cuts {
+    other == at or every flaw in flaws {
+      not spoils_place(flaw, cut.piece.shape, cut.area.along, cut.area.across)
+    }
+  }
+}
+
 // Returns the same cuts on cloth that has these flaws instead, or none if they spoil any.
 pub fn Layout.with_flaws(self, flaws: [Flaw]) -> Layout? {
   if @cuts.any(cut => flaws.any(flaw => spoils(flaw, cut))) { return none }

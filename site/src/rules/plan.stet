@@ -1,7 +1,7 @@
 // A whole cutting plan: what comes off this bolt, and the new cloth that the rest would need.
 import ./cloth { Cloth, Repeat }
 import ./flaw { Flaw }
-import ./layout { Layout, are_harmless }
+import ./layout { Layout, are_harmless, spoil_only }
 import ./panel { Piece }
 import ./room { ample_cloth_has_room, ample_length, fill_gaps, is_full, missing_area }
 import ./search { lay_out }
@@ -68,6 +68,14 @@ pub type Comparison { pub readonly actual: Plan, pub readonly flawless: Flawless
   claim missing_area(@flawless.bolt) <= missing_area(@actual.bolt)
   claim if missing_area(@flawless.bolt) == missing_area(@actual.bolt) {
     @flawless.bolt.used() <= @actual.bolt.used()
+  }
+  // The flaws never seem to save new cloth.
+  claim @flawless.top_up.used() <= @actual.top_up.used()
+  // If a sound bolt would have been enough, one spoiled panel costs no more than its own length.
+  claim every at, cut in @flawless.bolt.cuts {
+    if @flawless.top_up.cuts.is_empty() and spoil_only(@actual.bolt.flaws, @flawless.bolt, at) {
+      @actual.top_up.used() <= cut.piece.shape.length
+    }
   }
   // If a sound bolt would have been enough, then so is a replacement for the whole of it.
   claim if @flawless.top_up.cuts.is_empty() { @actual.top_up.used() <= @actual.bolt.cloth.length }

@@ -72,3 +72,22 @@ test "pieces that are too wide move no other piece, in either plan or on its new
 
   expect all_cuts(plans_for(job)) == all_cuts(without)
 }
+
+test "on jobs of a real size, one snag adds no more new cloth than the panel that it spoils" {
+  set_time_limit(120s)
+  seed = each(0..24)
+  var job = wardrobe_job(seed)
+  job.flaws = []
+
+  // Every other bolt is only just long enough.
+  if seed % 2 == 0 {
+    job.cloth.length = cloth.max_length
+    job.cloth.length = plans_for(job).actual.bolt.used()
+  }
+
+  sound = plans_for(job).actual
+  spoiled = sound.bolt.cuts[seed % sound.bolt.cuts.size].area
+  job.flaws = [speck(spoiled.along + spoiled.length / 2, spoiled.across + 10, 2)]
+  expect plans_for(job).actual.top_up.used()
+    <= sound.top_up.cloth.along.next_start(sound.top_up.used()) + spoiled.length
+}

@@ -1,7 +1,8 @@
 import random
 import ./cloth { Repeat }
+import ./helpers { plans_on }
 import ./panel { Panel, pieces_of }
-import ./plan { Plan, compare }
+import ./plan { Plan }
 
 fn pieces(
   length: cloth.Length,
@@ -40,24 +41,65 @@ test "a piece between two flaws leaves room for its neighbors" {
   expect corners(layout) == [(0, 50), (10, 0), (10, 100)]
 }
 
+fn area_of(missing: [Piece]) -> Int { missing.sum(piece => piece.shape.length * piece.shape.width) }
+
 // Lower is better.
-fn score(layout: Layout) -> (Int, Int) {
-  (layout.missing.sum(piece => piece.shape.length * piece.shape.width), layout.used())
+fn score(plan: Plan) -> (Int, Int, Int) {
+  (plan.top_up.used(), area_of(plan.bolt.missing), plan.bolt.used())
 }
 
-// Tries every piece at every point, and leaving it out too.
-fn best_possible(layout: Layout, waiting: [Piece]) -> (Int, Int) {
-  piece = waiting.first() else return score(layout)
-  var best = best_possible(layout, waiting[1..]), tried = copy layout
+// Tries every piece at every point, and leaving it out too. For each choice of missing pieces that
+// works, it notes the least cloth used.
+fn try_every_layout(layout: Layout, waiting: [Piece], edit least_used: Map<List<Piece>, Int>) {
+  piece = waiting.first() else {
+    edit least = least_used.get_or_insert(layout.missing, layout.used())
+    least = min(least, layout.used())
+    return
+  }
+
+  try_every_layout(layout, waiting[1..], edit least_used)
+  var tried = copy layout
   for along in 0..layout.cloth.length {
     for across in 0..layout.cloth.width {
       if not tried.place(piece, along, across) { continue }
-      best = min(best, best_possible(tried, waiting[1..]))
+      try_every_layout(tried, waiting[1..], edit least_used)
+      tried = layout
+    }
+  }
+}
+
+fn can_place_all(layout: Layout) -> Bool {
+  piece = layout.missing.first() else return true
+  var tried = copy layout
+  for along in 0..layout.cloth.length {
+    for across in 0..layout.cloth.width {
+      if not tried.place(piece, along, across) { continue }
+      if can_place_all(tried) { return true }
       tried = layout
     }
   }
 
-  best
+  false
+}
+
+// Lengthens the new cloth a centimetre at a time, until it holds what some layout leaves missing.
+fn best_possible(job: Layout) -> (Int, Int, Int) {
+  var least_used = Map<List<Piece>, Int>()
+  try_every_layout(job, job.required, edit least_used)
+
+  var new_cloth = Cloth { ..job.cloth, length: 0, along: Repeat { step: job.cloth.along.step } }
+  loop {
+    var scores = List<(Int, Int, Int)>()
+    for missing, used in least_used {
+      wanted = missing.filter(piece => piece.shape.width <= new_cloth.width)
+      if can_place_all(Layout(new_cloth, [], wanted)) {
+        scores.push((new_cloth.length, area_of(missing), used))
+      }
+    }
+
+    if scores.min() is some(best) { return best }
+    new_cloth.length += 1
+  }
 }
 
 fn small_job(seed: Int) -> Layout {
@@ -90,12 +132,19 @@ fn small_job(seed: Int) -> Layout {
 test "on small jobs, no layout at all is better than the search's" {
   set_time_limit(120s)
   job = small_job(each(0..600))
-  best = best_possible(job, job.required)
-  expect score(lay_out(job.cloth, job.flaws, job.required)) == best
+  var least_used = Map<List<Piece>, Int>()
+  try_every_layout(job, job.required, edit least_used)
+  layout = lay_out(job.cloth, job.flaws, job.required)
+  expect least_used.map((missing, used) => (area_of(missing), used)).min()
+    == some((area_of(layout.missing), layout.used()))
+}
 
-  // The page shows the layout that `compare` chooses, which needn't be that one.
-  flawless = Plan(lay_out(job.cloth, [], job.required))
-  expect score(compare(flawless, job.flaws).actual.bolt) == best
+test "on small jobs, no plan at all is better than the page's, with the flaws or without" {
+  set_time_limit(120s)
+  job = small_job(each(0..600))
+  plans = plans_on(job.cloth, job.flaws, job.required)
+  expect score(plans.actual) == best_possible(job)
+  expect score(plans.flawless) == best_possible(job.without_flaws())
 }
 
 test "the search never proposes a cut that's refused" (
