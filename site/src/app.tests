@@ -10,7 +10,7 @@ with test_tabs
 test "a first visit shows the example" {
   tab = open_tab("/")
   expect tab.count(css("#bolt .flaw")) == 5
-  expect figures(tab)[0] == "8 of 9"
+  expect figures(tab)[0] == "7 of 9"
 }
 
 test "the verdict gives the missing panel, the extra cloth and the request" {

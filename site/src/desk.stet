@@ -8,7 +8,7 @@ import ./rules/job { Job }
 import ./rules/example { example_job }
 import ./rules/loss { Loss }
 import ./rules/panel { pieces_of }
-import ./rules/plan { Plan, compare }
+import ./rules/plan { Plan, compare, fullest_plan }
 import ./rules/search { lay_out }
 
 var history = undo.History<Job>.new()
@@ -24,11 +24,17 @@ pub live cloth = @job.cloth
 pub live flaws = @job.flaws
 pub live panels = @job.panels
 
-// The flawless plan is a value of its own, so that moving a pin doesn't search for it again.
+// The flawless plans are values of their own, so that moving a pin doesn't search for them again.
 live pieces = pieces_of(@panels)
-live flawless = Plan(lay_out(@cloth, [], @pieces))
+live first_flawless = Plan(lay_out(@cloth, [], @pieces))
+live improved_flawless = @first_flawless.improved()
 
-pub live plans = compare(@flawless, @flaws)
+// If everything fits at the first try, neither plan gets a second search. Improving just the
+// flawless one would charge the mill for the difference.
+live first_actual = fullest_plan(@first_flawless, @flaws)
+live flawless = if @first_actual.needs_new_cloth() { @improved_flawless } else { @first_flawless }
+
+pub live plans = compare(@flawless, @first_actual)
 pub live layout = @plans.actual.bolt
 pub live loss = Loss(@plans)
 

@@ -42,7 +42,11 @@ pub fn speck(number: Size, along: cloth.Distance, is_visible: Bool = true) -> Fl
 
 // Panels by their length, width and quantity, with 10 cm hems.
 pub fn panels_of(sizes: [(cloth.Length, cloth.Width, panel.Quantity)]) -> List<Panel> {
-  sizes.map(((length, width, quantity)) => Panel { name: "Skirt", shape: Shape { length, width, hem: 10 }, quantity })
+  sizes.map(((length, width, quantity)) => Panel {
+    name: "Skirt",
+    shape: Shape { length, width, hem: 10 },
+    quantity,
+  })
 }
 
 pub fn open_with(job: Job, language: Str = "en-US") -> BrowserTab {

@@ -67,6 +67,8 @@ pub proof fn no_flaw_shows(layout: Layout, cut: Cut, flaw: Flaw, along: Int, acr
   claim along - cut.area.along >= cut.piece.shape.length - cut.piece.shape.hem
 }
 
+pub spec fn times(piece: Piece, pieces: [Piece]) -> Int { pieces.count(other => other == piece) }
+
 // Starts a layout in which every piece is still missing.
 pub fn Layout.new(cloth: Cloth, flaws: [Flaw], pieces: [Piece]) -> Layout {
   Layout { cloth, flaws, required: pieces, cuts: [], missing: pieces }
@@ -152,6 +154,46 @@ pub spec fn spoil_only(flaws: [Flaw], layout: Layout, at: Int) -> Bool {
       not spoils_place(flaw, cut.piece.shape, cut.area.along, cut.area.across)
     }
   }
+}
+
+// Returns the same cuts on cloth that has these flaws instead, less those that they spoil.
+pub fn Layout.unspoiled_by(self, flaws: [Flaw]) -> Layout {
+  claim result.cloth == @cloth and result.flaws == flaws and result.required == @required
+  claim every at, cut in @cuts {
+    if spoil_only(flaws, self, at) {
+      result.missing.size <= @missing.size + 1 and every piece: Piece {
+        times(piece, result.missing)
+          <= times(piece, @missing) + if piece == cut.piece { 1 } else { 0 }
+      }
+    }
+  }
+
+  var cuts = List<Cut>(), spoiled = List<Piece>()
+  for done, cut in @cuts {
+    invariant is_permutation(cuts.map(it => it.piece) + spoiled, @cuts[..done].map(it => it.piece))
+    invariant every kept in cuts {
+      @cuts.has(kept) and not flaws.any(flaw => spoils(flaw, kept))
+    }
+
+    invariant every kept in cuts {
+      every later in @cuts[done..] { not kept.area.overlaps(later.area) }
+    }
+
+    invariant every later in 0..cuts.size {
+      every earlier in 0..later { not cuts[earlier].area.overlaps(cuts[later].area) }
+    }
+
+    invariant every at, only in @cuts {
+      if spoil_only(flaws, self, at) {
+        spoiled.is_empty() or (at < done and spoiled == [only.piece])
+      }
+    }
+
+    if flaws.any(flaw => spoils(flaw, cut)) { spoiled.push(cut.piece) } else { cuts.push(cut) }
+  }
+
+  missing = (@missing + spoiled).sorted_by(piece => (piece.line, piece.number))
+  Layout { ..self, flaws, cuts, missing }
 }
 
 // Returns the same cuts on cloth that has these flaws instead, or none if they spoil any.

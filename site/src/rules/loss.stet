@@ -1,6 +1,5 @@
 // How much cloth the flaws consumed, and how much to ask the mill for. Lengths are in centimetres.
 import ./cloth { Cloth }
-import ./flaw { Flaw }
 import ./layout { Layout, are_harmless }
 import ./plan { Comparison, FlawlessPlan, Plan, compare }
 import ./tail { spoiled_tail }
@@ -86,9 +85,10 @@ pub fn Loss.to_buy(self) -> Int {
 }
 
 // The mill is never asked to pay for flaws that spoil no panel of the flawless plan.
-pub proof fn harmless_flaws_cost_nothing(flawless: FlawlessPlan, flaws: [Flaw]) {
-  require are_harmless(flaws, flawless.bolt)
-  claim Loss(compare(flawless, flaws)).to_replace() == 0
+pub proof fn harmless_flaws_cost_nothing(flawless: FlawlessPlan, first: Plan) {
+  require first.bolt.cloth == flawless.bolt.cloth and first.bolt.required == flawless.bolt.required
+  require are_harmless(first.bolt.flaws, flawless.bolt)
+  claim if compare(flawless, first) returns plans { Loss(plans).to_replace() == 0 }
 }
 
 // However little of the tail is charged for, the buyer gets the new cloth that the flaws make

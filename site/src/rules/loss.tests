@@ -1,7 +1,7 @@
 import ./cloth { Distance, Length, Repeat }
 import ./flaw { Flaw }
+import ./helpers { plans_on }
 import ./panel { Panel, Shape, pieces_of }
-import ./search { lay_out }
 
 const cloak = Panel {
   name: "Cloak",
@@ -12,7 +12,7 @@ const cloak = Panel {
 // On sound cloth, the cloaks start at 0, 300 and 600, and the last ends at 890.
 fn loss_on(length: Length, flaws: [Flaw], panels: [Panel] = [cloak]) -> Loss {
   brocade = Cloth { length, width: 100, along: Repeat { step: 50 } }
-  Loss(plan.compare(Plan(lay_out(brocade, [], pieces_of(panels))), flaws))
+  Loss(plans_on(brocade, flaws, pieces_of(panels)))
 }
 
 fn snag(along: Distance, length: Length = 2) -> Flaw {
@@ -59,7 +59,7 @@ test "a ruined bolt that was just long enough is made good by its replacement" {
     }
   )
   stain = Flaw { number: 1, along: 0, across: 0, length: 715, width: 140 }
-  loss = Loss(plan.compare(Plan(lay_out(bolt, [], pieces_of(panels))), [stain]))
+  loss = Loss(plans_on(bolt, [stain], pieces_of(panels)))
   expect loss.flawless.new_cloth == 0
   expect (loss.to_replace(), loss.to_buy()) == (715, 0)
   expect loss.actual.new_cloth == loss.flawless.cut
@@ -97,8 +97,7 @@ test "one snag costs no more than a panel, even in a job too large to search ful
       quantity,
     }
   )
-  flawless = Plan(lay_out(bolt, [], pieces_of(chorus)))
-  expect Loss(plan.compare(flawless, [snag(664)])).extra() <= 176 + 44
+  expect Loss(plans_on(bolt, [snag(664)], pieces_of(chorus))).extra() <= 176 + 44
 }
 
 test "four trains that are too wide to cut don't turn harmless flaws into a claim" {
@@ -116,6 +115,6 @@ test "four trains that are too wide to cut don't turn harmless flaws into a clai
     Flaw { number: 2, along: 157, across: 55, length: 7, width: 9 },
   ]
 
-  loss = Loss(plan.compare(Plan(lay_out(bolt, [], pieces_of(panels))), flaws))
+  loss = Loss(plans_on(bolt, flaws, pieces_of(panels)))
   expect (loss.actual.cut, loss.to_replace()) == (514, 0)
 }

@@ -1,10 +1,12 @@
 // A whole cutting plan: what comes off this bolt, and the new cloth that the rest would need.
 import ./cloth { Cloth, Repeat }
 import ./flaw { Flaw }
-import ./layout { Layout, are_harmless, spoil_only }
+import ./layout { Layout, are_harmless, spoil_only, times }
 import ./panel { Piece }
-import ./room { ample_cloth_has_room, ample_length, fill_gaps, is_full, missing_area }
-import ./search { lay_out }
+import ./room {
+  ample_cloth_has_room, ample_length, fill_gaps, is_full, missing_area, one_piece_adds_a_row,
+}
+import ./search { lay_out, share_out }
 import ./slide { slide_past }
 
 // `top_up` has the pieces that are missing from the bolt, on new cloth.
@@ -51,10 +53,44 @@ pub proof fn only_wide_pieces_are_left_out(plan: Plan, piece: Piece) {
   }
 }
 
-spec fn times(piece: Piece, pieces: [Piece]) -> Int { pieces.count(other => other == piece) }
-
 // The length of the bolt and the new cloth, laid end to end.
 pub fn Plan.span(self) -> Int { @bolt.cloth.length + @top_up.used() }
+
+pub fn Plan.needs_new_cloth(self) -> Bool { not @top_up.cuts.is_empty() }
+
+// The better plan needs less new cloth. Among equals it cuts more area from the bolt, and then uses
+// less of the bolt.
+fn Plan.is_better_than(self, other: Plan) -> Bool {
+  claim result
+    == if @top_up.used() != other.top_up.used() {
+      @top_up.used() < other.top_up.used()
+    } else if missing_area(@bolt) != missing_area(other.bolt) {
+      missing_area(@bolt) < missing_area(other.bolt)
+    } else {
+      @bolt.used() < other.bolt.used()
+    }
+
+  (@top_up.used(), cost(@bolt)) < (other.top_up.used(), cost(other.bolt))
+}
+
+fn better_of(plan: Plan, rival: Plan) -> Plan {
+  if rival.is_better_than(plan) { rival } else { plan }
+}
+
+// Looks for a better plan, which may leave other pieces missing.
+pub fn Plan.improved(self) -> Plan {
+  claim is_same_job(result.bolt, @bolt) and result.bolt.flaws == @bolt.flaws
+  claim not @is_better_than(result)
+
+  if not @needs_new_cloth() { return self }
+  at_most = Cloth { ..@top_up.cloth, length: @top_up.used() }
+  (bolt, top_up) = share_out(@bolt.cloth, @bolt.flaws, @bolt.required, at_most) else return self
+  better_of(self, with_gaps_filled(bolt, top_up))
+}
+
+spec fn is_same_job(a: Layout, b: Layout) -> Bool {
+  a.cloth == b.cloth and a.required == b.required
+}
 
 pub type FlawlessPlan = Plan where it.bolt.flaws.is_empty()
 
@@ -63,13 +99,8 @@ pub type Comparison { pub readonly actual: Plan, pub readonly flawless: Flawless
   // The flaws are the only difference, so the mill can't be charged for any other.
   claim @flawless.bolt.cloth == @actual.bolt.cloth
   claim @flawless.bolt.required == @actual.bolt.required
-  // The flawless plan places more, or as much in no more of the bolt. It may still need more new
-  // cloth, or more in all, since plans aren't ranked by those.
-  claim missing_area(@flawless.bolt) <= missing_area(@actual.bolt)
-  claim if missing_area(@flawless.bolt) == missing_area(@actual.bolt) {
-    @flawless.bolt.used() <= @actual.bolt.used()
-  }
-  // The flaws never seem to save new cloth.
+  // The flaws never give a better plan, so they never seem to save new cloth.
+  claim not @actual.is_better_than(@flawless)
   claim @flawless.top_up.used() <= @actual.top_up.used()
   // If a sound bolt would have been enough, one spoiled panel costs no more than its own length.
   claim every at, cut in @flawless.bolt.cuts {
@@ -77,72 +108,200 @@ pub type Comparison { pub readonly actual: Plan, pub readonly flawless: Flawless
       @actual.top_up.used() <= cut.piece.shape.length
     }
   }
+  // Otherwise that panel may have to wait for the pattern, after the others on the new cloth.
+  claim one_spoiled_panel_adds_a_row(@actual, @flawless)
   // If a sound bolt would have been enough, then so is a replacement for the whole of it.
   claim if @flawless.top_up.cuts.is_empty() { @actual.top_up.used() <= @actual.bolt.cloth.length }
+
+spec fn one_spoiled_panel_adds_a_row(actual: Plan, flawless: Plan) -> Bool {
+  every at, cut in flawless.bolt.cuts {
+    if spoil_only(actual.bolt.flaws, flawless.bolt, at) {
+      actual.top_up.used() <= next_row(flawless.top_up) + cut.piece.shape.length
+    }
+  }
+}
+
+// Where the pattern first lets a panel start, after all those that are placed.
+spec fn next_row(layout: Layout) -> Int {
+  if layout.cuts.is_empty() {
+    layout.cloth.along.first_start()
+  } else {
+    layout.cloth.along.next_start(layout.used())
+  }
+}
 
 // Whether the flaws keep some of the panels' area off the bolt. That needn't take more new cloth.
 pub fn Comparison.bolt_gives_less(self) -> Bool { cost(@actual.bolt).0 > cost(@flawless.bolt).0 }
 
-pub fn compare(flawless: FlawlessPlan, flaws: [Flaw]) -> Comparison {
-  claim result.actual.bolt.flaws == flaws
-  claim result.actual.bolt.cloth == flawless.bolt.cloth
-  claim result.actual.bolt.required == flawless.bolt.required
+// A first plan for the cloth as it came, which cuts as much area from the bolt as it can.
+pub fn fullest_plan(flawless: FlawlessPlan, flaws: [Flaw]) -> Plan {
+  claim is_same_job(result.bolt, flawless.bolt) and result.bolt.flaws == flaws
 
-  // Flaws that miss every panel, or are minor and only in hems, change nothing.
-  claim if are_harmless(flaws, flawless.bolt) {
-    result.actual.bolt.cuts == result.flawless.bolt.cuts
-      and result.actual.top_up.cuts == result.flawless.top_up.cuts
-  }
-
-  if with_flaws(flawless, flaws) is some(actual) { return Comparison { actual, flawless } }
+  if with_flaws(flawless, flaws) is some(unspoiled) { return unspoiled }
 
   // The search isn't exhaustive, and the mill shouldn't pay for its bad luck. So it has to beat the
   // flawless layout with its pieces slid past the flaws.
   searched = lay_out(flawless.bolt.cloth, flaws, flawless.bolt.required)
   slid = slide_past(flaws, flawless.bolt)
-  actual = Plan(if cost(searched) < cost(slid) { searched } else { slid })
+  Plan(if cost(searched) < cost(slid) { searched } else { slid })
+}
 
-  // With good luck it can even beat the flawless layout. Its plan would suit sound cloth too, and
-  // is then the fair one to compare with.
-  fair = if cost(actual.bolt) < cost(flawless.bolt) { without_flaws(actual) } else { flawless }
+// Improves on the first plan for the flawed cloth, and makes the two plans fair to compare.
+pub fn compare(flawless: FlawlessPlan, first: Plan) -> Comparison {
+  require first.bolt.cloth == flawless.bolt.cloth and first.bolt.required == flawless.bolt.required
+  claim is_same_job(result.actual.bolt, first.bolt) and result.actual.bolt.flaws == first.bolt.flaws
+  claim one_spoiled_panel_adds_a_row(result.actual, flawless)
 
-  // With bad luck it needs more new cloth for some of the pieces than the bolt had for them all.
-  if fair.top_up.cuts.is_empty() and actual.top_up.used() > actual.bolt.cloth.length {
-    return Comparison { actual: topped_up_like(fair, actual), flawless: fair }
+  // Flaws that miss every panel, or are minor and only in hems, change nothing.
+  claim if are_harmless(first.bolt.flaws, flawless.bolt) {
+    result.actual.bolt.cuts == result.flawless.bolt.cuts
+      and result.actual.top_up.cuts == result.flawless.top_up.cuts
+  }
+
+  flaws = first.bolt.flaws
+  if with_flaws(flawless, flaws) is some(actual) { return Comparison { actual, flawless } }
+
+  var actual = first, fair = flawless
+  if first.needs_new_cloth() {
+    // The flawless plan may have been improved since the first plan was slid from it.
+    slid = slide_past(flaws, flawless.bolt)
+    if cost(slid) < cost(first.bolt) { actual = better_of(first, Plan(slid)) }
+  }
+
+  actual = no_worse_than_mending(flawless, actual).improved()
+
+  // With good luck the search can even beat the flawless plan. Its plan would suit sound cloth too,
+  // and is then the fair one to compare with. That gets better each time, so the loop ends.
+  while actual.is_better_than(fair) {
+    fair = without_flaws(actual)
+    actual = no_worse_than_mending(fair, actual)
   }
 
   Comparison { actual, flawless: fair }
 }
 
-// Lays a plan's missing pieces on the new cloth just as they lie on the model's bolt.
-fn topped_up_like(model: Plan, plan: Plan) -> Plan {
-  proved require model.bolt.cloth == plan.bolt.cloth and model.bolt.required == plan.bolt.required
-  proved require model.top_up.cuts.is_empty()
-  claim identical(result.bolt, plan.bolt)
-  claim result.top_up.used() <= plan.bolt.cloth.length
+// With bad luck the search needs more new cloth than a cutter who kept to the flawless plan would.
+fn no_worse_than_mending(flawless: Plan, take plan: Plan) -> Plan {
+  proved require is_same_job(plan.bolt, flawless.bolt)
+  claim is_same_job(result.bolt, plan.bolt) and result.bolt.flaws == plan.bolt.flaws
+  claim result.top_up.used() <= plan.top_up.used()
+  claim one_spoiled_panel_adds_a_row(result, flawless)
+  claim flawless.needs_new_cloth() or result.top_up.used() <= plan.bolt.cloth.length
 
-  (bolt, cuts, lead) = (plan.bolt, model.bolt.cuts, plan.bolt.cloth.along.first_start())
-  prove every piece: Piece { times(piece, bolt.missing) <= times(piece, bolt.required) }
+  if not plan.needs_new_cloth() { return plan }
 
-  var top_up = Layout(Cloth { ..new_cloth_for(bolt), length: bolt.cloth.length }, [], bolt.missing)
-  for at, cut in cuts {
+  var best = plan
+  if mended(flawless, best.bolt.flaws) is some(rival) and rival.is_better_than(best) {
+    best = better_of(rival, Plan(rival.bolt))
+  }
+
+  // She could also lay the missing pieces on the new cloth just as they lay on a sound bolt.
+  if not flawless.needs_new_cloth() and best.top_up.used() > best.bolt.cloth.length {
+    proof a_bolt_that_is_enough_lacks_nothing(flawless, best.bolt)
+    return topped_up_like(flawless.bolt, best.bolt)
+  }
+
+  best
+}
+
+// Each piece that's moved is fitted in on its own, which is too slow for many.
+const max_pieces_moved = 50
+
+// Leaves the unspoiled pieces where they lie, and finds room for the others. Returns none if there
+// are too many of those.
+fn mended(flawless: Plan, flaws: [Flaw]) -> Plan? {
+  claim if result is some(plan) {
+    is_same_job(plan.bolt, flawless.bolt) and plan.bolt.flaws == flaws
+  }
+
+  claim every at, cut in flawless.bolt.cuts {
+    if spoil_only(flaws, flawless.bolt, at) {
+      result is some(plan)
+        and plan.top_up.used() <= next_row(flawless.top_up) + cut.piece.shape.length
+    }
+  }
+
+  var bolt = flawless.bolt.unspoiled_by(flaws)
+  if bolt.missing.size - flawless.bolt.missing.size > max_pieces_moved { return none }
+  fill_gaps(edit bolt)
+  prove every at, cut in flawless.bolt.cuts {
+    if spoil_only(flaws, flawless.bolt, at) { lacks_only(flawless.top_up, bolt, cut.piece) }
+  }
+
+  topped_up_like(flawless.top_up, bolt)
+}
+
+// Lays the bolt's missing pieces on new cloth just as they lie on the model. Any that the model
+// lacks go wherever there's room.
+fn topped_up_like(model: Layout, bolt: Layout) -> Plan {
+  proved require is_full(bolt) and is_same_weave(model.cloth, bolt.cloth)
+  claim identical(result.bolt, bolt)
+  claim if lacks_only(model, bolt, none) { result.top_up.used() <= model.used() }
+  claim every extra: Piece {
+    if model.cloth.along.first == 0 and lacks_only(model, bolt, extra) {
+      result.top_up.used() <= next_row(model) + extra.shape.length
+    }
+  }
+
+  (ample, lead) = (new_cloth_for(bolt), model.cloth.along.first_start())
+  var top_up = Layout(Cloth { ..ample, length: ample.length + model.used() }, [], bolt.missing)
+  for at, cut in model.cuts {
     // The places still to come are free, so each of them takes a piece if one is waiting.
     invariant every placed in top_up.cuts {
-      every later in cuts[at..] {
+      every later in model.cuts[at..] {
         not placed.area.overlaps(later.piece.shape.at(later.area.along - lead, later.area.across))
       }
     }
 
     invariant every piece: Piece {
       times(piece, top_up.missing)
-        <= times(piece, cuts[at..].map(it => it.piece)) + times(piece, model.bolt.missing)
+        <= max(times(piece, bolt.missing) - times(piece, model.cuts[..at].map(it => it.piece)), 0)
     }
+
+    invariant every placed in top_up.cuts { placed.area.end() <= model.used() }
 
     // A piece that isn't missing is refused.
     _ = top_up.place(cut.piece, cut.area.along - lead, cut.area.across)
   }
 
+  spec copied = top_up
+  fill_gaps(edit top_up)
+  prove every piece in top_up.missing { not bolt.cloth.is_wide_enough_for(piece.shape.width) } by {
+    ample_cloth_has_room(top_up, piece.shape)
+  }
+
+  prove copied.used() <= model.used()
+  prove if lacks_only(model, bolt, none) { is_full(copied) }
+  prove every extra: Piece {
+    if model.cloth.along.first == 0 and lacks_only(model, bolt, extra) {
+      top_up.used() <= next_row(model) + extra.shape.length
+    }
+  } by {
+    one_piece_adds_a_row(copied, top_up, extra, next_row(model))
+  }
+
   Plan { bolt, top_up }
+}
+
+spec fn is_same_weave(a: Cloth, b: Cloth) -> Bool {
+  a.width == b.width and a.across == b.across and a.along.step == b.along.step
+}
+
+// The model places each of the bolt's missing pieces that's narrow enough, except perhaps this one.
+spec fn lacks_only(model: Layout, bolt: Layout, extra: Piece?) -> Bool {
+  every piece: Piece {
+    if bolt.cloth.is_wide_enough_for(piece.shape.width) {
+      times(piece, bolt.missing)
+        <= times(piece, model.cuts.map(it => it.piece)) + if piece == extra { 1 } else { 0 }
+    }
+  }
+}
+
+proof fn a_bolt_that_is_enough_lacks_nothing(model: Plan, bolt: Layout) {
+  require is_same_job(model.bolt, bolt) and model.top_up.cuts.is_empty()
+  claim lacks_only(model.bolt, bolt, none)
+
+  prove every piece: Piece { times(piece, bolt.missing) <= times(piece, bolt.required) }
 }
 
 // Returns the same plan on flawed cloth, or none if the flaws spoil a cut.
@@ -152,16 +311,26 @@ fn with_flaws(flawless: FlawlessPlan, flaws: [Flaw]) -> Plan? {
 
 // Keeps the plan's cuts, and adds any missing piece that only the flaws kept out.
 fn without_flaws(plan: Plan) -> FlawlessPlan {
-  claim result.bolt.cloth == plan.bolt.cloth and result.bolt.required == plan.bolt.required
-  claim missing_area(result.bolt) < missing_area(plan.bolt)
-    or (result.bolt.cuts == plan.bolt.cuts and result.bolt.missing == plan.bolt.missing)
+  claim is_same_job(result.bolt, plan.bolt)
+  claim not plan.is_better_than(result)
 
-  var bolt = plan.bolt.without_flaws()
-  fill_gaps(edit bolt)
-  if bolt.missing == plan.bolt.missing { Plan { bolt, top_up: plan.top_up } } else { Plan(bolt) }
+  with_gaps_filled(plan.bolt.without_flaws(), plan.top_up)
 }
 
-// Layouts are ranked as the search ranks its drafts.
+// Moves any piece that has room on the bolt there from the new cloth, where the rest may close up.
+fn with_gaps_filled(layout: Layout, top_up: Layout) -> Plan {
+  proved require is_same_weave(top_up.cloth, layout.cloth)
+  claim is_same_job(result.bolt, layout) and result.bolt.flaws == layout.flaws
+  claim identical(result.bolt, layout) or missing_area(result.bolt) < missing_area(layout)
+  claim if lacks_only(top_up, layout, none) { result.top_up.used() <= top_up.used() }
+
+  var bolt = layout
+  fill_gaps(edit bolt)
+  as_they_lie = topped_up_like(top_up, bolt)
+  if bolt.missing == top_up.required { as_they_lie } else { better_of(Plan(bolt), as_they_lie) }
+}
+
+// Less area missing is better, and then less of the cloth used.
 fn cost(layout: Layout) -> (Int, Int) {
   (layout.missing.sum(piece => piece.shape.length * piece.shape.width), layout.used())
 }

@@ -1,5 +1,5 @@
 import ./cloth { Distance, Width }
-import ./helpers { first_place_taken, plans_for, wardrobe_job }
+import ./helpers { first_place_taken, plans_for, plans_on, wardrobe_job }
 import ./panel { Panel, Shape, pieces_of }
 
 fn speck(along: Distance, across: Distance, width: Width, is_visible: Bool = true) -> Flaw {
@@ -24,7 +24,7 @@ test "a piece isn't called missing when it has room beside the others" {
     speck(1384, 83, 8, is_visible: false),
   ]
 
-  layout = compare(Plan(lay_out(bolt, [], pieces_of(panels))), flaws).actual.bolt
+  layout = plans_on(bolt, flaws, pieces_of(panels)).actual.bolt
   b3 = layout.cuts.first_where(cut => cut.piece.mark() == "B3")
   expect b3.map(cut => (cut.area.along, cut.area.across)) == some((1287, 76))
 }

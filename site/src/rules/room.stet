@@ -1,12 +1,18 @@
 // Where one more piece could be cut, with the others left as they lie.
 import ./area { Area }
 import ./cloth { Repeat, max_length }
-import ./layout { Cut, Layout, fits_at }
-import ./panel { Shape }
+import ./layout { Cut, Layout, fits_at, times }
+import ./panel { Piece, Shape }
 
 pub spec fn has_room(layout: Layout, shape: Shape) -> Bool {
   any across in 0..layout.cloth.width {
     any along in 0..layout.cloth.length { fits_at(layout, shape, along, across) }
+  }
+}
+
+pub spec fn has_no_room_before(layout: Layout, shape: Shape, start: Int) -> Bool {
+  every across in 0..layout.cloth.width {
+    every along in 0..start { not fits_at(layout, shape, along, across) }
   }
 }
 
@@ -29,12 +35,17 @@ pub fn fill_gaps(edit layout: Layout) {
   claim every cut in old layout.cuts { layout.cuts.has(cut) }
   claim identical(layout, old layout) or missing_area(layout) < missing_area(old layout)
   claim if is_full(old layout) { identical(layout, old layout) }
+  claim starts_at_the_nearest_room(layout, old layout)
+  claim every piece: Piece {
+    times(piece, layout.missing) <= times(piece, old layout.missing)
+  }
 
   var without_room = Set<Shape>()
   loop {
     // Adding a piece never makes room for another.
     invariant every shape in without_room { not has_room(layout, shape) }
     invariant identical(layout, old layout) or missing_area(layout) < missing_area(old layout)
+    invariant starts_at_the_nearest_room(layout, old layout)
 
     waiting = layout.missing.filter(piece => not without_room.has(piece.shape))
     piece = waiting.max_by(it => it.shape.length * it.shape.width) else return
@@ -50,19 +61,30 @@ pub fn fill_gaps(edit layout: Layout) {
   }
 }
 
+// The cuts that were added come after the others, and the first is as near the cut end as can be.
+pub spec fn starts_at_the_nearest_room(filled: Layout, before: Layout) -> Bool {
+  count = before.cuts.size
+  filled.cuts.size >= count
+    and filled.cuts[..count] == before.cuts
+    and if filled.cuts.size > count {
+      has_no_room_before(before, filled.cuts[count].piece.shape, filled.cuts[count].area.along)
+    }
+}
+
 // Returns the top corner, as along and across, of the room that's nearest to the cut end.
 pub fn first_room(layout: Layout, shape: Shape) -> (Int, Int)? {
   claim if result is some((along, across)) { fits_at(layout, shape, along, across) }
   claim (result is none) == not has_room(layout, shape)
+  claim if result is some((along, _)) { has_no_room_before(layout, shape, along) }
 
   cloth = layout.cloth
   ruled_out = corners_ruled_out(layout, shape)
   var first: (Int, Int)? = none
   for across in 0..cloth.width - shape.width + 1 {
     invariant if first is some(found) { fits_at(layout, shape, found.0, found.1) }
-    invariant if first is none {
-      every lane in 0..across {
-        every start in 0..cloth.length { not fits_at(layout, shape, start, lane) }
+    invariant every lane in 0..across {
+      every start in 0..cloth.length {
+        if fits_at(layout, shape, start, lane) { first is some(found) and found.0 <= start }
       }
     }
 
@@ -160,4 +182,36 @@ spec fn clear_start(cuts: [Cut], shape: Shape, repeat: Repeat, from: Int) -> Int
   ) else return from
   end = cuts[at].area.along + cuts[at].area.length
   clear_start(cuts.without(at), shape, repeat, end.ceil_div(repeat.step) * repeat.step)
+}
+
+// If just one piece is waiting for sound cloth, it starts no later than a row after the others.
+pub proof fn one_piece_adds_a_row(before: Layout, filled: Layout, extra: Piece, row: Int) {
+  spec is_alone = every piece: Piece {
+    if before.cloth.is_wide_enough_for(piece.shape.width) {
+      times(piece, before.missing) <= if piece == extra { 1 } else { 0 }
+    }
+  }
+
+  spec is_free_row = row >= before.used() and before.cloth.along.has_start_at(row)
+
+  require before.flaws.is_empty()
+  require filled.cloth == before.cloth and filled.required == before.required
+  require starts_at_the_nearest_room(filled, before)
+
+  claim if is_alone and is_free_row { filled.used() <= row + extra.shape.length }
+
+  spec count = before.cuts.size
+  spec added = filled.cuts[count..].map(cut => cut.piece)
+  prove filled.cuts.map(cut => cut.piece) == before.cuts.map(cut => cut.piece) + added
+  prove every piece: Piece { times(piece, added) <= times(piece, before.missing) }
+  prove every piece in added { before.cloth.is_wide_enough_for(piece.shape.width) }
+  prove if is_alone {
+    every piece in added { piece == extra }
+  }
+
+  prove if is_alone { added.size == times(extra, added) }
+  prove if is_alone { added.size <= 1 }
+  prove if added.size > 0 and is_alone and is_free_row and row < filled.cuts[count].area.along {
+    fits_at(before, extra.shape, row, filled.cuts[count].area.across)
+  }
 }

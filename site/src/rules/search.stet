@@ -1,6 +1,7 @@
-// Looks for the layout that places the most, and among those the shortest.
+// `lay_out` looks for the layout that places the most, and among those the shortest. If that leaves
+// pieces over, `share_out` looks for the one that needs the least new cloth.
 //
-// This is a beam search. It works down the cloth a piece at a time, and keeps the least wasteful
+// Each is a beam search. It works down the cloth a piece at a time, and keeps the least wasteful
 // drafts at each step. It only proposes: `Layout.place` has the last word on each piece.
 import ./area { Area }
 import ./cloth { Cloth }
@@ -16,10 +17,15 @@ const effort = 2_000_000
 const ranking_effort = 30
 const max_drafts = 300
 
+// A job of up to this many pieces has room for drafts that differ only in their length.
+const few_pieces = 6
+
 // Pieces of one shape are interchangeable, so the search only counts them.
 type Batch { shape: Shape, pieces: List<Piece>, lanes: List<Lane> }
 
-type Search { cloth: Cloth, batches: List<Batch>, seams: Set<Int> }
+type Goal = most_area | least_new_cloth
+
+type Search { goal: Goal, cloth: Cloth, batches: List<Batch>, is_seam: List<Bool> }
 
 data Move { batch: Int, area: Area }
 
@@ -34,6 +40,8 @@ type Draft {
   front: List<Area> = [],
   placed_area: Int = 0,
   used: Int = 0,
+  // On new cloth, which of the bolt's endings this carries on from. The better ones come first.
+  ending: Int = 0,
 }
 
 // A move that could follow one of the drafts, and the cloth that would then have been wasted.
@@ -43,22 +51,64 @@ pub fn lay_out(cloth: Cloth, flaws: [Flaw], pieces: [Piece]) -> Layout {
   claim result.cloth == cloth and result.flaws == flaws and result.required == pieces
   claim is_full(result)
 
-  search = Search(cloth, flaws, pieces)
+  search = Search(:most_area, cloth, flaws, pieces)
   var layout = Layout(cloth, flaws, pieces), taken = List.filled(search.batches.size, 0)
-  for move in search.best_draft().moves {
-    piece = search.batches[move.batch].pieces[taken[move.batch]]
-    taken[move.batch] += 1
-    if not layout.place(piece, move.area.along, move.area.across) {
-      panic("the search proposed a cut that breaks a rule")
-    }
-  }
+  search.cut_out(search.fullest_draft(), edit layout, edit taken)
 
   // The search never looks back, so it can leave a gap that would hold a missing piece.
   fill_gaps(edit layout)
   layout
 }
 
-fn Search.new(cloth: Cloth, flaws: [Flaw], pieces: [Piece]) -> Search {
+// Returns layouts of the bolt and of the new cloth, or none if it finds no way to fit the pieces on
+// the two. The bolt may still have a gap that would hold one of the new cloth's pieces.
+pub fn share_out(
+  cloth: Cloth,
+  flaws: [Flaw],
+  pieces: [Piece],
+  new_cloth: Cloth,
+) -> (Layout, Layout)? {
+  // The two searches then have the same batches.
+  require new_cloth.width == cloth.width and new_cloth.across == cloth.across
+  claim if result is some((bolt, top_up)) {
+    bolt.cloth == cloth
+      and bolt.flaws == flaws
+      and bolt.required == pieces
+      and top_up.cloth == new_cloth
+      and top_up.required == bolt.missing
+  }
+
+  on_bolt = Search(:least_new_cloth, cloth, flaws, pieces)
+
+  // Such a job has kept the buyer waiting long enough already.
+  if on_bolt.effort_per_draft() > effort { return none }
+
+  on_new_cloth = Search(:least_new_cloth, new_cloth, [], pieces)
+  endings = on_bolt.endings().filter(ending => on_new_cloth.might_hold(ending.left))
+  rest = try on_new_cloth.shortest_after(endings)
+
+  var bolt = Layout(cloth, flaws, pieces), taken = List.filled(on_bolt.batches.size, 0)
+  on_bolt.cut_out(endings[rest.ending], edit bolt, edit taken)
+  var top_up = Layout(new_cloth, [], bolt.missing)
+  on_new_cloth.cut_out(rest, edit top_up, edit taken)
+  (bolt, top_up)
+}
+
+// `taken` counts the pieces of each batch that have been placed.
+fn Search.cut_out(self, draft: Draft, edit layout: Layout, edit taken: List<Int>) {
+  claim layout.cloth == old layout.cloth and layout.flaws == old layout.flaws
+  claim layout.required == old layout.required
+
+  for move in draft.moves {
+    piece = @batches[move.batch].pieces[taken[move.batch]]
+    taken[move.batch] += 1
+    if not layout.place(piece, move.area.along, move.area.across) {
+      panic("the search proposed a cut that breaks a rule")
+    }
+  }
+}
+
+fn Search.new(goal: Goal, cloth: Cloth, flaws: [Flaw], pieces: [Piece]) -> Search {
   // A piece that's too wide can't be placed, so it mustn't take a share of the effort.
   narrow_enough = pieces.filter(piece => cloth.is_wide_enough_for(piece.shape.width))
   var by_shape = Map<Shape, List<Piece>>()
@@ -72,32 +122,44 @@ fn Search.new(cloth: Cloth, flaws: [Flaw], pieces: [Piece]) -> Search {
 
   // Ties go to the widest, and the order of the wardrobe's list makes no difference.
   batches.sort_by(batch => (-batch.shape.width, -batch.shape.length, batch.shape.hem))
-  Search { cloth, seams: seams_of(batches, cloth), batches }
+  Search { goal, cloth, is_seam: seams_of(batches, cloth), batches }
 }
 
-// The places across the cloth where a piece would leave just enough room for others above it, and
-// enough for one more below.
-fn seams_of(batches: [Batch], cloth: Cloth) -> Set<Int> {
+// Marks the places across the cloth where a piece would leave just enough room for others above it,
+// and enough for one more below.
+fn seams_of(batches: [Batch], cloth: Cloth) -> List<Bool> {
   narrowest = batches.map(batch => batch.shape.width).min() else 0
-  var seams = Set<Int>()
-  seams.add(cloth.across.first_start())
+  var is_seam = List.filled_by(cloth.width, across => across == cloth.across.first_start())
   for across in 0..cloth.width {
-    if not seams.has(across) { continue }
+    if not is_seam[across] { continue }
     for batch in batches {
       next = cloth.across.next_start(across + batch.shape.width)
-      if next + 2 * narrowest <= cloth.width { seams.add(next) }
+      if next + 2 * narrowest <= cloth.width { is_seam[next] = true }
     }
   }
 
-  seams
+  is_seam
 }
 
-fn Search.best_draft(self) -> Draft {
-  left: List<Int> = @batches.map(batch => batch.pieces.size)
-  effort_per_draft = left.sum() * @batches.sum(batch => batch.lanes.size + ranking_effort)
-  breadth = (effort / max(effort_per_draft, 1)).clamp(1, max_drafts)
+fn Search.piece_count(self) -> Int { @batches.sum(batch => batch.pieces.size) }
 
-  var best = Draft { left, floor: @cloth.along.first_start() }, drafts: List<Draft> = [best]
+fn Search.effort_per_draft(self) -> Int {
+  @piece_count() * @batches.sum(batch => batch.lanes.size + ranking_effort)
+}
+
+// How many drafts to keep at each step. The bolt and the new cloth share one search's effort.
+fn Search.breadth(self) -> Int {
+  share = if @goal == :most_area { effort } else { effort / 2 }
+  (share / max(@effort_per_draft(), 1)).clamp(1, max_drafts)
+}
+
+fn Search.blank_draft(self) -> Draft {
+  Draft { left: @batches.map(batch => batch.pieces.size), floor: @cloth.along.first_start() }
+}
+
+fn Search.fullest_draft(self) -> Draft {
+  breadth = @breadth()
+  var best = @blank_draft(), drafts: List<Draft> = [best]
   while not drafts.is_empty() {
     drafts = @next_drafts(drafts, breadth)
     for draft in drafts {
@@ -108,13 +170,71 @@ fn Search.best_draft(self) -> Draft {
   best
 }
 
+// The ways to finish with the bolt: the shortest draft for each choice of pieces to leave over,
+// unless another draft places one of those too. The fullest come first, and then the shortest.
+fn Search.endings(self) -> List<Draft> {
+  breadth = @breadth()
+  var by_left = Map<List<Int>, Draft>(), drafts: List<Draft> = [@blank_draft()]
+  while not drafts.is_empty() {
+    for draft in drafts {
+      if by_left.get(draft.left) is some(rival) and rival.used <= draft.used { continue }
+      by_left[draft.left] = draft
+      for batch in 0..@batches.size {
+        var one_more = copy draft.left
+        one_more[batch] += 1
+        _ = by_left.swap_remove(one_more)
+      }
+    }
+
+    drafts = @next_drafts(drafts, breadth)
+  }
+
+  by_left.values().sorted_by(draft => (-draft.placed_area, draft.used))
+}
+
+// False if these pieces are too long for the cloth, or have more area than it has.
+fn Search.might_hold(self, left: [Int]) -> Bool {
+  var area = 0
+  for i, batch in @batches {
+    if left[i] > 0 and batch.shape.length > @cloth.length { return false }
+    area += left[i] * batch.shape.length * batch.shape.width
+  }
+
+  area <= @cloth.length * @cloth.width
+}
+
+// Carries all the bolt's endings on over the new cloth, in one search. Each joins it when the other
+// drafts have as many pieces left. The drafts stay in order of their endings, which settles ties.
+fn Search.shortest_after(self, endings: [Draft]) -> Draft? {
+  breadth = @breadth()
+  counts = endings.map(ending => ending.left.sum())
+  var drafts = List<Draft>()
+  for count in reverse 0..=try counts.max() {
+    drafts = @next_drafts(drafts, breadth)
+    for ending, bolt in endings {
+      if counts[ending] != count { continue }
+      drafts.push(Draft { left: bolt.left, floor: 0, placed_area: bolt.placed_area, ending })
+    }
+
+    drafts.sort_by(draft => draft.ending)
+  }
+
+  drafts.min_by(draft => (draft.used, draft.ending))
+}
+
 // Returns up to `breadth` different drafts, which each have one more piece.
 fn Search.next_drafts(self, drafts: [Draft], breadth: Int) -> List<Draft> {
-  var kept = List<Draft>(), seen = Set<(List<Int>, List<Area>)>()
-  for option in @ranked_options(drafts) {
-    draft = @after(drafts[option.draft], option.move)
-    if seen.add((draft.left, draft.front)) { kept.push(draft) }
-    if kept.size == breadth { break }
+  is_small = @piece_count() <= few_pieces
+  var kept = List<Draft>(), least_used = Map<(List<Int>, List<Area>), Int?>()
+  for options in @options_by_rank(drafts) {
+    for option in options.sorted_by(it => it.waste) {
+      draft = @after(drafts[option.draft], option.move)
+      edit least = least_used.get_or_insert((draft.left, draft.front), none)
+      if least is some(used) and not (is_small and draft.used < used) { continue }
+      least = draft.used
+      kept.push(draft)
+      if kept.size == breadth { return kept }
+    }
   }
 
   kept
@@ -123,7 +243,7 @@ fn Search.next_drafts(self, drafts: [Draft], breadth: Int) -> List<Draft> {
 // Waste alone would favor drafts that put off the awkward pieces. So options compete first with
 // those that leave the same pieces to place, and the best of each such group comes before any
 // group's second best.
-fn Search.ranked_options(self, drafts: [Draft]) -> List<Option> {
+fn Search.options_by_rank(self, drafts: [Draft]) -> List<List<Option>> {
   var groups = Map<List<Int>, List<Option>>()
   for index, draft in drafts {
     for batch, count in draft.left {
@@ -137,13 +257,36 @@ fn Search.ranked_options(self, drafts: [Draft]) -> List<Option> {
     }
   }
 
-  var ranked = List<(Int, Option)>()
-  for _, edit group in groups {
-    group.sort_by(option => option.waste)
-    for rank, option in group { ranked.push((rank, option)) }
+  var by_rank = List<List<Option>>()
+  for left, edit group in groups {
+    if @goal == :least_new_cloth and left.sum() == 0 {
+      // With nothing left to place, only the length matters.
+      group.sort_by(option => max(drafts[option.draft].used, option.move.area.end()))
+    } else {
+      group.sort_by(option => option.waste)
+    }
+
+    to_come = if @goal == :least_new_cloth { @waste_to_come(left) } else { 0 }
+    for rank, option in group {
+      if rank == by_rank.size { by_rank.push([]) }
+      by_rank[rank].push(Option { ..option, waste: option.waste + to_come })
+    }
   }
 
-  ranked.sorted_by(((rank, option)) => (rank, option.waste)).map(it => it.1)
+  by_rank
+}
+
+// A piece that's put off will still waste cloth, on the bolt or the new cloth. This guesses how
+// much, from what it would waste in a row of its own kind.
+fn Search.waste_to_come(self, left: [Int]) -> Int {
+  var waste = 0
+  for i, batch in @batches {
+    (shape, step) = (batch.shape, @cloth.along.step)
+    row = shape.length.ceil_div(step) * step * @cloth.width
+    waste += left[i] * (row / (@cloth.width / shape.width) - shape.length * shape.width)
+  }
+
+  waste
 }
 
 // Most lanes differ from their neighbors by a useless centimetre. Those that are worth trying have
@@ -159,7 +302,7 @@ fn Search.moves_for(self, draft: Draft, index: Int) -> List<Move> {
     if start + batch.shape.length > @cloth.length { continue }
     across = batch.lanes[i].across
     is_snug = i == 0 or i == starts.size - 1 or starts[i - 1] > start or starts[i + 1] > start
-    if is_snug or @seams.has(across) {
+    if is_snug or @is_seam[across] {
       moves.push(Move { batch: index, area: batch.shape.at(start, across) })
     }
   }
@@ -192,6 +335,7 @@ fn Search.after(self, draft: Draft, move: Move) -> Draft {
     front: front.sorted_by(area => area.across),
     placed_area: draft.placed_area + move.area.length * move.area.width,
     used: max(draft.used, move.area.end()),
+    ending: draft.ending,
   }
 }
 

@@ -179,8 +179,15 @@ test "a streak down the whole bolt is charged from end to end" {
   expect charges_for([Flaw { ..speck(1, 0), length: 1000 }]) == ["10.00 m", "10.00 m", "10.00 m"]
 }
 
-test "the example's stain spoils a place for a skirt, though no skirt is missing" {
-  expect charges(example_job) == ["0.62 m", "2.55 m", "2.56 m"]
+test "the example's stain spoils a place for a skirt" {
+  expect charges(example_job) == ["0.62 m", "1.87 m", "1.92 m"]
+}
+
+// The skirt is cut from 0 to 100, and two cloaks from 150 to 740. Sound cloth would take 990.
+test "a speck that spoils a place for a skirt is charged for, though no skirt is missing" {
+  var job = Job { ..wide_cloaks, flaws: [speck(1, 110), speck(2, 980)] }
+  job.panels += panels_of([(100, 136, 1)])
+  expect charges(job) == ["2.42 m", "2.82 m", "3.00 m"]
 }
 
 test "the letter gives the part of a flaw that's on the cloth, and the job keeps all of it" {

@@ -4,11 +4,10 @@ import ../helpers { figures, open_with, speck, wide_cloaks }
 import ../rules/area { Area }
 import ../rules/cloth { Cloth, Repeat }
 import ../rules/flaw { Flaw }
+import ../rules/helpers as rule_helpers { plans_for }
 import ../rules/job { Job }
 import ../rules/layout { Layout }
-import ../rules/panel { Panel, Shape, pieces_of }
-import ../rules/plan { compare }
-import ../rules/search { lay_out }
+import ../rules/panel { Panel, Shape }
 
 with test_tabs
 
@@ -179,7 +178,7 @@ test "any plan is drawn true and to one scale, with its marks readable and nothi
   set_time_limit(5m)
   seed = each(0..16)
   job = drawn_job(seed)
-  plans = compare(Plan(lay_out(job.cloth, [], pieces_of(job.panels))), job.flaws)
+  plans = plans_for(job)
   tab = open_with(job)
 
   // The letter is at its narrowest in a window of about 1,000 pixels, and A4 has room for 700.
