@@ -41,6 +41,16 @@ test "a piece between two flaws leaves room for its neighbors" {
   expect corners(layout) == [(0, 50), (10, 0), (10, 100)]
 }
 
+test "two narrow pieces lie beside two that are end to end" {
+  panels = [(169, 50), (175, 17), (113, 50), (187, 24)].map(((length, width)) => Panel {
+    name: "Sash",
+    shape: Shape { length, width, hem: 10 },
+    quantity: 1,
+  })
+
+  expect lay_out(Cloth { length: 363, width: 120 }, [], pieces_of(panels)).used() == 169 + 113
+}
+
 fn area_of(missing: [Piece]) -> Int { missing.sum(piece => piece.shape.length * piece.shape.width) }
 
 // Lower is better.
