@@ -3,6 +3,7 @@ import ./cloth { Repeat }
 import ./helpers { plans_on }
 import ./panel { Panel, pieces_of }
 import ./plan { Plan }
+import ./room { first_room }
 
 fn pieces(
   length: cloth.Length,
@@ -155,6 +156,32 @@ test "on small jobs, no plan at all is better than the page's, with the flaws or
   plans = plans_on(job.cloth, job.flaws, job.required)
   expect score(plans.actual) == best_possible(job)
   expect score(plans.flawless) == best_possible(job.without_flaws())
+}
+
+// Tries the pieces in every order, with each at the first room that it has.
+fn shortest_by_hand(layout: Layout) -> Int {
+  lengths = layout.missing.map(piece => {
+    (along, across) = first_room(layout, piece.shape) else panic("the cloth is too short")
+    var next = copy layout
+    _ = next.place(piece, along, across)
+    shortest_by_hand(next)
+  })
+
+  lengths.min() else layout.used()
+}
+
+// These have too many places for a trial of every layout.
+test "on small jobs of narrow pieces and wide cloth, no order of cutting beats the search" {
+  set_time_limit(120s)
+  var rng = random.new(u64(each(0..300)))
+  plain = Cloth { length: 1000, width: 120 + rng.below(31) }
+  wanted = List.filled_by(4, line => Piece {
+    line,
+    number: 1,
+    shape: Shape { length: 50 + rng.below(200), width: 15 + rng.below(20 + 20 * line), hem: 10 },
+  })
+
+  expect lay_out(plain, [], wanted).used() <= shortest_by_hand(Layout(plain, [], wanted))
 }
 
 test "the search never proposes a cut that's refused" (
