@@ -17,15 +17,17 @@ const effort = 2_000_000
 const ranking_effort = 30
 const max_drafts = 300
 
-// A job of up to this many pieces has room for drafts that differ only in their length.
-const few_pieces = 6
-
 // Pieces of one shape are interchangeable, so the search only counts them.
 type Batch { shape: Shape, pieces: List<Piece>, lanes: List<Lane> }
 
-type Goal = most_area | least_new_cloth
+// A job of up to `few_pieces` is small, and is searched almost fully. Past four, that now and then
+// loses a layout, which only does no harm where there's a first plan to fall back on.
+table Goal        | few_pieces: Int {
+  most_area       | 4
+  least_new_cloth | 6
+}
 
-type Search { goal: Goal, cloth: Cloth, batches: List<Batch>, is_seam: List<Bool> }
+type Search { goal: Goal, cloth: Cloth, is_small: Bool, batches: List<Batch>, is_seam: List<Bool> }
 
 data Move { batch: Int, area: Area }
 
@@ -122,29 +124,33 @@ fn Search.new(goal: Goal, cloth: Cloth, flaws: [Flaw], pieces: [Piece]) -> Searc
 
   // Ties go to the widest, and the order of the wardrobe's list makes no difference.
   batches.sort_by(batch => (-batch.shape.width, -batch.shape.length, batch.shape.hem))
-  Search { goal, cloth, is_seam: seams_of(batches, cloth), batches }
+  is_small = narrow_enough.size <= goal.few_pieces
+  Search { goal, cloth, is_small, is_seam: seams_of(batches, cloth, is_small), batches }
 }
 
 // Marks the places across the cloth where a piece would leave just enough room for others above it,
 // and enough for one more below.
-fn seams_of(batches: [Batch], cloth: Cloth) -> List<Bool> {
+fn seams_of(batches: [Batch], cloth: Cloth, is_small: Bool) -> List<Bool> {
   narrowest = batches.map(batch => batch.shape.width).min() else 0
   var is_seam = List.filled_by(cloth.width, across => across == cloth.across.first_start())
-  for across in 0..cloth.width {
-    if not is_seam[across] { continue }
-    for batch in batches {
-      next = cloth.across.next_start(across + batch.shape.width)
-      if next + 2 * narrowest <= cloth.width { is_seam[next] = true }
+  for batch in batches {
+    // Seams that a small job has too few pieces to reach would crowd out its better drafts.
+    abreast = if is_small { batch.pieces.size } else { cloth.width / batch.shape.width }
+    for _ in 0..abreast {
+      for across in reverse 0..cloth.width {
+        if not is_seam[across] { continue }
+        next = cloth.across.next_start(across + batch.shape.width)
+        if next + 2 * narrowest <= cloth.width { is_seam[next] = true }
+      }
     }
   }
 
   is_seam
 }
 
-fn Search.piece_count(self) -> Int { @batches.sum(batch => batch.pieces.size) }
-
 fn Search.effort_per_draft(self) -> Int {
-  @piece_count() * @batches.sum(batch => batch.lanes.size + ranking_effort)
+  pieces = @batches.sum(batch => batch.pieces.size)
+  pieces * @batches.sum(batch => batch.lanes.size + ranking_effort)
 }
 
 // How many drafts to keep at each step. The bolt and the new cloth share one search's effort.
@@ -224,13 +230,14 @@ fn Search.shortest_after(self, endings: [Draft]) -> Draft? {
 
 // Returns up to `breadth` different drafts, which each have one more piece.
 fn Search.next_drafts(self, drafts: [Draft], breadth: Int) -> List<Draft> {
-  is_small = @piece_count() <= few_pieces
   var kept = List<Draft>(), least_used = Map<(List<Int>, List<Area>), Int?>()
   for options in @options_by_rank(drafts) {
     for option in options.sorted_by(it => it.waste) {
       draft = @after(drafts[option.draft], option.move)
       edit least = least_used.get_or_insert((draft.left, draft.front), none)
-      if least is some(used) and not (is_small and draft.used < used) { continue }
+
+      // Drafts that match go on alike. Only a small job has room for one that's just shorter.
+      if least is some(used) and not (@is_small and draft.used < used) { continue }
       least = draft.used
       kept.push(draft)
       if kept.size == breadth { return kept }
@@ -259,11 +266,14 @@ fn Search.options_by_rank(self, drafts: [Draft]) -> List<List<Option>> {
 
   var by_rank = List<List<Option>>()
   for left, edit group in groups {
-    if @goal == :least_new_cloth and left.sum() == 0 {
-      // With nothing left to place, only the length matters.
-      group.sort_by(option => max(drafts[option.draft].used, option.move.area.end()))
-    } else {
-      group.sort_by(option => option.waste)
+    group.sort_by(option => option.waste)
+
+    // If no more pieces follow, the shortest option is the best, however much it wastes.
+    if @is_small or (@goal == :least_new_cloth and left.sum() == 0) {
+      shortest = group.min_by(option => max(drafts[option.draft].used, option.move.area.end()))
+      if shortest is some(option) {
+        group.insert(if left.sum() == 0 { 0 } else { 1 }, option)
+      }
     }
 
     to_come = if @goal == :least_new_cloth { @waste_to_come(left) } else { 0 }
