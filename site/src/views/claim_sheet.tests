@@ -267,3 +267,48 @@ test "a snag in a full bolt costs no more new cloth than the panel that it spoil
 
   expect tab.texts(css("#plan-1 .extent")).last() == "1.84 m new"
 }
+
+const new_cloth_labels: List<Text> = [
+  "New cloth for missing panels",
+  "New cloth had the bolt been flawless",
+  "New cloth that the flaws make necessary",
+]
+
+// Its total is 5.76 m, where a sound bolt would take 5.86 m.
+test "the account compares the new cloth, where the total would be under the flawless figure" {
+  tab = open_claim(Job {
+    cloth: Cloth { length: 600, width: 120, along: Repeat { step: 32, first: 7 } },
+    flaws: [Flaw { number: 1, along: 426, across: 83, length: 3, width: 3 }],
+    panels: panels_of([(150, 79, 1), (188, 110, 1), (227, 45, 2)]),
+  })
+
+  expect tab.texts(css(".extent")) == ["4.26 m", "1.50 m new", "5.86 m"]
+  expect tab.texts(css(".account dt")) == new_cloth_labels
+  expect sums(tab) == ["1.50 m", "0.00 m", "1.50 m"]
+  expect verdict(tab)[1..5]
+    == ["Missing: A1", "0.00 m", "1.50 m of new cloth, against 0.00 m if flawless", "1.60 m"]
+
+  tab.click("Copy as text")
+  expect (tab.copied() else "").split_text("\n\n").list().has("""
+    New cloth for missing panels: 1.50 m
+    New cloth had the bolt been flawless: 0.00 m
+    New cloth that the flaws make necessary: 1.50 m
+    """)
+}
+
+test "a ruined bolt that adds nothing to the new cloth has that account too, and no request" {
+  tab = open_claim(Job {
+    cloth: Cloth { length: 200, width: 140 },
+    flaws: [Flaw { number: 1, along: 0, across: 0, length: 200, width: 140 }],
+    panels: panels_of([(400, 60, 1), (180, 60, 2)]),
+  })
+
+  expect tab.texts(css(".account dt")) == new_cloth_labels
+  expect sums(tab) == ["4.00 m", "4.00 m", "0.00 m"]
+  expect verdict(tab)[2..] == [
+    "0.00 m",
+    "4.00 m of new cloth, against 4.00 m if flawless",
+    "0.00 m",
+    "The bolt was short anyway, so buy 4.00 m more",
+  ]
+}
