@@ -113,6 +113,12 @@ fn effect(job: Job, plan: Plan) -> Text {
 }
 
 fn account(loss: Loss) -> List<Entry> {
+  // The account never shows a saving: it ends with what's needed, a flawless figure that's no more
+  // than that, and the difference.
+  spec last = result.size - 1
+  claim last >= 2 and result[last - 1].length <= result[last - 2].length
+  claim result[last].length == result[last - 2].length - result[last - 1].length
+
   // The mill can check the sum: the parts add up to the total, and the last line is what that is
   // over the flawless figure, or nothing if it's under.
   spec total = result.size - 3
