@@ -119,19 +119,32 @@ fn account(loss: Loss) -> List<Entry> {
   claim last >= 2 and result[last - 1].length <= result[last - 2].length
   claim result[last].length == result[last - 2].length - result[last - 1].length
 
-  // The mill can check the sum: the parts add up to the total, and the last line is what that is
-  // over the flawless figure, or nothing if it's under.
-  spec total = result.size - 3
-  claim total >= 0 and result[..total].sum(part => part.length) == result[total].length
-  claim result[total].length == loss.actual.total()
-  claim result[total + 1].length == loss.flawless.total()
-  claim result[total + 2].length == max(result[total].length - result[total + 1].length, 0)
+  // The mill can check the sum, since the parts add up to the total. Just where that's under the
+  // flawless figure, the account has only the new cloth.
+  claim if loss.actual.total() >= loss.flawless.total() {
+    result[..last - 2].sum(part => part.length) == result[last - 2].length
+      and result[last - 2].length == loss.actual.total()
+      and result[last - 1].length == loss.flawless.total()
+  } else {
+    result.size == 3
+      and result[0].length == loss.actual.new_cloth
+      and result[1].length == loss.flawless.new_cloth
+  }
 
   actual = loss.actual
+  new_cloth = Entry { label: "New cloth for missing panels", length: actual.new_cloth }
+  if loss.is_under_flawless() {
+    return [
+      new_cloth,
+      Entry { label: "New cloth had the bolt been flawless", length: loss.flawless.new_cloth },
+      Entry { label: "New cloth that the flaws make necessary", length: loss.shortfall() },
+    ]
+  }
+
   parts = [
     Entry { label: "Cut from this bolt", length: actual.cut },
     Entry { label: "Flawed cloth past the last panel", length: actual.spoiled },
-    Entry { label: "New cloth for missing panels", length: actual.new_cloth },
+    new_cloth,
   ]
   totals = [
     Entry { label: "Total needed", length: actual.total() },

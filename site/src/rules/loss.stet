@@ -10,6 +10,7 @@ pub data Usage { cut: Size, spoiled: Size = 0, new_cloth: Size }
 pub fn Usage.total(self) -> Int { @cut + @spoiled + @new_cloth }
 
 pub data Loss { cloth: Cloth, actual: Usage, flawless: Usage }
+  where flawless.new_cloth <= actual.new_cloth
 
 pub fn Loss.new(plans: Comparison) -> Loss {
   // Each figure can be measured on the plans that the letter draws.
@@ -55,7 +56,11 @@ pub fn Loss.extra(self) -> Int {
 
 // The new cloth that's only needed because of the flaws. It can be more than the extra, since a
 // panel that's a few centimetres short has to be replaced whole.
-pub fn Loss.shortfall(self) -> Int { max(@actual.new_cloth - @flawless.new_cloth, 0) }
+pub fn Loss.shortfall(self) -> Int { @actual.new_cloth - @flawless.new_cloth }
+
+// The flawed plan can take less in all, since a bolt's uncut end isn't counted. Side by side, the
+// totals would then say that the flaws had saved cloth.
+pub fn Loss.is_under_flawless(self) -> Bool { @actual.total() < @flawless.total() }
 
 // Patterned cloth is only useful in whole repeats, so the request is rounded up to those.
 pub fn Loss.to_replace(self) -> Int {

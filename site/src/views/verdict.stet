@@ -14,9 +14,7 @@ pub view Verdict() {
     <div>
       <dt>"Consumed by flaws"</dt>
       <dd class="figure">{metres(loss.extra())}</dd>
-      <dd>
-        "{metres(loss.actual.total())} needed, against {metres(loss.flawless.total())} if flawless"
-      </dd>
+      <dd>{consumed_note()}</dd>
     </div>
     <div>
       <dt>"Ask the mill for"</dt>
@@ -33,6 +31,15 @@ fn missing_note() -> Text {
     0 => "None missing"
     1..=6 => "Missing: {marks.join(", ")}"
     else => "Missing: {marks[..5].join(", ")} and {marks.size - 5} more"
+  }
+}
+
+fn consumed_note() -> Text {
+  (actual, flawless) = (desk.loss.actual, desk.loss.flawless)
+  if desk.loss.is_under_flawless() {
+    "{metres(actual.new_cloth)} of new cloth, against {metres(flawless.new_cloth)} if flawless"
+  } else {
+    "{metres(actual.total())} needed, against {metres(flawless.total())} if flawless"
   }
 }
 
