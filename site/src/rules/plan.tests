@@ -91,3 +91,27 @@ test "on jobs of a real size, one snag adds no more new cloth than the panel tha
   expect plans_for(job).actual.top_up.used()
     <= sound.top_up.cloth.along.next_start(sound.top_up.used()) + spoiled.length
 }
+
+test "the order in which the flaws were pinned moves no piece" {
+  set_time_limit(120s)
+  job = wardrobe_job(each(0..24))
+  reversed =
+    job.flaws.reversed().map(flaw => Flaw { ..flaw, number: job.flaws.size + 1 - flaw.number })
+  expect all_cuts(plans_on(job.cloth, reversed, pieces_of(job.panels))) == all_cuts(plans_for(job))
+}
+
+// On sound cloth the search leaves a piece over, and the snag leads it to fit them all.
+test "a plan that beats the flawless one by luck takes its place" {
+  bolt = Cloth { length: 917, width: 140, along: Repeat { step: 52, first: 1 } }
+  sizes = [(237, 45, 10, 4), (72, 30, 2, 3), (226, 100, 12, 1), (189, 70, 1, 2)]
+  pieces = pieces_of(sizes.map(((length, width, hem, quantity)) => Panel {
+    name: "Skirt",
+    shape: Shape { length, width, hem },
+    quantity,
+  }))
+
+  expect plans_on(bolt, [], pieces).flawless.needs_new_cloth()
+  plans = plans_on(bolt, [Flaw { ..speck(52, 5, 3), length: 3 }], pieces)
+  expect plans.actual.bolt.missing.is_empty() and plans.actual.bolt.used() == 903
+  expect plans.flawless.bolt.cuts == plans.actual.bolt.cuts
+}
