@@ -9,25 +9,6 @@ experimental, and this one has only been tried in Chromium.
     stet prove
     stet release        # writes the site to site/dist
 
-## Questions for the owner
-
-The brief settles none of these. The first three can put the request out, so decide them before a
-release. Panels are given as length × width, in centimetres.
-
-1. **When not every panel fits, should the page cut the most area, or need the least new cloth?** It
-   cuts the most area. Take a plain bolt of 5.80 m by 140 cm with a flaw right across it at 4.50 m, a
-   400 × 60 train and a 180 × 140 skirt. It cuts the skirt and asks for 4.00 m, where cutting the
-   train would leave 1.80 m to find. The same rule can make the flawless plan the longer one. The
-   letter then shows a total that's under the flawless figure, and gives the extra as 0.00 m.
-2. **Should the mill pay for spoiled cloth if the bolt was too short anyway?** It only pays if the
-   flaws add to the length that's needed. With that train and two 180 × 60 skirts, a 2 m bolt that's
-   ruined from end to end gets no request, since the skirts fit beside the train on its new cloth.
-   The page could ask for the spoiled length as well.
-3. **Should the page keep its last layout until it finds a better one?** It searches afresh, so one
-   job always gives one letter. But about one harmless pin in a thousand leads it to a worse layout,
-   and has raised a request from nothing to 0.82 m. Keeping the layout would stop that, and make the
-   figures depend on the order in which the flaws were pinned.
-
 ## Using it
 
 It opens with an example. Press **New bolt** for your own, and work through the tabs.
@@ -68,8 +49,11 @@ These hold for both plans, as delivered and flawless ([plan.stet](site/src/rules
 - A piece is only missing if the bolt has no room for it, with the others as they lie.
 - Every missing piece that's narrow enough is placed once on the new cloth, which is sound and has
   the bolt's width and pattern. Those that are left out are just the ones that are too wide.
-- The two plans are for the same cloth and pieces, and the flawless one has no flaws. It places more
-  area, or as much in no more of the bolt. It may still need more new cloth (question 1).
+- The two plans are for the same cloth and pieces, and the flawless one has no flaws. It's never
+  the worse plan (see below), so it never needs more new cloth.
+- If the flawless plan needs no new cloth, and the flaws spoil just one of its panels, the new cloth
+  is no longer than that panel. If it does need some, that panel adds no more than its own length,
+  counted from the next whole repeat.
 
 These hold for the request to the mill ([loss.stet](site/src/rules/loss.stet)).
 
@@ -77,8 +61,9 @@ These hold for the request to the mill ([loss.stet](site/src/rules/loss.stet)).
   below, from where the last piece ends on each plan's bolt and new cloth.
 - The request is never more than the bolt's length. Short of that limit, it covers the larger of those
   two figures, in whole repeats, with less than one repeat over.
-- It's nothing if the flaws all miss the panels as they were first laid out on sound cloth, or are
-  minor and only in their hems.
+- It's nothing if the flaws all miss the panels as they were laid out on sound cloth, or are minor and
+  only in their hems. That's the second search's layout (see below), unless everything fits the flawed
+  bolt at the first try. Choosing between the two is only tested.
 - The request and the buyer's own purchase together cover the new cloth, and she buys no more than
   that takes.
 - She buys nothing if the flawless plan needs no new cloth. Otherwise she buys no more than that plan
@@ -93,8 +78,9 @@ These hold for the flawed cloth past the last panel ([tail.stet](site/src/rules/
 These hold for the letter's figures and the list of flaws ([letter.stet](site/src/rules/letter.stet),
 [job.stet](site/src/rules/job.stet)). Putting them into words is only tested.
 
-- The account's parts add up to its total. The extra is what that is over the flawless figure, or
-  nothing if it's under.
+- The account never shows a saving. Its parts add up to its total, and the extra is what that is over
+  the flawless figure. Just where the total would be under, it has three lines instead: the new cloth,
+  the flawless plan's new cloth, and the first less the second.
 - A length is priced to the nearest cent.
 - The flaws that are picked for the letter are just those with some part on the cloth, and each has
   the size of just that part.
@@ -119,10 +105,12 @@ stop with an error, or how long it takes.
 
 ### Only tested
 
-- **That the layout is the best one.** It matches a trial of every possible layout on 600 small jobs.
-  Those have up to four pieces, and with a dozen the search can miss the best. So a panel may be
-  called missing that would fit if the others were moved, the new cloth may be longer than it need be,
-  and the claim may be too high or too low.
+- **That the plan is the best one.** Both plans match a trial of every possible layout, of the bolt
+  and the new cloth, on 600 small jobs. Those have up to four pieces, and with a dozen the search can
+  miss the best. It can with fewer if they're narrow enough to lie three or four abreast: rarely with
+  four pieces, and more often with five. So a panel may be called missing that would fit if the others
+  were moved, the new cloth may be longer than it need be, and the claim may be too high or too low.
+- **That the order of pinning moves no piece.**
 - **That a piece which is too wide moves no other,** and so changes no length in the claim.
 - **That the plan is for the job that's open.** This is checked after each event of every page test.
 - **What the page shows.** Tests read back the figures, the lists, the letter and the drawings'
@@ -139,7 +127,11 @@ stop with an error, or how long it takes.
   end, and is part of its length. Panels may lie side by side.
 - While a repeat is blank, its first match has no effect on any plan, drawing or figure. The field
   keeps its number, which counts again once a repeat is entered. A repeat of 1 cm is a blank.
-- If not all of them fit, the page places as much area as it can. The rest are laid out on new cloth.
+- Panels that don't fit are laid out on new cloth. The **better plan** needs the least new cloth.
+  Among equals, it cuts the most area from the bolt, and then uses the least of the bolt. That goes for
+  the flawless plan too, and may mean that fewer panels come off the bolt.
+- The page searches afresh after each change, so one job always gives one letter, whatever the order
+  of pinning. In a large job, a pin that misses every panel can therefore still lead to a worse layout.
 - The **extra cloth consumed** is what the panels need with the flaws, less what they'd need without.
 - That includes the **flawed cloth past the last panel**, but only if the flaws have made more new
   cloth necessary. It runs from the end of the last panel to the farthest end of a flaw that spoils a
@@ -152,7 +144,12 @@ stop with an error, or how long it takes.
   - This judges the panels as they lie, and tries no other arrangement. So a flaw that would only be
     in the way if they were moved isn't charged for.
 - The **request** is that extra, or the new cloth that the flaws make necessary if that's more, since
-  a panel has to be cut whole. It's rounded up to whole repeats.
+  a panel has to be cut whole. It's rounded up to whole repeats, and capped at the bolt's length. So
+  a short, ruined bolt can leave the buyer more to buy than a sound one would.
+- The mill pays only for what its flaws add to the job's needs, even on a ruined bolt. If the spoiled
+  panels fit on new cloth that was needed anyway, there's no request.
+- The total needed can be under the flawless figure, since a bolt's uncut end isn't counted. The
+  account and the note under "Consumed by flaws" then compare just the new cloth.
 - The mill isn't asked to make up for a bolt that was ordered too short or too narrow. The buyer's own
   **purchase** is whatever new cloth the request doesn't cover.
 - The letter only says that no cloth was lost if it asks for none, and the bolt gives as much area of
@@ -161,7 +158,8 @@ stop with an error, or how long it takes.
   cloth, the letter gives the size of the part that's on it, so that the mill can measure it. Its
   fields, the list and the saved job keep what was entered.
 - Measures are whole centimetres. A bolt can be up to 200 m by 400 cm, and a line of the list can ask
-  for up to 200 pieces. A job of a thousand pieces can take several seconds after each change.
+  for up to 200 pieces. A job of a thousand pieces can take several seconds after each change, and
+  one of 4,000 small ones half a minute.
 
 ## The drawings in the claim and the cutting list
 
@@ -178,6 +176,10 @@ stop with an error, or how long it takes.
 
 site/src/rules has the rules, with no vars or views. site/src/desk.stet and refusals.stet have the
 state, and site/src/views draws it. Every field for a number is a `Measure`.
+
+A first search cuts as much area from the bolt as it can. If that leaves pieces over, a second looks
+for a plan with less new cloth ([search.stet](site/src/rules/search.stet)). To keep the wait down, the
+largest jobs skip the second, such as 4,000 pieces of 20 sizes, or 150 sizes with no repeat across.
 
 The page uses Stet's look, data_table, tabs, dialog, toasts, shortcuts, uploads, undo and icons. It
 leaves out extra/zoomable, where a drag pans the picture, because here a drag marks a flaw and the
