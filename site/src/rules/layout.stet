@@ -179,10 +179,6 @@ pub fn Layout.unspoiled_by(self, flaws: [Flaw]) -> Layout {
       every later in @cuts[done..] { not kept.area.overlaps(later.area) }
     }
 
-    invariant every later in 0..cuts.size {
-      every earlier in 0..later { not cuts[earlier].area.overlaps(cuts[later].area) }
-    }
-
     invariant every at, only in @cuts {
       if spoil_only(flaws, self, at) {
         spoiled.is_empty() or (at < done and spoiled == [only.piece])

@@ -177,7 +177,17 @@ pub fn compare(flawless: FlawlessPlan, first: Plan) -> Comparison {
     actual = no_worse_than_mending(fair, actual)
   }
 
+  proof the_first_row_starts_at_zero(actual, fair)
   Comparison { actual, flawless: fair }
+}
+
+proof fn the_first_row_starts_at_zero(actual: Plan, flawless: Plan) {
+  require one_spoiled_panel_adds_a_row(actual, flawless)
+  claim every at, cut in flawless.bolt.cuts {
+    if flawless.top_up.cuts.is_empty() and spoil_only(actual.bolt.flaws, flawless.bolt, at) {
+      actual.top_up.used() <= cut.piece.shape.length
+    }
+  }
 }
 
 // With bad luck the search needs more new cloth than a cutter who kept to the flawless plan would.
@@ -195,7 +205,7 @@ fn no_worse_than_mending(flawless: Plan, take plan: Plan) -> Plan {
     best = better_of(rival, Plan(rival.bolt))
   }
 
-  // She could also lay the missing pieces on the new cloth just as they lay on a sound bolt.
+  // The cutter could also lay the missing pieces on the new cloth just as they lay on a sound bolt.
   if not flawless.needs_new_cloth() and best.top_up.used() > best.bolt.cloth.length {
     proof a_bolt_that_is_enough_lacks_nothing(flawless, best.bolt)
     return topped_up_like(flawless.bolt, best.bolt)

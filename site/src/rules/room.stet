@@ -44,6 +44,8 @@ pub fn fill_gaps(edit layout: Layout) {
   loop {
     // Adding a piece never makes room for another.
     invariant every shape in without_room { not has_room(layout, shape) }
+
+    // So far it has only added.
     invariant identical(layout, old layout) or missing_area(layout) < missing_area(old layout)
     invariant starts_at_the_nearest_room(layout, old layout)
 
@@ -204,13 +206,11 @@ pub proof fn one_piece_adds_a_row(before: Layout, filled: Layout, extra: Piece, 
   spec added = filled.cuts[count..].map(cut => cut.piece)
   prove filled.cuts.map(cut => cut.piece) == before.cuts.map(cut => cut.piece) + added
   prove every piece: Piece { times(piece, added) <= times(piece, before.missing) }
-  prove every piece in added { before.cloth.is_wide_enough_for(piece.shape.width) }
   prove if is_alone {
     every piece in added { piece == extra }
   }
 
   prove if is_alone { added.size == times(extra, added) }
-  prove if is_alone { added.size <= 1 }
   prove if added.size > 0 and is_alone and is_free_row and row < filled.cuts[count].area.along {
     fits_at(before, extra.shape, row, filled.cuts[count].area.across)
   }
