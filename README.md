@@ -157,6 +157,7 @@ stop with an error, or how long it takes.
 - A flaw that's off the cloth stays in the list, but is left out of the claim. If it runs off the
   cloth, the letter gives the size of the part that's on it, so that the mill can measure it. Its
   fields, the list and the saved job keep what was entered.
+- Numbers in the figures, the messages and the letter are spelled the English way, in any browser.
 - Measures are whole centimetres. A bolt can be up to 200 m by 400 cm, and a line of the list can ask
   for up to 200 pieces. A job of a thousand pieces can take several seconds after each change, and
   one of 4,000 small ones half a minute.
@@ -164,12 +165,14 @@ stop with an error, or how long it takes.
 ## The drawings in the claim and the cutting list
 
 - A long plan is carried on over several rows, which each say which metres they show. Its new cloth
-  then has rows of its own. All the rows are at one scale, in both of the claim's drawings.
+  then has rows of its own. All the rows are at one scale, in both of the claim's drawings. There's no
+  limit on the number of rows.
 - A row is up to 15 m, or as little as 4 m if the smallest panel's mark needs that. A piece under about
   15 cm wide or 50 cm long, such as a waistband, may still be too small for its mark.
 - A panel or a flaw that crosses a break is in both rows. A sliver of a panel leaves its mark to the
   other row.
-- The pins' heads stand apart, above the cloth, and each has a line to its flaw.
+- The pins' heads stand apart, above the cloth, and each has a line to its flaw. On the cutting table,
+  crowded pins may overlap.
 - No row is split between printed pages.
 
 ## The code
