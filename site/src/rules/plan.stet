@@ -173,6 +173,9 @@ pub fn compare(flawless: FlawlessPlan, first: Plan) -> Comparison {
   // With good luck the search can even beat the flawless plan. Its plan would suit sound cloth too,
   // and is then the fair one to compare with. That gets better each time, so the loop ends.
   while actual.is_better_than(fair) {
+    invariant if fair.top_up.cuts.is_empty() { actual.top_up.used() <= actual.bolt.cloth.length }
+    invariant one_spoiled_panel_adds_a_row(actual, fair)
+
     fair = without_flaws(actual)
     actual = no_worse_than_mending(fair, actual)
   }
