@@ -17,7 +17,7 @@ It opens with an example. Press **New bolt** for your own, and work through the 
 2. **Flaws.** Click the drawing to pin a snag, drag along a streak, or type in measurements. Drag a
    pin to move it, and its corner to resize it. The arrow keys move it too, and Delete removes it.
 3. **Panels.** List what the wardrobe needs. They're laid out again after every change.
-4. **Cutting list.** Print where to cut each piece, and which are missing.
+4. **Cutting list.** Print where to cut each piece, and which are missing. Tick each one as it's cut.
 5. **Claim.** Print the letter with its drawings, or copy it as text.
 
 If a number is refused, a message below its field says what the field takes, until it's put right.
@@ -161,6 +161,27 @@ stop with an error, or how long it takes.
 - Measures are whole centimetres. A bolt can be up to 200 m by 400 cm, and a line of the list can ask
   for up to 200 pieces. A job of a thousand pieces can take several seconds after each change, and
   one of 4,000 small ones half a minute.
+
+## Once cutting has begun
+
+- **Ticking** a piece records its place. It moves no piece and changes no length, even after a reload.
+- After **any other change**, unticking included, the uncut pieces are planned afresh on what's left,
+  by the same rules and ranking. A change that no plan depends on, such as a name, a price or a flaw's
+  kind, leaves the plan as it is. Everything but the claim shows this plan, with cut pieces as placed.
+- A flaw that's visible, or minor and above the hem, **spoils** a cut that it touches. That cloth stays
+  gone, and the piece is planned again under the same mark, or is missing. Of a piece's sound cuts, the
+  first made counts and the others are **spare**.
+- An **edit is refused** if it would leave a cut off the cloth or the pattern, alter its line's size or
+  hem, or take its piece off the list. That goes for spoiled and spare cuts too. A notice names the
+  first such cut. **New bolt** and **Open** replace the whole job, ticks and all.
+- While anything is ticked, **no line's letter changes**, and a new line never takes a removed one's.
+  The letters close up again when the last tick goes.
+- **The claim is for the uncut bolt.** Ticks don't change "Consumed by flaws", the request, or the
+  letter's counts, drawings and account. The letter adds how many pieces have been cut, counting every
+  tick, and the new cloth now needed. Her purchase and the delivery terms go by that length.
+- If a cut is spoiled and there's no request, the letter says just "We ask for no replacement."
+- Planned, cut, and spoiled or spare pieces look different, even in grey, and a pin's line looks like
+  no flaw.
 
 ## The drawings in the claim and the cutting list
 
