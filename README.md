@@ -61,9 +61,9 @@ These hold for the request to the mill ([loss.stet](site/src/rules/loss.stet)).
   below, from where the last piece ends on each plan's bolt and new cloth.
 - The request is never more than the bolt's length. Short of that limit, it covers the larger of those
   two figures, in whole repeats, with less than one repeat over.
-- It's nothing if the flaws all miss the panels as they were laid out on sound cloth, or are minor and
-  only in their hems. That's the second search's layout (see below), unless everything fits the flawed
-  bolt at the first try. Choosing between the two is only tested.
+- It's nothing, and so is the extra, if the flaws all miss the panels of the plan that the job has with
+  no flaws, or are minor and only in their hems. The proof runs from the cloth, the pieces and the
+  flaws to the request, through both searches and the choice between them.
 - The request and the buyer's own purchase together cover the new cloth, and she buys no more than
   that takes.
 - She buys nothing if the flawless plan needs no new cloth. Otherwise she buys no more than that plan

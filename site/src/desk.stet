@@ -8,8 +8,7 @@ import ./rules/job { Job }
 import ./rules/example { example_job }
 import ./rules/loss { Loss }
 import ./rules/panel { pieces_of }
-import ./rules/plan { Plan, compare, fullest_plan }
-import ./rules/search { lay_out }
+import ./rules/plan { SoundBolt }
 
 var history = undo.History<Job>.new()
 var selected_number: Int? = none
@@ -24,17 +23,11 @@ pub live cloth = @job.cloth
 pub live flaws = @job.flaws
 pub live panels = @job.panels
 
-// The flawless plans are values of their own, so that moving a pin doesn't search for them again.
+// The sound bolt is a value of its own, so that moving a pin doesn't search for its plans again.
 live pieces = pieces_of(@panels)
-live first_flawless = Plan(lay_out(@cloth, [], @pieces))
-live improved_flawless = @first_flawless.improved()
+live sound_bolt = SoundBolt(@cloth, @pieces)
 
-// If everything fits at the first try, neither plan gets a second search. Improving just the
-// flawless one would charge the mill for the difference.
-live first_actual = fullest_plan(@first_flawless, @flaws)
-live flawless = if @first_actual.needs_new_cloth() { @improved_flawless } else { @first_flawless }
-
-pub live plans = compare(@flawless, @first_actual)
+pub live plans = @sound_bolt.with_flaws(@flaws)
 pub live layout = @plans.actual.bolt
 pub live loss = Loss(@plans)
 

@@ -5,8 +5,7 @@ import ./flaw { Flaw }
 import ./job { Job }
 import ./layout { Layout }
 import ./panel { Panel, Piece, Shape, pieces_of }
-import ./plan { Comparison, Plan, compare, fullest_plan }
-import ./search { lay_out }
+import ./plan { Comparison, SoundBolt }
 
 // The pieces are scattered, so there are gaps between and beside them, as well as after them.
 pub fn scattered(seed: Int) -> Layout {
@@ -76,9 +75,7 @@ pub fn wardrobe_job(seed: Int) -> Job {
 
 // Plans a job as the desk does.
 pub fn plans_on(bolt: Cloth, flaws: [Flaw], pieces: [Piece]) -> Comparison {
-  flawless = Plan(lay_out(bolt, [], pieces))
-  first = fullest_plan(flawless, flaws)
-  compare(if first.needs_new_cloth() { flawless.improved() } else { flawless }, first)
+  SoundBolt(bolt, pieces).with_flaws(flaws)
 }
 
 pub fn plans_for(job: Job) -> Comparison { plans_on(job.cloth, job.flaws, pieces_of(job.panels)) }

@@ -1,7 +1,8 @@
 // How much cloth the flaws consumed, and how much to ask the mill for. Lengths are in centimetres.
 import ./cloth { Cloth }
+import ./flaw { Flaw }
 import ./layout { Layout, are_harmless }
-import ./plan { Comparison, FlawlessPlan, Plan, compare }
+import ./plan { Comparison, Plan, SoundBolt }
 import ./tail { spoiled_tail }
 
 // The cloth that a plan takes. `spoiled` is the flawed cloth past the last panel.
@@ -89,11 +90,13 @@ pub fn Loss.to_buy(self) -> Int {
   max(@actual.new_cloth - @to_replace(), 0)
 }
 
-// The mill is never asked to pay for flaws that spoil no panel of the flawless plan.
-pub proof fn harmless_flaws_cost_nothing(flawless: FlawlessPlan, first: Plan) {
-  require first.bolt.cloth == flawless.bolt.cloth and first.bolt.required == flawless.bolt.required
-  require are_harmless(first.bolt.flaws, flawless.bolt)
-  claim if compare(flawless, first) returns plans { Loss(plans).to_replace() == 0 }
+// The mill is never asked to pay for flaws that spoil no panel of the plan that's shown with none.
+pub proof fn harmless_flaws_cost_nothing(sound: SoundBolt, flaws: [Flaw]) {
+  claim if sound.with_flaws([]) returns shown and sound.with_flaws(flaws) returns plans {
+    if are_harmless(flaws, shown.actual.bolt) {
+      Loss(plans).extra() == 0 and Loss(plans).to_replace() == 0
+    }
+  }
 }
 
 // However little of the tail is charged for, the buyer gets the new cloth that the flaws make

@@ -81,6 +81,7 @@ fn better_of(plan: Plan, rival: Plan) -> Plan {
 pub fn Plan.improved(self) -> Plan {
   claim is_same_job(result.bolt, @bolt) and result.bolt.flaws == @bolt.flaws
   claim not @is_better_than(result)
+  claim if not @needs_new_cloth() { identical(result, self) }
 
   if not @needs_new_cloth() { return self }
   at_most = Cloth { ..@top_up.cloth, length: @top_up.used() }
@@ -133,9 +134,39 @@ spec fn next_row(layout: Layout) -> Int {
 // Whether the flaws keep some of the panels' area off the bolt. That needn't take more new cloth.
 pub fn Comparison.bolt_gives_less(self) -> Bool { cost(@actual.bolt).0 > cost(@flawless.bolt).0 }
 
+// The plans for a bolt before any flaw is pinned: the first search's, and the best that was found.
+pub type SoundBolt { first: FlawlessPlan, best: FlawlessPlan }
+  claim is_same_job(@best.bolt, @first.bolt)
+  claim if not @first.needs_new_cloth() { @best == @first }
+
+pub fn SoundBolt.new(cloth: Cloth, pieces: [Piece]) -> SoundBolt {
+  claim result.best.bolt.cloth == cloth and result.best.bolt.required == pieces
+
+  first = Plan(lay_out(cloth, [], pieces))
+  SoundBolt { first, best: first.improved() }
+}
+
+// Plans the same job with these flaws.
+pub fn SoundBolt.with_flaws(self, flaws: [Flaw]) -> Comparison {
+  claim is_same_job(result.actual.bolt, @best.bolt) and result.actual.bolt.flaws == flaws
+  claim if flaws.is_empty() { result.actual.bolt.cuts == @best.bolt.cuts }
+  claim if are_harmless(flaws, @best.bolt) { are_cut_alike(result) }
+
+  // If everything fits at the first try, neither plan gets a second search. Improving just the
+  // flawless one would charge the mill for the difference.
+  first = fullest_plan(@first, flaws)
+  compare(if first.needs_new_cloth() { @best } else { @first }, first)
+}
+
+spec fn are_cut_alike(plans: Comparison) -> Bool {
+  plans.actual.bolt.cuts == plans.flawless.bolt.cuts
+    and plans.actual.top_up.cuts == plans.flawless.top_up.cuts
+}
+
 // A first plan for the cloth as it came, which cuts as much area from the bolt as it can.
-pub fn fullest_plan(flawless: FlawlessPlan, flaws: [Flaw]) -> Plan {
+fn fullest_plan(flawless: FlawlessPlan, flaws: [Flaw]) -> Plan {
   claim is_same_job(result.bolt, flawless.bolt) and result.bolt.flaws == flaws
+  claim if are_harmless(flaws, flawless.bolt) { result.top_up == flawless.top_up }
 
   if with_flaws(flawless, flaws) is some(unspoiled) { return unspoiled }
 
@@ -147,16 +178,18 @@ pub fn fullest_plan(flawless: FlawlessPlan, flaws: [Flaw]) -> Plan {
 }
 
 // Improves on the first plan for the flawed cloth, and makes the two plans fair to compare.
-pub fn compare(flawless: FlawlessPlan, first: Plan) -> Comparison {
+fn compare(flawless: FlawlessPlan, first: Plan) -> Comparison {
   require first.bolt.cloth == flawless.bolt.cloth and first.bolt.required == flawless.bolt.required
   claim is_same_job(result.actual.bolt, first.bolt) and result.actual.bolt.flaws == first.bolt.flaws
   claim one_spoiled_panel_adds_a_row(result.actual, flawless)
 
   // Flaws that miss every panel, or are minor and only in hems, change nothing.
   claim if are_harmless(first.bolt.flaws, flawless.bolt) {
-    result.actual.bolt.cuts == result.flawless.bolt.cuts
-      and result.actual.top_up.cuts == result.flawless.top_up.cuts
+    are_cut_alike(result) and result.actual.bolt.cuts == flawless.bolt.cuts
   }
+
+  // Nor is there any difference if they lead the search to fit what it couldn't on sound cloth.
+  claim if flawless.needs_new_cloth() and not first.needs_new_cloth() { are_cut_alike(result) }
 
   flaws = first.bolt.flaws
   if with_flaws(flawless, flaws) is some(actual) { return Comparison { actual, flawless } }
@@ -175,6 +208,10 @@ pub fn compare(flawless: FlawlessPlan, first: Plan) -> Comparison {
   while actual.is_better_than(fair) {
     invariant if fair.top_up.cuts.is_empty() { actual.top_up.used() <= actual.bolt.cloth.length }
     invariant one_spoiled_panel_adds_a_row(actual, fair)
+    invariant if flawless.needs_new_cloth() and not first.needs_new_cloth() {
+      not actual.needs_new_cloth()
+        and (fair.needs_new_cloth() or fair.bolt.cuts == actual.bolt.cuts)
+    }
 
     fair = without_flaws(actual)
     actual = no_worse_than_mending(fair, actual)
@@ -198,6 +235,7 @@ fn no_worse_than_mending(flawless: Plan, take plan: Plan) -> Plan {
   proved require is_same_job(plan.bolt, flawless.bolt)
   claim is_same_job(result.bolt, plan.bolt) and result.bolt.flaws == plan.bolt.flaws
   claim result.top_up.used() <= plan.top_up.used()
+  claim if not plan.needs_new_cloth() { identical(result, plan) }
   claim one_spoiled_panel_adds_a_row(result, flawless)
   claim flawless.needs_new_cloth() or result.top_up.used() <= plan.bolt.cloth.length
 
@@ -326,8 +364,17 @@ fn with_flaws(flawless: FlawlessPlan, flaws: [Flaw]) -> Plan? {
 fn without_flaws(plan: Plan) -> FlawlessPlan {
   claim is_same_job(result.bolt, plan.bolt)
   claim not plan.is_better_than(result)
+  claim if not plan.needs_new_cloth() {
+    result.bolt.cuts == plan.bolt.cuts and not result.needs_new_cloth()
+  }
 
-  with_gaps_filled(plan.bolt.without_flaws(), plan.top_up)
+  sound = plan.bolt.without_flaws()
+  prove if not plan.needs_new_cloth() {
+    every piece in sound.missing { not sound.cloth.is_wide_enough_for(piece.shape.width) }
+  }
+
+  prove if not plan.needs_new_cloth() { is_full(sound) }
+  with_gaps_filled(sound, plan.top_up)
 }
 
 // Moves any piece that has room on the bolt there from the new cloth, where the rest may close up.
@@ -335,6 +382,7 @@ fn with_gaps_filled(layout: Layout, top_up: Layout) -> Plan {
   proved require is_same_weave(top_up.cloth, layout.cloth)
   claim is_same_job(result.bolt, layout) and result.bolt.flaws == layout.flaws
   claim identical(result.bolt, layout) or missing_area(result.bolt) < missing_area(layout)
+  claim if is_full(layout) { identical(result.bolt, layout) }
   claim if lacks_only(top_up, layout, none) { result.top_up.used() <= top_up.used() }
 
   var bolt = layout
