@@ -89,7 +89,11 @@
 .pin-room { z-index: 1; display: grid; place-items: center; grid-template: 100% / 100%; }
 .pin-room .pin { width: min(1.05rem, 95%); height: min(1.05rem, 95%); font-size: 0.6rem; }
 .shaft { position: absolute; inset: 0; overflow: visible; width: 100%; height: 100%; }
-.shaft line { stroke: var(--flaw); stroke-width: 1px; vector-effect: non-scaling-stroke; }
+
+/* A flaw is solid and colored, so the line to it is a row of ink dots. Their white rims show them on
+   bare cloth. */
+.shaft line { stroke: white; stroke-width: 3px; stroke-dasharray: 0 5px; stroke-linecap: round; vector-effect: non-scaling-stroke; }
+.shaft .dots { stroke: var(--ink); stroke-width: 1.6px; }
 
 /* A mark may use the whole piece, hem and all, and a pin's shaft passes behind it. A sliver at a
    break leaves its mark to the other row. */

@@ -69,6 +69,7 @@ view PinnedFlaw(head: Head, shown: Area) {
       aria-hidden="true"
     >
       <line x1={from.0} y1={from.1} x2={to.0} y2={head.part.across}/>
+      <line class="dots" x1={from.0} y1={from.1} x2={to.0} y2={head.part.across}/>
     </svg>
     <Over area={head.part} shown={shown} class="flaw"></Over>
     <Over area={head.room} shown={shown} class="pin-room">
