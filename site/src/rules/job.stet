@@ -1,8 +1,10 @@
 // Everything that the buyer enters about one bolt.
 import json { Json }
+import ./area { Area }
 import ./cloth { Cloth, max_length }
 import ./flaw { Flaw }
-import ./panel { Panel, Piece }
+import ./panel { Panel, Piece, is_required, pieces_of }
+import ./tick { Obstacle, Tick, are_apart, is_on }
 
 pub type Money = Decimal(2)
 
@@ -45,7 +47,17 @@ pub data Job {
   cloth: Cloth,
   flaws: List<Flaw> = [],
   panels: List<Panel> = [],
-} where 1 <= cloth.length <= max_length and is_numbered_in_order(flaws)
+  // These are in the order that they were made.
+  ticks: List<Tick> = [],
+  // How many of the last ticks came after the uncut pieces were planned. The search always gives
+  // the same answer, so this is all that it takes to keep the plan.
+  ticks_since_planning: Size = 0,
+}
+  where 1 <= cloth.length <= max_length
+    and is_numbered_in_order(flaws)
+    and ticks.all(tick => tick.clash_with(cloth, panels) is none)
+    and are_apart(ticks)
+    and ticks_since_planning <= ticks.size
 
 pub Job is Json
 
@@ -97,6 +109,80 @@ pub fn Job.without_flaw(self, number: Int) -> Job {
   claim result.order == @order and result.cloth == @cloth and result.panels == @panels
 
   Job { ..self, flaws: @flaws.filter(flaw => flaw.number != number) }
+}
+
+// Records a cut that the plan has.
+pub fn Job.with_tick(self, tick: Tick) -> Job {
+  claim result.ticks == @ticks + [tick] and result.uncut() == @uncut()
+  claim result.planned_around() == @planned_around()
+
+  Job { ..self, ticks: @ticks + [tick], ticks_since_planning: @ticks_since_planning + 1 }
+}
+
+pub fn Job.without_tick(self, tick: Tick) -> Job {
+  claim result.ticks == @ticks.filter(other => other != tick)
+  claim result.order == @order and result.cloth == @cloth and result.flaws == @flaws
+  claim result.ticks.is_empty() or result.panels == @panels
+
+  ticks = @ticks.filter(other => other != tick)
+  if ticks.is_empty() {
+    closed_up(@uncut())
+  } else {
+    Job { ..self, ticks, ticks_since_planning: 0 }
+  }
+}
+
+// The cuts that had been made when the uncut pieces were planned.
+pub fn Job.planned_around(self) -> List<Tick> { @ticks[..@ticks.size - @ticks_since_planning] }
+
+// The same job with nothing ticked, which any edit can be tried on.
+pub fn Job.uncut(self) -> Job { Job { ..self, ticks: [], ticks_since_planning: 0 } }
+
+// Carries the cuts over to an edited copy of the uncut job, or fails with one that's in the way.
+pub fn Job.changed_to(self, draft: Job) -> Job {
+  // It's refused just if a cut would be off the cloth or the pattern, resized or off the list.
+  claim succeeds == every tick in @ticks {
+    is_on(draft.cloth, tick) and is_required(tick.piece, draft.panels)
+  }
+
+  claim if fails obstacle {
+    @ticks.has(obstacle.tick)
+      and not (is_on(draft.cloth, obstacle.tick) and is_required(obstacle.tick.piece, draft.panels))
+  }
+
+  // No cut moves or changes its mark, and while there are any, no line changes its place.
+  claim if succeeds {
+    result.ticks == @ticks and (@ticks.is_empty() or result.panels == draft.panels)
+  }
+
+  claim if succeeds {
+    result.order == draft.order and result.cloth == draft.cloth and result.flaws == draft.flaws
+  }
+
+  if @ticks.is_empty() { return closed_up(draft.uncut()) }
+  for tick in @ticks {
+    if tick.clash_with(draft.cloth, draft.panels) is some(clash) { fail Obstacle { tick, clash } }
+  }
+
+  keeps_plan = draft.what_plans_depend_on() == @what_plans_depend_on()
+  Job {
+    ..draft,
+    ticks: @ticks,
+    ticks_since_planning: if keeps_plan { @ticks_since_planning } else { 0 },
+  }
+}
+
+// Drops the lines that were removed, so that the later ones move up a letter.
+fn closed_up(job: Job) -> Job {
+  Job { ..job, panels: job.panels.filter(panel => not panel.is_removed) }
+}
+
+fn Job.what_plans_depend_on(self) -> (Cloth, List<(Area, Bool)>, List<Piece>) {
+  var cloth = @cloth
+  cloth.along.first = cloth.along.first_start()
+  cloth.across.first = cloth.across.first_start()
+  flaws = @flaws.filter_map(flaw => (try cloth.part_of(flaw.area()), flaw.is_visible))
+  (cloth, flaws, pieces_of(@panels))
 }
 
 pub fn Job.name_of(self, piece: Piece) -> Text {

@@ -22,3 +22,100 @@ test "whichever number in a file is damaged, it's refused or can be pinned and c
 
   expect (opened > 0) == (0 <= number <= 20_000)
 }
+
+// B1 and C2 of the example, as they lie in its plan.
+const b1 = Tick { piece: pieces_of(example_job.panels)[1], along: 230, across: 0 }
+const c2 = Tick { piece: pieces_of(example_job.panels)[4], along: 422, across: 35 }
+const begun = example_job.with_tick(b1).with_tick(c2)
+
+fn edited(job: Job, change: fn(edit Job)) -> Job {
+  var draft = job.uncut()
+  change(edit draft)
+  job.changed_to(draft)
+}
+
+test "an edit is refused for the first cut that's in its way" {
+  expect edited(begun, job => job.cloth.length = 543) fails Obstacle { tick: c2, clash: :off_cloth }
+  expect edited(begun, job => job.cloth.width = 100) fails Obstacle { tick: c2, clash: :off_cloth }
+  expect edited(begun, job => job.cloth.along.step = 30) fails Obstacle {
+    tick: b1,
+    clash: :off_pattern,
+  }
+
+  expect edited(begun, job => job.cloth.across.first = 35) fails Obstacle {
+    tick: b1,
+    clash: :off_pattern,
+  }
+
+  expect edited(begun, job => job.panels[1].shape.hem = 15) fails Obstacle {
+    tick: b1,
+    clash: :resized,
+  }
+
+  expect edited(begun, job => job.panels[2].quantity = 1) fails Obstacle {
+    tick: c2,
+    clash: :off_list,
+  }
+
+  expect edited(begun, job => job.panels[1].is_removed = true) fails Obstacle {
+    tick: b1,
+    clash: :off_list,
+  }
+}
+
+test "the plan is kept through just the edits that no plan depends on" {
+  off_the_cloth = Flaw { ..begun.new_flaw(true), along: 950 }
+  kept = [
+    edited(begun, job => job.order.mill = "Holt"),
+    edited(begun, job => job.panels[1].name = "Front"),
+    edited(begun, job => job.flaws[0].kind = :stain),
+    edited(begun, job => job.flaws.push(off_the_cloth)),
+  ]
+  expect kept.all(job => job.ticks == [b1, c2] and job.planned_around() == [])
+
+  planned_again = [
+    edited(begun, job => job.cloth.length = 544),
+    edited(begun, job => job.cloth.along.step = 16),
+    edited(begun, job => job.panels[2].quantity = 2),
+    edited(begun, job => job.flaws[0].is_visible = true),
+    edited(begun, job => job.flaws[4].along += 1),
+  ]
+  expect planned_again.all(job => job.planned_around() == [b1, c2])
+  expect begun.without_tick(b1).planned_around() == [c2]
+}
+
+fn marks_of(job: Job) -> List<Text> {
+  pieces_of(job.panels).filter(piece => piece.number == 1).map(piece => piece.mark())
+}
+
+test "the letters only close up over a removed line once nothing is ticked" {
+  shorter = edited(begun, job => job.panels[0].is_removed = true)
+  expect marks_of(shorter) == ["B1", "C1"] and marks_of(shorter.without_tick(b1)) == ["B1", "C1"]
+  expect marks_of(shorter.without_tick(b1).without_tick(c2)) == ["A1", "B1"]
+  expect marks_of(edited(example_job, job => job.panels[0].is_removed = true)) == ["A1", "B1"]
+}
+
+test "a file isn't opened if its cuts overlap, or break the rules for an edit" {
+  text = json.encode(begun)
+  expect Job.from_file(text) == begun
+  (sound, damaged) = each(
+    (`"along":422`, `"along":390`),
+    (`"along":422`, `"along":423`),
+    (`"along":422`, `"along":838`),
+    (`"across":35`, `"across":105`),
+    (`"line":2`, `"line":1`),
+    (`"line":2`, `"line":3`),
+    (`"line":2`, `"line":-1`),
+    (`"line":2,"number":2`, `"line":2,"number":0`),
+    (`"quantity":6`, `"quantity":1`),
+    (`"is_removed":false`, `"is_removed":true`),
+    (`"ticks_since_planning":2`, `"ticks_since_planning":3`),
+  )
+  expect text.contains(sound) and Job.from_file(text.replace(sound, damaged)) is none
+}
+
+test "a file from before there were ticks opens with none" {
+  text = `{"cloth":{"length":460,"width":140},"panels":[{"name":"Cloak","shape":{"length":200,"width":140,"hem":10},"quantity":1}]}`
+  job = Job.from_file(text) else panic("it wasn't opened")
+  expect job.ticks == [] and marks_of(job) == ["A1"]
+}

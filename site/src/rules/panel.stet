@@ -21,8 +21,9 @@ pub const max_quantity = 200
 
 pub type Quantity = Int where 1 <= it <= max_quantity
 
-// One line of the wardrobe's list, such as four skirt panels.
-pub data Panel { name: Text, shape: Shape, quantity: Quantity }
+// One line of the wardrobe's list, such as four skirt panels. One that's removed after cutting has
+// begun keeps its place, so that the later lines keep their letters.
+pub data Panel { name: Text, shape: Shape, quantity: Quantity, is_removed: Bool = false }
 
 // One thing to cut. `line` is its panel's place in the list, and `number` counts that panel's
 // pieces from 1.
@@ -36,6 +37,7 @@ pub fn pieces_of(panels: [Panel]) -> List<Piece> {
 
   var pieces = List<Piece>()
   for line, panel in panels {
+    if panel.is_removed { continue }
     for done in 0..panel.quantity {
       invariant every piece: Piece {
         is_done = piece.line < line or (piece.line == line and piece.number <= done)
@@ -52,6 +54,7 @@ pub fn pieces_of(panels: [Panel]) -> List<Piece> {
 
 pub spec fn is_required(piece: Piece, panels: [Panel]) -> Bool {
   0 <= piece.line < panels.size
+    and not panels[piece.line].is_removed
     and 1 <= piece.number <= panels[piece.line].quantity
     and piece.shape == panels[piece.line].shape
 }
