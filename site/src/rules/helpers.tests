@@ -6,6 +6,7 @@ import ./job { Job }
 import ./layout { Layout }
 import ./panel { Panel, Piece, Shape, pieces_of }
 import ./plan { Comparison, SoundBolt }
+import ./progress { Progress }
 
 // The pieces are scattered, so there are gaps between and beside them, as well as after them.
 pub fn scattered(seed: Int) -> Layout {
@@ -79,6 +80,19 @@ pub fn plans_on(bolt: Cloth, flaws: [Flaw], pieces: [Piece]) -> Comparison {
 }
 
 pub fn plans_for(job: Job) -> Comparison { plans_on(job.cloth, job.flaws, pieces_of(job.panels)) }
+
+// Plans what's left of a job as the desk does.
+pub fn progress_of(job: Job) -> Progress {
+  planned = Progress(plans_for(job), job.planned_around())
+  planned.with_ticks(job.ticked_since()) else panic("a tick isn't in the plan")
+}
+
+// Makes an edit as the desk does.
+pub fn edited(job: Job, change: fn(edit Job)) -> Job {
+  var draft = job.uncut()
+  change(edit draft)
+  job.changed_to(draft)
+}
 
 // Asks the layout at every point in turn.
 pub fn first_place_taken(layout: Layout, piece: Piece) -> (Int, Int)? {

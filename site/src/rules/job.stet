@@ -135,6 +135,12 @@ pub fn Job.without_tick(self, tick: Tick) -> Job {
 // The cuts that had been made when the uncut pieces were planned.
 pub fn Job.planned_around(self) -> List<Tick> { @ticks[..@ticks.size - @ticks_since_planning] }
 
+pub fn Job.ticked_since(self) -> List<Tick> {
+  claim @planned_around() + result == @ticks
+
+  @ticks[@ticks.size - @ticks_since_planning..]
+}
+
 // The same job with nothing ticked, which any edit can be tried on.
 pub fn Job.uncut(self) -> Job { Job { ..self, ticks: [], ticks_since_planning: 0 } }
 

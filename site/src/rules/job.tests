@@ -1,5 +1,5 @@
 import ./example { example_job }
-import ./helpers { plans_for }
+import ./helpers { edited, plans_for }
 import ./letter { Letter }
 import ./loss { Loss }
 
@@ -27,12 +27,6 @@ test "whichever number in a file is damaged, it's refused or can be pinned and c
 const b1 = Tick { piece: pieces_of(example_job.panels)[1], along: 230, across: 0 }
 const c2 = Tick { piece: pieces_of(example_job.panels)[4], along: 422, across: 35 }
 const begun = example_job.with_tick(b1).with_tick(c2)
-
-fn edited(job: Job, change: fn(edit Job)) -> Job {
-  var draft = job.uncut()
-  change(edit draft)
-  job.changed_to(draft)
-}
 
 test "an edit is refused for the first cut that's in its way" {
   expect edited(begun, job => job.cloth.length = 543) fails Obstacle { tick: c2, clash: :off_cloth }

@@ -101,7 +101,7 @@ fn Layout.allows(self, cut: Cut) -> Bool {
     and @flaws.all(flaw => not spoils(flaw, cut))
 }
 
-fn spoils(flaw: Flaw, cut: Cut) -> Bool {
+pub fn spoils(flaw: Flaw, cut: Cut) -> Bool {
   flaw.area().overlaps(if flaw.is_visible { cut.area } else { cut.body() })
 }
 
@@ -196,6 +196,17 @@ pub fn Layout.unspoiled_by(self, flaws: [Flaw]) -> Layout {
 pub fn Layout.with_flaws(self, flaws: [Flaw]) -> Layout? {
   if @cuts.any(cut => flaws.any(flaw => spoils(flaw, cut))) { return none }
   Layout { ..self, flaws }
+}
+
+// Adds a layout of the missing pieces, which has kept clear of these flaws and these cuts.
+pub fn Layout.joined_by(self, rest: Layout) -> Layout {
+  proved require rest.cloth == @cloth and rest.required == @missing
+  proved require every flaw in @flaws { rest.flaws.has(flaw) }
+  proved require every cut in @cuts {
+    every other in rest.cuts { not cut.area.overlaps(other.area) }
+  }
+
+  Layout { ..self, cuts: @cuts + rest.cuts, missing: rest.missing }
 }
 
 pub fn Layout.without_flaws(self) -> Layout { Layout { ..self, flaws: [] } }

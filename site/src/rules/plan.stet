@@ -6,7 +6,7 @@ import ./panel { Piece }
 import ./room {
   ample_cloth_has_room, ample_length, fill_gaps, is_full, missing_area, one_piece_adds_a_row,
 }
-import ./search { lay_out, share_out }
+import ./search { is_slow_to_search, lay_out, share_out }
 import ./slide { slide_past }
 
 // `top_up` has the pieces that are missing from the bolt, on new cloth.
@@ -280,6 +280,49 @@ fn mended(flawless: Plan, flaws: [Flaw]) -> Plan? {
   }
 
   topped_up_like(flawless.top_up, bolt)
+}
+
+// Plans some of the job's pieces again, around other flaws. A fresh search has to beat keeping to
+// either of these plans, so that a cutter who has followed one of them loses nothing by it.
+pub fn Comparison.replanned(self, flaws: [Flaw], pieces: [Piece]) -> Plan {
+  claim result.bolt.cloth == @actual.bolt.cloth
+  claim result.bolt.flaws == flaws and result.bolt.required == pieces
+
+  cloth = @actual.bolt.cloth
+  var kept = kept_to(@actual, flaws, pieces)
+  if @flawless.bolt.cuts != @actual.bolt.cuts and kept_to(@flawless, flaws, pieces) is some(rival) {
+    kept = better_of(kept else rival, rival)
+  }
+
+  if kept is some(plan) and is_slow_to_search(cloth, pieces) { return plan }
+  searched = Plan(lay_out(cloth, flaws, pieces))
+  better_of(kept else searched, searched).improved()
+}
+
+// Gives each of the model's places that's still good to its own piece, or else to one of that
+// shape, and finds room for the others. Returns none if there are too many of those.
+fn kept_to(model: Plan, flaws: [Flaw], pieces: [Piece]) -> Plan? {
+  claim if result is some(plan) {
+    plan.bolt.cloth == model.bolt.cloth
+      and plan.bolt.flaws == flaws
+      and plan.bolt.required == pieces
+  }
+
+  var bolt = Layout(model.bolt.cloth, flaws, pieces)
+  for cut in model.bolt.cuts {
+    piece = if bolt.missing.has(cut.piece) {
+      cut.piece
+    } else {
+      bolt.missing.first_where(other => other.shape == cut.piece.shape) else continue
+    }
+
+    _ = bolt.place(piece, cut.area.along, cut.area.across)
+  }
+
+  missing_anyway = Set.of(model.bolt.missing)
+  if bolt.missing.count(piece => not missing_anyway.has(piece)) > max_pieces_moved { return none }
+  fill_gaps(edit bolt)
+  topped_up_like(model.top_up, bolt)
 }
 
 // Lays the bolt's missing pieces on new cloth just as they lie on the model. Any that the model

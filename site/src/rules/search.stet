@@ -96,6 +96,11 @@ pub fn share_out(
   (bolt, top_up)
 }
 
+// Whether searching for this many pieces, of this many sizes, would take much of a second.
+pub fn is_slow_to_search(cloth: Cloth, pieces: [Piece]) -> Bool {
+  Search(:most_area, cloth, [], pieces).effort_per_draft() > 2 * effort
+}
+
 // `taken` counts the pieces of each batch that have been placed.
 fn Search.cut_out(self, draft: Draft, edit layout: Layout, edit taken: List<Int>) {
   claim layout.cloth == old layout.cloth and layout.flaws == old layout.flaws

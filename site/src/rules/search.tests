@@ -3,7 +3,9 @@ import ./cloth { Repeat }
 import ./helpers { plans_on }
 import ./panel { Panel, pieces_of }
 import ./plan { Plan }
+import ./progress { Progress }
 import ./room { first_room }
+import ./tick { Tick }
 
 fn pieces(
   length: cloth.Length,
@@ -156,6 +158,33 @@ test "on small jobs, no plan at all is better than the page's, with the flaws or
   plans = plans_on(job.cloth, job.flaws, job.required)
   expect score(plans.actual) == best_possible(job)
   expect score(plans.flawless) == best_possible(job.without_flaws())
+}
+
+// The cuts are made anywhere, and before the flaws are found, so some are spoiled.
+test "on small jobs, no plan for what's left after some cuts is better than the page's" {
+  set_time_limit(120s)
+  seed = each(0..600)
+  job = small_job(seed)
+  var rng = random.new(u64(seed)), made = job.without_flaws()
+  for _ in 0..20 {
+    piece = job.required[rng.below(1 + seed % 2)]
+    _ = made.place(piece, rng.below(job.cloth.length), rng.below(job.cloth.width))
+  }
+
+  holes = made.cuts.map(cut => Flaw {
+    number: 0,
+    along: cut.area.along,
+    across: cut.area.across,
+    length: cut.area.length,
+    width: cut.area.width,
+  })
+
+  sound = made.unspoiled_by(job.flaws)
+  (new_cloth, missing_area, used) =
+    best_possible(Layout(job.cloth, job.flaws + holes, sound.missing))
+  found = Progress(plans_on(job.cloth, job.flaws, job.required), made.cuts.map(Tick.of))
+  expect (found.top_up.used(), area_of(found.bolt.missing), found.used())
+    == (new_cloth, missing_area, max(used, made.used()))
 }
 
 // Tries the pieces in every order, with each at the first room that it has.

@@ -40,7 +40,7 @@ pub fn Tick.clash_with(self, cloth: Cloth, panels: [Panel]) -> Clash? {
 }
 
 // The cut is wholly on the cloth, and starts on its pattern.
-pub spec fn is_on(cloth: Cloth, tick: Tick) -> Bool {
+pub fn is_on(cloth: Cloth, tick: Tick) -> Bool {
   tick.along + tick.piece.shape.length <= cloth.length
     and tick.across + tick.piece.shape.width <= cloth.width
     and cloth.along.has_start_at(tick.along)
