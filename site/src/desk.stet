@@ -9,6 +9,8 @@ import ./rules/example { example_job }
 import ./rules/loss { Loss }
 import ./rules/panel { pieces_of }
 import ./rules/plan { SoundBolt }
+import ./rules/progress { Progress }
+import ./rules/tick { Tick }
 
 var history = undo.History<Job>.new()
 var selected_number: Int? = none
@@ -28,14 +30,23 @@ live pieces = pieces_of(@panels)
 live sound_bolt = SoundBolt(@cloth, @pieces)
 
 pub live plans = @sound_bolt.with_flaws(@flaws)
-pub live layout = @plans.actual.bolt
 pub live loss = Loss(@plans)
+
+// The latest ticks aren't planned around, and so they move no piece. They're only missing from the
+// plan if the job was changed by hand, or saved by a version with another search.
+live planned_around = @job.planned_around()
+live as_planned = Progress(@plans, @planned_around)
+live as_ticked = @as_planned.with_ticks(@job.ticked_since())
+
+pub live progress = @as_ticked else Progress(@plans, @job.ticks)
+pub live layout = @progress.bolt
 
 // The proofs are about whatever the rules are given. This checks, after each event of every page
 // test, that they're given the job that's open.
 tested claim @layout.cloth == @job.cloth
   and @layout.flaws == @job.flaws
   and @layout.required == pieces_of(@job.panels)
+  and @progress.ticks == @job.ticks
 
 pub live selected: Flaw? = @flaws.first_where(flaw => flaw.number == @selected_number)
 pub live can_undo = @history.can_undo()
@@ -69,10 +80,22 @@ fn write(next: Job) {
 }
 
 pub fn change(make_change: fn(edit Job)) {
-  var next = copy @job
-  make_change(edit next)
+  var draft = @job.uncut()
+  make_change(edit draft)
+  next = @job.changed_to(draft) catch obstacle {
+    toasts.show(obstacle.message(), kind: :error, duration: 10s)
+    return
+  }
+
   save(next)
 }
+
+pub fn tick_off(tick: Tick) {
+  current = if @as_ticked is none { @job.planned_afresh() } else { @job }
+  save(current.with_tick(tick))
+}
+
+pub fn untick(tick: Tick) { save(@job.without_tick(tick)) }
 
 pub fn step_back() {
   var earlier = copy @job
@@ -88,8 +111,8 @@ pub fn select(number: Int?) { @selected_number = number }
 
 // Adds or updates a flaw, and selects it.
 pub fn pin(flaw: Flaw) {
-  save(@job.with_flaw(flaw))
+  change(job => job = job.with_flaw(flaw))
   select(flaw.number)
 }
 
-pub fn unpin(number: Int) { save(@job.without_flaw(number)) }
+pub fn unpin(number: Int) { change(job => job = job.without_flaw(number)) }

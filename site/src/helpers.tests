@@ -5,6 +5,7 @@ import ./rules/cloth { Cloth, Repeat }
 import ./rules/flaw { Flaw }
 import ./rules/job { Job, Order }
 import ./rules/panel { Panel, Shape }
+import ./rules/units { Metres }
 
 // A job that's easy to work by hand. Only one panel fits across, so on sound cloth the cloaks
 // start at 0, 3 and 6 m, and the last ends at 8.90 m.
@@ -88,3 +89,43 @@ pub fn messages(tab: BrowserTab) -> List<Text> {
   shown = tab.texts(css("[role=alert]:not(.warning), #notices [role=status], .toast"))
   shown.filter(text => not text.is_blank()) + tab.browser_messages()
 }
+
+// A job on plain cloth, as most of the cases about cutting are.
+pub fn plain_job(
+  length: cloth.Length,
+  sizes: [(cloth.Length, cloth.Width, panel.Quantity)],
+) -> Job {
+  Job { cloth: Cloth { length, width: 140 }, panels: panels_of(sizes) }
+}
+
+// Ticks or unticks the cutting list's rows for these marks, which must each have just one.
+pub fn tick(tab: BrowserTab, marks: [Str]) {
+  tab.click("Cutting list")
+  for mark in marks { tab.click(css("#cuts input[aria-label^='Cut {mark} ']")) }
+}
+
+// Pins a square flaw by its measurements, and goes back to the cutting list.
+pub fn pin(tab: BrowserTab, along: Int, across: Int, size: Int, is_visible: Bool = true) {
+  tab.click("Flaws")
+  tab.click("Pin by measurement")
+  if not is_visible { tab.click("Shows from the audience") }
+  enter(tab, [
+    ("Along m", "{Metres.units(along)}"),
+    ("Across cm", "{across}"),
+    ("Length cm", "{size}"),
+    ("Width cm", "{size}"),
+  ])
+  tab.click("Pin it")
+  tab.click("Cutting list")
+}
+
+// The open cutting list's boxes, as in "[x] A1 at 0.00 m, 0 cm".
+pub fn boxes_of(tab: BrowserTab) -> List<Text> {
+  List.filled_by(tab.count(css("#cuts input")), i => {
+    box = css("#cuts tbody tr:nth-child({i + 1} of :has(input)) input")
+    name = (tab.attribute(box, "aria-label") else "").replace("Cut ", "")
+    if tab.is_checked(box) { "[x] {name}" } else { "[ ] {name}" }
+  })
+}
+
+pub fn notes_of(tab: BrowserTab) -> List<Text> { tab.texts(css("#cuts td.wrap")) }

@@ -32,8 +32,10 @@ pub fn forget_those_removed(before: Job, after: Job) {
     if not kept.has(flaw.number) { forget_all_of(:flaw(flaw.number)) }
   }
 
-  // The later lines change their letters, so a message could end up beside the wrong one.
-  if after.panels.size < before.panels.size { forget_all_of(:panels) }
+  // The later lines may change their letters, so a message could end up beside the wrong one.
+  if after.panels.size < before.panels.size or after.line_count() < before.line_count() {
+    forget_all_of(:panels)
+  }
 }
 
 pub fn forget_undrawn() { @by_field.retain((_, refusal) => refusal.is_field_drawn) }

@@ -88,7 +88,7 @@ pub fn Job.new_flaw(self, is_visible: Bool) -> Flaw {
 }
 
 // Adds a flaw, or replaces the one that has its number.
-pub fn Job.with_flaw(self, flaw: Flaw) -> Job {
+pub fn Job.with_flaw(take self, flaw: Flaw) -> Job {
   // The layout can only avoid the flaws that it's given, so no other is lost, changed or made up.
   claim every other: Flaw {
     result.flaws.has(other)
@@ -101,7 +101,7 @@ pub fn Job.with_flaw(self, flaw: Flaw) -> Job {
   Job { ..self, flaws: flaws.sorted_by(it => it.number) }
 }
 
-pub fn Job.without_flaw(self, number: Int) -> Job {
+pub fn Job.without_flaw(take self, number: Int) -> Job {
   claim every flaw: Flaw {
     result.flaws.has(flaw) == (@flaws.has(flaw) and flaw.number != number)
   }
@@ -140,6 +140,8 @@ pub fn Job.ticked_since(self) -> List<Tick> {
 
   @ticks[@ticks.size - @ticks_since_planning..]
 }
+
+pub fn Job.planned_afresh(self) -> Job { Job { ..self, ticks_since_planning: 0 } }
 
 // The same job with nothing ticked, which any edit can be tried on.
 pub fn Job.uncut(self) -> Job { Job { ..self, ticks: [], ticks_since_planning: 0 } }
@@ -190,6 +192,8 @@ fn Job.what_plans_depend_on(self) -> (Cloth, List<(Area, Bool)>, List<Piece>) {
   flaws = @flaws.filter_map(flaw => (try cloth.part_of(flaw.area()), flaw.is_visible))
   (cloth, flaws, pieces_of(@panels))
 }
+
+pub fn Job.line_count(self) -> Int { @panels.count(panel => not panel.is_removed) }
 
 pub fn Job.name_of(self, piece: Piece) -> Text {
   name = @panels.get(piece.line)?.name else ""

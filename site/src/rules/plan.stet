@@ -53,9 +53,6 @@ pub proof fn only_wide_pieces_are_left_out(plan: Plan, piece: Piece) {
   }
 }
 
-// The length of the bolt and the new cloth, laid end to end.
-pub fn Plan.span(self) -> Int { @bolt.cloth.length + @top_up.used() }
-
 pub fn Plan.needs_new_cloth(self) -> Bool { not @top_up.cuts.is_empty() }
 
 // The better plan needs less new cloth. Among equals it cuts more area from the bolt, and then uses

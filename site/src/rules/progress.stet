@@ -133,3 +133,6 @@ pub fn Progress.is_spoiled(self, tick: Tick) -> Bool {
 pub fn Progress.used(self) -> Int {
   max(@bolt.used(), @ticks.map(tick => tick.area().end()).max() else 0)
 }
+
+// The length of the bolt and the new cloth, laid end to end.
+pub fn Progress.span(self) -> Int { @bolt.cloth.length + @top_up.used() }

@@ -5,6 +5,7 @@ import widgets/toasts
 import ../desk
 import ../rules/job { Money, max_price }
 import ../rules/letter { Letter }
+import ../rules/progress { Progress }
 import ../rules/range { Range }
 import ../rules/units { metres }
 import ./measure { Measure }
@@ -94,7 +95,7 @@ view OrderFields() {
 }
 
 view Paper(letter: Letter) {
-  (actual, flawless) = (desk.plans.actual, desk.plans.flawless)
+  (actual, flawless) = (Progress.uncut(desk.plans.actual), Progress.uncut(desk.plans.flawless))
   span = max(actual.span(), flawless.span())
 
   <article class="paper light">

@@ -4,15 +4,27 @@ import icons { Icon }
 import extra/data_table { column }
 import ../desk
 import ../rules/area { Area }
+import ../rules/flaw { Flaw }
+import ../rules/layout { Cut, spoils }
 import ../rules/panel { Piece }
+import ../rules/progress { Laid, Stage }
+import ../rules/tick { Tick }
 import ../rules/units { metres }
 import ./plan_figure { PlanFigure }
 
-data Row { piece: Piece, name: Text, area: Area? = none, note: Text }
+// A missing piece has no area and no stage.
+data Row { piece: Piece, name: Text, area: Area? = none, stage: Stage? = none, note: Text }
 Row is fields.Fields
+
+// A piece that's spoiled or spare has several rows. Ticking a row leaves its id as it was.
+fn Row.id(self) -> Text {
+  area = @area else return @piece.mark()
+  Tick.of(Cut { piece: @piece, area }).name()
+}
 
 pub view CuttingList() {
   live columns = [
+    column("stage", "Cut", sortable: false, width: 56),
     column("piece.line", "Mark", width: 80),
     column("name", "Panel", cell_class: "card-top"),
     column("area.along", "From the cut end"),
@@ -20,13 +32,13 @@ pub view CuttingList() {
     column("piece.shape.length", "Size"),
     column("note", "Note", cell_class: "wrap"),
   ]
-  live table = data_table.table(rows(), row => row.piece.mark(), @columns, is_paged: false)
+  live table = data_table.table(rows(), row => row.id(), @columns, is_paged: false)
 
   <header class="lead">
     <p>"Lay every panel with its top toward the cut end and its hem away from it."</p>
     <button on.click={Window.print()}><Icon name={icons.printer}/>"Print the cutting list"</button>
   </header>
-  <PlanFigure number={1} plan={desk.plans.actual} span={desk.plans.actual.span()}>
+  <PlanFigure number={1} plan={desk.progress} span={desk.progress.span()}>
     <b>{desk.job.order.title()}</b>
   </PlanFigure>
   <data_table.Table
@@ -42,6 +54,9 @@ pub view CuttingList() {
 
 view Cell(row: Row, field: Str) {
   match field {
+    "stage" => if row.area is some(area) {
+      <CutBox tick={Tick.of(Cut { piece: row.piece, area })} is_ticked={row.stage != :planned}/>
+    }
     "piece.line" => <b class="mark tint-{row.piece.line % 6}">{row.piece.mark()}</b>
     "name" => "{row.name}"
     "area.along" => if row.area is some(area) {
@@ -55,31 +70,61 @@ view Cell(row: Row, field: Str) {
       "—"
     }
     "piece.shape.length" => "{row.piece.shape.length} × {row.piece.shape.width} cm"
-    else => <span class.danger={row.area is none}>{row.note}</span>
+    else => <span class.danger={row.stage is none | some(:spoiled)}>{row.note}</span>
   }
+}
+
+// The second half of a double click would undo the first, or land on a row that has moved up.
+view CutBox(tick: Tick, is_ticked: Bool) {
+  <input
+    type="checkbox"
+    aria-label="Cut {tick.name()}"
+    checked={is_ticked}
+    on.click={if event.click_count > 1 { event.prevent_default() }}
+    on.change={if checked { desk.tick_off(tick) } else { desk.untick(tick) }}
+  />
 }
 
 fn rows() -> List<Row> {
-  (layout, job) = (desk.layout, desk.job)
-  placed = layout.cuts.sorted_by(cut => (cut.area.along, cut.area.across)).map(cut => Row {
-    piece: cut.piece,
-    name: job.name_of(cut.piece),
-    area: cut.area,
-    note: hem_note(cut.area),
-  })
+  (progress, job) = (desk.progress, desk.job)
+  placed = progress.on_bolt()
+    .sorted_by(it => (it.cut.area.along, it.cut.area.across))
+    .map(laid => Row {
+      piece: laid.cut.piece,
+      name: job.name_of(laid.cut.piece),
+      area: laid.cut.area,
+      stage: laid.stage,
+      note: note_on(laid),
+    })
 
-  placed
-    + layout.missing.map(piece => Row { piece, name: job.name_of(piece), note: why_missing(piece) })
+  placed + progress.bolt.missing.map(piece => Row {
+    piece,
+    name: job.name_of(piece),
+    note: why_missing(piece),
+  })
+}
+
+fn note_on(laid: Laid) -> Text {
+  match laid.stage {
+    :planned | :cut => hem_note(laid.cut.area)
+    :spare => "Spare"
+    :spoiled => {
+      spoilers = desk.flaws.filter(flaw => spoils(flaw, laid.cut))
+      "Spoiled by {if spoilers.size == 1 { "flaw" } else { "flaws" }} {numbers_of(spoilers)}"
+    }
+  }
 }
 
 fn hem_note(area: Area) -> Text {
-  numbers = desk.flaws.filter(flaw => flaw.area().overlaps(area)).map(flaw => "{flaw.number}")
-  match numbers.size {
+  in_hem = desk.flaws.filter(flaw => flaw.area().overlaps(area))
+  match in_hem.size {
     0 => "Clear"
-    1 => "Flaw {numbers[0]} in its hem"
-    else => "Flaws {numbers.join(", ")} in its hem"
+    1 => "Flaw {numbers_of(in_hem)} in its hem"
+    else => "Flaws {numbers_of(in_hem)} in its hem"
   }
 }
+
+fn numbers_of(flaws: [Flaw]) -> Text { flaws.map(flaw => "{flaw.number}").join(", ") }
 
 fn why_missing(piece: Piece) -> Text {
   if desk.cloth.is_wide_enough_for(piece.shape.width) {

@@ -1,5 +1,9 @@
-import test_tabs { css }
-import ../helpers { cloaks, measured, open_with, rows_of, snag }
+import test_tabs { BrowserTab, css, open_tab }
+import ../helpers {
+  boxes_of, cloaks, enter, figures, measured, notes_of, open_with, panels_of, pin, plain_job,
+  rows_of, snag, tick,
+}
+import ../rules/cloth { Cloth, Repeat }
 import ../rules/job { Job }
 import ../rules/panel { Panel, Shape }
 
@@ -17,10 +21,10 @@ test "every piece is listed once, as placed or as missing" {
   tab = open_with(flawed)
   tab.click("Cutting list")
   expect rows_of(tab, "#cuts") == [
-    "A1 | Cloak | 1.50 m to 4.40 m | 0 to 80 cm | 290 × 80 cm | Clear",
-    "A2 | Cloak | 4.50 m to 7.40 m | 0 to 80 cm | 290 × 80 cm | Flaw 2 in its hem",
-    "A3 | Cloak | — | — | 290 × 80 cm | Missing: needs new cloth",
-    "B1 | Train | — | — | 90 × 120 cm | Missing: too wide for this cloth",
+    " | A1 | Cloak | 1.50 m to 4.40 m | 0 to 80 cm | 290 × 80 cm | Clear",
+    " | A2 | Cloak | 4.50 m to 7.40 m | 0 to 80 cm | 290 × 80 cm | Flaw 2 in its hem",
+    " | A3 | Cloak | — | — | 290 × 80 cm | Missing: needs new cloth",
+    " | B1 | Train | — | — | 90 × 120 cm | Missing: too wide for this cloth",
   ]
 }
 
@@ -49,7 +53,7 @@ test "a piece that's away from the top edge gives both its sides" {
   tab = open_with(job)
   tab.click("Cutting list")
   expect rows_of(tab, "#cuts")[0]
-    == "A1 | Cloak | 0.00 m to 2.90 m | 15 to 95 cm | 290 × 80 cm | Clear"
+    == " | A1 | Cloak | 0.00 m to 2.90 m | 15 to 95 cm | 290 × 80 cm | Clear"
 }
 
 test "a piece is too wide if the first match leaves it no room" {
@@ -58,7 +62,7 @@ test "a piece is too wide if the first match leaves it no room" {
   tab = open_with(job)
   tab.click("Cutting list")
   expect rows_of(tab, "#cuts")[0]
-    == "A1 | Cloak | — | — | 290 × 80 cm | Missing: too wide for this cloth"
+    == " | A1 | Cloak | — | — | 290 × 80 cm | Missing: too wide for this cloth"
 }
 
 test "the cutter is told of every flaw in a hem" {
@@ -69,5 +73,146 @@ test "the cutter is told of every flaw in a hem" {
 
   tab.click("Cutting list")
   expect rows_of(tab, "#cuts")[0]
-    == "A1 | Cloak | 0.00 m to 2.90 m | 0 to 80 cm | 290 × 80 cm | Flaws 1, 2 in its hem"
+    == " | A1 | Cloak | 0.00 m to 2.90 m | 0 to 80 cm | 290 × 80 cm | Flaws 1, 2 in its hem"
+}
+
+fn ticked(tab: BrowserTab) -> List<Text> { boxes_of(tab).filter(box => box.starts_with("[x]")) }
+
+// All that a printed list and the verdict say, but for the ticks.
+fn plan_of(tab: BrowserTab) -> List<Text> {
+  tab.click("Cutting list")
+  rows_of(tab, "#cuts") + tab.texts(css(".extent, .verdict dd, .top-up b"))
+}
+
+test "ticking moves nothing, is one step to undo, and outlasts a reload or a file" {
+  set_time_limit(120s)
+  tab = open_tab("/")
+  before = plan_of(tab)
+  tick(tab, ["A1", "B1", "C1"])
+  expect plan_of(tab) == before and figures(tab) == ["7 of 9", "1.87 m", "1.92 m"]
+  expect tab.count(css("#cuts .mark")) == 9 and boxes_of(tab).size == 7 and ticked(tab).size == 3
+
+  tab.click("Undo")
+  two: List<Text> = ["[x] A1 at 0.06 m, 0 cm", "[x] B1 at 2.30 m, 0 cm"]
+  expect ticked(tab) == two
+  tab.reload()
+  expect plan_of(tab) == before and ticked(tab) == two
+
+  tab.click("Save")
+  other = open_tab("/", browser: "workroom")
+  other.add_file("bolt.json", "application/json", tab.downloads()[0].text().bytes)
+  other.type(css("input[type=file]"), "bolt.json")
+  expect plan_of(other) == before and ticked(other) == two
+}
+
+test "a flaw that's found after a cut moves only the uncut pieces" {
+  set_time_limit(120s)
+  tab = open_with(plain_job(460, [(200, 140, 1), (150, 140, 1), (100, 140, 1)]))
+  tick(tab, ["A1"])
+  pin(tab, 250, 60, 5)
+  expect boxes_of(tab) == ["[x] A1 at 0.00 m, 0 cm", "[ ] B1 at 2.55 m, 0 cm"]
+  expect tab.texts(css(".verdict dd"))[..2] == ["2 of 3", "Missing: C1"]
+  expect tab.texts(css(".extent")) == ["4.05 m", "1.00 m new"]
+  expect tab.texts(css("#bolt b")) == ["A1", "B1"]
+  tab.click("Panels")
+  expect tab.texts(css("#panels .status")) == ["All placed", "All placed", "1 missing"]
+
+  before = plan_of(tab)
+  tick(tab, ["B1"])
+  expect plan_of(tab) == before
+  tab.reload()
+  expect plan_of(tab) == before and ticked(tab).size == 2
+  tick(tab, ["A1", "B1"])
+  expect figures(tab)[0] == "3 of 3" and ticked(tab) == []
+}
+
+test "a spoiled cut is planned again, and counts again when its flaw is removed" {
+  set_time_limit(120s)
+  tab = open_with(plain_job(600, [(200, 140, 2)]))
+  tick(tab, ["A1"])
+  pin(tab, 190, 50, 3, is_visible: false)
+  expect notes_of(tab) == ["Flaw 1 in its hem", "Clear"] and figures(tab)[2] == "0.00 m"
+
+  enter(tab, [("Along m", "1.89")])
+  expect boxes_of(tab)
+    == ["[x] A1 at 0.00 m, 0 cm", "[ ] A2 at 2.00 m, 0 cm", "[ ] A1 at 4.00 m, 0 cm"]
+  expect notes_of(tab) == ["Spoiled by flaw 1", "Clear", "Clear"]
+  expect figures(tab) == ["2 of 2", "1.92 m", "1.92 m"]
+
+  tab.click("Cut A2 at 2.00 m, 0 cm")
+  tab.click("Cut A1 at 4.00 m, 0 cm")
+  tab.click("Unpin")
+  expect notes_of(tab) == ["Clear", "Clear", "Spare"] and ticked(tab).size == 3
+  expect figures(tab) == ["2 of 2", "0.00 m", "0.00 m"]
+
+  tab.click("Cut A1 at 0.00 m, 0 cm")
+  expect boxes_of(tab) == ["[x] A2 at 2.00 m, 0 cm", "[x] A1 at 4.00 m, 0 cm"]
+  expect notes_of(tab) == ["Clear", "Clear"]
+}
+
+test "a spoiled row names just the flaws that spoil it, and its piece may be missing" {
+  set_time_limit(120s)
+  tab = open_with(plain_job(200, [(200, 100, 1)]))
+  tick(tab, ["A1"])
+  pin(tab, 50, 10, 3)
+  pin(tab, 195, 10, 3, is_visible: false)
+  pin(tab, 195, 50, 3)
+  expect rows_of(tab, "#cuts") == [
+    " | A1 | Skirt | 0.00 m to 2.00 m | 0 to 100 cm | 200 × 100 cm | Spoiled by flaws 1, 3",
+    " | A1 | Skirt | — | — | 200 × 100 cm | Missing: needs new cloth",
+  ]
+  expect tab.texts(css(".extent")) == ["2.00 m", "2.00 m new"] and figures(tab)[0] == "0 of 1"
+}
+
+test "no tick moves a piece in a job that's too large to search fully" {
+  set_time_limit(5m)
+  job = Job {
+    cloth: Cloth { length: 2200, width: 120, across: Repeat { step: 30 } },
+    panels: panels_of([(189, 98, 6), (227, 36, 6), (184, 47, 4)]),
+  }
+
+  uncut = open_with(job)
+  pin(uncut, 1425, 78, 3)
+  request = figures(uncut)[1..].list()
+  uncut.close()
+
+  tab = open_with(job)
+  tab.resize(1280, 1600)
+  tab.click("Cutting list")
+  for box in boxes_of(tab)[..3] { tab.click(box.replace("[ ]", "Cut")) }
+  first_three = ticked(tab)
+  pin(tab, 1425, 78, 3)
+  expect ticked(tab) == first_three and figures(tab)[1..] == request
+
+  before = plan_of(tab)
+  remaining = boxes_of(tab).filter(box => box.starts_with("[ ]")).reversed()
+  for i, box in remaining {
+    tab.click(box.replace("[ ]", "Cut"))
+    if i == remaining.size / 2 { tab.reload() }
+    expect plan_of(tab) == before
+  }
+
+  expect ticked(tab).size == 3 + remaining.size
+}
+
+test "a double click ticks a box once" {
+  tab = open_with(cloaks)
+  tab.click("Cutting list")
+  tab.double_click("Cut A2 at 3.00 m, 0 cm")
+  expect ticked(tab) == ["[x] A2 at 3.00 m, 0 cm"]
+}
+
+test "a tick that isn't where the plan has its piece is planned around, and the next moves nothing" {
+  stray = Tick {
+    piece: Piece { line: 0, number: 2, shape: cloaks.panels[0].shape },
+    along: 50,
+    across: 0,
+  }
+
+  tab = open_with(cloaks.with_tick(stray))
+  before = plan_of(tab)
+  tick(tab, ["A3"])
+  expect boxes_of(tab)
+    == ["[x] A2 at 0.50 m, 0 cm", "[ ] A1 at 3.50 m, 0 cm", "[x] A3 at 6.50 m, 0 cm"]
+  expect plan_of(tab) == before
 }

@@ -3,20 +3,27 @@ import ../desk
 import ../rules/area { Area }
 import ../rules/cloth { Cloth }
 import ../rules/layout { Cut }
+import ../rules/progress { Laid }
 
 // `shown` is the part of the cloth to draw. `number` tells this cloth's woven pattern from the
 // others on the page.
-pub view Drawing(number: Int, cloth: Cloth, shown: Area, cuts: [Cut], children: view(), ...div) {
-  in_view = cuts.filter(cut => cut.area.overlaps(shown))
+pub view Drawing(number: Int, cloth: Cloth, shown: Area, pieces: [Laid], children: view(), ...div) {
+  in_view = pieces.filter(laid => laid.cut.area.overlaps(shown))
 
   <div class="drawing" style.aspect-ratio={proportions(shown)} ...>
     <Brocade number={number} cloth={cloth} shown={shown}/>
     // A fixed order keeps each piece's element in place, so that it slides when the plan changes.
-    for cut in in_view.sorted_by(it => (it.piece.line, it.piece.number)) key cut.piece.mark() {
-      <Tissue cut={cut} shown={shown}/>
+    for laid in in_view.sorted_by(it => (it.cut.piece.line, it.cut.piece.number)) key id_of(laid) {
+      <Tissue cut={laid.cut} shown={shown}/>
     }
     children()
   </div>
+}
+
+// A cut never slides, and may share its mark with others.
+fn id_of(laid: Laid) -> Text {
+  (mark, area) = (laid.cut.piece.mark(), laid.cut.area)
+  if laid.stage == :planned { mark } else { "{mark} {area.along} {area.across}" }
 }
 
 pub fn proportions(area: Area) -> F64 { F64(area.length) / F64(area.width) }

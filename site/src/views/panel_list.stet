@@ -20,11 +20,13 @@ data Row { line: Int, panel: Panel, missing: Int }
 Row is fields.Fields
 
 pub view PanelList() {
-  live rows = List.filled_by(desk.panels.size, line => Row {
-    line,
-    panel: desk.panels[line],
-    missing: desk.layout.missing.count(piece => piece.line == line),
-  })
+  live rows = List
+    .filled_by(desk.panels.size, line => Row {
+      line,
+      panel: desk.panels[line],
+      missing: desk.layout.missing.count(piece => piece.line == line),
+    })
+    .filter(row => not row.panel.is_removed)
 
   live columns = [
     column("line", "Mark", sortable: false, width: 72),
@@ -138,6 +140,6 @@ fn add(garment: Garment) {
 
 fn update(line: Int, panel: Panel) { desk.change(job => job.panels[line] = panel) }
 
-fn remove(line: Int) { desk.change(job => job.panels.remove(line)) }
+fn remove(line: Int) { desk.change(job => job.panels[line].is_removed = true) }
 
 fn resize(row: Row, shape: Shape) { update(row.line, Panel { ..row.panel, shape }) }

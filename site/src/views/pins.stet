@@ -16,6 +16,7 @@ pub view PinnedBolt(pins_visible: Bool) {
   // A pin hears a press just before the cloth under it does, and says here what was taken hold of.
   var gripped: (Grip, Flaw)? = none
 
+  live laid = desk.progress.on_bolt()
   live held = @press?.gesture.outcome(desk.cloth)
   live shown = if @held is some(held) { desk.job.with_flaw(held).flaws } else { desk.flaws }
 
@@ -64,7 +65,7 @@ pub view PinnedBolt(pins_visible: Bool) {
     number={0}
     cloth={desk.cloth}
     shown={desk.cloth.area()}
-    cuts={desk.layout.cuts}
+    pieces={@laid}
     on.pointerdown={begin(event)}
     on.pointermove={follow(event)}
     on.pointerup={finish(event)}

@@ -2,14 +2,15 @@
 import ../rules/area { Area }
 import ../rules/layout { Layout }
 import ../rules/pin_heads { Head, heads_for }
-import ../rules/plan { Plan }
+import ../rules/progress { Laid, Progress }
 import ../rules/rows { RowLength, row_length_for, rows_of }
 import ../rules/units { metres }
 import ./drawing { Drawing, Over, percent }
 
 // `span` is the length of the longest plan that this one shares its scale with.
-pub view PlanFigure(number: Int, plan: Plan, span: Int, children: view()) {
+pub view PlanFigure(number: Int, plan: Progress, span: Int, children: view()) {
   (bolt, top_up) = (plan.bolt, plan.top_up)
+  (laid, used) = (plan.on_bolt(), plan.used())
   row_length = row_length_for(span, bolt)
   bolt_rows = rows_of(bolt.cloth.length, bolt.cloth.width, row_length)
   new_rows = rows_of(top_up.used(), bolt.cloth.width, row_length)
@@ -23,7 +24,14 @@ pub view PlanFigure(number: Int, plan: Plan, span: Int, children: view()) {
     <figcaption>children()</figcaption>
     if span <= row_length {
       <div class="plan-row">
-        <Delivered number={2 * number} bolt={bolt} shown={bolt_rows[0]} row_length={row_length}/>
+        <Delivered
+          number={2 * number}
+          bolt={bolt}
+          laid={laid}
+          used={used}
+          shown={bolt_rows[0]}
+          row_length={row_length}
+        />
         if new_rows.first() is some(shown) {
           <NewCloth number={2 * number + 1} top_up={top_up} shown={shown}/>
         }
@@ -32,7 +40,14 @@ pub view PlanFigure(number: Int, plan: Plan, span: Int, children: view()) {
       for shown in bolt_rows key shown.along {
         <div class="plan-row">
           <p class="reach">{reach_of(shown)}</p>
-          <Delivered number={2 * number} bolt={bolt} shown={shown} row_length={row_length}/>
+          <Delivered
+            number={2 * number}
+            bolt={bolt}
+            laid={laid}
+            used={used}
+            shown={shown}
+            row_length={row_length}
+          />
         </div>
       }
       for shown in new_rows key shown.along {
@@ -47,15 +62,22 @@ pub view PlanFigure(number: Int, plan: Plan, span: Int, children: view()) {
 
 fn reach_of(shown: Area) -> Text { "{metres(shown.along)} to {metres(shown.end())}" }
 
-view Delivered(number: Int, bolt: Layout, shown: Area, row_length: RowLength) {
+view Delivered(
+  number: Int,
+  bolt: Layout,
+  laid: [Laid],
+  used: Int,
+  shown: Area,
+  row_length: RowLength,
+) {
   heads = heads_for(bolt.flaws, shown, row_length)
   headroom = heads.map(head => -head.room.across).max() else 0
 
   <div style.--length={shown.length} style.--headroom={headroom}>
-    <Drawing number={number} cloth={bolt.cloth} shown={shown} cuts={bolt.cuts} class="delivered">
+    <Drawing number={number} cloth={bolt.cloth} shown={shown} pieces={laid} class="delivered">
       for head in heads key head.flaw.number { <PinnedFlaw head={head} shown={shown}/> }
     </Drawing>
-    <Extent used={bolt.used()} shown={shown}>{metres(bolt.used())}</Extent>
+    <Extent used={used} shown={shown}>{metres(used)}</Extent>
   </div>
 }
 
@@ -88,7 +110,7 @@ view NewCloth(number: Int, top_up: Layout, shown: Area) {
       number={number}
       cloth={top_up.cloth}
       shown={shown}
-      cuts={top_up.cuts}
+      pieces={top_up.cuts.map(cut => Laid { cut, stage: :planned })}
       class="top-up"
     ></Drawing>
     <Extent used={top_up.used()} shown={shown}>"{metres(top_up.used())} new"</Extent>

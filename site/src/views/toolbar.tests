@@ -1,6 +1,6 @@
 import json
 import test_tabs { BrowserTab, css, open_tab }
-import ../helpers { cloaks, figures, open_with, snag }
+import ../helpers { cloaks, figures, open_with, snag, tick }
 import ../rules/job { Job }
 
 with test_tabs
@@ -51,6 +51,16 @@ test "a file only replaces the buyer's own work if she agrees" {
   open_text(tab, json.encode(cloaks))
   tab.click("Replace")
   expect figures(tab)[0] == "3 of 3"
+}
+
+test "a file with two cuts that overlap isn't opened" {
+  tab = open_with(cloaks)
+  tick(tab, ["A1", "A2"])
+  tab.click("Save")
+  other = open_tab("/", browser: "workroom")
+  open_text(other, tab.downloads()[0].text().replace(`"along":300`, `"along":250`))
+  expect other.is_visible("That file isn't a saved bolt, so nothing was changed.")
+  expect other.count(css("#bolt .flaw")) == 5
 }
 
 test "a damaged file changes nothing" {
