@@ -2,6 +2,7 @@ import ./example { example_job }
 import ./helpers { edited, plans_for }
 import ./letter { Letter }
 import ./loss { Loss }
+import ./progress { Progress }
 
 test "whichever number in a file is damaged, it's refused or can be pinned and claimed for" {
   set_time_limit(120s)
@@ -17,7 +18,10 @@ test "whichever number in a file is damaged, it's refused or can be pinned and c
     job = file.with_flaw(file.new_flaw(true))
     plans = plans_for(job)
     expect job.flaws.size == 6
-    expect Letter(job, plans, Loss(plans), "1 March").flaws.last()?.contains("1 × 1 cm") == true
+    expect Letter(job, plans, Loss(plans), Progress(plans, []), "1 March").flaws
+        .last()
+        ?.contains("1 × 1 cm")
+      == true
   }
 
   expect (opened > 0) == (0 <= number <= 20_000)

@@ -3,6 +3,7 @@ import ./flaw { Flaw }
 import ./job { Job, Order }
 import ./loss { Loss }
 import ./plan { Comparison, Plan }
+import ./progress { Progress }
 import ./units { metres }
 
 pub data Entry { key label: Text, length: Int }
@@ -14,11 +15,19 @@ pub data Letter {
   flaws: List<Text>,
   effect: Text,
   account: List<Entry>,
+  // This is blank while nothing is ticked.
+  already_cut: Text,
   request: Text,
   closing: List<Text>,
 }
 
-pub fn Letter.new(job: Job, plans: Comparison, loss: Loss, date: Str) -> Letter {
+pub fn Letter.new(
+  job: Job,
+  plans: Comparison,
+  loss: Loss,
+  progress: Progress,
+  date: Str,
+) -> Letter {
   order = job.order
   flaws = flaws_on_cloth(job)
   topic = if loss.to_replace() > 0 { "Claim for flawed cloth" } else { "Inspection report" }
@@ -29,7 +38,8 @@ pub fn Letter.new(job: Job, plans: Comparison, loss: Loss, date: Str) -> Letter 
     flaws: flaws.map(describe),
     effect: effect(job, plans.actual),
     account: account(loss),
-    request: request(order, plans, loss),
+    already_cut: already_cut(progress),
+    request: request(order, plans, loss, progress),
     closing: filled_in(["Yours faithfully,", order.buyer]),
   }
 }
@@ -43,6 +53,7 @@ pub fn Letter.text(self) -> Text {
     @flaws.join("\n"),
     @effect,
     sums.join("\n"),
+    @already_cut,
     @request,
     @closing.join("\n"),
   ]
@@ -155,8 +166,20 @@ fn account(loss: Loss) -> List<Entry> {
   parts.filter(part => part.length > 0) + totals
 }
 
-fn request(order: Order, plans: Comparison, loss: Loss) -> Text {
+fn already_cut(progress: Progress) -> Text {
+  if progress.ticks.is_empty() { return "" }
+
+  (pieces, length) = (progress.ticks.size.with_noun("piece", "pieces"), progress.top_up.used())
+  needed: Text = if length == 0 { "no new cloth" } else { "{metres(length)} of new cloth" }
+  "These figures are for the uncut bolt. We have cut {pieces}, and now need {needed}."
+}
+
+fn request(order: Order, plans: Comparison, loss: Loss, progress: Progress) -> Text {
   length = loss.to_replace()
+  if length == 0 and progress.ticks.any(tick => progress.is_spoiled(tick)) {
+    return "We ask for no replacement."
+  }
+
   if length == 0 and plans.bolt_gives_less() {
     return "The flaws leave less that we can cut from this bolt. They add nothing to the new cloth that we needed anyway, so we ask for no replacement."
   }
@@ -166,7 +189,7 @@ fn request(order: Order, plans: Comparison, loss: Loss) -> Text {
   }
 
   worth = order.value_of(length).map(value => ", worth {value}") else ""
-  "Please replace {metres(length)}{worth}. That is {grounds(loss)}.{delivery(loss)}"
+  "Please replace {metres(length)}{worth}. That is {grounds(loss)}.{delivery(loss, progress)}"
 }
 
 fn grounds(loss: Loss) -> Text {
@@ -182,8 +205,8 @@ fn grounds(loss: Loss) -> Text {
 }
 
 // The missing panels only fit the new cloth if it comes as their plan assumes.
-fn delivery(loss: Loss) -> Text {
-  if loss.actual.new_cloth == 0 { return "" }
+fn delivery(loss: Loss, progress: Progress) -> Text {
+  if progress.top_up.used() == 0 { return "" }
 
   repeat = loss.cloth.along
   var text = " Please send it in one length from the same dye lot"
@@ -191,8 +214,9 @@ fn delivery(loss: Loss) -> Text {
     text += ", beginning at the point in the pattern that is {repeat.first} cm from our cut end"
   }
 
-  if loss.to_buy() > 0 {
-    text += ", and add {metres(loss.to_buy())} to that length at our expense"
+  purchase = loss.to_buy_after(progress)
+  if purchase > 0 {
+    text += ", and add {metres(purchase)} to that length at our expense"
   }
 
   text + "."

@@ -1,6 +1,7 @@
 import ./cloth { Cloth, Repeat }
-import ./helpers { plans_for, wardrobe_job }
+import ./helpers { plans_for, progress_of, wardrobe_job }
 import ./panel { Panel, Shape }
+import ./tick { Tick }
 
 // On sound cloth, the cloaks start at 20, 320 and 620, and the last ends at 910.
 const cloaks = Job {
@@ -11,7 +12,7 @@ const cloaks = Job {
 
 fn letter_for(job: Job) -> Letter {
   plans = plans_for(job)
-  Letter(job, plans, Loss(plans), "1 March")
+  Letter(job, plans, Loss(plans), Progress(plans, job.ticks), "1 March")
 }
 
 // One cloak is cut, from 170 to 460, where two would have been. The new cloth is 590 and not 290.
@@ -53,7 +54,7 @@ test "a letter that asks for cloth is a claim, even if no more is consumed in al
     flawless: loss.Usage { cut: 910, new_cloth: 0 },
   }
 
-  letter = Letter(cloaks, plans_for(cloaks), shifted, "1 March")
+  letter = Letter(cloaks, plans_for(cloaks), shifted, progress_of(cloaks), "1 March")
   expect letter.subject == "Claim for flawed cloth: Unnamed cloth"
   expect letter.request.starts_with("Please replace 3.00 m.")
 }
@@ -90,4 +91,16 @@ test "the letter says that no cloth was lost just when the bolt gives as much, a
   gives_as_much = area_cut(plans.actual) == area_cut(plans.flawless)
   expect letter_for(job).text().contains("lost no cloth")
     == (gives_as_much and Loss(plans).to_replace() == 0)
+}
+
+test "ticks change no part of the letter but what's now needed, and how to deliver it" {
+  set_time_limit(120s)
+  job = wardrobe_job(each(0..24))
+  sound = plans_for(Job { ..job, flaws: [] }).actual.bolt
+  uncut = letter_for(job)
+  begun = letter_for(Job { ..job, ticks: sound.cuts[..sound.cuts.size.ceil_div(2)].map(Tick.of) })
+  expect Letter { ..begun, already_cut: "", request: uncut.request } == uncut
+  if uncut.request.starts_with("Please replace") {
+    expect begun.request.cut_text(" Please send").0 == uncut.request.cut_text(" Please send").0
+  }
 }

@@ -3,6 +3,7 @@ import ./cloth { Cloth }
 import ./flaw { Flaw }
 import ./layout { Layout, are_harmless }
 import ./plan { Comparison, Plan, SoundBolt }
+import ./progress { Progress }
 import ./tail { spoiled_tail }
 
 // The cloth that a plan takes. `spoiled` is the flawed cloth past the last panel.
@@ -88,6 +89,18 @@ pub fn Loss.to_buy(self) -> Int {
   claim result <= @flawless.new_cloth or @to_replace() == @cloth.length
 
   max(@actual.new_cloth - @to_replace(), 0)
+}
+
+// Her purchase as the cutting stands. The request is still that for the uncut bolt.
+pub fn Loss.to_buy_after(self, progress: Progress) -> Int {
+  spec needed = progress.top_up.used()
+
+  // With the replacement it covers the new cloth now needed, and she buys no more than that takes.
+  claim result >= 0 and @to_replace() + result >= needed
+  claim result == 0 or @to_replace() + result == needed
+  claim if needed == @actual.new_cloth { result == @to_buy() }
+
+  max(progress.top_up.used() - @to_replace(), 0)
 }
 
 // The mill is never asked to pay for flaws that spoil no panel of the plan that's shown with none.

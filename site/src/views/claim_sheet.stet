@@ -13,7 +13,7 @@ import ./plan_figure { PlanFigure }
 
 pub view ClaimSheet() {
   var today = todays_date()
-  live letter = Letter(desk.job, desk.plans, desk.loss, @today)
+  live letter = Letter(desk.job, desk.plans, desk.loss, desk.progress, @today)
 
   task follow_the_calendar {
     loop {
@@ -113,6 +113,7 @@ view Paper(letter: Letter) {
         <div><dt>{entry.label}</dt><dd>{metres(entry.length)}</dd></div>
       }
     </dl>
+    if not letter.already_cut.is_empty() { <p class="already-cut">{letter.already_cut}</p> }
     <p class="request">{letter.request}</p>
     <p class="lines">{letter.closing.join("\n")}</p>
   </article>

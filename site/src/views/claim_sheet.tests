@@ -1,6 +1,7 @@
 import test_tabs { BrowserTab, css, wait }
 import ../helpers {
-  cloaks, enter, figures, measured, open_with, panels_of, snag, speck, wide_cloaks,
+  cloaks, enter, figures, measured, open_with, panels_of, pin, plain_job, snag, speck, tick,
+  wide_cloaks,
 }
 import ../rules/cloth { Cloth, Repeat }
 import ../rules/example { example_job }
@@ -311,4 +312,94 @@ test "a ruined bolt that adds nothing to the new cloth has that account too, and
     "0.00 m",
     "The bolt was short anyway, so buy 4.00 m more",
   ]
+}
+
+// The letter's last two paragraphs, after checking that it's copied as it's shown.
+fn ending(tab: BrowserTab) -> List<Text> {
+  tab.click("Claim")
+  shown = tab.texts(css(".already-cut, .request"))
+  tab.click("Copy as text")
+  expect (tab.copied() else "").contains(" m\n\n{shown.join("\n\n")}\n\nYours faithfully")
+  shown
+}
+
+fn purchase_note(tab: BrowserTab) -> Text { tab.texts(css(".verdict dd"))[5] }
+
+const for_uncut = "These figures are for the uncut bolt."
+
+test "the letter says how many pieces have been cut, just before its request" {
+  tab = open_with(example_job)
+  before = ending(tab)
+  tick(tab, ["A1", "B1", "C1"])
+  expect before.size == 1 and purchase_note(tab) == "Worth EUR 355.20"
+  expect ending(tab)
+    == ["{for_uncut} We have cut 3 pieces, and now need 1.22 m of new cloth.", before[0]]
+}
+
+test "the claim is for the uncut bolt, and she buys the rest of what's now needed" {
+  set_time_limit(120s)
+  tab = open_with(plain_job(460, [(200, 140, 1), (150, 140, 1), (100, 140, 1)]))
+  tick(tab, ["A1"])
+  pin(tab, 250, 60, 5)
+  expect figures(tab) == ["2 of 3", "0.05 m", "0.05 m"]
+  expect purchase_note(tab) == "With what is already cut, buy 0.95 m more"
+  expect ending(tab) == [
+    "{for_uncut} We have cut 1 piece, and now need 1.00 m of new cloth.",
+    "Please replace 0.05 m. That is the extra cloth consumed. Please send it in one length from the same dye lot, and add 0.95 m to that length at our expense.",
+  ]
+  expect tab.has_text(css(".paper"), "we can cut 3 from this bolt.")
+  (bolt, a1) =
+    (tab.bounding_box(css("#plan-1 .delivered")), tab.bounding_box(css("#plan-1 .tint-0")))
+  expect ((a1.x - bolt.x) * 460.0 / bolt.width).round() == 255.0
+
+  tick(tab, ["A1"])
+  expect figures(tab)[0] == "3 of 3" and purchase_note(tab) == "Add a price to see its value"
+  expect ending(tab) == ["Please replace 0.05 m. That is the extra cloth consumed."]
+}
+
+test "the letter counts spoiled and spare cuts too" {
+  set_time_limit(120s)
+  tab = open_with(plain_job(600, [(200, 140, 2)]))
+  tick(tab, ["A1"])
+  pin(tab, 189, 50, 3, is_visible: false)
+  expect ending(tab) == [
+    "{for_uncut} We have cut 1 piece, and now need no new cloth.",
+    "Please replace 1.92 m. That is the extra cloth consumed.",
+  ]
+
+  tick(tab, ["A2"])
+  tab.click("Cut A1 at 4.00 m, 0 cm")
+  tab.click("Unpin")
+  expect ending(tab) == [
+    "{for_uncut} We have cut 3 pieces, and now need no new cloth.",
+    "We have lost no cloth to flaws, and ask for no replacement.",
+  ]
+}
+
+test "the letter doesn't say that no cloth was lost when a cut is spoiled" {
+  tab = open_with(plain_job(200, [(200, 100, 1)]))
+  tick(tab, ["A1"])
+  pin(tab, 50, 10, 3)
+  expect figures(tab) == ["0 of 1", "0.00 m", "0.00 m"]
+  expect purchase_note(tab) == "With what is already cut, buy 2.00 m more"
+  expect ending(tab) == [
+    "{for_uncut} We have cut 1 piece, and now need 2.00 m of new cloth.",
+    "We ask for no replacement.",
+  ]
+}
+
+test "the mill isn't charged for a piece that the cuts have left no room for" {
+  tab = open_with(plain_job(300, [(100, 70, 2)]))
+  tick(tab, ["A1", "A2"])
+  tab.click("Panels")
+  tab.click("Add a skirt panel")
+  enter(tab, [("Length of B", "300"), ("Width of B", "70")])
+  expect figures(tab) == ["2 of 3", "0.00 m", "0.00 m"] and tab.is_visible("Missing: B1")
+  expect purchase_note(tab) == "With what is already cut, buy 3.00 m more"
+}
+
+test "a purchase that the ticks haven't raised is still put down to the short bolt" {
+  tab = open_with(plain_job(300, [(200, 140, 2)]))
+  tick(tab, ["A1"])
+  expect purchase_note(tab) == "The bolt was short anyway, so buy 2.00 m more"
 }
