@@ -47,6 +47,7 @@
 .legend { display: flex; flex-wrap: wrap; gap: 0.3rem 1.4rem; margin: 0; color: var(--muted-foreground); font-size: 0.8rem; list-style: none; }
 .legend li { display: flex; gap: 0.4rem; align-items: center; margin: 0; }
 .cutting-table i { width: 0.85rem; height: 0.85rem; }
+.legend .key { width: 1.5rem; height: 1rem; border: 1px solid #2a201980; background-color: var(--tint, #fbf0d6); print-color-adjust: exact; }
 .legend .swatch { background-color: #e4dfc6; }
 
 /* A finger on bare cloth scrolls the table, and a finger on a flaw drags it. */

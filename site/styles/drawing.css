@@ -38,6 +38,31 @@
   background-image: repeating-linear-gradient(135deg, #2a201955 0 1px, transparent 1px 4px);
 }
 
+/* These differ in shade and in shape, so that they can be told apart in grey. A planned piece is
+   pale, a cut one is dark with a white rim, and one that doesn't count is crossed out. */
+:is(.tissue, .mark, .key).is-cut {
+  --tint: #6a645e;
+  color: white;
+  background: var(--tint);
+  box-shadow: inset 0 0 0 1px var(--ink), inset 0 0 0 3px white;
+  print-color-adjust: exact;
+}
+
+:is(.tissue, .mark, .key):is(.is-spoiled, .is-spare) {
+  --tint: #c4c0ba;
+  --stroke: transparent calc(50% - 1px), var(--ink) 50%, transparent calc(50% + 1px);
+  background: linear-gradient(to top right, var(--stroke)), linear-gradient(to top left, var(--stroke)), var(--tint);
+  outline: 2px dashed var(--ink);
+  outline-offset: -2px;
+  print-color-adjust: exact;
+}
+
+:is(.is-spoiled, .is-spare) .caption > * { justify-self: center; max-width: 100%; background: var(--tint); }
+.is-cut .hem { background-image: repeating-linear-gradient(135deg, #fff8 0 1px, transparent 1px 4px); }
+
+/* A cross would hide a mark that fills its box. */
+.listing .mark:is(.is-spoiled, .is-spare) { background: var(--tint); }
+
 .flaw { background: color-mix(in srgb, var(--flaw) 85%, transparent); outline: 1px solid var(--flaw-text); }
 
 .pin {
@@ -95,11 +120,11 @@
 .shaft line { stroke: white; stroke-width: 3px; stroke-dasharray: 0 5px; stroke-linecap: round; vector-effect: non-scaling-stroke; }
 .shaft .dots { stroke: var(--ink); stroke-width: 1.6px; }
 
-/* A mark may use the whole piece, hem and all, and a pin's shaft passes behind it. A sliver at a
-   break leaves its mark to the other row. */
-.plan .tissue, .plan .caption > * { background: var(--tint); }
+/* A mark may use the whole piece, hem and all, and a pin's shaft passes behind it, but it hides no
+   flaw. A sliver at a break leaves its mark to the other row. */
+.plan .is-planned, .plan .caption > * { background: var(--tint); }
 .plan .hem { position: absolute; inset: 0 0 0 auto; }
-.plan .caption { z-index: 1; }
+.plan .caption, .plan .flaw { z-index: 1; }
 .plan .tissue b { display: block; font-size: min(1.15rem, 75cqh, 135cqw / var(--letters)); white-space: nowrap; }
 @container (height < 9px) or (width < 16px) { .plan .tissue b { display: none; } }
 

@@ -3,5 +3,5 @@
   main, .sheet { display: block; padding: 0; }
   main > :not(.sheet), .lead, .claim aside { display: none; }
   .paper { padding: 0; box-shadow: none; font-size: 11pt; }
-  .listing { margin-top: 1rem; }
+  .legend, .listing { margin-top: 1rem; }
 }

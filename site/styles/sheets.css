@@ -35,7 +35,8 @@ dialog:has(.flaw-fields) { margin-top: max(1rem, 50dvh - 16rem); }
 /* It keeps its height when it turns into a complaint, so that no button moves under the pointer. */
 .advice { min-height: 2lh; }
 
-.listing input { width: 100%; }
+.sheet .legend { padding: 0; }
+.listing input:not([type=checkbox]) { width: 100%; }
 .listing .measure label { display: inline-block; width: 5rem; }
 .listing .measure input { text-align: end; }
 .listing tr:has(.refusal) > * { vertical-align: top; }

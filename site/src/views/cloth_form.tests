@@ -75,8 +75,8 @@ test "a first match is kept while its repeat is blank, and only counts once one 
     ],
   })
 
-  cut = " | A1 | Cloak | 0.00 m to 2.00 m | 0 to 136 cm | 200 × 136 cm | Clear"
-  too_wide = " | A1 | Cloak | — | — | 200 × 136 cm | Missing: too wide for this cloth"
+  cut = "A1 |  | Cloak | 0.00 m to 2.00 m | 0 to 136 cm | 200 × 136 cm | Clear"
+  too_wide = "A1 |  | Cloak | — | — | 200 × 136 cm | Missing: too wide for this cloth"
   tab.click("Cutting list")
   expect rows_of(tab, "#cuts") == [cut]
   for (repeat, row) in [("35", too_wide), ("", cut)] {

@@ -10,6 +10,7 @@ import ../rules/panel { Piece }
 import ../rules/progress { Laid, Stage }
 import ../rules/tick { Tick }
 import ../rules/units { metres }
+import ./drawing { StageKeys }
 import ./plan_figure { PlanFigure }
 
 // A missing piece has no area and no stage.
@@ -24,8 +25,8 @@ fn Row.id(self) -> Text {
 
 pub view CuttingList() {
   live columns = [
-    column("stage", "Cut", sortable: false, width: 56),
     column("piece.line", "Mark", width: 80),
+    column("stage", "Cut", sortable: false, width: 88),
     column("name", "Panel", cell_class: "card-top"),
     column("area.along", "From the cut end"),
     column("area.across", "From the top edge"),
@@ -41,6 +42,7 @@ pub view CuttingList() {
   <PlanFigure number={1} plan={desk.progress} span={desk.progress.span()}>
     <b>{desk.job.order.title()}</b>
   </PlanFigure>
+  <ul class="legend"><StageKeys/></ul>
   <data_table.Table
     table={@table}
     label="Pieces to cut"
@@ -57,7 +59,9 @@ view Cell(row: Row, field: Str) {
     "stage" => if row.area is some(area) {
       <CutBox tick={Tick.of(Cut { piece: row.piece, area })} is_ticked={row.stage != :planned}/>
     }
-    "piece.line" => <b class="mark tint-{row.piece.line % 6}">{row.piece.mark()}</b>
+    "piece.line" => <b class="mark tint-{row.piece.line % 6} is-{(row.stage else :planned).name}">
+      {row.piece.mark()}
+    </b>
     "name" => "{row.name}"
     "area.along" => if row.area is some(area) {
       "{metres(area.along)} to {metres(area.end())}"

@@ -21,10 +21,10 @@ test "every piece is listed once, as placed or as missing" {
   tab = open_with(flawed)
   tab.click("Cutting list")
   expect rows_of(tab, "#cuts") == [
-    " | A1 | Cloak | 1.50 m to 4.40 m | 0 to 80 cm | 290 × 80 cm | Clear",
-    " | A2 | Cloak | 4.50 m to 7.40 m | 0 to 80 cm | 290 × 80 cm | Flaw 2 in its hem",
-    " | A3 | Cloak | — | — | 290 × 80 cm | Missing: needs new cloth",
-    " | B1 | Train | — | — | 90 × 120 cm | Missing: too wide for this cloth",
+    "A1 |  | Cloak | 1.50 m to 4.40 m | 0 to 80 cm | 290 × 80 cm | Clear",
+    "A2 |  | Cloak | 4.50 m to 7.40 m | 0 to 80 cm | 290 × 80 cm | Flaw 2 in its hem",
+    "A3 |  | Cloak | — | — | 290 × 80 cm | Missing: needs new cloth",
+    "B1 |  | Train | — | — | 90 × 120 cm | Missing: too wide for this cloth",
   ]
 }
 
@@ -53,7 +53,7 @@ test "a piece that's away from the top edge gives both its sides" {
   tab = open_with(job)
   tab.click("Cutting list")
   expect rows_of(tab, "#cuts")[0]
-    == " | A1 | Cloak | 0.00 m to 2.90 m | 15 to 95 cm | 290 × 80 cm | Clear"
+    == "A1 |  | Cloak | 0.00 m to 2.90 m | 15 to 95 cm | 290 × 80 cm | Clear"
 }
 
 test "a piece is too wide if the first match leaves it no room" {
@@ -62,7 +62,7 @@ test "a piece is too wide if the first match leaves it no room" {
   tab = open_with(job)
   tab.click("Cutting list")
   expect rows_of(tab, "#cuts")[0]
-    == " | A1 | Cloak | — | — | 290 × 80 cm | Missing: too wide for this cloth"
+    == "A1 |  | Cloak | — | — | 290 × 80 cm | Missing: too wide for this cloth"
 }
 
 test "the cutter is told of every flaw in a hem" {
@@ -73,7 +73,7 @@ test "the cutter is told of every flaw in a hem" {
 
   tab.click("Cutting list")
   expect rows_of(tab, "#cuts")[0]
-    == " | A1 | Cloak | 0.00 m to 2.90 m | 0 to 80 cm | 290 × 80 cm | Flaws 1, 2 in its hem"
+    == "A1 |  | Cloak | 0.00 m to 2.90 m | 0 to 80 cm | 290 × 80 cm | Flaws 1, 2 in its hem"
 }
 
 fn ticked(tab: BrowserTab) -> List<Text> { boxes_of(tab).filter(box => box.starts_with("[x]")) }
@@ -158,8 +158,8 @@ test "a spoiled row names just the flaws that spoil it, and its piece may be mis
   pin(tab, 195, 10, 3, is_visible: false)
   pin(tab, 195, 50, 3)
   expect rows_of(tab, "#cuts") == [
-    " | A1 | Skirt | 0.00 m to 2.00 m | 0 to 100 cm | 200 × 100 cm | Spoiled by flaws 1, 3",
-    " | A1 | Skirt | — | — | 200 × 100 cm | Missing: needs new cloth",
+    "A1 |  | Skirt | 0.00 m to 2.00 m | 0 to 100 cm | 200 × 100 cm | Spoiled by flaws 1, 3",
+    "A1 |  | Skirt | — | — | 200 × 100 cm | Missing: needs new cloth",
   ]
   expect tab.texts(css(".extent")) == ["2.00 m", "2.00 m new"] and figures(tab)[0] == "0 of 1"
 }
@@ -195,6 +195,12 @@ test "no tick moves a piece in a job that's too large to search fully" {
   expect ticked(tab).size == 3 + remaining.size
 }
 
+test "a box isn't squeezed by its column" {
+  tab = open_with(cloaks)
+  tab.click("Cutting list")
+  expect tab.bounding_boxes(css("#cuts input")).all(box => box.width >= box.height)
+}
+
 test "a double click ticks a box once" {
   tab = open_with(cloaks)
   tab.click("Cutting list")
@@ -215,4 +221,36 @@ test "a tick that isn't where the plan has its piece is planned around, and the 
   expect boxes_of(tab)
     == ["[x] A2 at 0.50 m, 0 cm", "[ ] A1 at 3.50 m, 0 cm", "[x] A3 at 6.50 m, 0 cm"]
   expect plan_of(tab) == before
+}
+
+test "each piece is drawn and listed as planned, cut, spoiled or spare, but not in the claim" {
+  set_time_limit(120s)
+  job = plain_job(1000, [(200, 100, 2)])
+  a1 = Tick { piece: Piece { line: 0, number: 1, shape: job.panels[0].shape }, along: 0, across: 0 }
+  tab = open_with(Job {
+    ..job,
+    flaws: [snag(1, 50)],
+    ticks: [a1, Tick { ..a1, along: 200 }, Tick { ..a1, along: 600 }],
+  })
+
+  tab.click("Cutting list")
+  for (stage, along, caption) in [
+    ("spoiled", 0, "Spoiled"), ("cut", 200, "Cut"), ("planned", 400, "Skirt"),
+    ("spare", 600, "Spare"),
+  ] {
+    for drawing in ["#bolt", ".delivered"] {
+      (frame, box) =
+        (tab.bounding_box(css(drawing)), tab.bounding_box(css("{drawing} .is-{stage}")))
+      expect ((box.x - frame.x) * 1000.0 / frame.width).round() == F64(along)
+      expect tab.texts(css("{drawing} .is-{stage} .caption span")) == [caption]
+    }
+
+    expect tab.count(css("#cuts .mark.is-{stage}")) == 1
+  }
+
+  tab.set_printing(true)
+  expect tab.texts(css(".extent")) == ["8.00 m"] and tab.is_visible(css(".sheet .legend"))
+  tab.set_printing(false)
+  tab.click("Claim")
+  expect tab.count(css("#plan-1 .is-planned")) == 2 and tab.count(css("#plan-1 .tissue")) == 2
 }

@@ -3,7 +3,7 @@ import icons { Icon }
 import page
 import ../desk
 import ../rules/units { metres }
-import ./drawing { percent, proportions }
+import ./drawing { StageKeys, percent, proportions }
 import ./flaw_fields { SelectedFlaw }
 import ./pins { PinnedBolt }
 
@@ -89,5 +89,6 @@ view Legend() {
     <li><i class="pin"></i>"Visible from the audience"</li>
     <li class="minor"><i class="pin"></i>"Minor"</li>
     <li><i class="hem swatch"></i>"Hem allowance, where a minor flaw can hide"</li>
+    <StageKeys/>
   </ul>
 }

@@ -3,7 +3,7 @@ import ../desk
 import ../rules/area { Area }
 import ../rules/cloth { Cloth }
 import ../rules/layout { Cut }
-import ../rules/progress { Laid }
+import ../rules/progress { Laid, Stage }
 
 // `shown` is the part of the cloth to draw. `number` tells this cloth's woven pattern from the
 // others on the page.
@@ -14,7 +14,7 @@ pub view Drawing(number: Int, cloth: Cloth, shown: Area, pieces: [Laid], childre
     <Brocade number={number} cloth={cloth} shown={shown}/>
     // A fixed order keeps each piece's element in place, so that it slides when the plan changes.
     for laid in in_view.sorted_by(it => (it.cut.piece.line, it.cut.piece.number)) key id_of(laid) {
-      <Tissue cut={laid.cut} shown={shown}/>
+      <Tissue cut={laid.cut} stage={laid.stage} shown={shown}/>
     }
     children()
   </div>
@@ -44,19 +44,26 @@ pub view Over(area: Area, shown: Area, children: view(), ...div) {
   </div>
 }
 
-// A piece is drawn as its paper pattern.
-view Tissue(cut: Cut, shown: Area) {
+// A piece is drawn as its paper pattern, until it's cut.
+view Tissue(cut: Cut, stage: Stage, shown: Area) {
   part = cut.area.within(shown) else return
   hem = (part.end() - cut.body().end()).clamp(0, part.length)
   mark = cut.piece.mark()
 
-  <Over area={part} shown={shown} class="tissue tint-{cut.piece.line % 6}">
+  <Over area={part} shown={shown} class="tissue tint-{cut.piece.line % 6} is-{stage.name}">
     <span class="caption">
       <b style.--letters={mark.size}>{mark}</b>
-      <span>{desk.job.name_of(cut.piece)}</span>
+      <span>if stage == :planned { {desk.job.name_of(cut.piece)} } else { {stage.label} }</span>
     </span>
     <span class="hem" style.width="{percent(hem, part.length)}%"></span>
   </Over>
+}
+
+// A legend's entries for how pieces are drawn.
+pub view StageKeys() {
+  <li><i class="key"></i>"Planned"</li>
+  <li><i class="key is-cut"></i>"Cut"</li>
+  <li><i class="key is-spoiled"></i>"Spoiled or spare"</li>
 }
 
 // The motif is only a stand-in, but it repeats at the real cloth's intervals.

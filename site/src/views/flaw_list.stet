@@ -14,7 +14,7 @@ Row is fields.Fields
 pub view FlawList() {
   var is_adding = false
 
-  live rows = desk.flaws.map(flaw => Row { flaw, fate: fate_of(flaw, desk.layout) })
+  live rows = desk.flaws.map(flaw => Row { flaw, fate: fate_of(flaw, desk.progress) })
   live columns = [
     column("flaw.number", "Pin", width: 72),
     column("flaw.kind", "Flaw", cell_class: "card-top"),

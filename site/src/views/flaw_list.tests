@@ -1,5 +1,5 @@
 import test_tabs { css }
-import ../helpers { cloaks, figures, measured, open_with, rows_of, snag }
+import ../helpers { cloaks, figures, measured, open_with, pin, plain_job, rows_of, snag, tick }
 import ../rules/job { Job }
 
 with test_tabs
@@ -84,4 +84,17 @@ test "wherever a flaw lies, its button takes the keyboard to the cutting table" 
     tab.press_in("Edit flaw {flaw.number}", "enter")
     expect tab.count(css(".cutting-table :focus")) == 1
   }
+}
+
+test "the list says which cut a flaw spoils, and that the cloth beside that cut is gone" {
+  set_time_limit(120s)
+  tab = open_with(plain_job(300, [(200, 100, 1)]))
+  tick(tab, ["A1"])
+  pin(tab, 50, 10, 3)
+  pin(tab, 195, 10, 3, is_visible: false)
+  pin(tab, 150, 120, 3)
+  pin(tab, 250, 10, 3)
+  tab.click("Flaws")
+  expect tab.texts(css("#flaws tbody :is(td, th):nth-child(4)"))
+    == ["Spoils A1", "In the hem of A1", "Cut around", "In the uncut cloth"]
 }
