@@ -15,7 +15,17 @@ pub fn Lane.new(across: Int, shape: Shape, flaws: [Flaw]) -> Lane {
     .filter(flaw => flaw.across < across + shape.width and across < flaw.across + flaw.width)
     .map(flaw => starts_ruled_out(flaw, shape))
 
-  Lane { across, blocked: blocked.sorted() }
+  // Cloth that's been cut makes hundreds of these, which nearly all run together.
+  var merged = List<(Int, Int)>()
+  for (first, last) in blocked.sorted() {
+    if merged.last() is some((from, to)) and first <= to {
+      merged[merged.size - 1] = (from, max(to, last))
+    } else {
+      merged.push((first, last))
+    }
+  }
+
+  Lane { across, blocked: merged }
 }
 
 // Returns a lane for each place across the cloth where the pattern lets this shape start.

@@ -285,28 +285,31 @@ pub fn Comparison.replanned(self, flaws: [Flaw], pieces: [Piece]) -> Plan {
   claim result.bolt.cloth == @actual.bolt.cloth
   claim result.bolt.flaws == flaws and result.bolt.required == pieces
 
-  cloth = @actual.bolt.cloth
-  var kept = kept_to(@actual, flaws, pieces)
-  if @flawless.bolt.cuts != @actual.bolt.cuts and kept_to(@flawless, flaws, pieces) is some(rival) {
-    kept = better_of(kept else rival, rival)
+  var like_actual = laid_like(@actual.bolt, flaws, pieces)
+  fill_gaps(edit like_actual)
+  var best = topped_up_like(@actual.top_up, like_actual)
+
+  if @flawless.bolt.cuts != @actual.bolt.cuts {
+    var like_flawless = laid_like(@flawless.bolt, flaws, pieces)
+    missing_anyway = Set.of(@flawless.bolt.missing)
+    if like_flawless.missing.count(piece => not missing_anyway.has(piece)) <= max_pieces_moved {
+      fill_gaps(edit like_flawless)
+      best = better_of(best, topped_up_like(@flawless.top_up, like_flawless))
+    }
   }
 
-  if kept is some(plan) and is_slow_to_search(cloth, pieces) { return plan }
-  searched = Plan(lay_out(cloth, flaws, pieces))
-  better_of(kept else searched, searched).improved()
+  cloth = @actual.bolt.cloth
+  if is_slow_to_search(cloth, pieces) { return best }
+  better_of(best, Plan(lay_out(cloth, flaws, pieces))).improved()
 }
 
 // Gives each of the model's places that's still good to its own piece, or else to one of that
-// shape, and finds room for the others. Returns none if there are too many of those.
-fn kept_to(model: Plan, flaws: [Flaw], pieces: [Piece]) -> Plan? {
-  claim if result is some(plan) {
-    plan.bolt.cloth == model.bolt.cloth
-      and plan.bolt.flaws == flaws
-      and plan.bolt.required == pieces
-  }
+// shape.
+fn laid_like(model: Layout, flaws: [Flaw], pieces: [Piece]) -> Layout {
+  claim result.cloth == model.cloth and result.flaws == flaws and result.required == pieces
 
-  var bolt = Layout(model.bolt.cloth, flaws, pieces)
-  for cut in model.bolt.cuts {
+  var bolt = Layout(model.cloth, flaws, pieces)
+  for cut in model.cuts {
     piece = if bolt.missing.has(cut.piece) {
       cut.piece
     } else {
@@ -316,10 +319,7 @@ fn kept_to(model: Plan, flaws: [Flaw], pieces: [Piece]) -> Plan? {
     _ = bolt.place(piece, cut.area.along, cut.area.across)
   }
 
-  missing_anyway = Set.of(model.bolt.missing)
-  if bolt.missing.count(piece => not missing_anyway.has(piece)) > max_pieces_moved { return none }
-  fill_gaps(edit bolt)
-  topped_up_like(model.top_up, bolt)
+  bolt
 }
 
 // Lays the bolt's missing pieces on new cloth just as they lie on the model. Any that the model

@@ -96,9 +96,9 @@ pub fn share_out(
   (bolt, top_up)
 }
 
-// Whether searching for this many pieces, of this many sizes, would take much of a second.
+// Whether searching for this many pieces, of this many sizes, takes more than the usual effort.
 pub fn is_slow_to_search(cloth: Cloth, pieces: [Piece]) -> Bool {
-  Search(:most_area, cloth, [], pieces).effort_per_draft() > 2 * effort
+  Search(:most_area, cloth, [], pieces).effort_per_draft() > effort
 }
 
 // `taken` counts the pieces of each batch that have been placed.
