@@ -1,8 +1,10 @@
 // How far the cutting has got: the pieces that have been cut, and a plan for the others.
+import ./cloth { Repeat }
 import ./flaw { Flaw }
-import ./layout { Cut, Layout, fits_at, spoils, spoils_place }
-import ./panel { Shape }
+import ./layout { Cut, Layout, fits_at, spoils, spoils_place, times }
+import ./panel { Panel, Piece, Shape, is_required, pieces_of }
 import ./plan { Comparison, Plan }
+import ./room { has_room }
 import ./tick { Tick, are_apart, is_on }
 
 // `bolt` has the cuts that count and the pieces that are planned, so a Layout's rules hold for
@@ -17,20 +19,26 @@ pub type Progress {
     every tick in @ticks { cut == tick.cut() or not cut.area.overlaps(tick.area()) }
   }
   // A sound cut counts, just where it was made, unless an earlier one of that piece does.
-  claim every at, tick in @ticks {
-    if is_sound(tick, @bolt.flaws) {
-      any first in @ticks[..at + 1] { first.piece == tick.piece and @bolt.cuts.has(first.cut()) }
-    }
-  }
+  claim every at in 0..@ticks.size { counts_if_first(@bolt, @ticks, at) }
   // A piece is only missing if what's left has no room for it, with the others as they lie.
   claim every piece in @bolt.missing { not has_room_left(@bolt, @ticks, piece.shape) }
-  // The new cloth has each missing piece that's narrow enough.
+  // The new cloth has the bolt's width and pattern, and each missing piece that's narrow enough.
+  claim @top_up.cloth.width == @bolt.cloth.width and @top_up.cloth.across == @bolt.cloth.across
+  claim @top_up.cloth.along == Repeat { step: @bolt.cloth.along.step, first: 0 }
   claim @top_up.required == @bolt.missing
   claim every piece in @top_up.missing { not @bolt.cloth.is_wide_enough_for(piece.shape.width) }
 
 spec fn is_sound(tick: Tick, flaws: [Flaw]) -> Bool {
   every flaw in flaws {
     not spoils_place(flaw, tick.piece.shape, tick.along, tick.across)
+  }
+}
+
+spec fn counts_if_first(bolt: Layout, ticks: [Tick], at: Int) -> Bool {
+  require 0 <= at < ticks.size
+
+  not is_sound(ticks[at], bolt.flaws) or any first in 0..=at {
+    ticks[first].piece == ticks[at].piece and bolt.cuts.has(ticks[first].cut())
   }
 }
 
@@ -62,13 +70,65 @@ pub fn Progress.new(plans: Comparison, ticks: [Tick]) -> Progress {
 
   if ticks.is_empty() { return Progress.uncut(plans.actual) }
 
-  // A spoiled cut is refused, and so is one whose piece already has a sound cut.
   uncut = plans.actual.bolt
-  var counted = Layout(uncut.cloth, uncut.flaws, uncut.required)
-  for tick in ticks { _ = counted.place(tick.piece, tick.along, tick.across) }
-
+  counted = cuts_that_count(uncut, ticks)
   rest = plans.replanned(uncut.flaws + ticks.map(hole_left_by), counted.missing)
-  Progress { ticks, bolt: counted.joined_by(rest.bolt), top_up: rest.top_up }
+  prove every tick in ticks { rest.bolt.flaws.has(hole_left_by(tick)) }
+  prove every cut in rest.bolt.cuts {
+    every tick in ticks { not cut.area.overlaps(tick.area()) }
+  }
+
+  bolt = counted.joined_by(rest.bolt)
+  prove every piece in bolt.missing { not has_room_left(bolt, ticks, piece.shape) } by {
+    room_left_is_room_between_holes(bolt, rest.bolt, ticks, piece.shape)
+  }
+
+  Progress { ticks, bolt, top_up: rest.top_up }
+}
+
+proof fn room_left_is_room_between_holes(bolt: Layout, rest: Layout, ticks: [Tick], shape: Shape) {
+  require rest.cloth == bolt.cloth and every cut in rest.cuts { bolt.cuts.has(cut) }
+  require every flaw in rest.flaws {
+    bolt.flaws.has(flaw) or any tick in ticks { flaw == hole_left_by(tick) }
+  }
+
+  claim if has_room_left(bolt, ticks, shape) { has_room(rest, shape) }
+
+  prove every across in 0..bolt.cloth.width {
+    every along in 0..bolt.cloth.length {
+      if fits_at(bolt, shape, along, across)
+          and every tick in ticks { not tick.area().overlaps(shape.at(along, across)) } {
+        fits_at(rest, shape, along, across)
+      }
+    }
+  }
+}
+
+// Lays out just the first sound cut of each piece, for the same job as `uncut`.
+fn cuts_that_count(uncut: Layout, ticks: [Tick]) -> Layout {
+  proved require are_apart(ticks)
+  proved require every tick in ticks { is_on(uncut.cloth, tick) and uncut.required.has(tick.piece) }
+  claim result.cloth == uncut.cloth and result.flaws == uncut.flaws
+  claim result.required == uncut.required
+  claim every cut in result.cuts {
+    any tick in ticks { cut == tick.cut() }
+  }
+
+  claim every at in 0..ticks.size { counts_if_first(result, ticks, at) }
+
+  var counted = Layout(uncut.cloth, uncut.flaws, uncut.required)
+  for done, tick in ticks {
+    invariant every cut in counted.cuts {
+      any at in 0..done { cut == ticks[at].cut() }
+    }
+
+    invariant every at in 0..done { counts_if_first(counted, ticks, at) }
+
+    // A spoiled cut is refused, and so is one whose piece isn't missing any more.
+    _ = counted.place(tick.piece, tick.along, tick.across)
+  }
+
+  counted
 }
 
 // To the search, cloth that's gone is one more flaw that no piece may touch.
@@ -109,6 +169,16 @@ pub data Laid { cut: Cut, stage: Stage }
 
 // All that has been cut from the bolt, and then all that's planned on it.
 pub fn Progress.on_bolt(self) -> List<Laid> {
+  // Each cut is shown just where it was made, with its own mark, and nothing is planned over one.
+  claim result.size >= @ticks.size
+  claim every at, tick in @ticks {
+    result[at].cut == tick.cut() and result[at].stage != :planned
+  }
+
+  claim every laid in result[@ticks.size..] {
+    laid.stage == :planned and every tick in @ticks { not laid.cut.area.overlaps(tick.area()) }
+  }
+
   made = @ticks.map(tick => Laid { cut: tick.cut(), stage: @stage_of(tick) })
   made + @planned().map(cut => Laid { cut, stage: :planned })
 }
@@ -123,6 +193,25 @@ fn Progress.stage_of(self, tick: Tick) -> Stage {
   claim (result == :cut) == @bolt.cuts.has(tick.cut())
 
   if @is_spoiled(tick) { :spoiled } else if @bolt.cuts.has(tick.cut()) { :cut } else { :spare }
+}
+
+// Each piece on the list is just one of soundly cut, planned or missing, and there are no others.
+pub proof fn each_piece_is_accounted_for(progress: Progress, panels: [Panel], piece: Piece) {
+  require progress.bolt.required == pieces_of(panels)
+
+  spec made = progress.ticks.map(tick => tick.cut())
+  spec soundly_cut = progress.bolt.cuts.count(cut => cut.piece == piece and made.has(cut))
+  spec planned = progress.planned().count(cut => cut.piece == piece)
+  claim soundly_cut + planned + times(piece, progress.bolt.missing)
+    == if is_required(piece, panels) { 1 } else { 0 }
+
+  spec placed = progress.bolt.cuts.map(cut => cut.piece)
+  prove times(piece, progress.bolt.required) == if is_required(piece, panels) { 1 } else { 0 }
+  prove times(piece, placed) + times(piece, progress.bolt.missing)
+    == times(piece, progress.bolt.required)
+  prove times(piece, placed) == progress.bolt.cuts.count(cut => cut.piece == piece)
+  prove planned == progress.bolt.cuts.count(cut => cut.piece == piece and not made.has(cut))
+  prove soundly_cut + planned == times(piece, placed)
 }
 
 pub fn Progress.is_spoiled(self, tick: Tick) -> Bool {

@@ -53,7 +53,9 @@ view Tissue(cut: Cut, stage: Stage, shown: Area) {
   <Over area={part} shown={shown} class="tissue tint-{cut.piece.line % 6} is-{stage.name}">
     <span class="caption">
       <b style.--letters={mark.size}>{mark}</b>
-      <span>if stage == :planned { {desk.job.name_of(cut.piece)} } else { {stage.label} }</span>
+      <span>
+        if stage == :planned { {desk.job.name_of(cut.piece)} } else { {stage.label} }
+      </span>
     </span>
     <span class="hem" style.width="{percent(hem, part.length)}%"></span>
   </Over>

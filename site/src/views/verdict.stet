@@ -46,8 +46,13 @@ fn consumed_note() -> Text {
 fn request_note() -> Text {
   loss = desk.loss
   purchase = loss.to_buy_after(desk.progress)
-  if purchase > loss.to_buy() { return "With what is already cut, buy {metres(purchase)} more" }
-  if purchase > 0 { return "The bolt was short anyway, so buy {metres(purchase)} more" }
+  if purchase > loss.to_buy() {
+    return "With what is already cut, buy {metres(purchase)} more"
+  }
+
+  if purchase > 0 {
+    return "The bolt was short anyway, so buy {metres(purchase)} more"
+  }
 
   if loss.to_replace() == 0 { return "Nothing to claim" }
   value = desk.job.order.value_of(loss.to_replace()) else return "Add a price to see its value"
