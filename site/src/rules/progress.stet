@@ -93,15 +93,6 @@ proof fn room_left_is_room_between_holes(bolt: Layout, rest: Layout, ticks: [Tic
   }
 
   claim if has_room_left(bolt, ticks, shape) { has_room(rest, shape) }
-
-  prove every across in 0..bolt.cloth.width {
-    every along in 0..bolt.cloth.length {
-      if fits_at(bolt, shape, along, across)
-          and every tick in ticks { not tick.area().overlaps(shape.at(along, across)) } {
-        fits_at(rest, shape, along, across)
-      }
-    }
-  }
 }
 
 // Lays out just the first sound cut of each piece, for the same job as `uncut`.
@@ -206,11 +197,6 @@ pub proof fn each_piece_is_accounted_for(progress: Progress, panels: [Panel], pi
     == if is_required(piece, panels) { 1 } else { 0 }
 
   spec placed = progress.bolt.cuts.map(cut => cut.piece)
-  prove times(piece, progress.bolt.required) == if is_required(piece, panels) { 1 } else { 0 }
-  prove times(piece, placed) + times(piece, progress.bolt.missing)
-    == times(piece, progress.bolt.required)
-  prove times(piece, placed) == progress.bolt.cuts.count(cut => cut.piece == piece)
-  prove planned == progress.bolt.cuts.count(cut => cut.piece == piece and not made.has(cut))
   prove soundly_cut + planned == times(piece, placed)
 }
 
