@@ -153,6 +153,6 @@ test "a double click takes away no more than one click does" {
 test "random use never breaks the page" {
   set_time_limit(5m)
   tab = open_tab("/")
-  tab.click(each("Cloth", "Panels", "Claim"))
+  tab.click(each("Cloth", "Panels", "Cutting list", "Claim"))
   tab.run_random_steps(60)
 }

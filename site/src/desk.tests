@@ -1,6 +1,6 @@
 import json
 import test_tabs { BrowserTab, css, open_tab }
-import ./helpers { boxes_of, cloaks, enter, measured, messages, open_with, snag, tick }
+import ./helpers { boxes_of, cloaks, enter, figures, measured, messages, open_with, snag, tick }
 
 with test_tabs
 
@@ -115,6 +115,15 @@ test "an edit that leaves the cuts good is taken, and moves none" {
     expect tab.value(field) == typed and messages(tab) == []
     expect_both_cuts(tab)
   }
+}
+
+test "closing up the letters changes no length" {
+  tab = open_begun()
+  tab.click("Panels")
+  tab.click("Remove A")
+  before = figures(tab)[1..].list()
+  tick(tab, ["B1", "C2"])
+  expect figures(tab)[1..] == before
 }
 
 test "while anything is ticked, removing a line changes no letter" {

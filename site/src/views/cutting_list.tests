@@ -4,6 +4,7 @@ import ../helpers {
   rows_of, snag, tick,
 }
 import ../rules/cloth { Cloth, Repeat }
+import ../rules/helpers as rule_helpers { progress_of, wardrobe_job }
 import ../rules/job { Job }
 import ../rules/panel { Panel, Shape }
 
@@ -193,6 +194,23 @@ test "no tick moves a piece in a job that's too large to search fully" {
   }
 
   expect ticked(tab).size == 3 + remaining.size
+}
+
+test "a new name moves no piece, though planning afresh would" {
+  set_time_limit(120s)
+  job = wardrobe_job(62)
+  rows =
+    progress_of(job).on_bolt().map(laid => Tick.of(laid.cut)).sorted_by(it => (it.along, it.across))
+  begun = job.with_tick(rows[0])
+  expect progress_of(begun.planned_afresh()).on_bolt() != progress_of(begun).on_bolt()
+
+  tab = open_with(begun)
+  before = plan_of(tab)
+  tab.click("Cloth")
+  enter(tab, [("Name of the cloth", "Damask")])
+  expect plan_of(tab) == before
+  tab.reload()
+  expect plan_of(tab) == before
 }
 
 test "a box isn't squeezed by its column" {
