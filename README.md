@@ -64,10 +64,26 @@ These hold for the request to the mill ([loss.stet](site/src/rules/loss.stet)).
 - It's nothing, and so is the extra, if the flaws all miss the panels of the plan that the job has with
   no flaws, or are minor and only in their hems. The proof runs from the cloth, the pieces and the
   flaws to the request, through both searches and the choice between them.
-- The request and the buyer's own purchase together cover the new cloth, and she buys no more than
-  that takes.
-- She buys nothing if the flawless plan needs no new cloth. Otherwise she buys no more than that plan
-  needs, unless the whole bolt is being replaced.
+- The request and the buyer's own purchase together cover the new cloth now needed, with or without
+  ticks, and she buys no more than that takes.
+- With nothing ticked, she buys nothing if the flawless plan needs no new cloth. Otherwise she buys no
+  more than that plan needs, unless the whole bolt is being replaced.
+
+These hold once cutting has begun ([progress.stet](site/src/rules/progress.stet),
+[job.stet](site/src/rules/job.stet)).
+
+- Nothing is planned on cloth that's gone, even where the cut is spoiled or spare.
+- Each required piece is just one of soundly cut, planned or missing. The rules for a layout hold for
+  the first two together. A piece's first sound cut is the one that counts.
+- A piece is only missing if what's left has no room for it, with the others as they lie. It's then on
+  the new cloth, unless it's too wide.
+- Ticking pieces where they're planned leaves the layouts of the bolt and the new cloth as they were.
+- Ticking, unticking and editing never move another cut or change its mark. While any cut remains, they
+  drop no removed line, so the later ones keep their letters.
+- An edit is refused just if it would leave a cut off the cloth or the pattern, alter its size or hem,
+  or take its piece off the list. The cut that's named is one of those.
+- A tick changes nothing that the request is worked out from. That the letter's other figures stay
+  too, and that closing up the letters changes no length, is only tested.
 
 These hold for the flawed cloth past the last panel ([tail.stet](site/src/rules/tail.stet)).
 
@@ -101,6 +117,7 @@ stop with an error, or how long it takes.
 
 - If the search proposed a bad cut, the page would show an error and not the cut.
 - A job's measures are in range, each hem is shorter than its panel, and no two flaws share a number.
+  No two cuts overlap, and each is on the cloth, on the pattern, and of a piece and size on the list.
   A file that breaks any of these isn't opened, and nor is one with a flaw numbered a billion or more.
 
 ### Only tested
@@ -110,9 +127,12 @@ stop with an error, or how long it takes.
   miss the best. It can with fewer if they're narrow enough to lie three or four abreast: rarely with
   four pieces, and more often with five. So a panel may be called missing that would fit if the others
   were moved, the new cloth may be longer than it need be, and the claim may be too high or too low.
-- **That the order of pinning moves no piece.**
+- **That the plan for what's left is the best one.** It matches the same trial on 600 small jobs with
+  one or two cuts, and has the same limits.
+- **That the order of pinning moves no piece,** with or without ticks.
+- **That a reload, a file or a new name keeps the plan** once pieces are ticked.
 - **That a piece which is too wide moves no other,** and so changes no length in the claim.
-- **That the plan is for the job that's open.** This is checked after each event of every page test.
+- **That the plan is for the job that's open,** and has its ticks. This is checked after each event of every page test.
 - **What the page shows.** Tests read back the figures, the lists, the letter and the drawings'
   positions, and compare them with answers that were worked by hand.
 - **That a plan is drawn true and can be read.** Tests measure every panel, hem, flaw, mark and pin
@@ -180,8 +200,9 @@ stop with an error, or how long it takes.
   letter's counts, drawings and account. The letter adds how many pieces have been cut, counting every
   tick, and the new cloth now needed. Her purchase and the delivery terms go by that length.
 - If a cut is spoiled and there's no request, the letter says just "We ask for no replacement."
-- Planned, cut, and spoiled or spare pieces look different, even in grey, and a pin's line looks like
-  no flaw.
+- A planned piece is drawn pale, a cut one dark with a white rim, and a spoiled or spare one with a
+  cross and a dashed edge. That they differ in grey was checked by eye. The claim draws no cuts.
+- The list of flaws says which cuts a flaw spoils.
 
 ## The drawings in the claim and the cutting list
 
@@ -192,8 +213,8 @@ stop with an error, or how long it takes.
   15 cm wide or 50 cm long, such as a waistband, may still be too small for its mark.
 - A panel or a flaw that crosses a break is in both rows. A sliver of a panel leaves its mark to the
   other row.
-- The pins' heads stand apart, above the cloth, and each has a line to its flaw. On the cutting table,
-  crowded pins may overlap.
+- The pins' heads stand apart, above the cloth, and each has a dotted line to its flaw. On the cutting
+  table, crowded pins may overlap.
 - No row is split between printed pages.
 
 ## The code
@@ -204,6 +225,14 @@ state, and site/src/views draws it. Every field for a number is a `Measure`.
 A first search cuts as much area from the bolt as it can. If that leaves pieces over, a second looks
 for a plan with less new cloth ([search.stet](site/src/rules/search.stet)). To keep the wait down, the
 largest jobs skip the second, such as 4,000 pieces of 20 sizes, or 150 sizes with no repeat across.
+
+The claim's plans never see the ticks. To plan what's left, each cut is given to the search as a hole
+in the cloth, and the search has to beat keeping to either uncut plan. The largest jobs just keep to
+one of those, and fit in the pieces that the cuts displace. If hundreds were cut to some other plan,
+that can need much more new cloth than a search would, and take a few seconds.
+
+A job saves its ticks, and how many of them came after the last planning. The plan is worked out again
+from those, so a version with another search may lay out a saved job's uncut pieces differently.
 
 The page uses Stet's look, data_table, tabs, dialog, toasts, shortcuts, uploads, undo and icons. It
 leaves out extra/zoomable, where a drag pans the picture, because here a drag marks a flaw and the
