@@ -96,6 +96,7 @@ pub fn Job.with_flaw(take self, flaw: Flaw) -> Job {
   }
 
   claim result.order == @order and result.cloth == @cloth and result.panels == @panels
+  claim result.ticks == @ticks
 
   flaws = @without_flaw(flaw.number).flaws + [flaw]
   Job { ..self, flaws: flaws.sorted_by(it => it.number) }
@@ -107,6 +108,7 @@ pub fn Job.without_flaw(take self, number: Int) -> Job {
   }
 
   claim result.order == @order and result.cloth == @cloth and result.panels == @panels
+  claim result.ticks == @ticks
 
   Job { ..self, flaws: @flaws.filter(flaw => flaw.number != number) }
 }
