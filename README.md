@@ -16,7 +16,8 @@ It opens with an example. Press **New bolt** for your own, and work through the 
 1. **Cloth.** Enter its size, and how its pattern repeats.
 2. **Flaws.** Click the drawing to pin a snag, drag along a streak, or type in measurements. Drag a
    pin to move it, and its corner to resize it. The arrow keys move it too, and Delete removes it.
-3. **Panels.** List what the wardrobe needs. They're laid out again after every change.
+3. **Panels.** List what the wardrobe needs. They're laid out again after every change. **Copy**
+   repeats a line just below itself, and the Add buttons put a new one at the bottom.
 4. **Cutting list.** Print where to cut each piece, and which are missing. Tick each one as it's cut.
 5. **Claim.** Print the letter with its drawings, or copy it as text.
 
@@ -182,6 +183,16 @@ stop with an error, or how long it takes.
   for up to 200 pieces. A job of a thousand pieces can take several seconds after each change, and
   one of 4,000 small ones half a minute.
 
+## Copying a line
+
+- A **copy** goes directly below its original, with the same name, quantity and sizes, and the cursor
+  goes to its name. From then on it's a line like any other. None of its pieces is ticked.
+- With nothing ticked, the lines are lettered from the top, so those below the copy move on a letter.
+  While anything is ticked, the copy takes the next unused letter, and the list may read A, D, B, C.
+- The pieces are planned in the list's order, whatever their letters. So a copy gives the same claim
+  with ticks as without, but for the marks.
+- A refused number isn't copied. Its message stays with its line, even if that line's letter moves on.
+
 ## Once cutting has begun
 
 - **Ticking** a piece records its place. It moves no piece and changes no length, even after a reload.
@@ -195,7 +206,7 @@ stop with an error, or how long it takes.
   hem, or take its piece off the list. That goes for spoiled and spare cuts too. A notice names the
   first such cut. **New bolt** and **Open** replace the whole job, ticks and all.
 - While anything is ticked, **no line's letter changes**, and a new line never takes a removed one's.
-  The letters close up again when the last tick goes.
+  When the last tick goes, the lines keep their order and are lettered from the top again.
 - **The claim is for the uncut bolt.** Ticks don't change "Consumed by flaws", the request, or the
   letter's counts, drawings and account. The letter adds how many pieces have been cut, counting every
   tick, and the new cloth now needed. Her purchase and the delivery terms go by that length.
