@@ -3,7 +3,7 @@ import json { Json }
 import ./area { Area }
 import ./cloth { Cloth, max_length }
 import ./flaw { Flaw }
-import ./panel { Panel, Piece, is_required, pieces_of }
+import ./panel { Panel, Piece, entries_of, is_required, pieces_of }
 import ./tick { Obstacle, Tick, are_apart, is_on }
 
 pub type Money = Decimal(2)
@@ -182,10 +182,17 @@ pub fn Job.changed_to(self, draft: Job) -> Job {
   }
 }
 
-// Drops the lines that were removed, so that the later ones move up a letter.
-fn closed_up(job: Job) -> Job {
-  Job { ..job, panels: job.panels.filter(panel => not panel.is_removed) }
+// Adds a copy of a line, directly below it. No cut can be in the way of that.
+pub fn Job.with_copy(self, line: Int) -> Job {
+  require 0 <= line < @panels.size and not @panels[line].is_removed
+
+  added = Panel { ..@panels[line], copied_from: line }
+  longer = Job { ..self, panels: @panels + [added], ticks_since_planning: 0 }
+  if @ticks.is_empty() { closed_up(longer) } else { longer }
 }
+
+// Letters the lines from the top, and drops those that were removed.
+fn closed_up(job: Job) -> Job { Job { ..job, panels: entries_of(job.panels) } }
 
 fn Job.what_plans_depend_on(self) -> (Cloth, List<(Area, Bool)>, List<Piece>) {
   var cloth = @cloth

@@ -1,7 +1,9 @@
+import random
 import ./example { example_job }
 import ./helpers { edited, plans_for }
 import ./letter { Letter }
 import ./loss { Loss }
+import ./panel { letter_of, listed_lines }
 import ./progress { Progress }
 
 test "whichever number in a file is damaged, it's refused or can be pinned and claimed for" {
@@ -91,6 +93,58 @@ test "the letters only close up over a removed line once nothing is ticked" {
   expect marks_of(shorter) == ["B1", "C1"] and marks_of(shorter.without_tick(b1)) == ["B1", "C1"]
   expect marks_of(shorter.without_tick(b1).without_tick(c2)) == ["A1", "B1"]
   expect marks_of(edited(example_job, job => job.panels[0].is_removed = true)) == ["A1", "B1"]
+}
+
+fn lines_of(job: Job) -> List<Text> {
+  listed_lines(job.panels).map(line => "{letter_of(line)} {job.panels[line].name}")
+}
+
+test "a copy goes below its original, and takes a new letter only while something is ticked" {
+  from_the_top: List<Text> = ["A Cloak back", "B Cloak back", "C Cloak front", "D Skirt"]
+  expect lines_of(example_job.with_copy(0)) == from_the_top
+
+  copied = begun.with_copy(0)
+  expect lines_of(copied) == ["A Cloak back", "D Cloak back", "B Cloak front", "C Skirt"]
+  expect copied.ticks == [b1, c2] and copied.planned_around() == [b1, c2]
+  expect Job.from_file(json.encode(copied)) == copied
+  expect copied.without_tick(b1).without_tick(c2) == example_job.with_copy(0)
+}
+
+test "through copying, adding, renaming and removing, the list reads as a plain one would" {
+  var rng = random.new(u64(each(0..40))), job = begun, plain = example_job.panels
+  for step in 0..30 {
+    (lines, at) = (listed_lines(job.panels), rng.below(plain.size))
+    line = lines[at]
+    match rng.below(5) {
+      0 | 1 => {
+        job = job.with_copy(line)
+        plain.insert(at + 1, copy plain[at])
+      }
+      2 => {
+        job = edited(job, it => it.panels.push(example_job.panels[0]))
+        plain.push(example_job.panels[0])
+      }
+      3 => {
+        job = edited(job, it => it.panels[line].name = "Step {step}")
+        plain[at].name = "Step {step}"
+      }
+      else => if not job.ticks.any(tick => tick.piece.line == line) {
+        job = edited(job, it => it.panels[line].is_removed = true)
+        plain.remove(at)
+      }
+    }
+
+    if step == 24 { job = job.without_tick(b1).without_tick(c2) }
+    expect entries_of(job.panels) == plain
+    expect if step < 24 { job.ticks == [b1, c2] } else { job.panels == plain }
+  }
+}
+
+test "a file loses no line, whichever one it says that a copy came from" {
+  original = each(-1, 3, 4, Int.max_value())
+  text = json.encode(begun.with_copy(0)).replace(`"copied_from":0`, "\"copied_from\":{original}")
+  job = Job.from_file(text) else panic("it wasn't opened")
+  expect lines_of(job) == ["A Cloak back", "B Cloak front", "C Skirt", "D Cloak back"]
 }
 
 test "a file isn't opened if its cuts overlap, or break the rules for an edit" {

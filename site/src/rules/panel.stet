@@ -21,11 +21,40 @@ pub const max_quantity = 200
 
 pub type Quantity = Int where 1 <= it <= max_quantity
 
-// One line of the wardrobe's list, such as four skirt panels. One that's removed after cutting has
-// begun keeps its place, so that the later lines keep their letters.
-pub data Panel { name: Text, shape: Shape, quantity: Quantity, is_removed: Bool = false }
+// One line of the wardrobe's list, such as four skirt panels. A job keeps its panels in the order of
+// their letters, which can't change once cutting has begun. So a line that's then removed keeps its
+// place, and a copy goes last, and says which line it was listed below.
+pub data Panel {
+  name: Text,
+  shape: Shape,
+  quantity: Quantity,
+  is_removed: Bool = false,
+  copied_from: Int? = none,
+}
 
-// One thing to cut. `line` is its panel's place in the list, and `number` counts that panel's
+// Just what the buyer entered.
+pub fn Panel.as_entered(self) -> Panel { Panel { name: @name, shape: @shape, quantity: @quantity } }
+
+// The lines that the buyer sees, from the top.
+pub fn listed_lines(panels: [Panel]) -> List<Int> {
+  var lines = List<Int>()
+  for line, panel in panels {
+    if panel.copied_from is some(original) and lines.find(original) is some(above) {
+      lines.insert(above + 1, line)
+    } else {
+      lines.push(line)
+    }
+  }
+
+  lines.filter(line => not panels[line].is_removed)
+}
+
+// What those lines say.
+pub fn entries_of(panels: [Panel]) -> List<Panel> {
+  listed_lines(panels).map(line => panels[line].as_entered())
+}
+
+// One thing to cut. `line` is its panel's letter, counted from 0, and `number` counts that panel's
 // pieces from 1.
 pub data Piece { line: Int, number: Int, shape: Shape }
 
