@@ -188,7 +188,9 @@ pub fn Layout.unspoiled_by(self, flaws: [Flaw]) -> Layout {
     if flaws.any(flaw => spoils(flaw, cut)) { spoiled.push(cut.piece) } else { cuts.push(cut) }
   }
 
-  missing = (@missing + spoiled).sorted_by(piece => (piece.line, piece.number))
+  var place_in_list = Map<Piece, Int>()
+  for place, piece in @required { place_in_list[piece] = place }
+  missing = (@missing + spoiled).sorted_by(piece => place_in_list[piece])
   Layout { ..self, flaws, cuts, missing }
 }
 

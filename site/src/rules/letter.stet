@@ -2,6 +2,7 @@
 import ./flaw { Flaw }
 import ./job { Job, Order }
 import ./loss { Loss }
+import ./panel { listed_lines }
 import ./plan { Comparison, Plan }
 import ./progress { Progress }
 import ./units { metres }
@@ -109,7 +110,7 @@ fn effect(job: Job, plan: Plan) -> Text {
   text += "With {pattern}minor flaws allowed in the hems, we can cut {bolt.cuts.size} from this bolt."
 
   var wanted = List<Text>()
-  for line in 0..job.panels.size {
+  for line in listed_lines(job.panels) {
     cuts = plan.top_up.cuts.filter(cut => cut.piece.line == line)
     if cuts.first() is some(cut) { wanted.push("{cuts.size} × {job.name_of(cut.piece)}") }
   }

@@ -1,3 +1,4 @@
+import ./area { Area }
 import ./cloth { Cloth, Repeat }
 import ./helpers { plans_for, progress_of, wardrobe_job }
 import ./panel { Panel, Shape }
@@ -103,4 +104,23 @@ test "ticks change no part of the letter but what's now needed, and how to deliv
   if uncut.request.starts_with("Please replace") {
     expect begun.request.cut_text(" Please send").0 == uncut.request.cut_text(" Please send").0
   }
+}
+
+// All of the claim that no tick may change. A copy's letter may differ, so this goes by names.
+fn claim_for(job: Job) -> (Text, List<Entry>, List<(Text, Area)>) {
+  plans = plans_for(job)
+  letter = Letter(job, plans, Loss(plans), Progress(plans, []), "1 March")
+  cuts = [plans.actual, plans.flawless].flat_map(plan => plan.bolt.cuts + plan.top_up.cuts)
+  (letter.effect, letter.account, cuts.map(cut => (job.name_of(cut.piece), cut.area)))
+}
+
+// The top two lines differ only in their hems, so they tie for a gap. The last four seeds are laid
+// out differently if that goes by the letters.
+test "a copy gives the same claim whether or not anything is ticked" {
+  set_time_limit(120s)
+  var job = wardrobe_job(each(0, 1, 3, 5, 8, 9, 166, 240, 285, 312))
+  for line, edit panel in job.panels { panel.name = "Skirt {line}" }
+  job.panels[1].shape = Shape { ..job.panels[0].shape, hem: 30 }
+  begun = job.with_tick(Tick.of(plans_for(job).actual.bolt.cuts[0]))
+  expect claim_for(begun.with_copy(0)) == claim_for(job.with_copy(0))
 }

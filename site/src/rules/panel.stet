@@ -21,9 +21,9 @@ pub const max_quantity = 200
 
 pub type Quantity = Int where 1 <= it <= max_quantity
 
-// One line of the wardrobe's list, such as four skirt panels. A job keeps its panels in the order of
-// their letters, which can't change once cutting has begun. So a line that's then removed keeps its
-// place, and a copy goes last, and says which line it was listed below.
+// One line of the wardrobe's list, such as four skirt panels. A job keeps its panels in the order
+// of their letters, which can't change once cutting has begun. So a line that's then removed keeps
+// its place, and a copy goes last, and says which line it was listed below.
 pub data Panel {
   name: Text,
   shape: Shape,
@@ -58,6 +58,8 @@ pub fn entries_of(panels: [Panel]) -> List<Panel> {
 // pieces from 1.
 pub data Piece { line: Int, number: Int, shape: Shape }
 
+// These are in the list's order, which settles the ties in a plan. Going by their letters would let
+// a tick change the claim.
 pub fn pieces_of(panels: [Panel]) -> List<Piece> {
   // Each piece that the list asks for is there once, and there are no others.
   claim every piece: Piece {
@@ -65,11 +67,12 @@ pub fn pieces_of(panels: [Panel]) -> List<Piece> {
   }
 
   var pieces = List<Piece>()
-  for line, panel in panels {
-    if panel.is_removed { continue }
+  lines = listed_lines(panels)
+  for at, line in lines {
+    panel = panels[line]
     for done in 0..panel.quantity {
       invariant every piece: Piece {
-        is_done = piece.line < line or (piece.line == line and piece.number <= done)
+        is_done = lines[..at].has(piece.line) or (piece.line == line and piece.number <= done)
         pieces.count(other => other == piece)
           == if is_required(piece, panels) and is_done { 1 } else { 0 }
       }
