@@ -8,7 +8,7 @@ const snagged = Job { ..cloaks, flaws: [snag(1, 110)] }
 
 test "no kind of edit is saved over a job that this tab hasn't shown" {
   set_time_limit(120s)
-  control = each("Unpin", "Length cm", "Name of A", "Remove A", "Undo", "Redo", "Replace")
+  control = each("Unpin", "Length cm", "Name of A", "Copy A", "Remove A", "Undo", "Redo", "Replace")
   tab = open_with(snagged)
   for key in ["right", "right", "ctrl+z"] { tab.press_in("Flaw 1", key) }
   tab.click("Panels")

@@ -41,6 +41,8 @@ dialog:has(.flaw-fields) { margin-top: max(1rem, 50dvh - 16rem); }
 .listing .measure input { text-align: end; }
 .listing tr:has(.refusal) > * { vertical-align: top; }
 
+.line-actions { display: flex; gap: 0.25rem; justify-content: end; }
+
 .mark {
   display: inline-block;
   min-width: 2rem;

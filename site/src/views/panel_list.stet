@@ -4,7 +4,7 @@ import icons { Icon }
 import extra/data_table { actions_column, column }
 import ../desk
 import ../rules/cloth { max_length, max_width }
-import ../rules/panel { Panel, Shape, letter_of, max_quantity }
+import ../rules/panel { Panel, Shape, letter_of, listed_lines, max_quantity }
 import ../rules/range { Range, centimetres }
 import ./measure { Measure }
 
@@ -20,13 +20,11 @@ data Row { line: Int, panel: Panel, missing: Int }
 Row is fields.Fields
 
 pub view PanelList() {
-  live rows = List
-    .filled_by(desk.panels.size, line => Row {
-      line,
-      panel: desk.panels[line],
-      missing: desk.layout.missing.count(piece => piece.line == line),
-    })
-    .filter(row => not row.panel.is_removed)
+  live rows = listed_lines(desk.panels).map(line => Row {
+    line,
+    panel: desk.panels[line],
+    missing: desk.layout.missing.count(piece => piece.line == line),
+  })
 
   live columns = [
     column("line", "Mark", sortable: false, width: 72),
@@ -36,7 +34,7 @@ pub view PanelList() {
     column("panel.shape.width", "Width, cm", sortable: false),
     column("panel.shape.hem", "Hem, cm", sortable: false),
     column("missing", "From this bolt", sortable: false, width: 170),
-    actions_column("Remove"),
+    actions_column("Copy or remove", width: 96),
   ]
   live table = data_table.table(@rows, row => "{row.line}", @columns, is_paged: false)
 
@@ -98,15 +96,31 @@ view Cell(row: Row, field: Str) {
       on.update={resize(row, Shape { ..shape, hem: value })}
     />
     "missing" => <Outcome row={row}/>
-    // The second half of a double click lands on the line that has moved up.
-    else => <button
+    else => <Actions line={line}/>
+  }
+}
+
+// The second half of a double click is ignored, since it may land on a line that has moved there.
+// Nor may it take the cursor from a copy's name.
+view Actions(line: Int) {
+  letter = letter_of(line)
+
+  <div class="line-actions" on.mousedown={if event.click_count > 1 { event.prevent_default() }}>
+    <button
+      class="ghost icon"
+      aria-label="Copy {letter}"
+      on.click={if event.click_count < 2 { add_copy(line) }}
+    >
+      <Icon name={icons.copy_icon}/>
+    </button>
+    <button
       class="ghost icon"
       aria-label="Remove {letter}"
       on.click={if event.click_count < 2 { remove(line) }}
     >
       <Icon name={icons.trash}/>
     </button>
-  }
+  </div>
 }
 
 view NumberCell(label: Str, range: Range, number: Int, note: Str = "", on.update: Int) {
@@ -136,6 +150,13 @@ fn add(garment: Garment) {
   panel = Panel { name: garment.label, shape: garment.shape, quantity: 1 }
   desk.change(job => job.panels.push(panel))
   Window.focus("panel-{line}")
+}
+
+fn add_copy(line: Int) {
+  place = listed_lines(desk.panels).find(line) else return
+  next = desk.job.with_copy(line)
+  desk.save(next)
+  if desk.job == next { Window.focus("panel-{listed_lines(next.panels)[place + 1]}") }
 }
 
 fn update(line: Int, panel: Panel) { desk.change(job => job.panels[line] = panel) }

@@ -1,10 +1,16 @@
-import test_tabs { BrowserTab, css }
-import ../helpers { cloaks, enter, figures, measured, open_with }
+import test_tabs { BrowserTab, css, open_tab }
+import ../helpers {
+  boxes_of, cloaks, enter, figures, measured, messages, open_with, plain_job, tick,
+}
+import ../rules/example { example_job }
+import ../rules/flaw { Flaw }
+import ../rules/job { Job }
+import ../rules/panel { letter_of }
 
 with test_tabs
 
-fn open_panels() -> BrowserTab {
-  tab = open_with(cloaks)
+fn open_panels(job: Job = cloaks) -> BrowserTab {
+  tab = open_with(job)
   tab.set_reduced_motion(true)
   tab.click("Panels")
   tab
@@ -54,4 +60,156 @@ test "a size that makes no sense is turned down" {
   expect tab.value("Hem of A") == "29" and tab.value("Length of A") == "290"
   enter(tab, [("How many of A", "0"), ("Width of A", "wide")])
   expect tab.is_disabled("Undo")
+}
+
+// Each line's letter and one of its fields, from the top.
+fn column_of(tab: BrowserTab, field: Str) -> List<Text> {
+  tab.texts(css("#panels .mark")).map(letter => "{letter} {tab.value("{field} of {letter}")}")
+}
+
+fn sizes_of(tab: BrowserTab, letter: Str) -> List<Text> {
+  ["How many", "Length", "Width", "Hem"].map(field => tab.value("{field} of {letter}"))
+}
+
+// Saves the job to a file, and opens that in another browser.
+fn passed_on(tab: BrowserTab) -> BrowserTab {
+  tab.click("Save")
+  other = open_tab("/", browser: "workroom")
+  other.add_file("bolt.json", "application/json", tab.downloads()[0].text().bytes)
+  other.type(css("input[type=file]"), "bolt.json")
+  other
+}
+
+test "a copy goes below its original, is counted, and is one step to undo" {
+  set_time_limit(120s)
+  tab = open_panels(example_job)
+  tab.click("Copy A")
+  four: List<Text> = ["A Cloak back", "B Cloak back", "C Cloak front", "D Skirt"]
+  expect column_of(tab, "Name") == four and tab.is_focused("Name of B")
+  expect ["B", "C", "D"].map(letter => sizes_of(tab, letter).join(" "))
+    == ["1 215 136 14", "2 190 66 14", "6 122 66 12"]
+  expect figures(tab) == ["7 of 10", "1.90 m", "2.24 m"]
+  expect tab.is_visible("The bolt was short anyway, so buy 1.19 m more")
+  expect tab.texts(css("#panels .status")) == ["All placed", "1 missing", "All placed", "2 missing"]
+
+  tab.click("Undo")
+  expect column_of(tab, "Name") == ["A Cloak back", "B Cloak front", "C Skirt"]
+  expect figures(tab) == ["7 of 9", "1.87 m", "1.92 m"] and tab.is_disabled("Undo")
+  tab.click("Redo")
+  expect column_of(tab, "Name") == four
+}
+
+test "changing a copy or removing its original leaves the other alone" {
+  set_time_limit(120s)
+  tab = open_panels(plain_job(1000, [(200, 140, 2), (100, 140, 1)]))
+  tab.click("Copy A")
+  enter(tab, [("Length of B", "150")])
+  expect column_of(tab, "Length") == ["A 200", "B 150", "C 100"] and figures(tab)[0] == "5 of 5"
+  tab.click("Cutting list")
+  expect tab.texts(css(".extent")) == ["8.00 m"]
+  expect tab.texts(css("#cuts .mark")).sorted() == ["A1", "A2", "B1", "B2", "C1"]
+
+  tab.click("Panels")
+  tab.click("Remove A")
+  expect column_of(tab, "Length") == ["A 150", "B 100"]
+  tab.click("Cutting list")
+  expect tab.texts(css(".extent")) == ["4.00 m"]
+}
+
+test "a copy's pieces are counted in the claim" {
+  flaw = Flaw { number: 1, along: 190, across: 50, length: 3, width: 3 }
+  tab = open_panels(Job { ..plain_job(600, [(200, 140, 2)]), flaws: [flaw] })
+  expect figures(tab) == ["2 of 2", "1.93 m", "1.93 m"]
+  tab.click("Copy A")
+  expect figures(tab) == ["2 of 4", "1.93 m", "2.00 m"]
+  expect tab.is_visible("The bolt was short anyway, so buy 2.00 m more")
+  tab.click("Claim")
+  expect tab.has_text(css(".paper"), "We need 4 panels.")
+}
+
+test "a copy of a line that's too wide is too wide" {
+  tab = open_panels(plain_job(500, [(100, 150, 2), (200, 140, 1)]))
+  tab.click("Copy A")
+  expect tab.texts(css("#panels .status")) == ["Too wide", "Too wide", "All placed"]
+  expect figures(tab) == ["1 of 5", "0.00 m", "0.00 m"] and tab.is_visible("Nothing to claim")
+  expect tab.texts(css("#bolt .tissue b")) == ["C1"]
+}
+
+test "a length that was just typed is copied, and a double click makes one copy" {
+  set_time_limit(120s)
+  tab = open_panels(example_job)
+  tab.type("Length of C", "130")
+  tab.click("Copy C")
+  expect column_of(tab, "Length") == ["A 215", "B 190", "C 130", "D 130"]
+  tab.click("Undo")
+  expect column_of(tab, "Length") == ["A 215", "B 190", "C 130"]
+  tab.double_click("Copy B")
+  expect column_of(tab, "Name") == ["A Cloak back", "B Cloak front", "C Cloak front", "D Skirt"]
+  expect tab.is_focused("Name of C")
+}
+
+test "whatever was just typed stays with its line, whichever line is copied" {
+  set_time_limit(120s)
+  (field, a) = each(("Name", "Skirt"), ("How many", "2"), ("Hem", "10"))
+  tab = open_panels(plain_job(1000, [(200, 140, 2), (100, 140, 1)]))
+  tab.type("{field} of B", "7")
+  tab.click("Copy A")
+  expect column_of(tab, field) == ["A {a}", "B {a}", "C 7"] and tab.is_focused("Name of B")
+  tab.type("{field} of B", "8")
+  tab.click("Copy B")
+  expect column_of(tab, field) == ["A {a}", "B 8", "C 8", "D 7"] and tab.is_focused("Name of C")
+}
+
+test "a long list keeps its order, and Add still adds at the bottom" {
+  set_time_limit(5m)
+  tab = open_panels(plain_job(5000, List.filled_by(26, i => (101 + i, 140, 1))))
+  tab.resize(1280, 2400)
+  tab.click("Copy A")
+  tab.click("Add a cloak panel")
+  lengths = [101] + List.filled_by(26, i => 101 + i) + [190]
+  expected = List.filled_by(28, line => "{letter_of(line)} {lengths[line]}")
+  expect column_of(tab, "Length") == expected and expected[26] == "AA 126"
+
+  other = passed_on(tab)
+  other.resize(1280, 2400)
+  tab.reload()
+  for reopened in [tab, other] {
+    reopened.click("Panels")
+    expect column_of(reopened, "Length") == expected
+  }
+}
+
+test "while anything is ticked, a copy goes below its original under a new letter" {
+  set_time_limit(5m)
+  tab = open_with(example_job)
+  tick(tab, ["A1", "C2"])
+  tab.click("Panels")
+  tab.click("Copy A")
+  expect tab.is_focused("Name of D") and figures(tab)[1..] == ["1.90 m", "2.24 m"]
+  enter(tab, [("Name of D", "Short cloak"), ("Length of D", "150")])
+  tab.click("Add a cloak panel")
+  expect messages(tab) == []
+
+  other = passed_on(tab)
+  tab.reload()
+  for reopened in [tab, other] {
+    reopened.click("Panels")
+    expect column_of(reopened, "Length") == ["A 215", "D 150", "B 190", "C 122", "E 190"]
+    reopened.click("Cutting list")
+    expect boxes_of(reopened).filter(box => box.starts_with("[x]"))
+      == ["[x] A1 at 0.06 m, 0 cm", "[x] C2 at 4.22 m, 35 cm"]
+  }
+
+  for box in ["Cut A1 at 0.06 m, 0 cm", "Cut C2 at 4.22 m, 35 cm"] { tab.click(box) }
+  tab.click("Panels")
+  expect column_of(tab, "Name")
+    == ["A Cloak back", "B Short cloak", "C Cloak front", "D Skirt", "E Cloak"]
+}
+
+test "Copy can be reached and pressed by keyboard" {
+  tab = open_panels()
+  tab.press_in("Hem of A", "tab")
+  expect tab.is_focused("Copy A")
+  tab.press(each("enter", "space"))
+  expect column_of(tab, "Name") == ["A Cloak", "B Cloak"] and tab.is_focused("Name of B")
 }
