@@ -5,6 +5,7 @@ import widgets/shortcuts { Command }
 import widgets/toasts
 import ./desk
 import ./views/cutting_table { CuttingTable }
+import ./views/measure { leave_field }
 import ./views/sheets { Sheets }
 import ./views/toolbar { Toolbar }
 import ./views/verdict { Verdict }
@@ -19,9 +20,7 @@ const commands = [
 // A field is saved when the focus leaves it, which closing or reloading the page doesn't bring
 // about.
 task finish_entry_before_leaving {
-  window.on_pagehide(_ => {
-    if document.active_element?.as<HTMLElement>() is some(field) { field.blur() }
-  })
+  window.on_pagehide(_ => leave_field())
 
   await until false
 }

@@ -70,7 +70,7 @@ fn write(next: Job) {
   })
 
   if was_current {
-    refusals.forget_those_removed(shown, next)
+    refusals.follow_change(shown, next)
   } else {
     toasts.show(
       "Another tab had changed this bolt. Check it, and make your change again.",

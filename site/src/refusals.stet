@@ -1,22 +1,26 @@
 // The numbers that were refused and haven't been put right. They're kept here, and not in their
 // fields, since the press that ends an entry may also take its field off the screen.
 import ./rules/job { Job }
+import ./rules/panel { letter_of }
 
 // What a field belongs to.
-pub type Subject = job | panels | flaw(number: Int) | new_flaw
+pub type Subject = job | panel(line: Int) | flaw(number: Int) | new_flaw
 
 pub data Field { subject: Subject, label: Text }
 
 pub fn Field.name(self) -> Text {
   match @subject {
-    :job | :panels => @label
+    :job => @label
+    :panel(line) => "{@label} of {letter_of(line)}"
     :flaw(number) => "Flaw {number}: {@label}"
     :new_flaw => "New flaw: {@label}"
   }
 }
 
+pub fn Field.message(self, takes: Str) -> Text { "{@name()} takes {takes}" }
+
 // `kept` is the value that the field was left with.
-pub data Refusal { message: Text, kept: Int?, is_field_drawn: Bool = true }
+pub data Refusal { takes: Text, kept: Int?, is_field_drawn: Bool = true }
 
 pub var by_field = Map<Field, Refusal>()
 
@@ -26,16 +30,39 @@ pub fn forget(field: Field) { @by_field.retain((other, _) => other != field) }
 
 pub fn forget_all_of(subject: Subject) { @by_field.retain((field, _) => field.subject != subject) }
 
-pub fn forget_those_removed(before: Job, after: Job) {
+// Keeps each message with its own flaw or line, or else forgets it.
+pub fn follow_change(before: Job, after: Job) {
   kept = Set.of(after.flaws.map(flaw => flaw.number))
   for flaw in before.flaws {
     if not kept.has(flaw.number) { forget_all_of(:flaw(flaw.number)) }
   }
 
-  // The later lines may change their letters, so a message could end up beside the wrong one.
-  if after.panels.size < before.panels.size or after.line_count() < before.line_count() {
-    forget_all_of(:panels)
+  // Removing a line may change the others' letters, and so may the last untick, or undoing it.
+  is_shorter = after.panels.size < before.panels.size or after.line_count() < before.line_count()
+  is_relettered = after.ticks.is_empty() != before.ticks.is_empty() and after.panels != before.panels
+  if is_shorter or is_relettered {
+    @by_field.retain((field, _) => field.subject is not :panel(_))
+  } else if after.panels.size > before.panels.size {
+    var inserted = 0
+    while inserted < before.panels.size and after.panels[inserted] == before.panels[inserted] {
+      inserted += 1
+    }
+
+    move_down_from(inserted)
   }
+}
+
+fn move_down_from(first: Int) {
+  var moved = Map<Field, Refusal>()
+  for field, refusal in @by_field {
+    if field.subject is :panel(line) and line >= first {
+      moved[Field { ..field, subject: :panel(line + 1) }] = refusal
+    } else {
+      moved[field] = refusal
+    }
+  }
+
+  @by_field = moved
 }
 
 pub fn forget_undrawn() { @by_field.retain((_, refusal) => refusal.is_field_drawn) }

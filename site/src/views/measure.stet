@@ -1,4 +1,5 @@
 // A field for a number, which says what it takes when it refuses an entry.
+import browser
 import editing { Draft }
 import page
 import ../refusals { Field, Refusal, Subject }
@@ -26,7 +27,7 @@ pub view Measure(
   live form_id: HtmlName? = if subject == :new_flaw { none } else { "form-{@id}" }
 
   live field = Field { subject, label }
-  live message = "{@field.name()} takes {range.in_words()}. {note}"
+  live takes = "{range.in_words()}. {note}"
   live is_refused = refusals.by_field.has(@field)
   live typed = if range.is_whole() { @whole.value() } else { @decimal.value()?.units }
   live is_blank = if range.is_whole() {
@@ -49,9 +50,7 @@ pub view Measure(
     @decimal.set(Hundredths.units(number))
   }
 
-  fn refuse() {
-    refusals.add(@field, Refusal { message: @message, kept: value })
-  }
+  fn refuse() { refusals.add(@field, Refusal { takes: @takes, kept: value }) }
 
   // A new flaw's message comes as it's typed. Any later, it would move a button that's being
   // pressed.
@@ -107,7 +106,11 @@ pub view Measure(
   <div class="measure">
     <label>
       // In the list of panels, the column's heading does for a label.
-      <span class.sr-only={subject == :panels}>{label}</span>
+      if subject is :panel(_) {
+        <span class="sr-only">{@field.name()}</span>
+      } else {
+        <span>{label}</span>
+      }
       <span class="input">
         if range.is_whole() {
           <input
@@ -134,7 +137,7 @@ pub view Measure(
       </span>
     </label>
     if @is_refused {
-      <p id="refusal-{@id}" class="refusal danger" role="alert">{@message}</p>
+      <p id="refusal-{@id}" class="refusal danger" role="alert">{@field.message(@takes)}</p>
     }
     if not hint.is_empty() { <small>{hint}</small> }
     if @form_id is some(form_id) {
@@ -143,9 +146,15 @@ pub view Measure(
   </div>
 }
 
+// Takes the focus from whatever field has it, which saves or refuses its entry.
+pub fn leave_field() {
+  if document.active_element?.as<HTMLElement>() is some(field) { field.blur() }
+}
+
 // The messages of fields that have left the screen, so that no refusal goes unseen.
 pub view RefusalsElsewhere() {
-  messages = refusals.by_field.values().filter(it => not it.is_field_drawn).map(it => it.message)
+  undrawn = refusals.by_field.filter((_, refusal) => not refusal.is_field_drawn)
+  messages = undrawn.map((field, refusal) => field.message(refusal.takes))
 
   if messages.is_empty() { return }
 

@@ -6,7 +6,7 @@ import ../desk
 import ../rules/cloth { max_length, max_width }
 import ../rules/panel { Panel, Shape, letter_of, listed_lines, max_quantity }
 import ../rules/range { Range, centimetres }
-import ./measure { Measure }
+import ./measure { Measure, leave_field }
 
 const hem_rule = "The hem has to be shorter than the panel."
 
@@ -70,26 +70,30 @@ view Cell(row: Row, field: Str) {
       on.change={update(line, Panel { ..panel, name: value })}
     />
     "panel.quantity" => <NumberCell
-      label="How many of {letter}"
+      line={line}
+      label="How many"
       range={Range { unit: :pieces, least: 1, most: max_quantity }}
       number={panel.quantity}
       on.update={update(line, Panel { ..panel, quantity: value })}
     />
     "panel.shape.length" => <NumberCell
-      label="Length of {letter}"
+      line={line}
+      label="Length"
       range={centimetres(shape.hem + 1, max_length)}
       note={hem_rule}
       number={shape.length}
       on.update={resize(row, Shape { ..shape, length: value })}
     />
     "panel.shape.width" => <NumberCell
-      label="Width of {letter}"
+      line={line}
+      label="Width"
       range={centimetres(1, max_width)}
       number={shape.width}
       on.update={resize(row, Shape { ..shape, width: value })}
     />
     "panel.shape.hem" => <NumberCell
-      label="Hem of {letter}"
+      line={line}
+      label="Hem"
       range={centimetres(0, shape.length - 1)}
       note={hem_rule}
       number={shape.hem}
@@ -101,15 +105,16 @@ view Cell(row: Row, field: Str) {
 }
 
 // The second half of a double click is ignored, since it may land on a line that has moved there.
-// Nor may it take the cursor from a copy's name.
 view Actions(line: Int) {
   letter = letter_of(line)
 
-  <div class="line-actions" on.mousedown={if event.click_count > 1 { event.prevent_default() }}>
+  <div class="line-actions">
+    // A press leaves the cursor where it is. Ending an entry then could move the button away.
     <button
       class="ghost icon"
       aria-label="Copy {letter}"
-      on.click={if event.click_count < 2 { add_copy(line) }}
+      on.mousedown={event.prevent_default()}
+      on.click={if event.click_count < 2 { await add_copy(line) }}
     >
       <Icon name={icons.copy_icon}/>
     </button>
@@ -123,11 +128,11 @@ view Actions(line: Int) {
   </div>
 }
 
-view NumberCell(label: Str, range: Range, number: Int, note: Str = "", on.update: Int) {
+view NumberCell(line: Int, label: Str, range: Range, number: Int, note: Str = "", on.update: Int) {
   <Measure
     label={label}
     unit=""
-    subject={:panels}
+    subject={:panel(line)}
     range={range}
     note={note}
     value={number}
@@ -153,6 +158,10 @@ fn add(garment: Garment) {
 }
 
 fn add_copy(line: Int) {
+  // What has just been typed is saved first, before its line can change its letter.
+  leave_field()
+  await next_draw()
+
   place = listed_lines(desk.panels).find(line) else return
   next = desk.job.with_copy(line)
   desk.save(next)

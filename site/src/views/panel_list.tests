@@ -160,6 +160,46 @@ test "whatever was just typed stays with its line, whichever line is copied" {
   expect column_of(tab, field) == ["A {a}", "B 8", "C 8", "D 7"] and tab.is_focused("Name of C")
 }
 
+fn too_narrow(letter: Str) -> List<Text> {
+  ["Width of {letter} takes whole centimetres from 1 to 400."]
+}
+
+test "a refused number isn't copied, and its message stays with its line" {
+  set_time_limit(120s)
+  (copied, letter) = each(("A", "C"), ("B", "B"), ("C", "B"))
+  tab = open_panels(example_job)
+  tab.resize(1280, 1200)
+  tab.type("Width of B", "0")
+  tab.click("Copy {copied}")
+  expect tab.count(css("#panels .mark")) == 4 and tab.value("Width of C") == "66"
+  expect messages(tab) == too_narrow(letter)
+  expect tab.texts(css("#panels tr:has(.refusal) .mark")) == [letter]
+  tab.click("Cloth")
+  expect messages(tab) == too_narrow(letter)
+}
+
+test "a message follows its line when a copy is redone" {
+  set_time_limit(120s)
+  tab = open_panels(example_job)
+  for button in ["Copy A", "Undo"] { tab.click(button) }
+  enter(tab, [("Width of B", "0")])
+  tab.click("Redo")
+  expect messages(tab) == too_narrow("C")
+}
+
+test "a message isn't left beside another line when the last tick goes" {
+  set_time_limit(120s)
+  tab = open_with(example_job)
+  tick(tab, ["A1"])
+  tab.click("Panels")
+  enter(tab, [("Width of C", "0")])
+  tab.click("Copy A")
+  expect messages(tab) == too_narrow("C")
+  tick(tab, ["A1"])
+  tab.click("Panels")
+  expect messages(tab) == []
+}
+
 test "a long list keeps its order, and Add still adds at the bottom" {
   set_time_limit(5m)
   tab = open_panels(plain_job(5000, List.filled_by(26, i => (101 + i, 140, 1))))
