@@ -43,6 +43,18 @@ dialog:has(.flaw-fields) { margin-top: max(1rem, 50dvh - 16rem); }
 
 .line-actions { display: flex; gap: 0.25rem; justify-content: end; }
 
+/* Between cards and a wide screen, as on a phone held sideways, the columns close up to stay in view. */
+@media (48rem < width < 72rem) {
+  #panels table { min-width: 0 !important; table-layout: auto; }
+  #panels :is(col, th) { width: auto !important; }
+  #panels :is(th, td) { padding-inline: 0.25rem; }
+  #panels .refusal { contain: inline-size; }
+}
+
+@media (width <= 48rem), (pointer: coarse) {
+  .line-actions .icon { width: 44px; height: 44px; }
+}
+
 .mark {
   display: inline-block;
   min-width: 2rem;

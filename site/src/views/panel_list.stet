@@ -26,15 +26,16 @@ pub view PanelList() {
     missing: desk.layout.missing.count(piece => piece.line == line),
   })
 
+  // The name has whatever width the others leave.
   live columns = [
     column("line", "Mark", sortable: false, width: 72),
     column("panel.name", "Panel", sortable: false),
-    column("panel.quantity", "How many", sortable: false),
-    column("panel.shape.length", "Length, cm", sortable: false),
-    column("panel.shape.width", "Width, cm", sortable: false),
-    column("panel.shape.hem", "Hem, cm", sortable: false),
-    column("missing", "From this bolt", sortable: false, width: 170),
-    actions_column("Copy or remove", width: 96),
+    column("panel.quantity", "How many", sortable: false, width: 120),
+    column("panel.shape.length", "Length, cm", sortable: false, width: 120),
+    column("panel.shape.width", "Width, cm", sortable: false, width: 120),
+    column("panel.shape.hem", "Hem, cm", sortable: false, width: 120),
+    column("missing", "From this bolt", sortable: false, width: 130),
+    actions_column("Copy or remove", width: 108),
   ]
   live table = data_table.table(@rows, row => "{row.line}", @columns, is_paged: false)
 

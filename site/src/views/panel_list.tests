@@ -1,4 +1,4 @@
-import test_tabs { BrowserTab, css, open_tab }
+import test_tabs { BrowserTab, css, open_blank_tab, open_tab }
 import ../helpers {
   boxes_of, cloaks, enter, figures, measured, messages, open_with, plain_job, tick,
 }
@@ -252,4 +252,35 @@ test "Copy can be reached and pressed by keyboard" {
   expect tab.is_focused("Copy A")
   tab.press(each("enter", "space"))
   expect column_of(tab, "Name") == ["A Cloak", "B Cloak"] and tab.is_focused("Name of B")
+}
+
+test "on a wide screen, a name of 30 letters shows whole" {
+  tab = open_panels()
+  tab.resize(1280, 900)
+  name = each("Cloak front, second understudy", "CLOAK FRONT, SECOND UNDERSTUDY")
+  enter(tab, [("Name of A", name)])
+  expect not tab.overflows_horizontally("Name of A")
+  expect not tab.overflows_horizontally(css("#panels td:has(#panel-0)"))
+  enter(tab, [("Name of A", name.repeat(2))])
+  expect tab.overflows_horizontally("Name of A")
+}
+
+test "on a phone, held either way, Copy and Remove are in view and large enough for a finger" {
+  set_time_limit(120s)
+  (width, height) = each((390, 844), (844, 390), (780, 360))
+  tab = open_blank_tab()
+  tab.add_touch_screen()
+  tab.resize(width, height)
+  tab.visit("/")
+  tab.click("Panels")
+  tab.type("Length of A", "130")
+  tab.tap("Copy A")
+  expect tab.value("Length of B") == "130" and tab.is_focused("Name of B")
+  expect not tab.overflows_horizontally(css("html"))
+    and not tab.overflows_horizontally(css("#panels"))
+
+  buttons = tab.bounding_boxes(css(".line-actions button"))
+  expect buttons.size == 8
+  expect buttons.all(box => box.x >= 0.0 and box.x + box.width <= F64(width))
+  expect buttons.all(box => box.width >= 44.0 and box.height >= 44.0)
 }
