@@ -39,7 +39,8 @@ pub fn follow_change(before: Job, after: Job) {
 
   // Removing a line may change the others' letters, and so may the last untick, or undoing it.
   is_shorter = after.panels.size < before.panels.size or after.line_count() < before.line_count()
-  is_relettered = after.ticks.is_empty() != before.ticks.is_empty() and after.panels != before.panels
+  is_relettered =
+    after.ticks.is_empty() != before.ticks.is_empty() and after.panels != before.panels
   if is_shorter or is_relettered {
     @by_field.retain((field, _) => field.subject is not :panel(_))
   } else if after.panels.size > before.panels.size {

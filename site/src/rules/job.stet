@@ -3,7 +3,10 @@ import json { Json }
 import ./area { Area }
 import ./cloth { Cloth, max_length }
 import ./flaw { Flaw }
-import ./panel { Panel, Piece, entries_of, is_required, pieces_of }
+import ./panel {
+  Panel, Piece, a_copy_is_listed_below, entries_of, is_required, pieces_of,
+  plain_lines_are_listed_in_order, repeats_line,
+}
 import ./tick { Obstacle, Tick, are_apart, is_on }
 
 pub type Money = Decimal(2)
@@ -125,6 +128,7 @@ pub fn Job.without_tick(self, tick: Tick) -> Job {
   claim result.ticks == @ticks.filter(other => other != tick)
   claim result.order == @order and result.cloth == @cloth and result.flaws == @flaws
   claim result.ticks.is_empty() or result.panels == @panels
+  claim entries_of(result.panels) == entries_of(@panels)
 
   ticks = @ticks.filter(other => other != tick)
   if ticks.is_empty() {
@@ -169,6 +173,8 @@ pub fn Job.changed_to(self, draft: Job) -> Job {
     result.order == draft.order and result.cloth == draft.cloth and result.flaws == draft.flaws
   }
 
+  claim if succeeds { entries_of(result.panels) == entries_of(draft.panels) }
+
   if @ticks.is_empty() { return closed_up(draft.uncut()) }
   for tick in @ticks {
     if tick.clash_with(draft.cloth, draft.panels) is some(clash) { fail Obstacle { tick, clash } }
@@ -186,13 +192,28 @@ pub fn Job.changed_to(self, draft: Job) -> Job {
 pub fn Job.with_copy(self, line: Int) -> Job {
   require 0 <= line < @panels.size and not @panels[line].is_removed
 
+  // The list reads as it did, but for the copy, which says just what its original does.
+  claim repeats_line(@panels, result.panels, line)
+
+  // No cut moves, none is the copy's, and while there are any, no line changes its letter.
+  claim result.ticks == @ticks and every tick in @ticks { tick.piece.line < @panels.size }
+  claim @ticks.is_empty() or result.panels[..@panels.size] == @panels
+  claim result.order == @order and result.cloth == @cloth and result.flaws == @flaws
+
   added = Panel { ..@panels[line], copied_from: line }
   longer = Job { ..self, panels: @panels + [added], ticks_since_planning: 0 }
+  proof a_copy_is_listed_below(@panels, longer.panels, line)
   if @ticks.is_empty() { closed_up(longer) } else { longer }
 }
 
 // Letters the lines from the top, and drops those that were removed.
-fn closed_up(job: Job) -> Job { Job { ..job, panels: entries_of(job.panels) } }
+fn closed_up(job: Job) -> Job {
+  claim entries_of(result.panels) == entries_of(job.panels)
+
+  panels = entries_of(job.panels)
+  proof plain_lines_are_listed_in_order(panels)
+  Job { ..job, panels }
+}
 
 fn Job.what_plans_depend_on(self) -> (Cloth, List<(Area, Bool)>, List<Piece>) {
   var cloth = @cloth

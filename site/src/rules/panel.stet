@@ -33,12 +33,26 @@ pub data Panel {
 }
 
 // Just what the buyer entered.
-pub fn Panel.as_entered(self) -> Panel { Panel { name: @name, shape: @shape, quantity: @quantity } }
+pub fn Panel.as_entered(self) -> Panel {
+  claim result.name == @name and result.quantity == @quantity and result.shape == @shape
+
+  Panel { ..self, is_removed: false, copied_from: none }
+}
 
 // The lines that the buyer sees, from the top.
 pub fn listed_lines(panels: [Panel]) -> List<Int> {
+  // No line is lost or shown twice.
+  claim every line: Int {
+    result.count(other => other == line)
+      == if 0 <= line < panels.size and not panels[line].is_removed { 1 } else { 0 }
+  }
+
+  claim result == order_of(panels).filter(line => not panels[line].is_removed)
+
   var lines = List<Int>()
   for line, panel in panels {
+    invariant lines == order_of(panels[..line])
+
     if panel.copied_from is some(original) and lines.find(original) is some(above) {
       lines.insert(above + 1, line)
     } else {
@@ -49,9 +63,69 @@ pub fn listed_lines(panels: [Panel]) -> List<Int> {
   lines.filter(line => not panels[line].is_removed)
 }
 
+// Each line went to the bottom when it was added, unless it was a copy.
+spec fn order_of(panels: [Panel]) -> [Int] {
+  claim every line in result { 0 <= line < panels.size }
+  claim every line: Int {
+    result.count(other => other == line) == if 0 <= line < panels.size { 1 } else { 0 }
+  }
+
+  last = panels.last() else return []
+  line = panels.size - 1
+  earlier = order_of(panels[..line])
+  if last.copied_from is some(original) and earlier.find(original) is some(above) {
+    earlier[..above + 1] + [line] + earlier[above + 1..]
+  } else {
+    earlier + [line]
+  }
+}
+
 // What those lines say.
 pub fn entries_of(panels: [Panel]) -> List<Panel> {
   listed_lines(panels).map(line => panels[line].as_entered())
+}
+
+// The second list reads as the first does, but has what this line says twice running.
+pub spec fn repeats_line(panels: [Panel], longer: [Panel], line: Int) -> Bool {
+  before = entries_of(panels)
+  any place, listed in listed_lines(panels) {
+    listed == line and entries_of(longer) == before[..place + 1] + before[place..]
+  }
+}
+
+pub proof fn a_copy_is_listed_below(panels: [Panel], longer: [Panel], line: Int) {
+  require 0 <= line < panels.size and not panels[line].is_removed
+  require longer == panels + [Panel { ..panels[line], copied_from: line }]
+  claim repeats_line(panels, longer, line)
+
+  spec order = order_of(panels)
+  prove longer[..panels.size] == panels
+  prove order.count(other => other == line) == 1
+  prove order.has(line)
+  spec above = order.find(line) else 0
+  spec head = order[..above]
+  spec tail = order[above + 1..]
+  prove order == head + [line] + tail
+  prove order_of(longer) == head + [line] + [panels.size] + tail
+
+  spec upper = head.filter(it => not panels[it].is_removed)
+  spec lower = tail.filter(it => not panels[it].is_removed)
+  prove listed_lines(panels) == upper + [line] + lower
+  filter_same(head, it => not longer[it].is_removed, it => not panels[it].is_removed)
+  filter_same(tail, it => not longer[it].is_removed, it => not panels[it].is_removed)
+  prove listed_lines(longer) == upper + [line] + [panels.size] + lower
+
+  spec before = entries_of(panels)
+  prove listed_lines(panels)[upper.size] == line
+  prove entries_of(longer) == before[..upper.size + 1] + before[upper.size..]
+}
+
+pub proof fn plain_lines_are_listed_in_order(panels: [Panel]) {
+  require every panel in panels { panel.copied_from is none and not panel.is_removed }
+  claim order_of(panels) == range_list(0, panels.size)
+  claim listed_lines(panels) == range_list(0, panels.size)
+
+  if not panels.is_empty() { plain_lines_are_listed_in_order(panels[..panels.size - 1]) }
 }
 
 // One thing to cut. `line` is its panel's letter, counted from 0, and `number` counts that panel's
