@@ -1,4 +1,5 @@
 // The wardrobe's list of panels, which is edited in place.
+import browser
 import fields
 import icons { Icon }
 import extra/data_table { actions_column, column }
@@ -19,7 +20,20 @@ table Garment | label: Str | shape: Shape {
 data Row { line: Int, panel: Panel, missing: Int }
 Row is fields.Fields
 
+var was_copy_pressed = false
+
 pub view PanelList() {
+  // A copy may scroll the page, so the second half of a double click can land anywhere. It mustn't
+  // take the cursor from the copy's name.
+  task keep_cursor_in_copy {
+    window.on_mousedown(event => {
+      if event.detail < 2 { @was_copy_pressed = false }
+      if @was_copy_pressed { event.prevent_default() }
+    })
+
+    await until false
+  }
+
   live rows = listed_lines(desk.panels).map(line => Row {
     line,
     panel: desk.panels[line],
@@ -159,6 +173,8 @@ fn add(garment: Garment) {
 }
 
 fn add_copy(line: Int) {
+  @was_copy_pressed = true
+
   // What has just been typed is saved first, before its line can change its letter.
   leave_field()
   await next_draw()

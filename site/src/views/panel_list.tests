@@ -219,6 +219,20 @@ test "a long list keeps its order, and Add still adds at the bottom" {
   }
 }
 
+test "in a list that scrolls, each copy of the last copy comes into view with the cursor" {
+  set_time_limit(5m)
+  width = each(390, 1280)
+  tab = open_panels(plain_job(20_000, List.filled_by(100, i => (101 + i % 3, 140, 1))))
+  tab.resize(width, 500)
+  for line in 0..14 {
+    tab.double_click("Copy {letter_of(line)}")
+    name = "Name of {letter_of(line + 1)}"
+    expect tab.is_focused(name) and -1.0 < tab.bounding_box(name).y < 480.0
+  }
+
+  expect figures(tab)[0] == "114 of 114"
+}
+
 test "while anything is ticked, a copy goes below its original under a new letter" {
   set_time_limit(5m)
   tab = open_with(example_job)
