@@ -86,6 +86,15 @@ These hold once cutting has begun ([progress.stet](site/src/rules/progress.stet)
 - A tick changes nothing that the request is worked out from. That the letter's other figures stay
   too, and that closing up the letters changes no length, is only tested.
 
+These hold for the list of panels ([panel.stet](site/src/rules/panel.stet),
+[job.stet](site/src/rules/job.stet)).
+
+- A copy is listed directly below its original, with just its name, quantity and sizes. Every other
+  line reads as it did, in the same order, and the rest of the job's entries are as they were.
+- Copying moves no cut and gives the copy none. While anything is ticked, it changes no line's letter.
+- Each line that hasn't been removed is listed once. Lettering them afresh changes no entry, and not
+  their order.
+
 These hold for the flawed cloth past the last panel ([tail.stet](site/src/rules/tail.stet)).
 
 - It runs just to the farthest end of a flaw that spoils a free place (see below), and never past the
@@ -132,6 +141,8 @@ stop with an error, or how long it takes.
   one or two cuts, and has the same limits.
 - **That the order of pinning moves no piece,** with or without ticks.
 - **That a reload, a file or a new name keeps the plan** once pieces are ticked.
+- **That a copy gives the same claim with ticks as without,** on ten jobs whose pieces tie for a place.
+- **That Copy takes what has just been typed,** makes one copy on a double click, and places the cursor.
 - **That a piece which is too wide moves no other,** and so changes no length in the claim.
 - **That the plan is for the job that's open,** and has its ticks. This is checked after each event of every page test.
 - **What the page shows.** Tests read back the figures, the lists, the letter and the drawings'
@@ -191,7 +202,9 @@ stop with an error, or how long it takes.
   While anything is ticked, the copy takes the next unused letter, and the list may read A, D, B, C.
 - The pieces are planned in the list's order, whatever their letters. So a copy gives the same claim
   with ticks as without, but for the marks.
-- A refused number isn't copied. Its message stays with its line, even if that line's letter moves on.
+- A refused number isn't copied. Its message stays with its line, even if that line's letter moves on,
+  though a line can't be told from an identical one just above it. The list's messages all go when a
+  line is removed, or when the last untick changes a letter.
 
 ## Once cutting has begun
 
@@ -241,6 +254,9 @@ The claim's plans never see the ticks. To plan what's left, each cut is given to
 in the cloth, and the search has to beat keeping to either uncut plan. The largest jobs just keep to
 one of those, and fit in the pieces that the cuts displace. If hundreds were cut to some other plan,
 that can need much more new cloth than a search would, and take a few seconds.
+
+A job keeps its panels in the order of their letters. A copy that's made while anything is ticked goes
+last, and records its original, from which `listed_lines` works out the order on the screen.
 
 A job saves its ticks, and how many of them came after the last planning. The plan is worked out again
 from those, so a version with another search may lay out a saved job's uncut pieces differently.
