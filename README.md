@@ -33,6 +33,12 @@ A tab that has missed another's change shows that change, and asks for its own t
 
 ### Proved
 
+The proofs are about the rules in site/src/rules. That the page gives them what was entered, and shows
+their answers, is only tested. No proof says that the page can't stop with an error, or how long it takes.
+
+**No plan is proved to be the best one.** The request is proved to follow from the plans that were
+found, so it can be more or less than the flaws really cost.
+
 These hold for every layout that the code can make ([layout.stet](site/src/rules/layout.stet)).
 
 - Placed panels never overlap, turn sideways or hang off the cloth.
@@ -45,7 +51,9 @@ These hold for every layout that the code can make ([layout.stet](site/src/rules
 They hold because each cut that the search proposes is checked as it's placed. The check is proved to
 take every cut that these rules allow, and no other. The search isn't proved.
 
-These hold for both plans, as delivered and flawless ([plan.stet](site/src/rules/plan.stet)).
+The page makes two plans: one for the bolt as delivered, and one as if it were flawless. Pieces that
+are missing from the bolt go on new cloth. These hold for both plans
+([plan.stet](site/src/rules/plan.stet)).
 
 - A piece is only missing if the bolt has no room for it, with the others as they lie.
 - Every missing piece that's narrow enough is placed once on the new cloth, which is sound and has
@@ -53,8 +61,8 @@ These hold for both plans, as delivered and flawless ([plan.stet](site/src/rules
 - The two plans are for the same cloth and pieces, and the flawless one has no flaws. It's never
   the worse plan (see below), so it never needs more new cloth.
 - If the flawless plan needs no new cloth, and the flaws spoil just one of its panels, the new cloth
-  is no longer than that panel. If it does need some, that panel adds no more than its own length,
-  counted from the next whole repeat.
+  is no longer than that panel. If the flawless plan does need new cloth, that panel adds no more than
+  its own length, counted from the next whole repeat.
 
 These hold for the request to the mill ([loss.stet](site/src/rules/loss.stet)).
 
@@ -62,9 +70,9 @@ These hold for the request to the mill ([loss.stet](site/src/rules/loss.stet)).
   below, from where the last piece ends on each plan's bolt and new cloth.
 - The request is never more than the bolt's length. Short of that limit, it covers the larger of those
   two figures, in whole repeats, with less than one repeat over.
-- It's nothing, and so is the extra, if the flaws all miss the panels of the plan that the job has with
-  no flaws, or are minor and only in their hems. The proof runs from the cloth, the pieces and the
-  flaws to the request, through both searches and the choice between them.
+- Take the plan that's shown before any flaw is pinned. If each flaw misses its panels, or is minor and
+  only in their hems, there's no extra cloth and no request. That isn't so for later plans: once a flaw
+  has moved the panels, a pin that misses them all can still change the request.
 - The request and the buyer's own purchase together cover the new cloth now needed, with or without
   ticks, and she buys no more than that takes.
 - With nothing ticked, she buys nothing if the flawless plan needs no new cloth. Otherwise she buys no
@@ -75,25 +83,27 @@ These hold once cutting has begun ([progress.stet](site/src/rules/progress.stet)
 
 - Nothing is planned on cloth that's gone, even where the cut is spoiled or spare.
 - Each required piece is just one of soundly cut, planned or missing. The rules for a layout hold for
-  the first two together. A piece's first sound cut is the one that counts.
+  the cut and planned pieces together. If a piece is cut twice, its first sound cut counts.
 - A piece is only missing if what's left has no room for it, with the others as they lie. It's then on
   the new cloth, unless it's too wide.
 - Ticking pieces where they're planned leaves the layouts of the bolt and the new cloth as they were.
-- Ticking, unticking and editing never move another cut or change its mark. While any cut remains, they
-  drop no removed line, so the later ones keep their letters.
+  That a tick records the place in its row is only tested.
+- Ticking, unticking and editing never move another cut or change its mark. That the other lines keep
+  their letters when one is removed is only tested.
 - An edit is refused just if it would leave a cut off the cloth or the pattern, alter its size or hem,
   or take its piece off the list. The cut that's named is one of those.
-- A tick changes nothing that the request is worked out from. That the letter's other figures stay
-  too, and that closing up the letters changes no length, is only tested.
+- A tick changes nothing that the request is worked out from. It's only tested that the letter's other
+  figures stay too, and that no length changes when the lines are lettered afresh after the last untick.
 
 These hold for the list of panels ([panel.stet](site/src/rules/panel.stet),
 [job.stet](site/src/rules/job.stet)).
 
-- A copy is listed directly below its original, with just its name, quantity and sizes. Every other
-  line reads as it did, in the same order, and the rest of the job's entries are as they were.
+- A copy is listed next to its original, with just its name, quantity and sizes. Every other line reads
+  as it did, in the same order, and nothing else that was entered changes. That the copy is the lower of
+  the two is only tested.
 - Copying moves no cut and gives the copy none. While anything is ticked, it changes no line's letter.
-- Each line that hasn't been removed is listed once. Lettering them afresh changes no entry, and not
-  their order.
+- Each line that hasn't been removed is listed once. Lettering the lines afresh changes neither their
+  entries nor their order.
 
 These hold for the flawed cloth past the last panel ([tail.stet](site/src/rules/tail.stet)).
 
@@ -102,26 +112,23 @@ These hold for the flawed cloth past the last panel ([tail.stet](site/src/rules/
 - It's charged only if the flaws have made more new cloth necessary.
 
 These hold for the letter's figures and the list of flaws ([letter.stet](site/src/rules/letter.stet),
-[job.stet](site/src/rules/job.stet)). Putting them into words is only tested.
+[job.stet](site/src/rules/job.stet)). The letter's words and its counts of panels are only tested.
 
-- The account never shows a saving. Its parts add up to its total, and the extra is what that is over
-  the flawless figure. Just where the total would be under, it has three lines instead: the new cloth,
-  the flawless plan's new cloth, and the first less the second.
+- The letter's account never shows a saving. Its parts add up to its total, and the extra is that total
+  less the flawless one. If that would be below zero, the account compares just the two plans' new cloth.
 - A length is priced to the nearest cent.
 - The flaws that are picked for the letter are just those with some part on the cloth, and each has
   the size of just that part.
-- Adding, changing or removing a flaw changes nothing else in the job, and a new flaw's number isn't
+- Adding, changing or removing a flaw changes no other entry and no tick, and a new flaw's number isn't
   in use.
 
 A drag never changes a flaw's number or whether it shows, and a corner that's dragged follows the
 pointer as far as it can ([gesture.stet](site/src/rules/gesture.stet)). Finding the pointer's place on
-the cloth is only tested.
+the cloth is only tested, and so is where a click or any other drag puts a flaw.
 
-The claims share a few helpers with the code, such as a flaw's area, what overlaps and what's on the
-pattern. Those have claims of their own, in terms of the measurements as they're entered.
-
-The proofs stop at site/src/rules. They're about calls that return, so none says that the page can't
-stop with an error, or how long it takes.
+The proofs share a few definitions with the code. A flaw's area, what overlaps and what's on the pattern
+are proved to match the measurements as they're entered. Others, such as the area of a ticked cut, have
+no proof of their own.
 
 ### Checked as the page runs
 
@@ -133,10 +140,11 @@ stop with an error, or how long it takes.
 ### Only tested
 
 - **That the plan is the best one.** Both plans match a trial of every possible layout, of the bolt
-  and the new cloth, on 600 small jobs. Those have up to four pieces, and with a dozen the search can
-  miss the best. It can with fewer if they're narrow enough to lie three or four abreast: rarely with
-  four pieces, and more often with five. So a panel may be called missing that would fit if the others
-  were moved, the new cloth may be longer than it need be, and the claim may be too high or too low.
+  and the new cloth, on 600 small jobs. Those have up to four pieces. With five or more the search can
+  miss the best, even if they lie only two abreast. It misses more often if they lie three or four
+  abreast, and then, rarely, with four pieces too. So a panel may be called missing that would fit if
+  the others were moved, the bolt or the new cloth may be cut wastefully, and the claim may be too high
+  or too low.
 - **That the plan for what's left is the best one.** It matches the same trial on 600 small jobs with
   one or two cuts, and has the same limits.
 - **That the order of pinning moves no piece,** with or without ticks.
