@@ -83,3 +83,73 @@ Smaller things:
   positions off the page.
 - Add doesn't put the cursor in its new line in a list of 90 lines. It does with 60.
 - With 200 panels of 200 m × 10 on cloth 10 cm wide, the Claim tab takes about 50 s to open.
+
+## 2027-01-08, second review, at eb06e6a
+
+The code is the same as in the review above, so its four bugs stand. This one looked elsewhere. Sizes
+and hems are as they are there.
+
+### What was tried
+
+The release build was driven in Chromium. Touch was emulated, and no real phone or tablet was used.
+
+- Flicks, pinches, long presses and taps beside a pin, and the lists at widths from 320 to 1,280.
+- Numbers in eight languages, typing ahead of a slow plan, a name that's still being composed, and
+  pressing or dragging a pin with an entry half made.
+- Sorting both lists, scrolling away from an entry in 120 lines, 250 steps of Undo, the copied letter,
+  and printing in dark mode and from a scrolled list.
+- Odd file names, blocked, cleared and damaged storage, and Back after another tab's change.
+- About 5,400 jobs of up to 12 pieces, each with its list reversed, its lines split into single pieces,
+  its flaws pinned twice, and flaws added off the cloth. None of those changed the request.
+- About 2,900 half-cut jobs that were planned afresh, and 1,200 jobs with measures at the ends of their
+  ranges, on every tab. None stopped the page.
+
+### Bugs, worst first
+
+**1. A touch that stops the cloth from scrolling pins a flaw, and the mill is charged for it.**
+
+- Input: on a touch screen of 390 × 844, have a sound 50.00 m × 140 bolt with 25 of 200 × 140. Flick
+  the cloth to the left. A quarter of a second later, while it's still gliding, put a finger on it to
+  stop it, and lift the finger.
+- Right answer: the cloth stops, and nothing is pinned. That's the usual way to stop a scroll, and the
+  browser itself gives no click for that touch. It's 25 of 25, with nothing to claim.
+- What it did: it pinned and saved a visible snag under the finger, at 8.43 m in one try, with no
+  notice. It's 24 of 25, and the request is 2.00 m.
+- It did so in all seven tries. Two of those stopped the whole page as it glided back up to the drawing.
+
+**2. On a tablet, or a phone held sideways, the cutting list doesn't show where a piece ends.**
+
+- Input: on a touch screen of 820 × 1,180, open the example's Cutting list.
+- Right answer: A1 reads "0.06 m to 2.21 m", as it does at 768 wide and at 1,280. The list is there to
+  say where to cut, and it has to be used on a screen to tick the pieces.
+- What it did: A1 reads "0.06 m to 2…", and all seven placed pieces are cut short like that. The two
+  headings read "From the …" and "From the t…". Scrolling sideways doesn't bring the rest into view.
+- Past 10 m the end goes altogether. With twelve of 215 × 136 on a sound 30.00 m × 140 bolt, A6 reads
+  "10.75 m to …".
+- The example's positions are cut short at each width tried from 769 to 932, including 844 × 390. That
+  longer job's are at 1,024 too.
+
+### For the owner to decide
+
+Both follow from decisions that README.md records, and could hurt a user.
+
+- **One more flaw can wipe out the request.** A 3.00 m × 150 bolt has a 35 cm repeat across and none
+  along, three of 165 × 65, and a minor 3 × 3 flaw at 118 along, 31 across. It's 2 of 3, the request is
+  1.21 m, and she buys 0.44 m. Pin a visible 3 × 3 snag at 262 along, 14 across. It's 1 of 3, there's
+  no request, and she buys 1.65 m. In about 1 in 140 of the random jobs, the request was lower with a
+  flaw than without it.
+- **Ticking a piece by mistake and unticking it can lose a panel.** A 15.00 m × 150 bolt with no repeat
+  has six of 155 × 45, four of 205 × 45, one of 220 × 65, six of 85 × 150 and three of 175 × 70. It has
+  visible 3 × 3 flaws at (1314, 51) and (507, 82). Tick the first two rows, pin another at (261, 69),
+  and tick the next two. It's 20 of 20. Tick the next row, and untick it. It's 19 of 20, and she's told
+  that "The bolt was short anyway, so buy 0.81 m more". Planning afresh needed more new cloth in 3 of
+  the 2,900 half-cut jobs.
+
+Smaller things:
+
+- The first review's bug 4 isn't only in Remove. Straight after a refused price, such as €200, Print
+  the claim and Copy as text do nothing either, and the clipboard keeps what it had.
+- On a phone, type a new length into the untouched example, and tap the Claim tab with the page near
+  its top. The length is saved, but the tab doesn't open.
+- On a phone, in a list of 100 lines, Copy sometimes doesn't put the cursor in the copy. It always did
+  with 60.
