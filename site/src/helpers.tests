@@ -58,6 +58,15 @@ pub fn open_with(job: Job, language: Str = "en-US") -> BrowserTab {
   tab
 }
 
+pub fn open_on_screen(job: Job, width: Int, height: Int, is_touch: Bool = false) -> BrowserTab {
+  tab = open_blank_tab()
+  if is_touch { tab.add_touch_screen() }
+  tab.resize(width, height)
+  tab.store(:local, "job", json.encode(job))
+  tab.visit("/")
+  tab
+}
+
 // The panels that can be cut, the extra cloth and the request.
 pub fn figures(tab: BrowserTab) -> List<Text> { tab.texts(css(".verdict .figure")) }
 
