@@ -1,5 +1,7 @@
 import test_tabs { BrowserTab, css, wait }
 import ../helpers { figures, open_on_screen, plain_job }
+import ../rules/flaw { Flaw }
+import ../rules/job { Job }
 
 with test_tabs
 
@@ -34,4 +36,52 @@ test "a touch that stops the cloth or the page pins nothing, and a tap at rest p
   touch(tab, 200.0, bolt.y + 60.0)
   tab.finger_up()
   expect tab.count(css("#bolt .flaw")) == 1
+}
+
+const stained = Job {
+  ..plain_job(5000, [(200, 140, 3)]),
+  flaws: [Flaw { number: 1, along: 200, across: 40, length: 60, width: 50 }],
+}
+
+// Every way that a finger can change a flaw.
+type Stroke = tap_cloth | drag_flaw | drag_pin | drag_corner
+
+fn make(tab: BrowserTab, stroke: Stroke) {
+  box = tab.bounding_box(match stroke {
+    :tap_cloth => css("#bolt .tissue", showing: "A1")
+    :drag_flaw => css("#bolt .flaw")
+    :drag_pin => css("#bolt .pin")
+    :drag_corner => css("#bolt .handle")
+  })
+
+  (x, y) = (box.x + box.width - 10.0, box.y + box.height / 2.0)
+  touch(tab, x, y)
+  if stroke != :tap_cloth {
+    page = tab.bounding_box(css("html"))
+    tab.finger_move(css("html"), x + 30.0 - page.x, y - page.y)
+  }
+
+  tab.finger_up()
+}
+
+test "whatever a finger does to the cloth, it counts just if the cloth was at rest" {
+  set_time_limit(5m)
+  stroke = each(Stroke.all)
+  (x, y) = each((10.0, 0.0), (0.0, 10.0))
+  tab = open_on_screen(stained, 390, 844, is_touch: true)
+  tab.click("Flaw 1")
+  saved = tab.stored(:local, "job")
+
+  // Toward the end of a glide, the cloth moves a pixel now and then.
+  for pause in [0ms, 150ms] {
+    wait(1s)
+    glide(tab, "#worktop", x, y)
+    wait(pause)
+    make(tab, stroke)
+    expect tab.stored(:local, "job") == saved
+  }
+
+  wait(1s)
+  make(tab, stroke)
+  expect tab.stored(:local, "job") != saved
 }
