@@ -202,6 +202,12 @@ no proof of their own.
   for up to 200 pieces. A job of a thousand pieces can take several seconds after each change, and
   one of 4,000 small ones half a minute.
 
+## Presses on the cloth
+
+- A page can't tell for certain that a touch was meant to stop a scroll. So a finger or a pen that
+  lands **within 0.3 s of any scrolling**, of the cloth, the page or a list, pins, moves and resizes
+  nothing. A mouse needn't wait.
+
 ## Copying a line
 
 - A **copy** goes directly below its original, with the same name, quantity and sizes, and the cursor

@@ -1,5 +1,6 @@
 // The main drawing, where flaws are pinned, moved and resized.
 import ../desk
+import ../presses
 import ../rules/flaw { Flaw }
 import ../rules/gesture { Gesture, Grip, Point, moved }
 import ../rules/units { metres }
@@ -25,7 +26,7 @@ pub view PinnedBolt(pins_visible: Bool) {
 
     // On a Mac, Control and a click opens a menu. A second finger leaves the first one's drag
     // alone.
-    if event.button != 0 or event.ctrl { return }
+    if event.button != 0 or event.ctrl or presses.is_stray { return }
     if @press is some(press) and press.pointer != event.id { return }
     gesture = Gesture { grip, flaw, from: point_of(event) }
     @press = Press { pointer: event.id, x: event.x, y: event.y, gesture }
