@@ -1,5 +1,6 @@
 import test_tabs { BrowserTab, css, wait }
 import ../helpers { figures, open_on_screen, plain_job }
+import ../rules/example { example_job }
 import ../rules/flaw { Flaw }
 import ../rules/job { Job }
 
@@ -84,4 +85,35 @@ test "whatever a finger does to the cloth, it counts just if the cloth was at re
   wait(1s)
   make(tab, stroke)
   expect tab.stored(:local, "job") != saved
+}
+
+const five_panels = plain_job(1000, [(200, 140, 5)])
+
+test "a double click on Cancel or Replace pins nothing, and a single click then pins one flaw" {
+  set_time_limit(120s)
+  tab = open_on_screen(five_panels, 1280, 720)
+  for (button, placed) in [("Cancel", "5 of 5"), ("Replace", "0 of 0")] {
+    tab.click("New bolt")
+    tab.double_click(button)
+    expect tab.count(css("#bolt .flaw")) == 0 and figures(tab)[0] == placed
+  }
+
+  tab.click(css("#bolt"))
+  expect tab.count(css("#bolt .flaw")) == 1
+}
+
+test "a double click on Pin it pins one flaw" {
+  tab = open_on_screen(five_panels, 1366, 650)
+  tab.click("Pin by measurement")
+  tab.double_click("Pin it")
+  expect tab.count(css("#bolt .flaw")) == 1
+}
+
+test "a double click on a pin in the list only goes to its flaw" {
+  tab = open_on_screen(example_job, 1366, 650)
+  saved = tab.stored(:local, "job")
+  tab.scroll_by(css(".verdict"), 0.0, 2000.0)
+  tab.double_click("Edit flaw 3")
+  expect tab.stored(:local, "job") == saved and tab.count(css("#bolt .flaw")) == 5
+  expect figures(tab)[2] == "1.92 m" and tab.is_focused("Flaw 3")
 }
