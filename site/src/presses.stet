@@ -1,10 +1,9 @@
 // Tells a press that's meant for the cloth from one that only happens to land on it.
 import browser
 
-// In milliseconds. Toward the end of a glide, the cloth only moves a pixel now and then.
-const time_to_settle = 300.0
+// Toward the end of a glide, the cloth only moves a pixel now and then.
+const time_to_settle = 300ms
 
-var scrolled_at: F64? = none
 var has_been_touched = false
 
 // Whether the latest press landed on the cloth without being meant for it.
@@ -12,8 +11,8 @@ pub var is_stray = false
 
 // These listeners hear each event before the cloth does.
 task watch {
-  window.on_scroll(event => @scrolled_at = event.time_stamp, capture: true)
-  window.on_pointerdown(event => judge(event), capture: true)
+  window.on_scroll(_ => settle(), capture: true)
+  window.on_pointerdown(event => land(event), capture: true)
 
   await until false
 }
@@ -24,15 +23,27 @@ task watch_pinched_page {
   run while @has_been_touched
 
   viewport = window.visual_viewport else return
-  viewport.on_scroll(event => @scrolled_at = event.time_stamp)
+  viewport.on_scroll(_ => settle())
   await until false
 }
 
-fn judge(event: browser.PointerEvent) {
+fn land(event: browser.PointerEvent) {
   is_touch = event.pointer_type != "mouse"
   if is_touch { @has_been_touched = true }
 
   is_on_cloth = event.target_element?.closest("#bolt") is not none
-  is_scrolling = @scrolled_at is some(time) and event.time_stamp - time < time_to_settle
-  @is_stray = is_on_cloth and is_touch and is_scrolling
+  @is_stray = is_on_cloth and is_touch and settle.running
+}
+
+action settle() {
+  restart if running
+
+  await listen_for(time_to_settle)
+}
+
+// A slow plan may keep the page from hearing a touch until the time is up. It's heard by the next
+// frame.
+fn listen_for(time: Duration) {
+  await sleep(time)
+  _ = await Window.next_frame()
 }
