@@ -1,4 +1,4 @@
-import test_tabs { BrowserTab, css, wait }
+import test_tabs { BoundingBox, BrowserTab, css, wait }
 import ../helpers { figures, open_on_screen, plain_job }
 import ../rules/example { example_job }
 import ../rules/flaw { Flaw }
@@ -6,10 +6,12 @@ import ../rules/job { Job }
 
 with test_tabs
 
-// Touches whatever is at this point of the window.
-fn touch(tab: BrowserTab, x: F64, y: F64) {
+// Touches whatever is at this point of the window, slides this far to the right, and lets go.
+fn touch(tab: BrowserTab, x: F64, y: F64, slide: F64 = 0.0) {
   page = tab.bounding_box(css("html"))
   tab.finger_down(css("html"), x - page.x, y - page.y)
+  if slide > 0.0 { tab.finger_move(css("html"), x + slide - page.x, y - page.y) }
+  tab.finger_up()
 }
 
 // A test's page doesn't glide after a flick, so the wheel keeps it going.
@@ -30,12 +32,10 @@ test "a touch that stops the cloth or the page pins nothing, and a tap at rest p
   expect bolt != before
 
   touch(tab, 200.0, bolt.y + 60.0)
-  tab.finger_up()
   expect tab.count(css("#bolt .flaw")) == 0 and figures(tab) == ["25 of 25", "0.00 m", "0.00 m"]
 
   wait(1s)
   touch(tab, 200.0, bolt.y + 60.0)
-  tab.finger_up()
   expect tab.count(css("#bolt .flaw")) == 1
 }
 
@@ -56,13 +56,7 @@ fn make(tab: BrowserTab, stroke: Stroke) {
   })
 
   (x, y) = (box.x + box.width - 10.0, box.y + box.height / 2.0)
-  touch(tab, x, y)
-  if stroke != :tap_cloth {
-    page = tab.bounding_box(css("html"))
-    tab.finger_move(css("html"), x + 30.0 - page.x, y - page.y)
-  }
-
-  tab.finger_up()
+  touch(tab, x, y, slide: if stroke == :tap_cloth { 0.0 } else { 30.0 })
 }
 
 test "whatever a finger does to the cloth, it counts just if the cloth was at rest" {
@@ -116,4 +110,49 @@ test "a double click on a pin in the list only goes to its flaw" {
   tab.double_click("Edit flaw 3")
   expect tab.stored(:local, "job") == saved and tab.count(css("#bolt .flaw")) == 5
   expect figures(tab)[2] == "1.92 m" and tab.is_focused("Flaw 3")
+}
+
+// Presses a button, and then does it again in the same place if it's to be doubled. A finger comes
+// back late and a little to one side, and may slide.
+fn saved_after(job: Job, opener: Str, button: Str, is_touch: Bool, is_doubled: Bool) -> Text? {
+  tab = open_on_screen(job, 1280, 720, is_touch: is_touch)
+  for step in ["Zoom in", "Zoom in", opener] { tab.click(step) }
+  tab.hover(button)
+  wait(1s)
+  box = tab.bounding_box(button)
+  (x, y) = (box.x + box.width / 2.0, box.y + box.height / 2.0)
+  if is_touch {
+    tab.tap(button)
+  } else if is_doubled {
+    tab.double_click(button)
+  } else {
+    tab.click(button)
+  }
+
+  // Otherwise the test would prove nothing.
+  expect tab.bounding_box(css("#bolt")).overlaps(BoundingBox { x, y, width: 1.0, height: 1.0 })
+
+  if is_touch and is_doubled {
+    wait(400ms)
+    touch(tab, x + 12.0, y, slide: if job.flaws[0].length > 100 { 30.0 } else { 0.0 })
+  }
+
+  saved = tab.stored(:local, "job")
+  tab.close()
+  saved
+}
+
+test "whatever uncovers the cloth, a double click or tap on it does just what a single one does" {
+  set_time_limit(5m)
+  (opener, button) = each(
+    ("New bolt", "Cancel"),
+    ("New bolt", "Replace"),
+    ("Pin by measurement", "Cancel"),
+    ("Pin by measurement", "Pin it"),
+    ("Flaws", "Edit flaw 1"),
+  )
+  (is_touch, length) = each((false, 3), (true, 3), (true, 900))
+  job = Job { ..five_panels, flaws: [Flaw { number: 1, along: 0, across: 0, length, width: 140 }] }
+  expect saved_after(job, opener, button, is_touch, true)
+    == saved_after(job, opener, button, is_touch, false)
 }
