@@ -207,6 +207,9 @@ no proof of their own.
 - A page can't tell for certain that a touch was meant to stop a scroll. So a finger or a pen that
   lands **within 0.3 s of any scrolling**, of the cloth, the page or a list, pins, moves and resizes
   nothing. A mouse needn't wait.
+- The **second half of a double click or tap** does nothing to the cloth, unless the first half was on
+  the cloth and counted. The browser says what a double click is. A double tap is two within half a
+  second and 40 pixels.
 
 ## Copying a line
 

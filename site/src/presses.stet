@@ -4,15 +4,30 @@ import browser
 // Toward the end of a glide, the cloth only moves a pixel now and then.
 const time_to_settle = 300ms
 
+const double_tap_time = 500ms
+
+// About a fingertip's width, in pixels.
+const double_tap_reach = 40.0
+
+type Landing = off_cloth | on_cloth | stray
+
+var latest = Landing.off_cloth
+var previous = Landing.off_cloth
 var has_been_touched = false
 
-// Whether the latest press landed on the cloth without being meant for it.
-pub var is_stray = false
+// Where the pointer was lifted, for as long as a tap there would make a double one.
+var just_lifted_at: (F64, F64)? = none
+
+// Whether the latest press landed on the cloth without being meant for it. For a mouse, that isn't
+// known until its `mousedown`, which comes just after its `pointerdown`.
+pub live is_stray = @latest == :stray
 
 // These listeners hear each event before the cloth does.
 task watch {
   window.on_scroll(_ => settle(), capture: true)
   window.on_pointerdown(event => land(event), capture: true)
+  window.on_mousedown(event => if event.detail > 1 { follow_first_half() }, capture: true)
+  window.on_pointerup(event => lift(event.client_x, event.client_y), capture: true)
 
   await until false
 }
@@ -28,17 +43,36 @@ task watch_pinched_page {
 }
 
 fn land(event: browser.PointerEvent) {
-  is_touch = event.pointer_type != "mouse"
-  if is_touch { @has_been_touched = true }
+  @previous = @latest
+  @latest = if event.target_element?.closest("#bolt") is none { :off_cloth } else { :on_cloth }
+  if event.pointer_type == "mouse" { return }
 
-  is_on_cloth = event.target_element?.closest("#bolt") is not none
-  @is_stray = is_on_cloth and is_touch and settle.running
+  @has_been_touched = true
+  if @latest == :on_cloth and settle.running { @latest = :stray }
+
+  // The browser counts a mouse's clicks, but doesn't count a tap until it's over.
+  (x, y) = @just_lifted_at else return
+  distance = max((event.client_x - x).abs(), (event.client_y - y).abs())
+  if distance < double_tap_reach { follow_first_half() }
+}
+
+// The second half of a double press is only meant for the cloth if the first was.
+fn follow_first_half() {
+  if @latest == :on_cloth and @previous != :on_cloth { @latest = :stray }
 }
 
 action settle() {
   restart if running
 
   await listen_for(time_to_settle)
+}
+
+action lift(x: F64, y: F64) {
+  restart if running
+
+  @just_lifted_at = (x, y)
+  await listen_for(double_tap_time)
+  @just_lifted_at = none
 }
 
 // A slow plan may keep the page from hearing a touch until the time is up. It's heard by the next

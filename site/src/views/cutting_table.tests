@@ -64,6 +64,7 @@ test "whatever a finger does to the cloth, it counts just if the cloth was at re
   stroke = each(Stroke.all)
   (x, y) = each((10.0, 0.0), (0.0, 10.0))
   tab = open_on_screen(stained, 390, 844, is_touch: true)
+  tab.set_frame_rate(20)
   tab.click("Flaw 1")
   saved = tab.stored(:local, "job")
 
@@ -112,47 +113,51 @@ test "a double click on a pin in the list only goes to its flaw" {
   expect figures(tab)[2] == "1.92 m" and tab.is_focused("Flaw 3")
 }
 
-// Presses a button, and then does it again in the same place if it's to be doubled. A finger comes
-// back late and a little to one side, and may slide.
-fn saved_after(job: Job, opener: Str, button: Str, is_touch: Bool, is_doubled: Bool) -> Text? {
-  tab = open_on_screen(job, 1280, 720, is_touch: is_touch)
+test "whatever uncovers the cloth, a double click or tap on it does just what a single one does" {
+  set_time_limit(5m)
+  (opener, button, height) = each(
+    ("New bolt", "Cancel", 720),
+    ("New bolt", "Replace", 720),
+    ("Pin by measurement", "Cancel", 1100),
+    ("Pin by measurement", "Pin it", 1100),
+    ("Flaws", "Edit flaw 1", 720),
+  )
+
+  // The longer flaw covers the cloth, so a finger that slides would move it.
+  (is_touch, length, slide) = each((false, 3, 0.0), (true, 3, 0.0), (true, 900, 30.0))
+  flaw = Flaw { number: 1, along: 0, across: 0, length, width: 140 }
+  tab = open_on_screen(Job { ..five_panels, flaws: [flaw] }, 1280, height, is_touch: is_touch)
+  tab.set_frame_rate(20)
   for step in ["Zoom in", "Zoom in", opener] { tab.click(step) }
   tab.hover(button)
-  wait(1s)
   box = tab.bounding_box(button)
   (x, y) = (box.x + box.width / 2.0, box.y + box.height / 2.0)
   if is_touch {
     tab.tap(button)
-  } else if is_doubled {
-    tab.double_click(button)
+
+    // A finger comes back late, and a little to one side.
+    wait(450ms)
+    touch(tab, x + 12.0, y, slide: slide)
   } else {
-    tab.click(button)
+    tab.double_click(button)
   }
 
-  // Otherwise the test would prove nothing.
   expect tab.bounding_box(css("#bolt")).overlaps(BoundingBox { x, y, width: 1.0, height: 1.0 })
-
-  if is_touch and is_doubled {
-    wait(400ms)
-    touch(tab, x + 12.0, y, slide: if job.flaws[0].length > 100 { 30.0 } else { 0.0 })
+  expected: List<Flaw> = match button {
+    "Replace" => []
+    "Pin it" => [flaw, Flaw { number: 2, along: 0, across: 0, length: 3, width: 3 }]
+    else => [flaw]
   }
 
-  saved = tab.stored(:local, "job")
-  tab.close()
-  saved
+  expect Job.from_file(tab.stored(:local, "job") else "")?.flaws == expected
 }
 
-test "whatever uncovers the cloth, a double click or tap on it does just what a single one does" {
-  set_time_limit(5m)
-  (opener, button) = each(
-    ("New bolt", "Cancel"),
-    ("New bolt", "Replace"),
-    ("Pin by measurement", "Cancel"),
-    ("Pin by measurement", "Pin it"),
-    ("Flaws", "Edit flaw 1"),
-  )
-  (is_touch, length) = each((false, 3), (true, 3), (true, 900))
-  job = Job { ..five_panels, flaws: [Flaw { number: 1, along: 0, across: 0, length, width: 140 }] }
-  expect saved_after(job, opener, button, is_touch, true)
-    == saved_after(job, opener, button, is_touch, false)
+test "a double tap that begins on the cloth pins one flaw, and a quick tap elsewhere another" {
+  tab = open_on_screen(five_panels, 1280, 720, is_touch: true)
+  bolt = tab.bounding_box(css("#bolt"))
+  tab.tap("Pin minor flaws")
+  for (x, pinned) in [(300.0, 1), (300.0, 1), (330.0, 2)] {
+    touch(tab, x, bolt.y + 60.0)
+    expect tab.count(css("#bolt .flaw")) == pinned
+  }
 }

@@ -32,6 +32,13 @@ pub view PinnedBolt(pins_visible: Bool) {
     @press = Press { pointer: event.id, x: event.x, y: event.y, gesture }
   }
 
+  // The focus stays where the first half of a double click put it.
+  fn drop_if_stray(event: PointerEvent) {
+    if not presses.is_stray { return }
+    @press = none
+    event.prevent_default()
+  }
+
   fn follow(event: PointerEvent) {
     if edit @press is some(press) and press.pointer == event.id {
       has_moved = max((event.x - press.x).abs(), (event.y - press.y).abs()) >= drag_threshold
@@ -68,6 +75,7 @@ pub view PinnedBolt(pins_visible: Bool) {
     shown={desk.cloth.area()}
     pieces={@laid}
     on.pointerdown={begin(event)}
+    on.mousedown={drop_if_stray(event)}
     on.pointermove={follow(event)}
     on.pointerup={finish(event)}
     on.pointercancel={@press = none}
@@ -103,7 +111,7 @@ view Pin(flaw: Flaw, on.grip: Grip) {
       aria-pressed={@is_selected}
       title="{flaw.kind.label} at {metres(flaw.along)}"
       on.pointerdown={on.grip(:move)}
-      on.click={desk.select(flaw.number)}
+      on.click={if event.click_count == 0 or not presses.is_stray { desk.select(flaw.number) }}
       on.keydown={press_key(flaw, event)}
     >
       "{flaw.number}"
