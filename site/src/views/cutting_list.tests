@@ -196,6 +196,57 @@ test "no tick moves a piece in a job that's too large to search fully" {
   expect ticked(tab).size == 3 + remaining.size
 }
 
+fn pinhole(number: Size, along: cloth.Distance, across: cloth.Distance) -> Flaw {
+  Flaw { number, along, across, length: 3, width: 3 }
+}
+
+test "a tick that was a mistake can be taken back without losing a panel, even after a reload" {
+  set_time_limit(5m)
+  tab = open_with(Job {
+    cloth: Cloth { length: 1500, width: 150 },
+    flaws: [pinhole(1, 1314, 51), pinhole(2, 507, 82)],
+    panels: panels_of([(155, 45, 6), (205, 45, 4), (220, 65, 1), (85, 150, 6), (175, 70, 3)]),
+  })
+
+  tab.resize(1280, 1600)
+  tick(tab, ["D1", "D2"])
+  pin(tab, 261, 69, 3)
+  tick(tab, ["D3", "D4"])
+  before = plan_of(tab)
+  expect figures(tab)[0] == "20 of 20" and tab.texts(css(".extent")).last() == "14.89 m"
+  expect not tab.has_text(css(".verdict"), "buy")
+
+  tick(tab, ["A1"])
+  expect ticked(tab)[4].starts_with("[x] A1 at 3.49 m")
+  tick(tab, ["A1"])
+  expect plan_of(tab) == before and ticked(tab).size == 4
+
+  tick(tab, ["A1"])
+  tab.reload()
+  tab.click("Save")
+  other = open_tab("/", browser: "workroom")
+  other.resize(1280, 1600)
+  other.add_file("bolt.json", "application/json", tab.downloads()[0].text().bytes)
+  other.type(css("input[type=file]"), "bolt.json")
+  for (reopened, marks) in [(tab, ["D3", "A1"]), (other, ["A1", "D3"])] {
+    for mark in marks {
+      tick(reopened, [mark])
+      expect plan_of(reopened) == before
+    }
+
+    expect ticked(reopened).size == 3
+  }
+}
+
+test "unticking a cut that's older than the plan plans afresh" {
+  tab = open_with(Job { ..plain_job(1000, [(200, 140, 2)]), flaws: [pinhole(1, 250, 50)] })
+  tick(tab, ["A1", "A2"])
+  tab.press_in("Flaw 1", "delete")
+  expect boxes_of(tab) == ["[x] A1 at 0.00 m, 0 cm", "[x] A2 at 2.53 m, 0 cm"]
+  tick(tab, ["A2"])
+  expect boxes_of(tab) == ["[x] A1 at 0.00 m, 0 cm", "[ ] A2 at 2.00 m, 0 cm"]
+}
+
 test "a new name moves no piece, though planning afresh would" {
   set_time_limit(120s)
   job = wardrobe_job(62)
