@@ -130,12 +130,24 @@ pub fn Job.without_tick(self, tick: Tick) -> Job {
   claim result.ticks.is_empty() or result.panels == @panels
   claim entries_of(result.panels) == entries_of(@panels)
 
+  // The plan stays unless it was made around this cut, and is then made afresh around the others.
+  claim result.planned_around()
+    == if @planned_around().has(tick) { result.ticks } else { @planned_around() }
+
   ticks = @ticks.filter(other => other != tick)
   if ticks.is_empty() {
     closed_up(@uncut())
   } else {
     Job { ..self, ticks, ticks_since_planning: 0 }
   }
+}
+
+// A tick that was a mistake costs nothing: unticking it brings back the very same job, but that the
+// letters close up if it was the only one.
+pub proof fn unticking_takes_back_a_tick(job: Job, tick: Tick) {
+  require not job.ticks.has(tick)
+  claim job.with_tick(tick).without_tick(tick)
+    == if job.ticks.is_empty() { closed_up(job) } else { job }
 }
 
 // The cuts that had been made when the uncut pieces were planned.

@@ -142,6 +142,26 @@ test "through a day of ticking and pinning, each piece is cut, planned or missin
   }
 }
 
+test "the ticks that came after the plan can go in any order, and no piece moves" {
+  set_time_limit(120s)
+  seed = each(0..24)
+  var rng = random.new(u64(seed)), job = wardrobe_job(seed)
+
+  // A third of the jobs have cuts that are older than the plan.
+  if seed % 3 == 0 { job = with_every_other_tick(job).planned_afresh() }
+  (begun, before) = (copy job, progress_of(job))
+  var recent = before.planned().map(Tick.of)
+  for tick in recent { job = job.with_tick(tick) }
+  rng.shuffle(edit recent)
+  for tick in recent {
+    job = job.without_tick(tick)
+    after = progress_of(job)
+    expect after.bolt == before.bolt and after.top_up == before.top_up
+  }
+
+  expect job == begun
+}
+
 test "a job that's too large to search again keeps to the plan that it was cut from" {
   set_time_limit(120s)
   job = Job {
