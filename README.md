@@ -88,6 +88,9 @@ These hold once cutting has begun ([progress.stet](site/src/rules/progress.stet)
   the new cloth, unless it's too wide.
 - Ticking pieces where they're planned leaves the layouts of the bolt and the new cloth as they were.
   That a tick records the place in its row is only tested.
+- Ticking a piece and unticking it gives back the very same job, but that the letters close up if it was
+  the only tick. Unticking changes the cuts that the plan is made around just if it's one of them. That
+  the page then shows the same plan is only tested.
 - Ticking, unticking and editing never move another cut or change its mark. That the other lines keep
   their letters when one is removed is only tested.
 - An edit is refused just if it would leave a cut off the cloth or the pattern, alter its size or hem,
@@ -149,6 +152,7 @@ no proof of their own.
   one or two cuts, and has the same limits.
 - **That the order of pinning moves no piece,** with or without ticks.
 - **That a reload, a file or a new name keeps the plan** once pieces are ticked.
+- **That unticking the latest ticks moves no piece,** in a random order on each of 24 jobs.
 - **That a copy gives the same claim with ticks as without,** on ten jobs whose pieces tie for a place.
 - **That Copy takes what has just been typed,** makes one copy on a double click, and places the cursor.
 - **That a piece which is too wide moves no other,** and so changes no length in the claim.
@@ -226,9 +230,11 @@ no proof of their own.
 ## Once cutting has begun
 
 - **Ticking** a piece records its place. It moves no piece and changes no length, even after a reload.
-- After **any other change**, unticking included, the uncut pieces are planned afresh on what's left,
-  by the same rules and ranking. A change that no plan depends on, such as a name, a price or a flaw's
-  kind, leaves the plan as it is. Everything but the claim shows this plan, with cut pieces as placed.
+- Nor does **unticking** a piece that was ticked since the pieces were last planned afresh, in any order.
+- After **any other change**, unticking an older cut included, the uncut pieces are planned afresh on
+  what's left, by the same rules and ranking. A change that no plan depends on, such as a name, a price
+  or a flaw's kind, leaves the plan as it is. Everything but the claim shows this plan, with cut pieces
+  as placed.
 - A flaw that's visible, or minor and above the hem, **spoils** a cut that it touches. That cloth stays
   gone, and the piece is planned again under the same mark, or is missing. Of a piece's sound cuts, the
   first made counts and the others are **spare**.

@@ -90,12 +90,12 @@ pub fn change(make_change: fn(edit Job)) {
   save(next)
 }
 
-pub fn tick_off(tick: Tick) {
-  current = if @as_ticked is none { @job.planned_afresh() } else { @job }
-  save(current.with_tick(tick))
-}
+// If the latest ticks weren't in the plan, the one that's shown was made around them all.
+fn job_as_shown() -> Job { if @as_ticked is none { @job.planned_afresh() } else { @job } }
 
-pub fn untick(tick: Tick) { save(@job.without_tick(tick)) }
+pub fn tick_off(tick: Tick) { save(job_as_shown().with_tick(tick)) }
+
+pub fn untick(tick: Tick) { save(job_as_shown().without_tick(tick)) }
 
 pub fn step_back() {
   var earlier = copy @job

@@ -135,19 +135,24 @@ pub fn Job.without_tick(self, tick: Tick) -> Job {
     == if @planned_around().has(tick) { result.ticks } else { @planned_around() }
 
   ticks = @ticks.filter(other => other != tick)
-  if ticks.is_empty() {
-    closed_up(@uncut())
-  } else {
-    Job { ..self, ticks, ticks_since_planning: 0 }
-  }
+  if ticks.is_empty() { return closed_up(@uncut()) }
+  if @planned_around().has(tick) { return Job { ..self, ticks, ticks_since_planning: 0 } }
+  Job { ..self, ticks, ticks_since_planning: @ticked_since().count(other => other != tick) }
 }
 
 // A tick that was a mistake costs nothing: unticking it brings back the very same job, but that the
 // letters close up if it was the only one.
 pub proof fn unticking_takes_back_a_tick(job: Job, tick: Tick) {
-  require not job.ticks.has(tick)
+  require tick.clash_with(job.cloth, job.panels) is none and are_apart(job.ticks + [tick])
   claim job.with_tick(tick).without_tick(tick)
     == if job.ticks.is_empty() { closed_up(job) } else { job }
+
+  spec ticked = job.with_tick(tick)
+  prove every at in 0..job.ticks.size { not ticked.ticks[at].area().overlaps(tick.area()) }
+  prove not job.ticks.has(tick)
+  prove ticked.ticks.filter(other => other != tick) == job.ticks
+  prove ticked.ticked_since() == job.ticked_since() + [tick]
+  prove ticked.ticked_since().count(other => other != tick) == job.ticks_since_planning
 }
 
 // The cuts that had been made when the uncut pieces were planned.

@@ -81,7 +81,8 @@ test "the plan is kept through just the edits that no plan depends on" {
     edited(begun, job => job.flaws[4].along += 1),
   ]
   expect planned_again.all(job => job.planned_around() == [b1, c2])
-  expect begun.without_tick(b1).planned_around() == [c2]
+  expect begun.without_tick(b1).planned_around() == []
+  expect planned_again.all(job => job.without_tick(b1).planned_around() == [c2])
 }
 
 fn marks_of(job: Job) -> List<Text> {
