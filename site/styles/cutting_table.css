@@ -83,3 +83,8 @@
   .cutting-table .measure label { flex: 1 1 40%; }
   .cutting-table .shows { flex: 1 1 10rem; }
 }
+
+/* Side by side, these would make the page wider than the narrowest phones. */
+@media (width < 22.5rem) and (pointer: coarse) {
+  .cutting-table .segmented { display: grid; grid-auto-flow: row; }
+}
