@@ -162,6 +162,8 @@ no proof of their own.
 - **That a plan is drawn true and can be read.** Tests measure every panel, hem, flaw, mark and pin
   in the drawings of 16 random jobs, on the screen or in print styles. No test sees page breaks, which
   were checked by eye in a PDF.
+- **That the cutting list and the list of flaws show all but a long name whole,** at 23 widths from 320
+  pixels up, by touch and by mouse. They wrap, but never between a number and its unit.
 - **That each field for a number takes just what its message says,** at both ends of its range.
 - Dragging, the forms, undo, saving and files.
 

@@ -5,6 +5,19 @@
 
 @media screen and (width >= 48rem) { .listing { max-height: 80vh; } }
 
+/* In the cutting list and the list of flaws, all but a panel's name wraps in place of being cut short.
+   An amount is a number and its unit, which stay together. */
+@media screen {
+  :is(#cuts, #flaws) table { min-width: 0; }
+  :is(#cuts, #flaws) :is(th span, td:not(.card-top)) { white-space: normal; }
+  :is(#cuts, #flaws) .table-sort { height: auto; min-height: 28px; text-align: inherit; }
+  .amount { white-space: nowrap; }
+}
+
+@media screen and (48rem < width < 72rem) {
+  :is(#cuts, #flaws) :is(th, td):not(:first-child) { padding-inline: 0.75rem 0.25rem; }
+}
+
 .measure input { width: 100%; min-width: 0; }
 .measure small { display: block; margin-top: 0.4rem; color: var(--muted-foreground); }
 .measure .refusal { margin: 0.4rem 0 0; font-size: 0.8rem; line-height: 1.3; white-space: normal; }

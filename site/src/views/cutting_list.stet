@@ -64,16 +64,20 @@ view Cell(row: Row, field: Str) {
     </b>
     "name" => "{row.name}"
     "area.along" => if row.area is some(area) {
-      "{metres(area.along)} to {metres(area.end())}"
+      <span class="amount">{metres(area.along)}</span>
+      " to "
+      <span class="amount">{metres(area.end())}</span>
     } else {
       "—"
     }
     "area.across" => if row.area is some(area) {
-      "{area.across} to {area.far_side()} cm"
+      "{area.across} to " <span class="amount">"{area.far_side()} cm"</span>
     } else {
       "—"
     }
-    "piece.shape.length" => "{row.piece.shape.length} × {row.piece.shape.width} cm"
+    "piece.shape.length" => {
+      "{row.piece.shape.length} × " <span class="amount">"{row.piece.shape.width} cm"</span>
+    }
     else => <span class.danger={row.stage is none | some(:spoiled)}>{row.note}</span>
   }
 }

@@ -63,9 +63,11 @@ view Cell(row: Row, field: Str) {
     </button>
     "flaw.kind" => "{flaw.kind.label}"
     "flaw.is_visible" => if flaw.is_visible { "Visible" } else { "Minor" }
-    "flaw.along" => "{metres(flaw.along)}"
-    "flaw.across" => "{flaw.across} cm"
-    "flaw.length" => "{flaw.length} × {flaw.width} cm"
+    "flaw.along" => <span class="amount">{metres(flaw.along)}</span>
+    "flaw.across" => <span class="amount">"{flaw.across} cm"</span>
+    "flaw.length" => {
+      "{flaw.length} × " <span class="amount">"{flaw.width} cm"</span>
+    }
     else => "{row.fate}"
   }
 }

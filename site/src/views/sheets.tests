@@ -15,6 +15,12 @@ fn expect_whole(tab: BrowserTab) {
     css(".listing td:not([data-label=Panel]), .listing th span")
   )
   expect not tab.overflows_horizontally(css("html, .listing"))
+
+  // Each unit is in an amount, and each amount is on one line.
+  words = tab.texts(css(".listing td")).join(" ").split(' ').list()
+  units = words.count(word => word is "m" | "cm")
+  expect tab.count(css(".amount")) == units
+  expect units == 0 or tab.bounding_boxes(css(".amount")).all(box => box.height < 24.0)
 }
 
 test "on a tablet, or a phone held sideways, the lists show where each piece and flaw is" {
