@@ -1,4 +1,4 @@
-import test_tabs { css, open_blank_tab, open_tab }
+import test_tabs { BrowserTab, css, open_blank_tab, open_tab }
 import ./helpers { cloaks, enter, figures, measured, open_with, snag }
 import ./rules/cloth { Cloth, Repeat }
 import ./rules/flaw { Flaw }
@@ -102,6 +102,45 @@ test "closing the page saves any field just as leaving the field does" {
     tab.close()
     expect open_blank_tab().stored(:local, "job") == saved
   }
+}
+
+// Reduced motion moves the test to Chromium, whose fields have an undo of their own.
+fn open_behind(button: Str) -> BrowserTab {
+  tab = open_tab("/")
+  tab.set_reduced_motion(true)
+  tab.click(button)
+  tab
+}
+
+fn lengths(tab: BrowserTab) -> List<Text> {
+  tab.texts(css("#panels .mark")).map(letter => tab.value("Length of {letter}"))
+}
+
+test "Ctrl+Z takes a new line away, and leaves the entry before it alone" {
+  set_time_limit(120s)
+  (button, added) = each(("Copy C", "122"), ("Add a cloak panel", "190"))
+  tab = open_behind("Panels")
+  enter(tab, [("Length of A", "230")])
+  tab.click(button)
+  tab.press("ctrl+z")
+  expect lengths(tab) == ["230", "190", "122"]
+  tab.press("ctrl+shift+z")
+  expect lengths(tab) == ["230", "190", "122", added]
+}
+
+test "Ctrl+Z keeps what Copy saved, and takes back only a half-typed name" {
+  set_time_limit(120s)
+  tab = open_behind("Panels")
+  tab.type("Length of C", "130")
+  tab.click("Copy C")
+  tab.press("ctrl+z")
+  expect lengths(tab) == ["215", "190", "130"]
+
+  tab.click("Copy C")
+  tab.press("x")
+  expect tab.value("Name of D").contains("x")
+  tab.press("ctrl+z")
+  expect tab.value("Name of D") == "Skirt" and lengths(tab) == ["215", "190", "130", "130"]
 }
 
 test "a whole chorus fits on a long bolt with many flaws" {
