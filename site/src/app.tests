@@ -143,6 +143,60 @@ test "Ctrl+Z keeps what Copy saved, and takes back only a half-typed name" {
   expect tab.value("Name of D") == "Skirt" and lengths(tab) == ["215", "190", "130", "130"]
 }
 
+// What's saved, and what these fields show.
+fn state_of(tab: BrowserTab, fields: [Text]) -> (Text?, List<Text>) {
+  (tab.stored(:local, "job"), fields.map(field => tab.value(field)))
+}
+
+test "in any field, the keys are Undo and Redo, unless that field has something half typed" {
+  set_time_limit(5m)
+  button = each("Cloth", "Flaw 1", "Panels", "Claim")
+  fields = fields_behind(button)
+  tab = open_with(Job { ..cloaks, flaws: [snag(1, 110)] })
+  tab.set_reduced_motion(true)
+  tab.click(button)
+  start = state_of(tab, fields)
+  for at, field in fields {
+    enter(tab, [(fields[(at + 1) % fields.size], "33")])
+    entered = state_of(tab, fields)
+    tab.press_in(field, "ctrl+z")
+    expect state_of(tab, fields) == start
+    tab.press("ctrl+shift+z")
+    expect state_of(tab, fields) == entered and tab.is_focused(field)
+
+    tab.type(field, "34")
+    half_typed = state_of(tab, fields)
+    tab.press("ctrl+shift+z")
+    expect state_of(tab, fields) == half_typed
+    tab.press("ctrl+z")
+    expect state_of(tab, fields) == entered
+
+    // Enter saves an entry and leaves the cursor in it, so it isn't half typed any more.
+    tab.type(field, "35")
+    tab.press("enter")
+    tab.press("ctrl+z")
+    expect state_of(tab, fields) == entered
+
+    // Nor is one that has been rubbed out again.
+    for key in ["end", "7", "backspace", "ctrl+z", "tab"] { tab.press(key) }
+    expect state_of(tab, fields) == start
+  }
+}
+
+test "in a dialog, where Undo can't be pressed, the keys take back no entry in another field" {
+  set_time_limit(120s)
+  (sheet, field, opener) =
+    each(("Cloth", "Usable width cm", "New bolt"), ("Pin by measurement", "Across cm", ""))
+  tab = open_behind(sheet)
+  enter(tab, [(field, "33")])
+  if not opener.is_empty() { tab.click(opener) }
+  entered = state_of(tab, [field])
+  for key in ["ctrl+z", "ctrl+z", "ctrl+shift+z"] {
+    tab.press(key)
+    expect state_of(tab, [field]) == entered
+  }
+}
+
 test "a whole chorus fits on a long bolt with many flaws" {
   set_time_limit(120s)
   tab = open_with(Job {
