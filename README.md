@@ -25,6 +25,10 @@ If a number is refused, a message below its field says what the field takes, unt
 The field goes back to the value that it had, except in a new flaw, which can't be pinned meanwhile.
 If the field leaves the screen, its message moves to just under the tabs.
 
+**Ctrl+Z** and **Ctrl+Shift+Z**, or Command on a Mac, do what Undo and Redo do. While the field with the
+cursor has something half typed, they affect only that. In a dialog, they affect only the field with the
+cursor.
+
 The browser keeps one bolt at a time. **Save** and **Open** keep others as files. A field is
 saved when it's left, or when the page is closed, but a browser that's killed can lose the last minute.
 A tab that has missed another's change shows that change, and asks for its own to be made again.
@@ -165,6 +169,11 @@ no proof of their own.
 - **That the cutting list and the list of flaws show all but a long name whole,** at 23 widths from 320
   pixels up, by touch and by mouse. They wrap, but never between a number and its unit.
 - **That each field for a number takes just what its message says,** at both ends of its range.
+- **That the keys for Undo and Redo change no other entry,** from each field of the job. The Command key
+  was only tried by hand, in a Chromium that called itself a Mac.
+- **That a stray press changes no flaw,** for each kind of tap and drag, and each button that can leave
+  the cloth under the pointer. A test's page doesn't glide, so flicks and a pinched page were tried by
+  hand. Touch was always emulated.
 - Dragging, the forms, undo, saving and files.
 
 ## Where the brief was silent
@@ -269,7 +278,9 @@ no proof of their own.
 ## The code
 
 site/src/rules has the rules, with no vars or views. site/src/desk.stet and refusals.stet have the
-state, and site/src/views draws it. Every field for a number is a `Measure`.
+state, and site/src/views draws it. Every field for a number is a `Measure`. presses.stet and typing.stet
+listen to the whole window, for stray presses and for what's half typed, so a new button or field needs
+nothing of its own.
 
 A first search cuts as much area from the bolt as it can. If that leaves pieces over, a second looks
 for a plan with less new cloth ([search.stet](site/src/rules/search.stet)). To keep the wait down, the

@@ -4,6 +4,7 @@ import widgets/dialog
 import widgets/shortcuts { Command }
 import widgets/toasts
 import ./desk
+import ./typing
 import ./views/cutting_table { CuttingTable }
 import ./views/measure { leave_field }
 import ./views/sheets { Sheets }
@@ -29,7 +30,9 @@ view Page() {
   var listener = shortcuts.Listener()
 
   fn press_key(event: KeyEvent) {
-    shortcut = @listener.press(event, commands) else return
+    // A field only keeps these keys for itself while something is half typed in it.
+    key = KeyEvent { ..event, in_text_field: event.in_text_field and typing.is_half_typed }
+    shortcut = @listener.press(key, commands) else return
     match shortcut {
       :undo => desk.step_back()
       :redo => desk.step_forward()

@@ -174,6 +174,9 @@ test "in any field, the keys are Undo and Redo, unless that field has something 
     // Enter saves an entry and leaves the cursor in it, so it isn't half typed any more.
     tab.type(field, "35")
     tab.press("enter")
+    confirmed = state_of(tab, fields)
+    for key in ["1", "ctrl+z"] { tab.press(key) }
+    expect state_of(tab, fields) == confirmed
     tab.press("ctrl+z")
     expect state_of(tab, fields) == entered
 

@@ -4,6 +4,7 @@ import editing { Draft }
 import page
 import ../refusals { Field, Refusal, Subject }
 import ../rules/range { Hundredths, Range }
+import ../typing
 
 // `note` is added to the message, and `on.clear` hears a blank, if the range allows one.
 pub view Measure(
@@ -62,6 +63,7 @@ pub view Measure(
   fn finish_entry() {
     if not @is_typing { return }
     @is_typing = false
+    typing.finish()
 
     // A new flaw has no saved value to go back to, so its slip stays to be corrected.
     if subject == :new_flaw and not @fits { return }
