@@ -91,7 +91,9 @@ pub fn change(make_change: fn(edit Job)) {
 }
 
 // If the latest ticks weren't in the plan, the one that's shown was made around them all.
-fn job_as_shown() -> Job { if @as_ticked is none { @job.planned_afresh() } else { @job } }
+fn job_as_shown() -> Job {
+  if @as_ticked is none { @job.planned_afresh() } else { @job }
+}
 
 pub fn tick_off(tick: Tick) { save(job_as_shown().with_tick(tick)) }
 
