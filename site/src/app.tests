@@ -1,9 +1,10 @@
 import test_tabs { BrowserTab, css, open_blank_tab, open_tab }
-import ./helpers { cloaks, enter, figures, measured, open_with, snag }
+import ./helpers { enter, figures, measured, open_with }
 import ./rules/cloth { Cloth, Repeat }
 import ./rules/flaw { Flaw }
 import ./rules/job { Job }
 import ./rules/panel { Panel, Shape }
+import ./rules/samples { cloaks, snag, snagged_cloaks }
 
 with test_tabs
 
@@ -14,7 +15,7 @@ test "a first visit shows the example" {
 }
 
 test "the verdict gives the missing panel, the extra cloth and the request" {
-  tab = open_with(Job { ..cloaks, flaws: [snag(1, 110)] })
+  tab = open_with(snagged_cloaks)
   expect tab.texts(css(".verdict dd")) == [
     "2 of 3",
     "Missing: A3",
@@ -42,7 +43,7 @@ test "a bolt that was always too short is for the buyer to top up" {
 }
 
 test "panels, hems, flaws and the tape are drawn to one scale" {
-  tab = open_with(Job { ..cloaks, flaws: [snag(1, 110)] })
+  tab = open_with(snagged_cloaks)
   expect tab.texts(css("#bolt .tissue b")) == ["A1", "A2"]
   expect measured(tab, "#bolt", ".tissue") == [[150, 0, 290, 80], [450, 0, 290, 80]]
   expect measured(tab, "#bolt", ".hem") == [[411, 0, 29, 80], [711, 0, 29, 80]]
@@ -90,7 +91,7 @@ test "closing the page saves any field just as leaving the field does" {
   set_time_limit(5m)
   button = each("Cloth", "Flaw 1", "Panels", "Claim")
   fields = fields_behind(button)
-  job = Job { ..cloaks, flaws: [snag(1, 110)] }
+  job = snagged_cloaks
   for field in fields {
     tab = open_with(job)
     tab.click(button)
@@ -152,7 +153,7 @@ test "in any field, the keys are Undo and Redo, unless that field has something 
   set_time_limit(5m)
   button = each("Cloth", "Flaw 1", "Panels", "Claim")
   fields = fields_behind(button)
-  tab = open_with(Job { ..cloaks, flaws: [snag(1, 110)] })
+  tab = open_with(snagged_cloaks)
   tab.set_reduced_motion(true)
   tab.click(button)
   start = state_of(tab, fields)

@@ -1,20 +1,19 @@
 import json
 import test_tabs { BrowserTab, css, open_tab }
-import ./helpers { boxes_of, cloaks, enter, figures, measured, messages, open_with, snag, tick }
+import ./helpers { boxes_of, enter, figures, measured, messages, open_with, tick }
+import ./rules/samples { cloaks, snag, snagged_cloaks }
 
 with test_tabs
-
-const snagged = Job { ..cloaks, flaws: [snag(1, 110)] }
 
 test "no kind of edit is saved over a job that this tab hasn't shown" {
   set_time_limit(120s)
   control = each("Unpin", "Length cm", "Name of A", "Copy A", "Remove A", "Undo", "Redo", "Replace")
-  tab = open_with(snagged)
+  tab = open_with(snagged_cloaks)
   for key in ["right", "right", "ctrl+z"] { tab.press_in("Flaw 1", key) }
   tab.click("Panels")
   if control == "Replace" { tab.click("New bolt") }
 
-  theirs = json.encode(snagged.with_flaw(snag(2, 500)))
+  theirs = json.encode(snagged_cloaks.with_flaw(snag(2, 500)))
   tab.store(:local, "job", theirs, is_heard: false)
   if control is "Length cm" | "Name of A" {
     enter(tab, [(control, "7")])
@@ -28,7 +27,7 @@ test "no kind of edit is saved over a job that this tab hasn't shown" {
 }
 
 test "edits can be made and undone when the browser has no room to save them" {
-  tab = open_with(snagged)
+  tab = open_with(snagged_cloaks)
   tab.set_storage_full(true)
   for key in ["right", "right", "right", "ctrl+z"] { tab.press_in("Flaw 1", key) }
   expect measured(tab, "#bolt", ".flaw") == [[112, 40, 10, 5]]
@@ -36,7 +35,7 @@ test "edits can be made and undone when the browser has no room to save them" {
 }
 
 test "the example can be edited when what was saved can't be read" {
-  tab = open_with(snagged)
+  tab = open_with(snagged_cloaks)
   tab.store(:local, "job", "nonsense")
   tab.reload()
   tab.press_in("Flaw 1", "delete")

@@ -1,54 +1,8 @@
 // What the page tests share.
 import json
 import test_tabs { BrowserTab, css, open_blank_tab }
-import ./rules/cloth { Cloth, Repeat }
-import ./rules/flaw { Flaw }
 import ./rules/job { Job, Order }
-import ./rules/panel { Panel, Shape }
 import ./rules/units { Metres }
-
-// A job that's easy to work by hand. Only one panel fits across, so on sound cloth the cloaks
-// start at 0, 3 and 6 m, and the last ends at 8.90 m.
-pub const cloaks = Job {
-  order: Order {
-    cloth_name: "Gold damask",
-    mill: "Holt Mill",
-    reference: "PO 7",
-    buyer: "Ana",
-    price: 80.50,
-  },
-  cloth: Cloth {
-    length: 1000,
-    width: 100,
-    along: Repeat { step: 50 },
-    across: Repeat { step: 50 },
-  },
-  panels: [Panel { name: "Cloak", shape: Shape { length: 290, width: 80, hem: 29 }, quantity: 3 }],
-}
-
-pub fn snag(number: Size, along: cloth.Distance, is_visible: Bool = true) -> Flaw {
-  Flaw { number, is_visible, along, across: 40, length: 10, width: 5 }
-}
-
-// These cloaks lie as the others do, but have a short hem, and no repeat across to match.
-pub const wide_cloaks = Job {
-  order: Order { price: 185.00 },
-  cloth: Cloth { length: 1000, width: 140, along: Repeat { step: 50 } },
-  panels: [Panel { name: "Cloak", shape: Shape { length: 290, width: 136, hem: 10 }, quantity: 3 }],
-}
-
-pub fn speck(number: Size, along: cloth.Distance, is_visible: Bool = true) -> Flaw {
-  Flaw { ..snag(number, along, is_visible), length: 2, width: 2 }
-}
-
-// Panels by their length, width and quantity, with 10 cm hems.
-pub fn panels_of(sizes: [(cloth.Length, cloth.Width, panel.Quantity)]) -> List<Panel> {
-  sizes.map(((length, width, quantity)) => Panel {
-    name: "Skirt",
-    shape: Shape { length, width, hem: 10 },
-    quantity,
-  })
-}
 
 pub fn open_with(job: Job, language: Str = "en-US") -> BrowserTab {
   tab = open_blank_tab()
@@ -97,14 +51,6 @@ pub fn enter(tab: BrowserTab, entries: [(Str, Str)]) {
 pub fn messages(tab: BrowserTab) -> List<Text> {
   shown = tab.texts(css("[role=alert]:not(.warning), #notices [role=status], .toast"))
   shown.filter(text => not text.is_blank()) + tab.browser_messages()
-}
-
-// A job on plain cloth, as most of the cases about cutting are.
-pub fn plain_job(
-  length: cloth.Length,
-  sizes: [(cloth.Length, cloth.Width, panel.Quantity)],
-) -> Job {
-  Job { cloth: Cloth { length, width: 140 }, panels: panels_of(sizes) }
 }
 
 // Ticks or unticks the cutting list's rows for these marks, which must each have just one.

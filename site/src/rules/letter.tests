@@ -1,13 +1,14 @@
 import ./area { Area }
 import ./cloth { Cloth, Repeat }
-import ./helpers { plans_for, progress_of, wardrobe_job }
+import ./helpers { plans_for, progress_of }
 import ./panel { Panel, Shape }
+import ./samples { speck, wardrobe_job }
 import ./tick { Tick }
 
 // On sound cloth, the cloaks start at 20, 320 and 620, and the last ends at 910.
-const cloaks = Job {
+const offset_cloaks = Job {
   cloth: Cloth { length: 1000, width: 100, along: Repeat { step: 50, first: 20 } },
-  flaws: [Flaw { number: 1, along: 130, across: 40, length: 2, width: 2 }],
+  flaws: [speck(1, 130)],
   panels: [Panel { name: "Cloak", shape: Shape { length: 290, width: 100, hem: 10 }, quantity: 3 }],
 }
 
@@ -18,14 +19,14 @@ fn letter_for(job: Job) -> Letter {
 
 // One cloak is cut, from 170 to 460, where two would have been. The new cloth is 590 and not 290.
 test "a short bolt's request tells the mill's share from the buyer's, and where to begin" {
-  var job = cloaks
+  var job = offset_cloaks
   job.cloth.length = 700
   expect letter_for(job).request
     == "Please replace 3.00 m. That is the 3.00 m of new cloth that the flaws make necessary, since a panel has to be cut whole. Please send it in one length from the same dye lot, beginning at the point in the pattern that is 20 cm from our cut end, and add 2.90 m to that length at our expense."
 }
 
 test "the letter about plain cloth speaks of no pattern" {
-  var job = cloaks
+  var job = offset_cloaks
   job.cloth.along = Repeat {}
   letter = letter_for(job)
   expect letter.effect
@@ -39,9 +40,9 @@ test "the letter about plain cloth speaks of no pattern" {
 test "a piece that's lost from beside another is claimed for" {
   sash = Panel { name: "Sash", shape: Shape { length: 100, width: 20, hem: 0 }, quantity: 1 }
   letter = letter_for(Job {
-    cloth: Cloth { ..cloaks.cloth, length: 310, width: 120 },
+    cloth: Cloth { ..offset_cloaks.cloth, length: 310, width: 120 },
     flaws: [Flaw { number: 1, along: 0, across: 110, length: 310, width: 2 }],
-    panels: [Panel { ..cloaks.panels[0], quantity: 1 }, sash],
+    panels: [Panel { ..offset_cloaks.panels[0], quantity: 1 }, sash],
   })
 
   expect letter.effect.ends_with("New cloth is needed for 1 × Sash.")
@@ -50,12 +51,13 @@ test "a piece that's lost from beside another is claimed for" {
 
 test "a letter that asks for cloth is a claim, even if no more is consumed in all" {
   shifted = Loss {
-    cloth: cloaks.cloth,
+    cloth: offset_cloaks.cloth,
     actual: loss.Usage { cut: 600, new_cloth: 290 },
     flawless: loss.Usage { cut: 910, new_cloth: 0 },
   }
 
-  letter = Letter(cloaks, plans_for(cloaks), shifted, progress_of(cloaks), "1 March")
+  letter =
+    Letter(offset_cloaks, plans_for(offset_cloaks), shifted, progress_of(offset_cloaks), "1 March")
   expect letter.subject == "Claim for flawed cloth: Unnamed cloth"
   expect letter.request.starts_with("Please replace 3.00 m.")
 }

@@ -2,6 +2,7 @@ import ./cloth { Distance, Length, Repeat }
 import ./flaw { Flaw }
 import ./helpers { plans_on }
 import ./panel { Panel, Shape, pieces_of }
+import ./samples { panels_of, speck }
 
 const cloak = Panel {
   name: "Cloak",
@@ -15,49 +16,40 @@ fn loss_on(length: Length, flaws: [Flaw], panels: [Panel] = [cloak]) -> Loss {
   Loss(plans_on(brocade, flaws, pieces_of(panels)))
 }
 
-fn snag(along: Distance, length: Length = 2) -> Flaw {
-  Flaw { number: 1, along, across: 40, length, width: 2 }
-}
-
-fn figures(loss: Loss) -> (Int, Int, Int) { (loss.extra(), loss.to_replace(), loss.to_buy()) }
+// The extra cloth consumed, the request and the buyer's own purchase.
+fn amounts(loss: Loss) -> (Int, Int, Int) { (loss.extra(), loss.to_replace(), loss.to_buy()) }
 
 test "flaws between panels, in a hem or in the spare cloth cost nothing" {
-  harmless = [snag(294), Flaw { ..snag(585), is_visible: false }, snag(950)]
-  expect figures(loss_on(1000, harmless)) == (0, 0, 0)
+  harmless = [speck(1, 294), speck(2, 585, is_visible: false), speck(3, 950)]
+  expect amounts(loss_on(1000, harmless)) == (0, 0, 0)
 }
 
 test "a flaw that pushes the panels along costs the repeats that they skip" {
-  loss = loss_on(1000, [snag(60)])
+  loss = loss_on(1000, [speck(1, 60)])
   expect loss.actual == Usage { cut: 990, new_cloth: 0 }
-  expect figures(loss) == (100, 100, 0)
+  expect amounts(loss) == (100, 100, 0)
 }
 
 test "a panel that's pushed off the end is replaced whole" {
-  loss = loss_on(1000, [snag(110)])
+  loss = loss_on(1000, [speck(1, 110)])
   expect loss.actual == Usage { cut: 740, new_cloth: 290 }
-  expect figures(loss) == (140, 300, 0)
+  expect amounts(loss) == (140, 300, 0)
 }
 
 test "cloth up to the last flaw counts when a panel needed it" {
-  loss = loss_on(1000, [snag(848), snag(1500)])
+  loss = loss_on(1000, [speck(1, 848), speck(2, 1500)])
   expect loss.actual == Usage { cut: 590, spoiled: 260, new_cloth: 290 }
-  expect figures(loss) == (250, 300, 0)
+  expect amounts(loss) == (250, 300, 0)
 }
 
 test "a streak from end to end costs the bolt, and no more" {
-  expect figures(loss_on(990, [snag(0, length: 2000)])) == (990, 990, 0)
+  expect amounts(loss_on(990, [Flaw { ..speck(1, 0), length: 2000 }])) == (990, 990, 0)
 }
 
 // A fresh search lays these out in 7.16 m of new cloth, though they fitted the 7.15 m bolt.
 test "a ruined bolt that was just long enough is made good by its replacement" {
   bolt = Cloth { length: 715, width: 140, along: Repeat { step: 12 } }
-  panels = [(116, 37, 1), (168, 91, 1), (130, 40, 5), (207, 84, 2)].map(
-    ((length, width, quantity)) => Panel {
-      name: "Skirt",
-      shape: Shape { length, width, hem: 10 },
-      quantity,
-    }
-  )
+  panels = panels_of([(116, 37, 1), (168, 91, 1), (130, 40, 5), (207, 84, 2)])
   stain = Flaw { number: 1, along: 0, across: 0, length: 715, width: 140 }
   loss = Loss(plans_on(bolt, [stain], pieces_of(panels)))
   expect loss.flawless.new_cloth == 0
@@ -66,23 +58,23 @@ test "a ruined bolt that was just long enough is made good by its replacement" {
 }
 
 test "the mill isn't blamed for a bolt that was ordered too short" {
-  expect figures(loss_on(700, [snag(650)])) == (0, 0, 290)
-  expect figures(loss_on(700, [snag(110)])) == (150, 300, 290)
+  expect amounts(loss_on(700, [speck(1, 650)])) == (0, 0, 290)
+  expect amounts(loss_on(700, [speck(1, 110)])) == (150, 300, 290)
 }
 
 test "nor for a panel that's wider than the cloth" {
   train = Panel { name: "Train", shape: Shape { length: 50, width: 101, hem: 0 }, quantity: 1 }
-  expect figures(loss_on(1000, [snag(950)], panels: [cloak, train])) == (0, 0, 0)
+  expect amounts(loss_on(1000, [speck(1, 950)], panels: [cloak, train])) == (0, 0, 0)
 }
 
 test "with no panels there's nothing to claim" {
-  expect figures(loss_on(1000, [snag(60)], panels: [])) == (0, 0, 0)
+  expect amounts(loss_on(1000, [speck(1, 60)], panels: [])) == (0, 0, 0)
 }
 
 type Along = Int where 0 <= it < 1000
 
 test "the missing panels can be cut from the replacement" (places: List<Along>) {
-  loss = loss_on(1000, places.map(along => snag(along)))
+  loss = loss_on(1000, places.map(along => speck(1, along)))
   expect loss.actual.new_cloth <= loss.to_replace() <= 1000
 }
 
@@ -90,14 +82,8 @@ test "the missing panels can be cut from the replacement" (places: List<Along>) 
 // search of this job misses that, and would claim over three metres.
 test "one snag costs no more than a panel, even in a job too large to search fully" {
   bolt = Cloth { length: 15_000, width: 140, along: Repeat { step: 44 } }
-  chorus = [(176, 73, 14), (143, 42, 7), (110, 71, 12), (163, 40, 5), (130, 69, 10)].map(
-    ((length, width, quantity)) => Panel {
-      name: "Skirt",
-      shape: Shape { length, width, hem: 10 },
-      quantity,
-    }
-  )
-  expect Loss(plans_on(bolt, [snag(664)], pieces_of(chorus))).extra() <= 176 + 44
+  chorus = panels_of([(176, 73, 14), (143, 42, 7), (110, 71, 12), (163, 40, 5), (130, 69, 10)])
+  expect Loss(plans_on(bolt, [speck(1, 664)], pieces_of(chorus))).extra() <= 176 + 44
 }
 
 test "four trains that are too wide to cut don't turn harmless flaws into a claim" {

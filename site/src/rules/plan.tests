@@ -1,10 +1,7 @@
 import ./cloth { Distance, Width }
-import ./helpers { first_place_taken, plans_for, plans_on, wardrobe_job }
+import ./helpers { first_place_taken, plans_for, plans_on }
 import ./panel { Panel, Shape, pieces_of }
-
-fn speck(along: Distance, across: Distance, width: Width, is_visible: Bool = true) -> Flaw {
-  Flaw { number: 1, is_visible, along, across, length: 2, width }
-}
+import ./samples { speck, wardrobe_job }
 
 // The search works down the cloth and never looks back, so it passes over the room for B3.
 test "a piece isn't called missing when it has room beside the others" {
@@ -17,11 +14,11 @@ test "a piece isn't called missing when it has room beside the others" {
   })
 
   flaws = [
-    speck(93, 91, 8),
-    speck(250, 79, 6),
-    speck(701, 72, 6),
-    speck(1178, 29, 5, is_visible: false),
-    speck(1384, 83, 8, is_visible: false),
+    Flaw { ..speck(1, 93, across: 91), width: 8 },
+    Flaw { ..speck(2, 250, across: 79), width: 6 },
+    Flaw { ..speck(3, 701, across: 72), width: 6 },
+    Flaw { ..speck(4, 1178, across: 29, is_visible: false), width: 5 },
+    Flaw { ..speck(5, 1384, across: 83, is_visible: false), width: 8 },
   ]
 
   layout = plans_on(bolt, flaws, pieces_of(panels)).actual.bolt
@@ -39,7 +36,9 @@ test "on jobs of a real size, neither plan would take a missing piece at any poi
 
 test "a piece that only a flaw kept out is placed when the flaw is taken away" {
   skirts = Panel { name: "Skirt", shape: Shape { length: 100, width: 50, hem: 0 }, quantity: 2 }
-  plan = Plan(lay_out(Cloth { length: 200, width: 50 }, [speck(150, 20, 2)], pieces_of([skirts])))
+  plan = Plan(lay_out(Cloth { length: 200, width: 50 }, [speck(1, 150, across: 20)], pieces_of([
+    skirts,
+  ])))
   expect (plan.bolt.used(), plan.top_up.used()) == (100, 100)
   sound = without_flaws(plan)
   expect (sound.bolt.used(), sound.top_up.used()) == (200, 0)
@@ -87,7 +86,7 @@ test "on jobs of a real size, one snag adds no more new cloth than the panel tha
 
   sound = plans_for(job).actual
   spoiled = sound.bolt.cuts[seed % sound.bolt.cuts.size].area
-  job.flaws = [speck(spoiled.along + spoiled.length / 2, spoiled.across + 10, 2)]
+  job.flaws = [speck(1, spoiled.along + spoiled.length / 2, across: spoiled.across + 10)]
   expect plans_for(job).actual.top_up.used()
     <= sound.top_up.cloth.along.next_start(sound.top_up.used()) + spoiled.length
 }
@@ -111,7 +110,7 @@ test "a plan that beats the flawless one by luck takes its place" {
   }))
 
   expect plans_on(bolt, [], pieces).flawless.needs_new_cloth()
-  plans = plans_on(bolt, [Flaw { ..speck(52, 5, 3), length: 3 }], pieces)
+  plans = plans_on(bolt, [speck(1, 52, across: 5, size: 3)], pieces)
   expect plans.actual.bolt.missing.is_empty() and plans.actual.bolt.used() == 903
   expect plans.flawless.bolt.cuts == plans.actual.bolt.cuts
 }

@@ -1,8 +1,9 @@
 import random
 import ./cloth { Cloth, Distance }
-import ./helpers { edited, plans_for, progress_of, wardrobe_job }
+import ./helpers { edited, plans_for, progress_of }
 import ./job { Job }
 import ./panel { Panel, pieces_of }
+import ./samples { speck, wardrobe_job }
 import ./search
 
 const pair = Job {
@@ -21,21 +22,18 @@ fn listed(ticks: List<Tick>, flaws: List<Flaw> = []) -> List<Text> {
     .map(laid => "{laid.cut.piece.mark()} {laid.cut.area.along} {laid.stage.name}")
 }
 
-fn speck(along: Distance, is_visible: Bool) -> Flaw {
-  Flaw { number: 1, is_visible, along, across: 50, length: 3, width: 3 }
-}
-
 test "a visible flaw spoils a cut anywhere, and a minor one only above its hem" {
-  stages = [(189, false), (190, false), (199, true), (200, true)].map(
-    ((along, is_visible)) => listed([tick_of(1, 0)], flaws: [speck(along, is_visible)])[0]
+  flaws = [(189, false), (190, false), (199, true), (200, true)].map(
+    ((along, is_visible)) => speck(1, along, across: 50, size: 3, is_visible: is_visible)
   )
+  stages = flaws.map(flaw => listed([tick_of(1, 0)], flaws: [flaw])[0])
   expect stages == ["A1 0 spoiled", "A1 0 cut", "A1 0 spoiled", "A1 0 cut"]
 }
 
 test "the first sound cut that was made counts, wherever it lies" {
   ticks: List<Tick> = [tick_of(1, 400), tick_of(1, 0)]
   expect listed(ticks) == ["A1 0 spare", "A2 200 planned", "A1 400 cut"]
-  expect listed(ticks, flaws: [speck(450, true)])
+  expect listed(ticks, flaws: [speck(1, 450, across: 50, size: 3)])
     == ["A1 0 cut", "A2 200 planned", "A1 400 spoiled"]
 }
 
@@ -69,8 +67,8 @@ test "on jobs of a real size, a snag in a cut adds no more new cloth than that p
   job = with_every_other_tick(Job { ..wardrobe_job(seed), flaws: [] })
   sound = progress_of(job)
   spoiled = job.ticks[seed % job.ticks.size].area()
-  snag = Flaw { ..speck(spoiled.along + 10, true), across: spoiled.across + 10 }
-  expect progress_of(edited(job, it => it.flaws.push(snag))).top_up.used()
+  flaw = speck(1, spoiled.along + 10, across: spoiled.across + 10, size: 3)
+  expect progress_of(edited(job, it => it.flaws.push(flaw))).top_up.used()
     <= sound.top_up.cloth.along.next_start(sound.top_up.used()) + spoiled.length
 }
 

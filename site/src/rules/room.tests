@@ -1,6 +1,7 @@
 import ./cloth { Cloth }
-import ./helpers { first_place_taken, scattered }
+import ./helpers { first_place_taken }
 import ./panel { Piece }
+import ./samples { scattered }
 
 // Takes up every other piece, so that some of those that are missing have room.
 fn thinned(layout: Layout) -> Layout {

@@ -1,5 +1,5 @@
-import ./helpers { scattered }
 import ./panel { Piece }
+import ./samples { scattered }
 
 // Asks a layout, at every point, whether it would take one more piece but for this flaw.
 fn costs_a_piece(flaw: Flaw, piece: Piece, bolt: Layout) -> Bool {

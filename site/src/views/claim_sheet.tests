@@ -1,17 +1,16 @@
 import test_tabs { BrowserTab, css, wait }
-import ../helpers {
-  cloaks, enter, figures, measured, open_with, panels_of, pin, plain_job, snag, speck, tick,
-  wide_cloaks,
-}
+import ../helpers { enter, figures, measured, open_with, pin, tick }
 import ../rules/cloth { Cloth, Repeat }
 import ../rules/example { example_job }
 import ../rules/flaw { Flaw }
 import ../rules/job { Job }
 import ../rules/panel { Panel, Shape }
+import ../rules/samples { cloaks, panels_of, plain_job, snag, speck, wide_cloaks }
 
 with test_tabs
 
-const snagged = Job {
+// One snag moves the cloaks, one is in a hem, and one is off the cloth.
+const assorted_snags = Job {
   ..cloaks,
   flaws: [snag(1, 110), snag(2, 720, is_visible: false), snag(3, 1200)],
 }
@@ -25,7 +24,7 @@ fn open_claim(job: Job) -> BrowserTab {
 fn request(tab: BrowserTab) -> Text { tab.texts(css(".request"))[0] }
 
 test "the copied claim lists the flaws on the cloth, and shows its working" {
-  tab = open_claim(snagged)
+  tab = open_claim(assorted_snags)
   tab.click("Copy as text")
   copied = tab.copied() else ""
   (heading, rest) = copied.cut_text("\n\n")
@@ -54,7 +53,7 @@ test "the copied claim lists the flaws on the cloth, and shows its working" {
 }
 
 test "the claim draws both plans to one scale, above its sums" {
-  tab = open_claim(snagged)
+  tab = open_claim(assorted_snags)
   expect tab.texts(css(".account dd")) == ["7.40 m", "2.90 m", "10.30 m", "8.90 m", "1.40 m"]
   expect measured(tab, "#plan-1 .delivered", ".tissue").map(box => box[0]) == [150, 450]
   expect measured(tab, "#plan-2 .delivered", ".tissue").map(box => box[0]) == [0, 300, 600]
@@ -77,7 +76,7 @@ test "the order's details go into the letter" {
 }
 
 test "a letter that's been left open has the date that a fresh one would" {
-  tab = open_claim(snagged)
+  tab = open_claim(assorted_snags)
   opened = tab.texts(css(".paper .lines"))
   wait(25h)
   left_open = tab.texts(css(".paper .lines"))
@@ -88,7 +87,7 @@ test "a letter that's been left open has the date that a fresh one would" {
 
 test "at any hour, what's copied doesn't depend on how long the letter has been open" {
   set_time_limit(120s)
-  tab = open_claim(snagged)
+  tab = open_claim(assorted_snags)
   for hours in [1, 5, 11, 12, 30] {
     wait(1h * hours + 2m)
     tab.click("Copy as text")
@@ -106,13 +105,13 @@ test "flaws that cost nothing are reported, and not claimed for" {
 }
 
 test "the buyer pays for the part that she under-ordered" {
-  var job = snagged
+  var job = assorted_snags
   job.cloth.length = 700
   expect request(open_claim(job)).ends_with("and add 2.90 m to that length at our expense.")
 }
 
 test "the letter leaves out just the pieces that are too wide, counting from the first match" {
-  var job = snagged
+  var job = assorted_snags
   job.cloth.across.first = 15
   job.panels += [
     Panel { name: "Train", shape: Shape { length: 1100, width: 85, hem: 5 }, quantity: 2 },
@@ -139,7 +138,7 @@ test "a ruined bolt is claimed whole" {
 }
 
 test "there's no letter until there are panels" {
-  tab = open_claim(Job { ..snagged, panels: [] })
+  tab = open_claim(Job { ..assorted_snags, panels: [] })
   expect tab.count(css(".paper")) == 0 and tab.has_text(css(".empty"), "List the panels first.")
 }
 

@@ -1,10 +1,9 @@
 import test_tabs { css }
-import ../helpers {
-  cloaks, enter, figures, measured, messages, open_with, rows_of, snag, wide_cloaks,
-}
+import ../helpers { enter, figures, measured, messages, open_with, rows_of }
 import ../rules/cloth { Cloth, Repeat }
 import ../rules/job { Job }
 import ../rules/panel { Panel, Shape }
+import ../rules/samples { cloaks, snag, wide_cloaks }
 
 with test_tabs
 

@@ -1,12 +1,10 @@
 import test_tabs { BrowserTab, css, open_tab }
-import ../helpers {
-  boxes_of, cloaks, enter, figures, measured, notes_of, open_with, panels_of, pin, plain_job,
-  rows_of, snag, tick,
-}
+import ../helpers { boxes_of, enter, figures, measured, notes_of, open_with, pin, rows_of, tick }
 import ../rules/cloth { Cloth, Repeat }
-import ../rules/helpers as rule_helpers { progress_of, wardrobe_job }
+import ../rules/helpers as rule_helpers { progress_of }
 import ../rules/job { Job }
 import ../rules/panel { Panel, Shape }
+import ../rules/samples { cloaks, panels_of, plain_job, snag, speck, wardrobe_job }
 
 with test_tabs
 
@@ -196,15 +194,11 @@ test "no tick moves a piece in a job that's too large to search fully" {
   expect ticked(tab).size == 3 + remaining.size
 }
 
-fn pinhole(number: Size, along: cloth.Distance, across: cloth.Distance) -> Flaw {
-  Flaw { number, along, across, length: 3, width: 3 }
-}
-
 test "a tick that was a mistake can be taken back without losing a panel, even after a reload" {
   set_time_limit(5m)
   tab = open_with(Job {
     cloth: Cloth { length: 1500, width: 150 },
-    flaws: [pinhole(1, 1314, 51), pinhole(2, 507, 82)],
+    flaws: [speck(1, 1314, across: 51, size: 3), speck(2, 507, across: 82, size: 3)],
     panels: panels_of([(155, 45, 6), (205, 45, 4), (220, 65, 1), (85, 150, 6), (175, 70, 3)]),
   })
 
@@ -239,7 +233,11 @@ test "a tick that was a mistake can be taken back without losing a panel, even a
 }
 
 test "unticking a cut that's older than the plan plans afresh" {
-  tab = open_with(Job { ..plain_job(1000, [(200, 140, 2)]), flaws: [pinhole(1, 250, 50)] })
+  tab = open_with(Job {
+    ..plain_job(1000, [(200, 140, 2)]),
+    flaws: [speck(1, 250, across: 50, size: 3)],
+  })
+
   tick(tab, ["A1", "A2"])
   tab.press_in("Flaw 1", "delete")
   expect boxes_of(tab) == ["[x] A1 at 0.00 m, 0 cm", "[x] A2 at 2.53 m, 0 cm"]

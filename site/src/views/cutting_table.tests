@@ -1,8 +1,9 @@
 import test_tabs { BoundingBox, BrowserTab, css, wait }
-import ../helpers { figures, open_on_screen, plain_job }
+import ../helpers { figures, open_on_screen }
 import ../rules/example { example_job }
 import ../rules/flaw { Flaw }
 import ../rules/job { Job }
+import ../rules/samples { plain_job }
 
 with test_tabs
 

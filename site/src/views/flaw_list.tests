@@ -1,6 +1,7 @@
 import test_tabs { css }
-import ../helpers { cloaks, figures, measured, open_with, pin, plain_job, rows_of, snag, tick }
+import ../helpers { figures, measured, open_with, pin, rows_of, tick }
 import ../rules/job { Job }
+import ../rules/samples { cloaks, plain_job, snag, snagged_cloaks }
 
 with test_tabs
 
@@ -61,7 +62,7 @@ test "a measure that's being typed goes to its own flaw when another pin is pres
 }
 
 test "a slip that puts a flaw off the cloth is pointed out" {
-  tab = open_with(Job { ..cloaks, flaws: [snag(1, 110)] })
+  tab = open_with(snagged_cloaks)
   tab.click("Flaw 1")
   tab.type("Along m", "11")
   tab.press("enter")

@@ -1,6 +1,6 @@
 import test_tabs { BrowserTab, css, open_tab, role }
-import ../helpers { cloaks, enter, measured, messages, open_with, snag }
-import ../rules/job { Job }
+import ../helpers { enter, measured, messages, open_with }
+import ../rules/samples { cloaks, snagged_cloaks }
 
 with test_tabs
 
@@ -90,7 +90,7 @@ fn cases_behind(button: Str) -> List<Case> {
 }
 
 fn open_behind(button: Str) -> BrowserTab {
-  tab = open_with(Job { ..cloaks, flaws: [snag(1, 110)] })
+  tab = open_with(snagged_cloaks)
   tab.click(button)
   tab
 }

@@ -1,11 +1,10 @@
 import test_tabs { BrowserTab, css, open_blank_tab, open_tab }
-import ../helpers {
-  boxes_of, cloaks, enter, figures, measured, messages, open_with, plain_job, tick,
-}
+import ../helpers { boxes_of, enter, figures, measured, messages, open_with, tick }
 import ../rules/example { example_job }
 import ../rules/flaw { Flaw }
 import ../rules/job { Job }
 import ../rules/panel { letter_of }
+import ../rules/samples { cloaks, plain_job }
 
 with test_tabs
 

@@ -1,11 +1,9 @@
 import json
 import test_tabs { BrowserTab, css, open_blank_tab }
-import ../helpers { cloaks, figures, measured, open_with, snag }
-import ../rules/job { Job }
+import ../helpers { figures, measured, open_with }
+import ../rules/samples { cloaks, snag, snagged_cloaks }
 
 with test_tabs
-
-const snagged = Job { ..cloaks, flaws: [snag(1, 110)] }
 
 // Points at the middle of a square centimetre of the cloaks' bolt.
 fn point(tab: BrowserTab, along: F64, across: F64) {
@@ -38,7 +36,7 @@ test "a minor flaw that's dragged out inside a hem costs nothing" {
 }
 
 test "moving a flaw is one step to undo" {
-  tab = open_with(snagged)
+  tab = open_with(snagged_cloaks)
   point(tab, 115.0, 42.0)
   tab.pointer_down()
   point(tab, 500.0, 42.0)
@@ -52,7 +50,7 @@ test "moving a flaw is one step to undo" {
 }
 
 test "clicking a pin only selects it, and its handle then resizes it" {
-  tab = open_with(snagged)
+  tab = open_with(snagged_cloaks)
   tab.click("Flaw 1")
   expect tab.is_disabled("Undo")
   scale = tab.bounding_box(css("#bolt")).width / 1000.0
@@ -75,7 +73,7 @@ test "Escape abandons a drag" {
 }
 
 test "another tab's change cancels a drag, and can't be undone from here" {
-  tab = open_with(snagged)
+  tab = open_with(snagged_cloaks)
   tab.press_in("Flaw 1", "right")
   point(tab, 115.0, 42.0)
   tab.pointer_down()
@@ -86,8 +84,8 @@ test "another tab's change cancels a drag, and can't be undone from here" {
 }
 
 test "a tab that slept through another's work doesn't erase it" {
-  tab = open_with(snagged)
-  theirs = snagged.with_flaw(snag(2, 500))
+  tab = open_with(snagged_cloaks)
+  theirs = snagged_cloaks.with_flaw(snag(2, 500))
   tab.hide()
   tab.store(:local, "job", json.encode(theirs), is_heard: false)
   tab.show()
@@ -109,7 +107,7 @@ test "a finger that scrolls pins nothing, and a tap pins one flaw" {
 }
 
 test "the keys move and remove a pin" {
-  tab = open_with(snagged)
+  tab = open_with(snagged_cloaks)
   for key in ["shift+right", "left", "down", "down", "up"] { tab.press_in("Flaw 1", key) }
   expect flaws_drawn(tab) == [[119, 41, 10, 5]]
   tab.press("delete")
@@ -139,7 +137,7 @@ test "a double click pins one flaw, and a right click none" {
 }
 
 test "a press on the cloth keeps a half-entered measure, and still pins its own flaw" {
-  tab = open_with(snagged)
+  tab = open_with(snagged_cloaks)
   tab.click("Flaw 1")
   tab.type("Length cm", "25")
   point(tab, 600.0, 30.0)

@@ -1,6 +1,6 @@
 import random
 import test_tabs { BoundingBox, BrowserTab, css, open_tab }
-import ../helpers { figures, open_with, speck, wide_cloaks }
+import ../helpers { figures, open_with }
 import ../rules/area { Area }
 import ../rules/cloth { Cloth, Repeat }
 import ../rules/flaw { Flaw }
@@ -8,6 +8,7 @@ import ../rules/helpers as rule_helpers { plans_for }
 import ../rules/job { Job }
 import ../rules/layout { Layout }
 import ../rules/panel { Panel, Shape }
+import ../rules/samples { speck, wide_cloaks }
 
 with test_tabs
 

@@ -1,10 +1,11 @@
 import test_tabs { BrowserTab, css }
-import ../helpers { open_on_screen, panels_of, plain_job, rows_of }
+import ../helpers { open_on_screen, rows_of }
 import ../rules/cloth { Cloth, Repeat }
 import ../rules/example { example_job }
 import ../rules/flaw { Flaw }
 import ../rules/job { Job }
 import ../rules/panel { pieces_of }
+import ../rules/samples { panels_of, plain_job }
 import ../rules/tick { Tick }
 
 with test_tabs

@@ -1,11 +1,12 @@
 import json
 import test_tabs { BrowserTab, css, open_tab }
-import ../helpers { cloaks, figures, open_with, snag, tick }
+import ../helpers { figures, open_with, tick }
 import ../rules/job { Job }
+import ../rules/samples { cloaks, snag }
 
 with test_tabs
 
-const snagged = Job { ..cloaks, flaws: [snag(1, 110), snag(2, 120)] }
+const two_snags = Job { ..cloaks, flaws: [snag(1, 110), snag(2, 120)] }
 
 fn open_text(tab: BrowserTab, text: Str) {
   tab.add_file("bolt.json", "application/json", text.bytes)
@@ -19,7 +20,7 @@ test "a new bolt replaces the example at once, and starts at its cloth" {
 }
 
 test "the buyer's own work is only replaced if she agrees, and the keys can undo that" {
-  tab = open_with(snagged)
+  tab = open_with(two_snags)
   tab.click("New bolt")
   tab.click("Cancel")
   expect figures(tab)[0] == "2 of 3"
@@ -33,7 +34,7 @@ test "the buyer's own work is only replaced if she agrees, and the keys can undo
 }
 
 test "a saved file opens in another browser" {
-  tab = open_with(snagged)
+  tab = open_with(two_snags)
   tab.click("Save")
   file = tab.downloads()[0]
   expect file.name == "Gold damask.json"
@@ -44,7 +45,7 @@ test "a saved file opens in another browser" {
 }
 
 test "a file only replaces the buyer's own work if she agrees" {
-  tab = open_with(snagged)
+  tab = open_with(two_snags)
   open_text(tab, json.encode(cloaks))
   tab.click("Cancel")
   expect figures(tab)[0] == "2 of 3"
@@ -73,7 +74,7 @@ test "a damaged file changes nothing" {
     (`"length":1000`, `"length":0`),
   )
   tab = open_tab("/")
-  open_text(tab, json.encode(snagged).replace(sound, damaged))
+  open_text(tab, json.encode(two_snags).replace(sound, damaged))
   expect tab.is_visible("That file isn't a saved bolt, so nothing was changed.")
   expect tab.count(css("#bolt .flaw")) == 5
 }
