@@ -1,6 +1,7 @@
 import test_tabs { BrowserTab, css, open_blank_tab, open_tab }
-import ./helpers { enter, figures, measured, open_with }
+import ./helpers { enter, figures, measured, open_with, verdict }
 import ./rules/cloth { Cloth, Repeat }
+import ./rules/example { example_job }
 import ./rules/flaw { Flaw }
 import ./rules/job { Job }
 import ./rules/panel { Panel, Shape }
@@ -16,7 +17,7 @@ test "a first visit shows the example" {
 
 test "the verdict gives the missing panel, the extra cloth and the request" {
   tab = open_with(snagged_cloaks)
-  expect tab.texts(css(".verdict dd")) == [
+  expect verdict(tab) == [
     "2 of 3",
     "Missing: A3",
     "1.40 m",
@@ -31,7 +32,7 @@ test "the verdict names up to six missing pieces, and then counts the rest" {
     each((9, "Missing: A4, A5, A6, A7, A8, A9"), (10, "Missing: A4, A5, A6, A7, A8 and 2 more"))
   var job = cloaks
   job.panels[0].quantity = quantity
-  expect open_with(job).texts(css(".verdict dd"))[1] == note
+  expect verdict(open_with(job))[1] == note
 }
 
 test "a bolt that was always too short is for the buyer to top up" {
@@ -62,8 +63,7 @@ test "the page says so if what was saved can't be read" {
 }
 
 test "a width that was the last thing typed is kept when the page is reloaded" {
-  tab = open_with(cloaks)
-  tab.click("Cloth")
+  tab = open_with(cloaks, at: "Cloth")
   tab.type("Usable width cm", "120")
   tab.reload()
   expect tab.has_text(css(".cutting-table hgroup"), "10.00 m × 120 cm.")
@@ -93,8 +93,7 @@ test "closing the page saves any field just as leaving the field does" {
   fields = fields_behind(button)
   job = snagged_cloaks
   for field in fields {
-    tab = open_with(job)
-    tab.click(button)
+    tab = open_with(job, at: button)
     expect tab.count(css("input:not([type=file], [type=checkbox])")) == fields.size
     enter(tab, [(field, "33")])
     saved = tab.stored(:local, "job")
@@ -105,22 +104,15 @@ test "closing the page saves any field just as leaving the field does" {
   }
 }
 
-// Reduced motion moves the test to Chromium, whose fields have an undo of their own.
-fn open_behind(button: Str) -> BrowserTab {
-  tab = open_tab("/")
-  tab.set_reduced_motion(true)
-  tab.click(button)
-  tab
-}
-
 fn lengths(tab: BrowserTab) -> List<Text> {
   tab.texts(css("#panels .mark")).map(letter => tab.value("Length of {letter}"))
 }
 
+// The tests of these keys ask for Chromium, whose fields have an undo of their own.
 test "Ctrl+Z takes a new line away, and leaves the entry before it alone" {
   set_time_limit(120s)
   (button, added) = each(("Copy C", "122"), ("Add a cloak panel", "190"))
-  tab = open_behind("Panels")
+  tab = open_with(example_job, at: "Panels", in_chromium: true)
   enter(tab, [("Length of A", "230")])
   tab.click(button)
   tab.press("ctrl+z")
@@ -131,7 +123,7 @@ test "Ctrl+Z takes a new line away, and leaves the entry before it alone" {
 
 test "Ctrl+Z keeps what Copy saved, and takes back only a half-typed name" {
   set_time_limit(120s)
-  tab = open_behind("Panels")
+  tab = open_with(example_job, at: "Panels", in_chromium: true)
   tab.type("Length of C", "130")
   tab.click("Copy C")
   tab.press("ctrl+z")
@@ -153,9 +145,7 @@ test "in any field, the keys are Undo and Redo, unless that field has something 
   set_time_limit(5m)
   button = each("Cloth", "Flaw 1", "Panels", "Claim")
   fields = fields_behind(button)
-  tab = open_with(snagged_cloaks)
-  tab.set_reduced_motion(true)
-  tab.click(button)
+  tab = open_with(snagged_cloaks, at: button, in_chromium: true)
   start = state_of(tab, fields)
   for at, field in fields {
     enter(tab, [(fields[(at + 1) % fields.size], "33")])
@@ -191,7 +181,7 @@ test "in a dialog, where Undo can't be pressed, the keys take back no entry in a
   set_time_limit(120s)
   (sheet, field, opener) =
     each(("Cloth", "Usable width cm", "New bolt"), ("Pin by measurement", "Across cm", ""))
-  tab = open_behind(sheet)
+  tab = open_with(example_job, at: sheet, in_chromium: true)
   enter(tab, [(field, "33")])
   if not opener.is_empty() { tab.click(opener) }
   entered = state_of(tab, [field])

@@ -1,6 +1,6 @@
 import json
 import test_tabs { BrowserTab, css, open_tab }
-import ./helpers { boxes_of, enter, figures, measured, messages, open_with, tick }
+import ./helpers { boxes_of, enter, figures, measured, messages, open_with, tick, ticked }
 import ./rules/samples { cloaks, snag, snagged_cloaks }
 
 with test_tabs
@@ -43,8 +43,7 @@ test "the example can be edited when what was saved can't be read" {
 }
 
 test "a tick isn't saved over another tab's" {
-  tab = open_with(cloaks)
-  tab.click("Cutting list")
+  tab = open_with(cloaks, at: "Cutting list")
   other = open_tab("/")
   tick(other, ["A1"])
   theirs = other.stored(:local, "job") else ""
@@ -64,8 +63,7 @@ fn open_begun() -> BrowserTab {
 
 fn expect_both_cuts(tab: BrowserTab) {
   tab.click("Cutting list")
-  expect boxes_of(tab).filter(box => box.starts_with("[x]"))
-    == ["[x] B1 at 2.30 m, 0 cm", "[x] C2 at 4.22 m, 35 cm"]
+  expect ticked(tab) == ["[x] B1 at 2.30 m, 0 cm", "[x] C2 at 4.22 m, 35 cm"]
 }
 
 test "an edit that a cut is in the way of is refused, and names that cut" {

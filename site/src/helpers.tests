@@ -1,28 +1,55 @@
 // What the page tests share.
 import json
-import test_tabs { BrowserTab, css, open_blank_tab }
+import test_tabs { BrowserTab, css, open_blank_tab, open_tab }
 import ./rules/job { Job, Order }
 import ./rules/units { Metres }
 
-pub fn open_with(job: Job, language: Str = "en-US") -> BrowserTab {
+// Opens the page with this job saved, and then presses the tab or button that `at` names, if any.
+// `in_chromium` is for a test that relies on a real browser, but wouldn't move to one by itself.
+pub fn open_with(
+  job: Job,
+  at: Str = "",
+  screen: (Int, Int)? = none,
+  is_touch: Bool = false,
+  language: Str = "en-US",
+  in_chromium: Bool = false,
+) -> BrowserTab {
   tab = open_blank_tab()
+  if is_touch { tab.add_touch_screen() }
+  if screen is some((width, height)) { tab.resize(width, height) }
   tab.set_language(language)
+
+  // No step asks for Chromium outright, but the simulated browser can't do this one.
+  if in_chromium { tab.set_reduced_motion(true) }
+
   tab.store(:local, "job", json.encode(job))
   tab.visit("/")
+  if not at.is_empty() { tab.click(at) }
   tab
 }
 
-pub fn open_on_screen(job: Job, width: Int, height: Int, is_touch: Bool = false) -> BrowserTab {
-  tab = open_blank_tab()
-  if is_touch { tab.add_touch_screen() }
-  tab.resize(width, height)
-  tab.store(:local, "job", json.encode(job))
-  tab.visit("/")
-  tab
+// After a change, the pieces slide to their new places, and can't be measured until they get there.
+pub fn stop_pieces_sliding(tab: BrowserTab) { tab.set_reduced_motion(true) }
+
+// Chooses a file that has this text, as Open does.
+pub fn open_file(tab: BrowserTab, text: Str) {
+  tab.add_file("bolt.json", "application/json", text.bytes)
+  tab.type(css("input[type=file]"), "bolt.json")
+}
+
+// Saves the job to a file, and opens that in another browser.
+pub fn passed_on(tab: BrowserTab) -> BrowserTab {
+  tab.click("Save")
+  other = open_tab("/", browser: "workroom")
+  open_file(other, tab.downloads()[0].text())
+  other
 }
 
 // The panels that can be cut, the extra cloth and the request.
 pub fn figures(tab: BrowserTab) -> List<Text> { tab.texts(css(".verdict .figure")) }
+
+// Each of those figures, followed by the note under it.
+pub fn verdict(tab: BrowserTab) -> List<Text> { tab.texts(css(".verdict dd")) }
 
 // Reads boxes back from a drawing of the cloaks' bolt, as along, across, length and width in cm.
 pub fn measured(tab: BrowserTab, drawing: Str, part: Str) -> List<List<Int>> {
@@ -34,7 +61,7 @@ pub fn measured(tab: BrowserTab, drawing: Str, part: Str) -> List<List<Int>> {
   })
 }
 
-pub fn rows_of(tab: BrowserTab, table: Str) -> List<Text> {
+pub fn table_rows(tab: BrowserTab, table: Str) -> List<Text> {
   cells = tab.texts(css("{table} tbody :is(td, th)"))
   cells.chunks(tab.count(css("{table} thead th"))).map(row => row.join(" | "))
 }
@@ -82,5 +109,7 @@ pub fn boxes_of(tab: BrowserTab) -> List<Text> {
     if tab.is_checked(box) { "[x] {name}" } else { "[ ] {name}" }
   })
 }
+
+pub fn ticked(tab: BrowserTab) -> List<Text> { boxes_of(tab).filter(box => box.starts_with("[x]")) }
 
 pub fn notes_of(tab: BrowserTab) -> List<Text> { tab.texts(css("#cuts td.wrap")) }

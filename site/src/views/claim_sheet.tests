@@ -1,5 +1,5 @@
 import test_tabs { BrowserTab, css, wait }
-import ../helpers { enter, figures, measured, open_with, pin, tick }
+import ../helpers { enter, figures, measured, open_with, pin, tick, verdict }
 import ../rules/cloth { Cloth, Repeat }
 import ../rules/example { example_job }
 import ../rules/flaw { Flaw }
@@ -15,16 +15,12 @@ const assorted_snags = Job {
   flaws: [snag(1, 110), snag(2, 720, is_visible: false), snag(3, 1200)],
 }
 
-fn open_claim(job: Job) -> BrowserTab {
-  tab = open_with(job)
-  tab.click("Claim")
-  tab
-}
+fn sums(tab: BrowserTab) -> List<Text> { tab.texts(css(".account dd")) }
 
 fn request(tab: BrowserTab) -> Text { tab.texts(css(".request"))[0] }
 
 test "the copied claim lists the flaws on the cloth, and shows its working" {
-  tab = open_claim(assorted_snags)
+  tab = open_with(assorted_snags, at: "Claim")
   tab.click("Copy as text")
   copied = tab.copied() else ""
   (heading, rest) = copied.cut_text("\n\n")
@@ -53,8 +49,8 @@ test "the copied claim lists the flaws on the cloth, and shows its working" {
 }
 
 test "the claim draws both plans to one scale, above its sums" {
-  tab = open_claim(assorted_snags)
-  expect tab.texts(css(".account dd")) == ["7.40 m", "2.90 m", "10.30 m", "8.90 m", "1.40 m"]
+  tab = open_with(assorted_snags, at: "Claim")
+  expect sums(tab) == ["7.40 m", "2.90 m", "10.30 m", "8.90 m", "1.40 m"]
   expect measured(tab, "#plan-1 .delivered", ".tissue").map(box => box[0]) == [150, 450]
   expect measured(tab, "#plan-2 .delivered", ".tissue").map(box => box[0]) == [0, 300, 600]
   expect tab.count(css("#plan-1 .flaw")) == 2 and tab.count(css("#plan-2 .flaw")) == 0
@@ -63,7 +59,7 @@ test "the claim draws both plans to one scale, above its sums" {
 }
 
 test "the order's details go into the letter" {
-  tab = open_claim(Job { ..cloaks, flaws: [snag(1, 60)] })
+  tab = open_with(Job { ..cloaks, flaws: [snag(1, 60)] }, at: "Claim")
   enter(tab, [("Mill", "Dale Weavers"), ("Order reference", ""), ("Signed by", "Bo")])
   enter(tab, [("Price per metre", "1200.5"), ("Currency", "GBP")])
   expect request(tab)
@@ -76,7 +72,7 @@ test "the order's details go into the letter" {
 }
 
 test "a letter that's been left open has the date that a fresh one would" {
-  tab = open_claim(assorted_snags)
+  tab = open_with(assorted_snags, at: "Claim")
   opened = tab.texts(css(".paper .lines"))
   wait(25h)
   left_open = tab.texts(css(".paper .lines"))
@@ -87,7 +83,7 @@ test "a letter that's been left open has the date that a fresh one would" {
 
 test "at any hour, what's copied doesn't depend on how long the letter has been open" {
   set_time_limit(120s)
-  tab = open_claim(assorted_snags)
+  tab = open_with(assorted_snags, at: "Claim")
   for hours in [1, 5, 11, 12, 30] {
     wait(1h * hours + 2m)
     tab.click("Copy as text")
@@ -98,7 +94,7 @@ test "at any hour, what's copied doesn't depend on how long the letter has been 
 }
 
 test "flaws that cost nothing are reported, and not claimed for" {
-  tab = open_claim(Job { ..cloaks, flaws: [snag(1, 950)] })
+  tab = open_with(Job { ..cloaks, flaws: [snag(1, 950)] }, at: "Claim")
   expect tab.is_visible("Inspection report: Gold damask, PO 7")
   expect tab.has_text(css(".paper"), "found 1 flaw, of which 1 would show from the audience.")
   expect request(tab) == "We have lost no cloth to flaws, and ask for no replacement."
@@ -107,7 +103,8 @@ test "flaws that cost nothing are reported, and not claimed for" {
 test "the buyer pays for the part that she under-ordered" {
   var job = assorted_snags
   job.cloth.length = 700
-  expect request(open_claim(job)).ends_with("and add 2.90 m to that length at our expense.")
+  expect request(open_with(job, at: "Claim"))
+    .ends_with("and add 2.90 m to that length at our expense.")
 }
 
 test "the letter leaves out just the pieces that are too wide, counting from the first match" {
@@ -118,35 +115,36 @@ test "the letter leaves out just the pieces that are too wide, counting from the
     Panel { name: "Veil", shape: Shape { length: 50, width: 86, hem: 5 }, quantity: 4 },
   ]
 
-  tab = open_claim(job)
+  tab = open_with(job, at: "Claim")
   expect tab.has_text(
     css(".paper"),
     "we can cut 2 from this bolt. New cloth is needed for 1 × Cloak, 2 × Train. The figures leave out 4 for which the cloth is too narrow.",
   )
-  expect tab.texts(css(".account dd")) == ["7.40 m", "24.90 m", "32.30 m", "30.90 m", "1.40 m"]
+  expect sums(tab) == ["7.40 m", "24.90 m", "32.30 m", "30.90 m", "1.40 m"]
 }
 
 test "a ruined bolt is claimed whole" {
-  tab = open_claim(Job {
+  job = Job {
     ..cloaks,
     flaws: [snag(1, 250), snag(2, 500), snag(3, 750), Flaw { ..snag(4, 989), length: 11 }],
-  })
+  }
 
-  expect tab.texts(css(".account dd")) == ["10.00 m", "8.90 m", "18.90 m", "8.90 m", "10.00 m"]
+  tab = open_with(job, at: "Claim")
+  expect sums(tab) == ["10.00 m", "8.90 m", "18.90 m", "8.90 m", "10.00 m"]
   expect request(tab)
     .starts_with("Please replace 10.00 m, worth EUR 805.00. That is the whole bolt.")
 }
 
 test "there's no letter until there are panels" {
-  tab = open_claim(Job { ..assorted_snags, panels: [] })
+  tab = open_with(Job { ..assorted_snags, panels: [] }, at: "Claim")
   expect tab.count(css(".paper")) == 0 and tab.has_text(css(".empty"), "List the panels first.")
 }
 
 // The letter's line for the flawed cloth past the last panel, the cloth consumed and the request.
 fn charges(job: Job) -> List<Text> {
-  tab = open_claim(job)
+  tab = open_with(job, at: "Claim")
   line = tab.texts(css(".account dt")).find("Flawed cloth past the last panel")
-  stretch: Text = line.map(at => tab.texts(css(".account dd"))[at]) else "no line"
+  stretch: Text = line.map(at => sums(tab)[at]) else "no line"
   [stretch, figures(tab)[1], figures(tab)[2]]
 }
 
@@ -155,7 +153,7 @@ fn charges_for(flaws: [Flaw]) -> List<Text> { charges(Job { ..wide_cloaks, flaws
 test "a speck where no panel could be cut adds nothing to the claim" {
   flaws = [speck(1, 110), speck(2, 980, is_visible: each(false, true))]
   expect charges_for(flaws) == ["no line", "1.40 m", "3.00 m"]
-  expect request(open_claim(Job { ..wide_cloaks, flaws }))
+  expect request(open_with(Job { ..wide_cloaks, flaws }, at: "Claim"))
     .starts_with("Please replace 3.00 m, worth EUR 555.00.")
 }
 
@@ -214,10 +212,6 @@ test "the letter gives the part of a flaw that's on the cloth, and the job keeps
   expect tab.stored(:local, "job") == saved
 }
 
-fn sums(tab: BrowserTab) -> List<Text> { tab.texts(css(".account dd")) }
-
-fn verdict(tab: BrowserTab) -> List<Text> { tab.texts(css(".verdict dd")) }
-
 const train_and_skirt = Job {
   cloth: Cloth { length: 580, width: 140 },
   flaws: [Flaw { number: 1, along: 450, across: 0, length: 2, width: 140 }],
@@ -225,19 +219,22 @@ const train_and_skirt = Job {
 }
 
 test "a long train is cut before a larger skirt, which needs less new cloth" {
-  tab = open_claim(train_and_skirt)
+  tab = open_with(train_and_skirt, at: "Claim")
   expect sums(tab) == ["4.00 m", "0.52 m", "1.80 m", "6.32 m", "5.80 m", "0.52 m"]
   expect verdict(tab)[1] == "Missing: B1" and figures(tab) == ["1 of 2", "0.52 m", "1.80 m"]
 }
 
 test "the train is cut from a short, sound bolt too, so the buyer buys less" {
-  tab = open_claim(Job { ..train_and_skirt, cloth: Cloth { length: 450, width: 140 }, flaws: [] })
+  tab = open_with(
+    Job { ..train_and_skirt, cloth: Cloth { length: 450, width: 140 }, flaws: [] },
+    at: "Claim",
+  )
   expect verdict(tab)[1] == "Missing: B1"
   expect verdict(tab)[4..] == ["0.00 m", "The bolt was short anyway, so buy 1.80 m more"]
 }
 
 test "the example leaves two skirts, which lie side by side on the new cloth" {
-  tab = open_claim(example_job)
+  tab = open_with(example_job, at: "Claim")
   expect sums(tab) == ["8.00 m", "0.62 m", "1.22 m", "9.84 m", "7.97 m", "1.87 m"]
   expect verdict(tab) == [
     "7 of 9",
@@ -250,21 +247,23 @@ test "the example leaves two skirts, which lie side by side on the new cloth" {
 }
 
 test "of two panels that would need the same new cloth, the larger is cut" {
-  tab = open_claim(Job {
+  job = Job {
     cloth: Cloth { length: 200, width: 140 },
     panels: panels_of([(150, 100, 1), (150, 60, 1)]),
-  })
+  }
 
+  tab = open_with(job, at: "Claim")
   expect verdict(tab)[1] == "Missing: B1" and sums(tab)[1] == "1.50 m"
 }
 
 test "a snag in a full bolt costs no more new cloth than the panel that it spoils" {
-  tab = open_claim(Job {
+  job = Job {
     cloth: Cloth { length: 2200, width: 120, across: Repeat { step: 30 } },
     flaws: [Flaw { number: 1, along: 1425, across: 78, length: 3, width: 3 }],
     panels: panels_of([(189, 98, 6), (227, 36, 6), (184, 47, 4)]),
-  })
+  }
 
+  tab = open_with(job, at: "Claim")
   expect tab.texts(css("#plan-1 .extent")).last() == "1.84 m new"
 }
 
@@ -276,12 +275,13 @@ const new_cloth_labels: List<Text> = [
 
 // Its total is 5.76 m, where a sound bolt would take 5.86 m.
 test "the account compares the new cloth, where the total would be under the flawless figure" {
-  tab = open_claim(Job {
+  job = Job {
     cloth: Cloth { length: 600, width: 120, along: Repeat { step: 32, first: 7 } },
     flaws: [Flaw { number: 1, along: 426, across: 83, length: 3, width: 3 }],
     panels: panels_of([(150, 79, 1), (188, 110, 1), (227, 45, 2)]),
-  })
+  }
 
+  tab = open_with(job, at: "Claim")
   expect tab.texts(css(".extent")) == ["4.26 m", "1.50 m new", "5.86 m"]
   expect tab.texts(css(".account dt")) == new_cloth_labels
   expect sums(tab) == ["1.50 m", "0.00 m", "1.50 m"]
@@ -297,12 +297,13 @@ test "the account compares the new cloth, where the total would be under the fla
 }
 
 test "a ruined bolt that adds nothing to the new cloth has that account too, and no request" {
-  tab = open_claim(Job {
+  job = Job {
     cloth: Cloth { length: 200, width: 140 },
     flaws: [Flaw { number: 1, along: 0, across: 0, length: 200, width: 140 }],
     panels: panels_of([(400, 60, 1), (180, 60, 2)]),
-  })
+  }
 
+  tab = open_with(job, at: "Claim")
   expect tab.texts(css(".account dt")) == new_cloth_labels
   expect sums(tab) == ["4.00 m", "4.00 m", "0.00 m"]
   expect verdict(tab)[2..] == [
@@ -322,7 +323,7 @@ fn ending(tab: BrowserTab) -> List<Text> {
   shown
 }
 
-fn purchase_note(tab: BrowserTab) -> Text { tab.texts(css(".verdict dd"))[5] }
+fn purchase_note(tab: BrowserTab) -> Text { verdict(tab)[5] }
 
 const for_uncut = "These figures are for the uncut bolt."
 

@@ -1,5 +1,5 @@
 import test_tabs { css }
-import ../helpers { enter, figures, measured, messages, open_with, rows_of }
+import ../helpers { enter, figures, measured, messages, open_with, stop_pieces_sliding, table_rows }
 import ../rules/cloth { Cloth, Repeat }
 import ../rules/job { Job }
 import ../rules/panel { Panel, Shape }
@@ -8,9 +8,8 @@ import ../rules/samples { cloaks, snag, wide_cloaks }
 with test_tabs
 
 test "the panels and the drawn pattern both follow the repeat" {
-  tab = open_with(cloaks)
-  tab.set_reduced_motion(true)
-  tab.click("Cloth")
+  tab = open_with(cloaks, at: "Cloth")
+  stop_pieces_sliding(tab)
   enter(tab, [
     ("Repeat along cm", "80"),
     ("First match along cm", "15"),
@@ -26,8 +25,7 @@ test "the panels and the drawn pattern both follow the repeat" {
 }
 
 test "a wider cloth takes panels side by side" {
-  tab = open_with(cloaks)
-  tab.click("Cloth")
+  tab = open_with(cloaks, at: "Cloth")
   enter(tab, [("Length delivered m", "5.9")])
   expect figures(tab)[0] == "2 of 3"
   enter(tab, [("Usable width cm", "180")])
@@ -44,16 +42,14 @@ test "a slip in the length doesn't lose the flaws beyond it" {
 }
 
 test "a tab can be clicked straight after typing a new length" {
-  tab = open_with(cloaks)
-  tab.click("Cloth")
+  tab = open_with(cloaks, at: "Cloth")
   tab.type("Length delivered m", "4")
   tab.click("Panels")
   expect tab.is_visible("2 missing")
 }
 
 test "a refused repeat says what's wanted, until it's put right" {
-  tab = open_with(wide_cloaks)
-  tab.click("Cloth")
+  tab = open_with(wide_cloaks, at: "Cloth")
   enter(tab, [("Repeat along cm", "32.5")])
   expect tab.value("Repeat along cm") == "50" and tab.is_disabled("Undo")
   expect messages(tab) == ["Repeat along takes whole centimetres from 1 to 20,000, or a blank."]
@@ -77,13 +73,13 @@ test "a first match is kept while its repeat is blank, and only counts once one 
   cut = "A1 |  | Cloak | 0.00 m to 2.00 m | 0 to 136 cm | 200 × 136 cm | Clear"
   too_wide = "A1 |  | Cloak | — | — | 200 × 136 cm | Missing: too wide for this cloth"
   tab.click("Cutting list")
-  expect rows_of(tab, "#cuts") == [cut]
+  expect table_rows(tab, "#cuts") == [cut]
   for (repeat, row) in [("35", too_wide), ("", cut)] {
     tab.click("Cloth")
     enter(tab, [("Repeat across cm", repeat)])
     expect tab.value("First match across cm") == "10" and tab.value("First match along cm") == "6"
     tab.click("Cutting list")
-    expect rows_of(tab, "#cuts") == [row]
+    expect table_rows(tab, "#cuts") == [row]
   }
 
   tab.click("Cloth")

@@ -1,5 +1,8 @@
 import test_tabs { BrowserTab, css, open_tab }
-import ../helpers { boxes_of, enter, figures, measured, notes_of, open_with, pin, rows_of, tick }
+import ../helpers {
+  boxes_of, enter, figures, measured, notes_of, open_with, passed_on, pin, table_rows, tick, ticked,
+  verdict,
+}
 import ../rules/cloth { Cloth, Repeat }
 import ../rules/helpers as rule_helpers { progress_of }
 import ../rules/job { Job }
@@ -17,9 +20,8 @@ const flawed = Job {
 }
 
 test "every piece is listed once, as placed or as missing" {
-  tab = open_with(flawed)
-  tab.click("Cutting list")
-  expect rows_of(tab, "#cuts") == [
+  tab = open_with(flawed, at: "Cutting list")
+  expect table_rows(tab, "#cuts") == [
     "A1 |  | Cloak | 1.50 m to 4.40 m | 0 to 80 cm | 290 × 80 cm | Clear",
     "A2 |  | Cloak | 4.50 m to 7.40 m | 0 to 80 cm | 290 × 80 cm | Flaw 2 in its hem",
     "A3 |  | Cloak | — | — | 290 × 80 cm | Missing: needs new cloth",
@@ -28,8 +30,7 @@ test "every piece is listed once, as placed or as missing" {
 }
 
 test "the figure shows the missing piece on new cloth, at the bolt's scale" {
-  tab = open_with(flawed)
-  tab.click("Cutting list")
+  tab = open_with(flawed, at: "Cutting list")
   expect tab.texts(css(".extent")) == ["7.40 m", "2.90 m new"]
   expect measured(tab, ".delivered", ".tissue") == [[150, 0, 290, 80], [450, 0, 290, 80]]
   expect measured(tab, ".top-up", ".tissue") == [[0, 0, 290, 80]]
@@ -38,8 +39,7 @@ test "the figure shows the missing piece on new cloth, at the bolt's scale" {
 }
 
 test "a printout has the list without the controls" {
-  tab = open_with(flawed)
-  tab.click("Cutting list")
+  tab = open_with(flawed, at: "Cutting list")
   expect tab.is_visible("Print the cutting list")
   tab.set_printing(true)
   expect tab.is_visible(css("#cuts")) and tab.is_visible(css(".plan"))
@@ -49,18 +49,16 @@ test "a printout has the list without the controls" {
 test "a piece that's away from the top edge gives both its sides" {
   var job = cloaks
   job.cloth.across.first = 15
-  tab = open_with(job)
-  tab.click("Cutting list")
-  expect rows_of(tab, "#cuts")[0]
+  tab = open_with(job, at: "Cutting list")
+  expect table_rows(tab, "#cuts")[0]
     == "A1 |  | Cloak | 0.00 m to 2.90 m | 15 to 95 cm | 290 × 80 cm | Clear"
 }
 
 test "a piece is too wide if the first match leaves it no room" {
   var job = cloaks
   job.cloth.across.first = 21
-  tab = open_with(job)
-  tab.click("Cutting list")
-  expect rows_of(tab, "#cuts")[0]
+  tab = open_with(job, at: "Cutting list")
+  expect table_rows(tab, "#cuts")[0]
     == "A1 |  | Cloak | — | — | 290 × 80 cm | Missing: too wide for this cloth"
 }
 
@@ -71,16 +69,14 @@ test "the cutter is told of every flaw in a hem" {
   })
 
   tab.click("Cutting list")
-  expect rows_of(tab, "#cuts")[0]
+  expect table_rows(tab, "#cuts")[0]
     == "A1 |  | Cloak | 0.00 m to 2.90 m | 0 to 80 cm | 290 × 80 cm | Flaws 1, 2 in its hem"
 }
-
-fn ticked(tab: BrowserTab) -> List<Text> { boxes_of(tab).filter(box => box.starts_with("[x]")) }
 
 // All that a printed list and the verdict say, but for the ticks.
 fn plan_of(tab: BrowserTab) -> List<Text> {
   tab.click("Cutting list")
-  rows_of(tab, "#cuts") + tab.texts(css(".extent, .verdict dd, .top-up b"))
+  table_rows(tab, "#cuts") + tab.texts(css(".extent, .verdict dd, .top-up b"))
 }
 
 test "ticking moves nothing, is one step to undo, and outlasts a reload or a file" {
@@ -97,10 +93,7 @@ test "ticking moves nothing, is one step to undo, and outlasts a reload or a fil
   tab.reload()
   expect plan_of(tab) == before and ticked(tab) == two
 
-  tab.click("Save")
-  other = open_tab("/", browser: "workroom")
-  other.add_file("bolt.json", "application/json", tab.downloads()[0].text().bytes)
-  other.type(css("input[type=file]"), "bolt.json")
+  other = passed_on(tab)
   expect plan_of(other) == before and ticked(other) == two
 }
 
@@ -110,7 +103,7 @@ test "a flaw that's found after a cut moves only the uncut pieces" {
   tick(tab, ["A1"])
   pin(tab, 250, 60, 5)
   expect boxes_of(tab) == ["[x] A1 at 0.00 m, 0 cm", "[ ] B1 at 2.55 m, 0 cm"]
-  expect tab.texts(css(".verdict dd"))[..2] == ["2 of 3", "Missing: C1"]
+  expect verdict(tab)[..2] == ["2 of 3", "Missing: C1"]
   expect tab.texts(css(".extent")) == ["4.05 m", "1.00 m new"]
   expect tab.texts(css("#bolt b")) == ["A1", "B1"]
   tab.click("Panels")
@@ -156,7 +149,7 @@ test "a spoiled row names just the flaws that spoil it, and its piece may be mis
   pin(tab, 50, 10, 3)
   pin(tab, 195, 10, 3, is_visible: false)
   pin(tab, 195, 50, 3)
-  expect rows_of(tab, "#cuts") == [
+  expect table_rows(tab, "#cuts") == [
     "A1 |  | Skirt | 0.00 m to 2.00 m | 0 to 100 cm | 200 × 100 cm | Spoiled by flaws 1, 3",
     "A1 |  | Skirt | — | — | 200 × 100 cm | Missing: needs new cloth",
   ]
@@ -217,11 +210,8 @@ test "a tick that was a mistake can be taken back without losing a panel, even a
 
   tick(tab, ["A1"])
   tab.reload()
-  tab.click("Save")
-  other = open_tab("/", browser: "workroom")
+  other = passed_on(tab)
   other.resize(1280, 1600)
-  other.add_file("bolt.json", "application/json", tab.downloads()[0].text().bytes)
-  other.type(css("input[type=file]"), "bolt.json")
   for (reopened, marks) in [(tab, ["D3", "A1"]), (other, ["A1", "D3"])] {
     for mark in marks {
       tick(reopened, [mark])
@@ -263,14 +253,12 @@ test "a new name moves no piece, though planning afresh would" {
 }
 
 test "a box isn't squeezed by its column" {
-  tab = open_with(cloaks)
-  tab.click("Cutting list")
+  tab = open_with(cloaks, at: "Cutting list")
   expect tab.bounding_boxes(css("#cuts input")).all(box => box.width >= box.height)
 }
 
 test "a double click ticks a box once" {
-  tab = open_with(cloaks)
-  tab.click("Cutting list")
+  tab = open_with(cloaks, at: "Cutting list")
   tab.double_click("Cut A2 at 3.00 m, 0 cm")
   expect ticked(tab) == ["[x] A2 at 3.00 m, 0 cm"]
 }

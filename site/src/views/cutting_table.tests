@@ -1,5 +1,5 @@
 import test_tabs { BoundingBox, BrowserTab, css, wait }
-import ../helpers { figures, open_on_screen }
+import ../helpers { figures, open_with }
 import ../rules/example { example_job }
 import ../rules/flaw { Flaw }
 import ../rules/job { Job }
@@ -26,7 +26,7 @@ fn glide(tab: BrowserTab, over: Str, x: F64, y: F64) {
 test "a touch that stops the cloth or the page pins nothing, and a tap at rest pins one flaw" {
   set_time_limit(120s)
   (x, y) = each((40.0, 0.0), (0.0, 10.0))
-  tab = open_on_screen(plain_job(5000, [(200, 140, 25)]), 390, 844, is_touch: true)
+  tab = open_with(plain_job(5000, [(200, 140, 25)]), screen: (390, 844), is_touch: true)
   before = tab.bounding_box(css("#bolt"))
   glide(tab, "#worktop", x, y)
   bolt = tab.bounding_box(css("#bolt"))
@@ -64,7 +64,7 @@ test "whatever a finger does to the cloth, it counts just if the cloth was at re
   set_time_limit(5m)
   stroke = each(Stroke.all)
   (x, y) = each((10.0, 0.0), (0.0, 10.0))
-  tab = open_on_screen(stained, 390, 844, is_touch: true)
+  tab = open_with(stained, screen: (390, 844), is_touch: true)
   tab.set_frame_rate(20)
   tab.click("Flaw 1")
   saved = tab.stored(:local, "job")
@@ -87,7 +87,7 @@ const five_panels = plain_job(1000, [(200, 140, 5)])
 
 test "a double click on Cancel or Replace pins nothing, and a single click then pins one flaw" {
   set_time_limit(120s)
-  tab = open_on_screen(five_panels, 1280, 720)
+  tab = open_with(five_panels, screen: (1280, 720))
   for (button, placed) in [("Cancel", "5 of 5"), ("Replace", "0 of 0")] {
     tab.click("New bolt")
     tab.double_click(button)
@@ -99,14 +99,14 @@ test "a double click on Cancel or Replace pins nothing, and a single click then 
 }
 
 test "a double click on Pin it pins one flaw" {
-  tab = open_on_screen(five_panels, 1366, 650)
+  tab = open_with(five_panels, screen: (1366, 650))
   tab.click("Pin by measurement")
   tab.double_click("Pin it")
   expect tab.count(css("#bolt .flaw")) == 1
 }
 
 test "a double click on a pin in the list only goes to its flaw" {
-  tab = open_on_screen(example_job, 1366, 650)
+  tab = open_with(example_job, screen: (1366, 650))
   saved = tab.stored(:local, "job")
   tab.scroll_by(css(".verdict"), 0.0, 2000.0)
   tab.double_click("Edit flaw 3")
@@ -127,7 +127,7 @@ test "whatever uncovers the cloth, a double click or tap on it does just what a 
   // The longer flaw covers the cloth, so a finger that slides would move it.
   (is_touch, length, slide) = each((false, 3, 0.0), (true, 3, 0.0), (true, 900, 30.0))
   flaw = Flaw { number: 1, along: 0, across: 0, length, width: 140 }
-  tab = open_on_screen(Job { ..five_panels, flaws: [flaw] }, 1280, height, is_touch: is_touch)
+  tab = open_with(Job { ..five_panels, flaws: [flaw] }, screen: (1280, height), is_touch: is_touch)
   tab.set_frame_rate(20)
   for step in ["Zoom in", "Zoom in", opener] { tab.click(step) }
   tab.hover(button)
@@ -154,7 +154,7 @@ test "whatever uncovers the cloth, a double click or tap on it does just what a 
 }
 
 test "a double tap that begins on the cloth pins one flaw, and a quick tap elsewhere another" {
-  tab = open_on_screen(five_panels, 1280, 720, is_touch: true)
+  tab = open_with(five_panels, screen: (1280, 720), is_touch: true)
   bolt = tab.bounding_box(css("#bolt"))
   tab.tap("Pin minor flaws")
   for (x, pinned) in [(300.0, 1), (300.0, 1), (330.0, 2)] {

@@ -1,5 +1,5 @@
 import test_tabs { css }
-import ../helpers { figures, measured, open_with, pin, rows_of, tick }
+import ../helpers { figures, measured, open_with, pin, table_rows, tick }
 import ../rules/job { Job }
 import ../rules/samples { cloaks, plain_job, snag, snagged_cloaks }
 
@@ -8,7 +8,7 @@ with test_tabs
 test "the list says where each flaw is, and what becomes of it" {
   flaws = [snag(1, 10), snag(2, 320, is_visible: false), snag(3, 960), snag(4, 1000)]
   tab = open_with(Job { ..cloaks, flaws })
-  expect rows_of(tab, "#flaws") == [
+  expect table_rows(tab, "#flaws") == [
     "1 | Snag | Visible | Cut around | 0.10 m | 40 cm | 10 × 5 cm",
     "2 | Snag | Minor | In the hem of A1 | 3.20 m | 40 cm | 10 × 5 cm",
     "3 | Snag | Visible | In the uncut cloth | 9.60 m | 40 cm | 10 × 5 cm",
@@ -27,8 +27,7 @@ test "a flaw in a hem starts to cost cloth when it's marked as visible" {
 }
 
 test "a flaw can be typed in, but not off the cloth" {
-  tab = open_with(cloaks)
-  tab.click("Pin by measurement")
+  tab = open_with(cloaks, at: "Pin by measurement")
   for (field, text) in [
     ("Kind", "Hole"), ("Along m", "12"), ("Across cm", "20"), ("Length cm", "30"),
     ("Width cm", "8"),
@@ -40,12 +39,12 @@ test "a flaw can be typed in, but not off the cloth" {
   expect tab.is_visible("That's off the cloth, which is 10.00 m by 100 cm.")
   tab.type("Along m", "1.2")
   tab.click("Pin it")
-  expect rows_of(tab, "#flaws") == ["1 | Hole | Visible | Cut around | 1.20 m | 20 cm | 30 × 8 cm"]
+  expect table_rows(tab, "#flaws")
+    == ["1 | Hole | Visible | Cut around | 1.20 m | 20 cm | 30 × 8 cm"]
 }
 
 test "a half-filled form pins nothing" {
-  tab = open_with(cloaks)
-  tab.click("Pin by measurement")
+  tab = open_with(cloaks, at: "Pin by measurement")
   tab.type("Along m", each("", "two", "-1"))
   tab.click("Pin it")
   tab.click("Cancel")

@@ -89,12 +89,6 @@ fn cases_behind(button: Str) -> List<Case> {
   }
 }
 
-fn open_behind(button: Str) -> BrowserTab {
-  tab = open_with(snagged_cloaks)
-  tab.click(button)
-  tab
-}
-
 fn covers_a_field(tab: BrowserTab) -> Bool {
   fields = tab.bounding_boxes(css("input, select"))
   tab.bounding_boxes(css("[role=alert]")).any(box => fields.any(field => field.overlaps(box)))
@@ -103,7 +97,7 @@ fn covers_a_field(tab: BrowserTab) -> Bool {
 test "every field for a number says what it takes, and takes just that" {
   set_time_limit(5m)
   button = each("Cloth", "Flaws", "Panels", "Cutting list", "Claim", "Flaw 1", "Pin by measurement")
-  tab = open_behind(button)
+  tab = open_with(snagged_cloaks, at: button)
   cases = cases_behind(button)
   expect tab.count(css("input[inputmode], input[type=number]")) == cases.size
 
@@ -133,7 +127,7 @@ test "every field for a number says what it takes, and takes just that" {
 test "messages don't pile up over the fields, and each goes with its own mistake" {
   set_time_limit(5m)
   button = each("Cloth", "Panels", "Flaw 1", "Pin by measurement")
-  tab = open_behind(button)
+  tab = open_with(snagged_cloaks, at: button)
   cases = cases_behind(button)
   for it in cases { enter(tab, [(it.field, "wide"), (it.field, "wider")]) }
   for width in [360, 1280] {
@@ -160,7 +154,7 @@ test "a number can be written as the buyer's language writes it" {
 
 test "a refusal is still seen if the press that ended the entry takes its field away" {
   message: Text = "Usable width takes whole centimetres from 1 to 400."
-  tab = open_behind("Cloth")
+  tab = open_with(snagged_cloaks, at: "Cloth")
   tab.type("Usable width cm", "0")
   tab.click("Panels")
   expect messages(tab) == [message] and not covers_a_field(tab)
@@ -189,7 +183,7 @@ test "a message goes with the bolt, the panel, the flaw or the value that it was
 }
 
 test "a new line doesn't inherit the message of one that was undone" {
-  tab = open_behind("Panels")
+  tab = open_with(snagged_cloaks, at: "Panels")
   tab.click("Add a skirt panel")
   enter(tab, [("Width of B", "0")])
   tab.click("Undo")
@@ -206,7 +200,7 @@ test "a message stays while its line or flaw does, and goes with it by Undo or R
     (role(:button, "Add a skirt panel"), "Remove B", "Width of B")
   }
 
-  tab = open_behind("Panels")
+  tab = open_with(snagged_cloaks, at: "Panels")
   tab.click(adder)
   if step == "Redo" {
     for button in [remover, "Undo"] { tab.click(button) }
@@ -224,7 +218,7 @@ test "a message stays while its line or flaw does, and goes with it by Undo or R
 }
 
 test "a new flaw isn't pinned until its refused measure is put right" {
-  tab = open_behind("Pin by measurement")
+  tab = open_with(snagged_cloaks, at: "Pin by measurement")
   tab.type("Width cm", "2.5")
   tab.press("enter")
   tab.click("Pin it")
@@ -237,14 +231,14 @@ test "a new flaw isn't pinned until its refused measure is put right" {
 }
 
 test "a new flaw can be canceled straight after a slip" {
-  tab = open_behind("Pin by measurement")
+  tab = open_with(snagged_cloaks, at: "Pin by measurement")
   tab.type("Along m", "two")
   tab.click("Cancel")
   expect not tab.is_visible("Cancel") and messages(tab) == []
 }
 
 test "a field shows the value that's in use, after Enter, Undo or a reload" {
-  tab = open_behind("Cloth")
+  tab = open_with(snagged_cloaks, at: "Cloth")
   for (typed, shown) in [("32", "32"), ("32.5", "32"), ("1", ""), ("1", ""), ("40", "40")] {
     tab.type("Repeat along cm", typed)
     tab.press("enter")

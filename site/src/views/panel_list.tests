@@ -1,22 +1,19 @@
-import test_tabs { BrowserTab, css, open_blank_tab, open_tab }
-import ../helpers { boxes_of, enter, figures, measured, messages, open_with, tick }
+import test_tabs { BrowserTab, css }
+import ../helpers {
+  enter, figures, measured, messages, open_with, passed_on, stop_pieces_sliding, tick, ticked,
+}
 import ../rules/example { example_job }
 import ../rules/flaw { Flaw }
 import ../rules/job { Job }
 import ../rules/panel { letter_of }
 import ../rules/samples { cloaks, plain_job }
 
+// Most of these tests ask for Chromium, since the list scrolls and moves the cursor as it's edited.
 with test_tabs
 
-fn open_panels(job: Job = cloaks) -> BrowserTab {
-  tab = open_with(job)
-  tab.set_reduced_motion(true)
-  tab.click("Panels")
-  tab
-}
-
 test "a new panel is drawn at the size that's typed" {
-  tab = open_panels()
+  tab = open_with(cloaks, at: "Panels")
+  stop_pieces_sliding(tab)
   tab.click("Remove A")
   expect figures(tab) == ["0 of 0", "0.00 m", "0.00 m"]
   tab.click("Add a skirt panel")
@@ -31,7 +28,7 @@ test "a new panel is drawn at the size that's typed" {
 }
 
 test "each line says whether its pieces fit" {
-  tab = open_panels()
+  tab = open_with(cloaks, at: "Panels", in_chromium: true)
   tab.click("Add a cloak panel")
   tab.click("Add a skirt panel")
   enter(tab, [("How many of A", "5"), ("Width of B", "101"), ("Length of C", "100")])
@@ -42,14 +39,14 @@ test "each line says whether its pieces fit" {
 }
 
 test "a double click removes one line, and not the one that moves up into its place" {
-  tab = open_panels()
+  tab = open_with(cloaks, at: "Panels", in_chromium: true)
   tab.click("Add a skirt panel")
   tab.double_click("Remove A")
   expect tab.texts(css("#bolt .caption span")) == ["Skirt"]
 }
 
 test "a size that makes no sense is turned down" {
-  tab = open_panels()
+  tab = open_with(cloaks, at: "Panels", in_chromium: true)
   (field, typed, range) =
     each(("Hem of A", "290", "0 to 289"), ("Length of A", "29", "30 to 20,000"))
   enter(tab, [(field, typed)])
@@ -70,18 +67,9 @@ fn sizes_of(tab: BrowserTab, letter: Str) -> List<Text> {
   ["How many", "Length", "Width", "Hem"].map(field => tab.value("{field} of {letter}"))
 }
 
-// Saves the job to a file, and opens that in another browser.
-fn passed_on(tab: BrowserTab) -> BrowserTab {
-  tab.click("Save")
-  other = open_tab("/", browser: "workroom")
-  other.add_file("bolt.json", "application/json", tab.downloads()[0].text().bytes)
-  other.type(css("input[type=file]"), "bolt.json")
-  other
-}
-
 test "a copy goes below its original, is counted, and is one step to undo" {
   set_time_limit(120s)
-  tab = open_panels(example_job)
+  tab = open_with(example_job, at: "Panels", in_chromium: true)
   tab.click("Copy A")
   four: List<Text> = ["A Cloak back", "B Cloak back", "C Cloak front", "D Skirt"]
   expect column_of(tab, "Name") == four and tab.is_focused("Name of B")
@@ -100,7 +88,7 @@ test "a copy goes below its original, is counted, and is one step to undo" {
 
 test "changing a copy or removing its original leaves the other alone" {
   set_time_limit(120s)
-  tab = open_panels(plain_job(1000, [(200, 140, 2), (100, 140, 1)]))
+  tab = open_with(plain_job(1000, [(200, 140, 2), (100, 140, 1)]), at: "Panels", in_chromium: true)
   tab.click("Copy A")
   enter(tab, [("Length of B", "150")])
   expect column_of(tab, "Length") == ["A 200", "B 150", "C 100"] and figures(tab)[0] == "5 of 5"
@@ -117,7 +105,11 @@ test "changing a copy or removing its original leaves the other alone" {
 
 test "a copy's pieces are counted in the claim" {
   flaw = Flaw { number: 1, along: 190, across: 50, length: 3, width: 3 }
-  tab = open_panels(Job { ..plain_job(600, [(200, 140, 2)]), flaws: [flaw] })
+  tab = open_with(
+    Job { ..plain_job(600, [(200, 140, 2)]), flaws: [flaw] },
+    at: "Panels",
+    in_chromium: true,
+  )
   expect figures(tab) == ["2 of 2", "1.93 m", "1.93 m"]
   tab.click("Copy A")
   expect figures(tab) == ["2 of 4", "1.93 m", "2.00 m"]
@@ -127,7 +119,7 @@ test "a copy's pieces are counted in the claim" {
 }
 
 test "a copy of a line that's too wide is too wide" {
-  tab = open_panels(plain_job(500, [(100, 150, 2), (200, 140, 1)]))
+  tab = open_with(plain_job(500, [(100, 150, 2), (200, 140, 1)]), at: "Panels", in_chromium: true)
   tab.click("Copy A")
   expect tab.texts(css("#panels .status")) == ["Too wide", "Too wide", "All placed"]
   expect figures(tab) == ["1 of 5", "0.00 m", "0.00 m"] and tab.is_visible("Nothing to claim")
@@ -136,7 +128,7 @@ test "a copy of a line that's too wide is too wide" {
 
 test "a length that was just typed is copied, and a double click makes one copy" {
   set_time_limit(120s)
-  tab = open_panels(example_job)
+  tab = open_with(example_job, at: "Panels", in_chromium: true)
   tab.type("Length of C", "130")
   tab.click("Copy C")
   expect column_of(tab, "Length") == ["A 215", "B 190", "C 130", "D 130"]
@@ -150,7 +142,7 @@ test "a length that was just typed is copied, and a double click makes one copy"
 test "whatever was just typed stays with its line, whichever line is copied" {
   set_time_limit(120s)
   (field, a) = each(("Name", "Skirt"), ("How many", "2"), ("Hem", "10"))
-  tab = open_panels(plain_job(1000, [(200, 140, 2), (100, 140, 1)]))
+  tab = open_with(plain_job(1000, [(200, 140, 2), (100, 140, 1)]), at: "Panels", in_chromium: true)
   tab.type("{field} of B", "7")
   tab.click("Copy A")
   expect column_of(tab, field) == ["A {a}", "B {a}", "C 7"] and tab.is_focused("Name of B")
@@ -166,7 +158,7 @@ fn too_narrow(letter: Str) -> List<Text> {
 test "a refused number isn't copied, and its message stays with its line" {
   set_time_limit(120s)
   (copied, letter) = each(("A", "C"), ("B", "B"), ("C", "B"))
-  tab = open_panels(example_job)
+  tab = open_with(example_job, at: "Panels", in_chromium: true)
   tab.resize(1280, 1200)
   tab.type("Width of B", "0")
   tab.click("Copy {copied}")
@@ -179,7 +171,7 @@ test "a refused number isn't copied, and its message stays with its line" {
 
 test "a message follows its line when a copy is redone" {
   set_time_limit(120s)
-  tab = open_panels(example_job)
+  tab = open_with(example_job, at: "Panels", in_chromium: true)
   for button in ["Copy A", "Undo"] { tab.click(button) }
   enter(tab, [("Width of B", "0")])
   tab.click("Redo")
@@ -201,7 +193,11 @@ test "a message isn't left beside another line when the last tick goes" {
 
 test "a long list keeps its order, and Add still adds at the bottom" {
   set_time_limit(5m)
-  tab = open_panels(plain_job(5000, List.filled_by(26, i => (101 + i, 140, 1))))
+  tab = open_with(
+    plain_job(5000, List.filled_by(26, i => (101 + i, 140, 1))),
+    at: "Panels",
+    in_chromium: true,
+  )
   tab.resize(1280, 2400)
   tab.click("Copy A")
   tab.click("Add a cloak panel")
@@ -221,7 +217,11 @@ test "a long list keeps its order, and Add still adds at the bottom" {
 test "in a list that scrolls, each copy of the last copy comes into view with the cursor" {
   set_time_limit(5m)
   width = each(390, 1280)
-  tab = open_panels(plain_job(20_000, List.filled_by(100, i => (101 + i % 3, 140, 1))))
+  tab = open_with(
+    plain_job(20_000, List.filled_by(100, i => (101 + i % 3, 140, 1))),
+    at: "Panels",
+    in_chromium: true,
+  )
   tab.resize(width, 500)
   for line in 0..14 {
     tab.double_click("Copy {letter_of(line)}")
@@ -249,8 +249,7 @@ test "while anything is ticked, a copy goes below its original under a new lette
     reopened.click("Panels")
     expect column_of(reopened, "Length") == ["A 215", "D 150", "B 190", "C 122", "E 190"]
     reopened.click("Cutting list")
-    expect boxes_of(reopened).filter(box => box.starts_with("[x]"))
-      == ["[x] A1 at 0.06 m, 0 cm", "[x] C2 at 4.22 m, 35 cm"]
+    expect ticked(reopened) == ["[x] A1 at 0.06 m, 0 cm", "[x] C2 at 4.22 m, 35 cm"]
   }
 
   for box in ["Cut A1 at 0.06 m, 0 cm", "Cut C2 at 4.22 m, 35 cm"] { tab.click(box) }
@@ -260,7 +259,7 @@ test "while anything is ticked, a copy goes below its original under a new lette
 }
 
 test "Copy can be reached and pressed by keyboard" {
-  tab = open_panels()
+  tab = open_with(cloaks, at: "Panels", in_chromium: true)
   tab.press_in("Hem of A", "tab")
   expect tab.is_focused("Copy A")
   tab.press(each("enter", "space"))
@@ -268,7 +267,7 @@ test "Copy can be reached and pressed by keyboard" {
 }
 
 test "on a wide screen, a name of 30 letters shows whole" {
-  tab = open_panels()
+  tab = open_with(cloaks, at: "Panels", in_chromium: true)
   tab.resize(1280, 900)
   name = each("Cloak front, second understudy", "CLOAK FRONT, SECOND UNDERSTUDY")
   enter(tab, [("Name of A", name)])
@@ -281,11 +280,7 @@ test "on a wide screen, a name of 30 letters shows whole" {
 test "on a phone, held either way, Copy and Remove are in view and large enough for a finger" {
   set_time_limit(120s)
   (width, height) = each((390, 844), (844, 390), (780, 360))
-  tab = open_blank_tab()
-  tab.add_touch_screen()
-  tab.resize(width, height)
-  tab.visit("/")
-  tab.click("Panels")
+  tab = open_with(example_job, at: "Panels", screen: (width, height), is_touch: true)
   tab.type("Length of A", "130")
   tab.tap("Copy A")
   expect tab.value("Length of B") == "130" and tab.is_focused("Name of B")

@@ -19,7 +19,7 @@ const chorus = Job {
   panels: [Panel { ..wide_cloaks.panels[0], quantity: 18 }],
 }
 
-fn boxes(tab: BrowserTab, selector: Str) -> List<BoundingBox> {
+fn outlines(tab: BrowserTab, selector: Str) -> List<BoundingBox> {
   if tab.count(css(selector)) == 0 { [] } else { tab.bounding_boxes(css(selector)) }
 }
 
@@ -32,10 +32,10 @@ fn is_inside(inner: BoundingBox, outer: BoundingBox) -> Bool {
 
 // The marks that are whole, and in type of ten pixels or more, whose line is eleven high.
 fn readable_marks(tab: BrowserTab, figure: Str) -> Set<Text> {
-  panels = boxes(tab, "{figure} .tissue")
+  panels = outlines(tab, "{figure} .tissue")
   marks = tab.texts(css("{figure} .tissue b"))
   var readable = Set<Text>()
-  for i, box in boxes(tab, "{figure} .tissue b") {
+  for i, box in outlines(tab, "{figure} .tissue b") {
     if box.height >= 11.0 and panels.any(panel => is_inside(box, panel)) { readable.add(marks[i]) }
   }
 
@@ -59,8 +59,7 @@ test "all the marks on a long bolt can be read, on the screen and in print" {
 test "each row says which metres it shows, and new cloth is measured from its own start" {
   var job = chorus
   job.cloth.length = 3200
-  tab = open_with(job)
-  tab.click("Cutting list")
+  tab = open_with(job, at: "Cutting list")
   expect tab.texts(css(".reach")) == [
     "0.00 m to 15.00 m",
     "15.00 m to 30.00 m",
@@ -124,18 +123,19 @@ fn expect_true_to(layout: Layout, length: Int, tab: BrowserTab, drawings: Str, s
   cuts = layout.cuts
   hems = cuts.map(cut => Area { ..cut.area, along: cut.body().end(), length: cut.piece.shape.hem })
   parts = [
-    (boxes(tab, "{drawings} .tissue"), cuts.map(cut => cut.area)),
-    (boxes(tab, "{drawings} .hem").filter(box => box.width > 0.0), hems),
-    (boxes(tab, "{drawings} .flaw"), layout.flaws.map(flaw => flaw.area())),
+    (outlines(tab, "{drawings} .tissue"), cuts.map(cut => cut.area)),
+    (outlines(tab, "{drawings} .hem").filter(box => box.width > 0.0), hems),
+    (outlines(tab, "{drawings} .flaw"), layout.flaws.map(flaw => flaw.area())),
   ]
-  (marks, mark_boxes) = (tab.texts(css("{drawings} b")), boxes(tab, "{drawings} b"))
+  (marks, mark_boxes) = (tab.texts(css("{drawings} b")), outlines(tab, "{drawings} b"))
 
   var from = 0
-  for frame in boxes(tab, drawings) {
-    shown = area_of(frame, frame, from, scale)
+  for frame in outlines(tab, drawings) {
+    shown = area_under(frame, frame, from, scale)
     expect shown.width == layout.cloth.width
     for (drawn, areas) in parts {
-      here = drawn.filter(box => is_inside(box, frame)).map(box => area_of(box, frame, from, scale))
+      here =
+        drawn.filter(box => is_inside(box, frame)).map(box => area_under(box, frame, from, scale))
       wanted = areas
         .filter(area => area.overlaps(shown))
         .map(
@@ -159,7 +159,7 @@ fn expect_true_to(layout: Layout, length: Int, tab: BrowserTab, drawings: Str, s
         height: scale,
       }
 
-      under = cuts.first_where(cut => cut.area.overlaps(area_of(middle, frame, from, scale)))
+      under = cuts.first_where(cut => cut.area.overlaps(area_under(middle, frame, from, scale)))
       expect under?.piece.mark() == marks[i]
     }
 
@@ -169,7 +169,7 @@ fn expect_true_to(layout: Layout, length: Int, tab: BrowserTab, drawings: Str, s
   expect from == length
 }
 
-fn area_of(box: BoundingBox, frame: BoundingBox, from: Int, scale: F64) -> Area {
+fn area_under(box: BoundingBox, frame: BoundingBox, from: Int, scale: F64) -> Area {
   pixels = [box.x - frame.x, box.y - frame.y, box.width, box.height]
   cm = pixels.map(it => (it / scale).round().to_int() else panic("no scale"))
   Area { along: from + cm[0], across: cm[1], length: cm[2], width: cm[3] }
@@ -189,7 +189,7 @@ test "any plan is drawn true and to one scale, with its marks readable and nothi
   tab.resize(window, 900)
   tab.set_printing(window == 700)
 
-  scale = boxes(tab, "#plan-1 .delivered").sum(box => box.width) / F64(job.cloth.length)
+  scale = outlines(tab, "#plan-1 .delivered").sum(box => box.width) / F64(job.cloth.length)
   for i, plan in [plans.actual, plans.flawless][..if sheet == "Claim" { 2 } else { 1 }] {
     figure = "#plan-{i + 1}"
     expect not tab.overflows_horizontally(css(figure))
@@ -199,8 +199,8 @@ test "any plan is drawn true and to one scale, with its marks readable and nothi
       == Set.of((plan.bolt.cuts + plan.top_up.cuts).map(cut => cut.piece.mark()))
   }
 
-  pins = boxes(tab, ".plan .pin")
-  others = boxes(tab, ".plan :is(figcaption, p, .tissue, .flaw)")
+  pins = outlines(tab, ".plan .pin")
+  others = outlines(tab, ".plan :is(figcaption, p, .tissue, .flaw)")
   for i, pin in pins {
     expect not (others + pins[..i]).any(other => other.overlaps(pin))
   }

@@ -1,5 +1,5 @@
 import test_tabs { BrowserTab, css }
-import ../helpers { open_on_screen, rows_of }
+import ../helpers { open_with, table_rows }
 import ../rules/cloth { Cloth, Repeat }
 import ../rules/example { example_job }
 import ../rules/flaw { Flaw }
@@ -32,12 +32,12 @@ test "on a tablet, or a phone held sideways, the lists show where each piece and
     (plain_job(3000, [(215, 136, 12)]), "A6 |  | Skirt | 10.75 m to 12.90 m"),
     (plain_job(20_000, [(215, 136, 93)]), "A93 |  | Skirt | 197.80 m to 199.95 m"),
   )
-  tab = open_on_screen(job, width, height, is_touch: true)
+  tab = open_with(job, screen: (width, height), is_touch: true)
   expect_whole(tab)
   tab.click("Cutting list")
   tab.press_in(css("#cuts"), "end")
   expect tab.texts(css("#cuts th"))[3] == "From the cut end"
-  expect rows_of(tab, "#cuts").any(shown => shown.starts_with(row))
+  expect table_rows(tab, "#cuts").any(shown => shown.starts_with(row))
   expect_whole(tab)
 }
 
@@ -69,7 +69,7 @@ fn widest_job() -> Job {
 
 test "at any width, by touch or by mouse, both lists show all but a long name whole" {
   set_time_limit(5m)
-  tab = open_on_screen(widest_job(), 1280, 2400, is_touch: each(false, true))
+  tab = open_with(widest_job(), screen: (1280, 2400), is_touch: each(false, true))
   tab.click(each("Flaws", "Cutting list"))
   expect tab.count(css(".listing tbody tr")) >= 6
 

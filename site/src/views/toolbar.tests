@@ -1,17 +1,12 @@
 import json
 import test_tabs { BrowserTab, css, open_tab }
-import ../helpers { figures, open_with, tick }
+import ../helpers { figures, open_file, open_with, tick }
 import ../rules/job { Job }
 import ../rules/samples { cloaks, snag }
 
 with test_tabs
 
 const two_snags = Job { ..cloaks, flaws: [snag(1, 110), snag(2, 120)] }
-
-fn open_text(tab: BrowserTab, text: Str) {
-  tab.add_file("bolt.json", "application/json", text.bytes)
-  tab.type(css("input[type=file]"), "bolt.json")
-}
 
 test "a new bolt replaces the example at once, and starts at its cloth" {
   tab = open_tab("/")
@@ -40,16 +35,16 @@ test "a saved file opens in another browser" {
   expect file.name == "Gold damask.json"
 
   other = open_tab("/", browser: "workroom")
-  open_text(other, file.text())
+  open_file(other, file.text())
   expect figures(other) == ["2 of 3", "1.40 m", "3.00 m"]
 }
 
 test "a file only replaces the buyer's own work if she agrees" {
   tab = open_with(two_snags)
-  open_text(tab, json.encode(cloaks))
+  open_file(tab, json.encode(cloaks))
   tab.click("Cancel")
   expect figures(tab)[0] == "2 of 3"
-  open_text(tab, json.encode(cloaks))
+  open_file(tab, json.encode(cloaks))
   tab.click("Replace")
   expect figures(tab)[0] == "3 of 3"
 }
@@ -59,7 +54,7 @@ test "a file with two cuts that overlap isn't opened" {
   tick(tab, ["A1", "A2"])
   tab.click("Save")
   other = open_tab("/", browser: "workroom")
-  open_text(other, tab.downloads()[0].text().replace(`"along":300`, `"along":250`))
+  open_file(other, tab.downloads()[0].text().replace(`"along":300`, `"along":250`))
   expect other.is_visible("That file isn't a saved bolt, so nothing was changed.")
   expect other.count(css("#bolt .flaw")) == 5
 }
@@ -74,7 +69,7 @@ test "a damaged file changes nothing" {
     (`"length":1000`, `"length":0`),
   )
   tab = open_tab("/")
-  open_text(tab, json.encode(two_snags).replace(sound, damaged))
+  open_file(tab, json.encode(two_snags).replace(sound, damaged))
   expect tab.is_visible("That file isn't a saved bolt, so nothing was changed.")
   expect tab.count(css("#bolt .flaw")) == 5
 }
