@@ -1,8 +1,5 @@
 import test_tabs { BrowserTab, css, open_tab }
-import ../helpers {
-  boxes_of, enter, figures, measured, notes_of, open_with, passed_on, pin, table_rows, tick, ticked,
-  verdict,
-}
+import ../helpers { boxes_of, enter, figures, measured, notes_of, open_with, passed_on, pin, table_rows, tick, ticked, verdict }
 import ../rules/cloth { Cloth, Repeat }
 import ../rules/helpers as rule_helpers { progress_of }
 import ../rules/job { Job }

@@ -1,7 +1,5 @@
 import test_tabs { BrowserTab, css }
-import ../helpers {
-  enter, figures, measured, messages, open_with, passed_on, stop_pieces_sliding, tick, ticked,
-}
+import ../helpers { enter, figures, measured, messages, open_with, passed_on, stop_pieces_sliding, tick, ticked }
 import ../rules/example { example_job }
 import ../rules/flaw { Flaw }
 import ../rules/job { Job }

@@ -1,9 +1,9 @@
-import test_tabs { BoundingBox, BrowserTab, css, wait }
-import ../helpers { figures, open_with }
-import ../rules/example { example_job }
-import ../rules/flaw { Flaw }
-import ../rules/job { Job }
-import ../rules/samples { plain_job }
+import test_tabs { BoundingBox, BrowserTab, css, open_tab, wait }
+import ./helpers { figures, open_with }
+import ./rules/example { example_job }
+import ./rules/flaw { Flaw }
+import ./rules/job { Job }
+import ./rules/samples { plain_job }
 
 with test_tabs
 
@@ -161,4 +161,18 @@ test "a double tap that begins on the cloth pins one flaw, and a quick tap elsew
     touch(tab, x, bolt.y + 60.0)
     expect tab.count(css("#bolt .flaw")) == pinned
   }
+}
+
+test "a double click takes away no more than one click does" {
+  set_time_limit(120s)
+  button = each("Remove A", "Remove B", "Remove C", "Unpin", "Done", "New bolt")
+  (once, twice) = (open_tab("/"), open_tab("/", browser: "workroom"))
+  for tab in [once, twice] {
+    tab.click("Panels")
+    tab.click("Flaw 2")
+  }
+
+  once.click(button)
+  twice.double_click(button)
+  expect twice.stored(:local, "job") == once.stored(:local, "job")
 }
