@@ -403,3 +403,24 @@ test "a purchase that the ticks haven't raised is still put down to the short bo
   tick(tab, ["A1"])
   expect purchase_note(tab) == "The bolt was short anyway, so buy 2.00 m more"
 }
+
+test "a cloth and a line that have no names are given plain ones" {
+  var job = plain_job(300, [(200, 140, 2)])
+  job.panels[0].name = ""
+  tab = open_with(job, at: "Cutting list")
+  expect tab.texts(css("#cuts td[data-label=Panel]")) == ["Panel", "Panel"]
+  expect purchase_note(tab) == "The bolt was short anyway, so buy 2.00 m more"
+
+  tab.click("Claim")
+  expect tab.is_visible("We have inspected the 3.00 m that you supplied, and found no flaws.")
+  expect tab.has_text(css(".paper"), "New cloth is needed for 1 × Panel.")
+  tab.click("Save")
+  expect tab.downloads()[0].name == "Unnamed cloth.json"
+}
+
+test "with no currency, the request's worth is a bare number" {
+  tab = open_with(example_job, at: "Claim")
+  enter(tab, [("Currency", "")])
+  expect purchase_note(tab) == "Worth 355.20"
+  expect request(tab).starts_with("Please replace 1.92 m, worth 355.20. ")
+}

@@ -1,6 +1,10 @@
-import test_tabs { BrowserTab, css, open_tab }
-import ../helpers { boxes_of, enter, figures, measured, notes_of, open_with, passed_on, pin, table_rows, tick, ticked, verdict }
+import test_tabs { BrowserTab, css, open_tab, role }
+import ../helpers {
+  boxes_of, enter, figures, measured, notes_of, open_with, passed_on, pin, table_rows, tick, ticked,
+  verdict,
+}
 import ../rules/cloth { Cloth, Repeat }
+import ../rules/example { example_job }
 import ../rules/helpers as rule_helpers { progress_of }
 import ../rules/job { Job }
 import ../rules/panel { Panel, Shape }
@@ -305,4 +309,34 @@ test "each piece is drawn and listed as planned, cut, spoiled or spare, but not 
   tab.set_printing(false)
   tab.click("Claim")
   expect tab.count(css("#plan-1 .is-planned")) == 2 and tab.count(css("#plan-1 .tissue")) == 2
+}
+
+fn marks_listed(tab: BrowserTab) -> Text { tab.texts(css("#cuts .mark")).join(" ") }
+
+test "the list can be sorted by mark, and a tick then goes to its own row and moves none" {
+  tab = open_with(example_job, at: "Cutting list")
+  expect marks_listed(tab) == "A1 B1 C1 C2 C3 B2 C4 C5 C6"
+  tab.click(role(:button, "Mark"))
+  expect marks_listed(tab) == "A1 B1 B2 C1 C2 C3 C4 C5 C6"
+
+  tab.click("Cut B2 at 5.50 m, 70 cm")
+  expect ticked(tab) == ["[x] B2 at 5.50 m, 70 cm"]
+  expect marks_listed(tab) == "A1 B1 B2 C1 C2 C3 C4 C5 C6"
+  expect figures(tab) == ["7 of 9", "1.87 m", "1.92 m"]
+}
+
+test "one flaw can spoil two cuts, and both pieces are planned again" {
+  set_time_limit(120s)
+  tab = open_with(plain_job(1000, [(200, 70, 2)]))
+  tick(tab, ["A1", "A2"])
+  pin(tab, 100, 69, 3)
+  expect table_rows(tab, "#cuts") == [
+    "A1 |  | Skirt | 0.00 m to 2.00 m | 0 to 70 cm | 200 × 70 cm | Spoiled by flaw 1",
+    "A2 |  | Skirt | 0.00 m to 2.00 m | 70 to 140 cm | 200 × 70 cm | Spoiled by flaw 1",
+    "A1 |  | Skirt | 2.00 m to 4.00 m | 0 to 70 cm | 200 × 70 cm | Clear",
+    "A2 |  | Skirt | 2.00 m to 4.00 m | 70 to 140 cm | 200 × 70 cm | Clear",
+  ]
+  expect figures(tab)[0] == "2 of 2" and figures(tab)[2] == "1.03 m"
+  tab.click("Flaws")
+  expect tab.is_visible("Spoils A1 and A2")
 }

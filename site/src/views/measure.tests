@@ -1,5 +1,6 @@
 import test_tabs { BrowserTab, css, open_tab, role }
 import ../helpers { enter, measured, messages, open_with }
+import ../rules/example { example_job }
 import ../rules/samples { cloaks, snagged_cloaks }
 
 with test_tabs
@@ -163,6 +164,22 @@ test "a refusal is still seen if the press that ended the entry takes its field 
   tab.click("Claim")
   tab.click("Dismiss")
   expect messages(tab) == []
+}
+
+test "several refusals are gathered under the tabs, and are dismissed together" {
+  tab = open_with(example_job, at: "Panels")
+  enter(tab, [("Width of A", "0"), ("How many of B", "201")])
+  tab.click("Cloth")
+  expect tab.texts(css(".elsewhere :is(b, p)")) == [
+    "Some entries were refused",
+    "Width of A takes whole centimetres from 1 to 400.",
+    "How many of B takes a whole number of pieces from 1 to 200.",
+  ]
+
+  tab.click("Dismiss")
+  tab.click("Panels")
+  expect messages(tab) == []
+  expect tab.value("Width of A") == "136" and tab.value("How many of B") == "2"
 }
 
 test "a message goes with the bolt, the panel, the flaw or the value that it was about" {

@@ -1,5 +1,8 @@
 import test_tabs { BrowserTab, css }
-import ../helpers { enter, figures, measured, messages, open_with, passed_on, stop_pieces_sliding, tick, ticked }
+import ../helpers {
+  enter, figures, measured, messages, open_with, passed_on, stop_pieces_sliding, table_rows, tick,
+  ticked,
+}
 import ../rules/example { example_job }
 import ../rules/flaw { Flaw }
 import ../rules/job { Job }
@@ -210,6 +213,17 @@ test "a long list keeps its order, and Add still adds at the bottom" {
     reopened.click("Panels")
     expect column_of(reopened, "Length") == expected
   }
+}
+
+test "a copy of Z is lettered AA, in the list and in its mark" {
+  set_time_limit(120s)
+  job = plain_job(3000, List.filled(26, (100, 140, 1)))
+  tab = open_with(job, at: "Panels", screen: (1280, 2400))
+  tab.click("Copy Z")
+  expect tab.is_focused("Name of AA") and figures(tab)[0] == "27 of 27"
+  tab.click("Cutting list")
+  expect table_rows(tab, "#cuts").last()
+    == "AA1 |  | Skirt | 26.00 m to 27.00 m | 0 to 140 cm | 100 × 140 cm | Clear"
 }
 
 test "in a list that scrolls, each copy of the last copy comes into view with the cursor" {

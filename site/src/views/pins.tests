@@ -1,6 +1,7 @@
 import json
 import test_tabs { BrowserTab, css, open_blank_tab }
-import ../helpers { figures, measured, open_with }
+import ../helpers { figures, measured, open_with, verdict }
+import ../rules/example { example_job }
 import ../rules/samples { cloaks, snag, snagged_cloaks }
 
 with test_tabs
@@ -112,6 +113,19 @@ test "the keys move and remove a pin" {
   expect flaws_drawn(tab) == [[119, 41, 10, 5]]
   tab.press("delete")
   expect flaws_drawn(tab).is_empty()
+}
+
+test "Backspace removes a pin and renumbers no other, and a new bolt then has nothing to claim" {
+  tab = open_with(example_job)
+  tab.press_in("Flaw 3", "backspace")
+  expect tab.texts(css("#bolt .pin")) == ["1", "2", "4", "5"]
+  expect verdict(tab)[..2] == ["8 of 9", "Missing: C6"]
+  tab.click("Undo")
+  expect figures(tab)[0] == "7 of 9"
+
+  tab.click("New bolt")
+  expect verdict(tab)[..2] == ["0 of 0", "No panels are listed yet"]
+  expect verdict(tab)[5] == "Nothing to claim"
 }
 
 test "zooming keeps the middle in view, and pins still land under the pointer" {
