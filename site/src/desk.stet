@@ -3,9 +3,9 @@ import storage
 import extra/undo
 import widgets/toasts
 import ./refusals
+import ./rules/example { example_job }
 import ./rules/flaw { Flaw }
 import ./rules/job { Job }
-import ./rules/example { example_job }
 import ./rules/loss { Loss }
 import ./rules/panel { pieces_of }
 import ./rules/plan { SoundBolt }
@@ -29,7 +29,7 @@ pub live panels = @job.panels
 live pieces = pieces_of(@panels)
 live sound_bolt = SoundBolt(@cloth, @pieces)
 
-pub live plans = @sound_bolt.with_flaws(@flaws)
+pub live plans = @sound_bolt.compared_with(@flaws)
 pub live loss = Loss(@plans)
 
 // The latest ticks aren't planned around, and so they move no piece. They're only missing from the

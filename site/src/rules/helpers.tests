@@ -9,7 +9,7 @@ import ./progress { Progress }
 
 // Plans a job as the desk does.
 pub fn plans_on(bolt: Cloth, flaws: [Flaw], pieces: [Piece]) -> Comparison {
-  SoundBolt(bolt, pieces).with_flaws(flaws)
+  SoundBolt(bolt, pieces).compared_with(flaws)
 }
 
 pub fn plans_for(job: Job) -> Comparison { plans_on(job.cloth, job.flaws, pieces_of(job.panels)) }

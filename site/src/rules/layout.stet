@@ -138,6 +138,16 @@ pub fn Layout.used(self) -> Int {
   @cuts.map(cut => cut.area.end()).max() else 0
 }
 
+// The square centimetres of the pieces that are missing.
+pub fn Layout.unplaced_area(self) -> Int {
+  @missing.sum(piece => piece.shape.length * piece.shape.width)
+}
+
+// Of two layouts of the same pieces, the fuller places more area, or as much on less of the cloth.
+pub fn Layout.is_fuller_than(self, other: Layout) -> Bool {
+  (@unplaced_area(), @used()) < (other.unplaced_area(), other.used())
+}
+
 // Each flaw misses every piece, or is minor and only in hems.
 pub spec fn are_harmless(flaws: [Flaw], layout: Layout) -> Bool {
   every cut in layout.cuts {
@@ -195,7 +205,7 @@ pub fn Layout.unspoiled_by(self, flaws: [Flaw]) -> Layout {
 }
 
 // Returns the same cuts on cloth that has these flaws instead, or none if they spoil any.
-pub fn Layout.with_flaws(self, flaws: [Flaw]) -> Layout? {
+pub fn Layout.same_cuts_despite(self, flaws: [Flaw]) -> Layout? {
   if @cuts.any(cut => flaws.any(flaw => spoils(flaw, cut))) { return none }
   Layout { ..self, flaws }
 }

@@ -105,7 +105,7 @@ pub fn Loss.to_buy_after(self, progress: Progress) -> Int {
 
 // The mill is never asked to pay for flaws that spoil no panel of the plan that's shown with none.
 pub proof fn harmless_flaws_cost_nothing(sound: SoundBolt, flaws: [Flaw]) {
-  claim if sound.with_flaws([]) returns shown and sound.with_flaws(flaws) returns plans {
+  claim if sound.compared_with([]) returns shown and sound.compared_with(flaws) returns plans {
     if are_harmless(flaws, shown.actual.bolt) {
       Loss(plans).extra() == 0 and Loss(plans).to_replace() == 0
     }

@@ -67,7 +67,8 @@ fn Plan.is_better_than(self, other: Plan) -> Bool {
       @bolt.used() < other.bolt.used()
     }
 
-  (@top_up.used(), cost(@bolt)) < (other.top_up.used(), cost(other.bolt))
+  (new_cloth, other_new_cloth) = (@top_up.used(), other.top_up.used())
+  new_cloth < other_new_cloth or (new_cloth == other_new_cloth and @bolt.is_fuller_than(other.bolt))
 }
 
 fn better_of(plan: Plan, rival: Plan) -> Plan {
@@ -129,7 +130,9 @@ spec fn next_row(layout: Layout) -> Int {
 }
 
 // Whether the flaws keep some of the panels' area off the bolt. That needn't take more new cloth.
-pub fn Comparison.bolt_gives_less(self) -> Bool { cost(@actual.bolt).0 > cost(@flawless.bolt).0 }
+pub fn Comparison.bolt_gives_less(self) -> Bool {
+  @actual.bolt.unplaced_area() > @flawless.bolt.unplaced_area()
+}
 
 // The plans for a bolt before any flaw is pinned: the first search's, and the best that was found.
 pub type SoundBolt { first: FlawlessPlan, best: FlawlessPlan }
@@ -143,8 +146,8 @@ pub fn SoundBolt.new(cloth: Cloth, pieces: [Piece]) -> SoundBolt {
   SoundBolt { first, best: first.improved() }
 }
 
-// Plans the same job with these flaws.
-pub fn SoundBolt.with_flaws(self, flaws: [Flaw]) -> Comparison {
+// Plans the same job with these flaws, and sets that beside a plan without them.
+pub fn SoundBolt.compared_with(self, flaws: [Flaw]) -> Comparison {
   claim is_same_job(result.actual.bolt, @best.bolt) and result.actual.bolt.flaws == flaws
   claim if flaws.is_empty() { result.actual.bolt.cuts == @best.bolt.cuts }
   claim if are_harmless(flaws, @best.bolt) { are_cut_alike(result) }
@@ -165,13 +168,13 @@ fn fullest_plan(flawless: FlawlessPlan, flaws: [Flaw]) -> Plan {
   claim is_same_job(result.bolt, flawless.bolt) and result.bolt.flaws == flaws
   claim if are_harmless(flaws, flawless.bolt) { result.top_up == flawless.top_up }
 
-  if with_flaws(flawless, flaws) is some(unspoiled) { return unspoiled }
+  if kept_despite(flawless, flaws) is some(unspoiled) { return unspoiled }
 
   // The search isn't exhaustive, and the mill shouldn't pay for its bad luck. So it has to beat the
   // flawless layout with its pieces slid past the flaws.
   searched = lay_out(flawless.bolt.cloth, flaws, flawless.bolt.required)
   slid = slide_past(flaws, flawless.bolt)
-  Plan(if cost(searched) < cost(slid) { searched } else { slid })
+  Plan(if searched.is_fuller_than(slid) { searched } else { slid })
 }
 
 // Improves on the first plan for the flawed cloth, and makes the two plans fair to compare.
@@ -189,13 +192,13 @@ fn compare(flawless: FlawlessPlan, first: Plan) -> Comparison {
   claim if flawless.needs_new_cloth() and not first.needs_new_cloth() { are_cut_alike(result) }
 
   flaws = first.bolt.flaws
-  if with_flaws(flawless, flaws) is some(actual) { return Comparison { actual, flawless } }
+  if kept_despite(flawless, flaws) is some(actual) { return Comparison { actual, flawless } }
 
   var actual = first, fair = flawless
   if first.needs_new_cloth() {
     // The flawless plan may have been improved since the first plan was slid from it.
     slid = slide_past(flaws, flawless.bolt)
-    if cost(slid) < cost(first.bolt) { actual = better_of(first, Plan(slid)) }
+    if slid.is_fuller_than(first.bolt) { actual = better_of(first, Plan(slid)) }
   }
 
   actual = no_worse_than_mending(flawless, actual).improved()
@@ -210,7 +213,7 @@ fn compare(flawless: FlawlessPlan, first: Plan) -> Comparison {
         and (fair.needs_new_cloth() or fair.bolt.cuts == actual.bolt.cuts)
     }
 
-    fair = without_flaws(actual)
+    fair = on_sound_cloth(actual)
     actual = no_worse_than_mending(fair, actual)
   }
 
@@ -396,12 +399,12 @@ proof fn a_bolt_that_is_enough_lacks_nothing(model: Plan, bolt: Layout) {
 }
 
 // Returns the same plan on flawed cloth, or none if the flaws spoil a cut.
-fn with_flaws(flawless: FlawlessPlan, flaws: [Flaw]) -> Plan? {
-  Plan { bolt: try flawless.bolt.with_flaws(flaws), top_up: flawless.top_up }
+fn kept_despite(flawless: FlawlessPlan, flaws: [Flaw]) -> Plan? {
+  Plan { bolt: try flawless.bolt.same_cuts_despite(flaws), top_up: flawless.top_up }
 }
 
 // Keeps the plan's cuts, and adds any missing piece that only the flaws kept out.
-fn without_flaws(plan: Plan) -> FlawlessPlan {
+fn on_sound_cloth(plan: Plan) -> FlawlessPlan {
   claim is_same_job(result.bolt, plan.bolt)
   claim not plan.is_better_than(result)
   claim if not plan.needs_new_cloth() {
@@ -429,9 +432,4 @@ fn with_gaps_filled(layout: Layout, top_up: Layout) -> Plan {
   fill_gaps(edit bolt)
   as_they_lie = topped_up_like(top_up, bolt)
   if bolt.missing == top_up.required { as_they_lie } else { better_of(Plan(bolt), as_they_lie) }
-}
-
-// Less area missing is better, and then less of the cloth used.
-fn cost(layout: Layout) -> (Int, Int) {
-  (layout.missing.sum(piece => piece.shape.length * piece.shape.width), layout.used())
 }

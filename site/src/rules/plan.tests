@@ -40,7 +40,7 @@ test "a piece that only a flaw kept out is placed when the flaw is taken away" {
     skirts,
   ])))
   expect (plan.bolt.used(), plan.top_up.used()) == (100, 100)
-  sound = without_flaws(plan)
+  sound = on_sound_cloth(plan)
   expect (sound.bolt.used(), sound.top_up.used()) == (200, 0)
 }
 
