@@ -3,12 +3,12 @@ import storage
 import extra/undo
 import widgets/toasts
 import ./refusals
+import ./rules/comparison { SoundBolt }
 import ./rules/example { example_job }
 import ./rules/flaw { Flaw }
 import ./rules/job { Job }
 import ./rules/loss { Loss }
 import ./rules/panel { pieces_of }
-import ./rules/plan { SoundBolt }
 import ./rules/progress { Progress }
 import ./rules/tick { Tick }
 

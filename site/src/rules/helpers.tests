@@ -1,10 +1,10 @@
 // What the rules' tests share.
 import ./cloth { Cloth, Repeat }
+import ./comparison { Comparison, SoundBolt }
 import ./flaw { Flaw }
 import ./job { Job }
 import ./layout { Layout }
 import ./panel { Panel, Piece, Shape, pieces_of }
-import ./plan { Comparison, SoundBolt }
 import ./progress { Progress }
 
 // Plans a job as the desk does.

@@ -1,9 +1,10 @@
 // The words of the claim. The page and the plain text are both made from one Letter.
+import ./comparison { Comparison }
 import ./flaw { Flaw }
 import ./job { Job, Order }
 import ./loss { Loss }
 import ./panel { listed_lines }
-import ./plan { Comparison, Plan }
+import ./plan { Plan }
 import ./progress { Progress }
 import ./units { metres }
 

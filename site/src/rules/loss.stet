@@ -1,8 +1,9 @@
 // How much cloth the flaws consumed, and how much to ask the mill for. Lengths are in centimetres.
 import ./cloth { Cloth }
+import ./comparison { Comparison, SoundBolt }
 import ./flaw { Flaw }
 import ./layout { Layout, are_harmless }
-import ./plan { Comparison, Plan, SoundBolt }
+import ./plan { Plan }
 import ./progress { Progress }
 import ./tail { spoiled_tail }
 

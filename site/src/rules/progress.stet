@@ -1,9 +1,11 @@
 // How far the cutting has got: the pieces that have been cut, and a plan for the others.
 import ./cloth { Repeat }
+import ./comparison { Comparison }
 import ./flaw { Flaw }
 import ./layout { Cut, Layout, fits_at, spoils, spoils_place, times }
 import ./panel { Panel, Piece, Shape, is_required, pieces_of }
-import ./plan { Comparison, Plan }
+import ./plan { Plan }
+import ./replan { replanned }
 import ./room { has_room }
 import ./tick { Tick, are_apart, is_on }
 
@@ -72,7 +74,7 @@ pub fn Progress.new(plans: Comparison, ticks: [Tick]) -> Progress {
 
   uncut = plans.actual.bolt
   counted = cuts_that_count(uncut, ticks)
-  rest = plans.replanned(uncut.flaws + ticks.map(hole_left_by), counted.missing)
+  rest = replanned(plans, uncut.flaws + ticks.map(hole_left_by), counted.missing)
   prove every tick in ticks { rest.bolt.flaws.has(hole_left_by(tick)) }
   prove every cut in rest.bolt.cuts {
     every tick in ticks { not cut.area.overlaps(tick.area()) }
