@@ -9,6 +9,7 @@ import ./rules/flaw { Flaw }
 import ./rules/job { Job }
 import ./rules/loss { Loss }
 import ./rules/panel { pieces_of }
+import ./rules/planned_job { PlannedJob }
 import ./rules/progress { Progress }
 import ./rules/tick { Tick }
 
@@ -25,20 +26,16 @@ pub live cloth = @job.cloth
 pub live flaws = @job.flaws
 pub live panels = @job.panels
 
-// The sound bolt is a value of its own, so that moving a pin doesn't search for its plans again.
+// Each step in planned_job.stet is a value of its own, so that it runs no more often than it must.
 live pieces = pieces_of(@panels)
 live sound_bolt = SoundBolt(@cloth, @pieces)
-
 pub live plans = @sound_bolt.compared_with(@flaws)
-pub live loss = Loss(@plans)
-
-// The latest ticks aren't planned around, and so they move no piece. They're only missing from the
-// plan if the job was changed by hand, or saved by a version with another search.
 live planned_around = @job.planned_around()
 live as_planned = Progress(@plans, @planned_around)
-live as_ticked = @as_planned.with_ticks(@job.ticked_since())
+live planned = PlannedJob(@job, @plans, @as_planned)
 
-pub live progress = @as_ticked else Progress(@plans, @job.ticks)
+pub live loss = Loss(@plans)
+pub live progress = @planned.progress
 pub live layout = @progress.bolt
 
 // The proofs are about whatever the rules are given. This checks, after each event of every page
@@ -90,14 +87,9 @@ pub fn change(make_change: fn(edit Job)) {
   save(next)
 }
 
-// If the latest ticks weren't in the plan, the one that's shown was made around them all.
-fn job_as_shown() -> Job {
-  if @as_ticked is none { @job.planned_afresh() } else { @job }
-}
+pub fn tick_off(tick: Tick) { save(@planned.job.with_tick(tick)) }
 
-pub fn tick_off(tick: Tick) { save(job_as_shown().with_tick(tick)) }
-
-pub fn untick(tick: Tick) { save(job_as_shown().without_tick(tick)) }
+pub fn untick(tick: Tick) { save(@planned.job.without_tick(tick)) }
 
 pub fn step_back() {
   var earlier = copy @job

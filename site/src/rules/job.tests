@@ -1,10 +1,7 @@
 import random
 import ./example { example_job }
-import ./helpers { edited, plans_for }
-import ./letter { Letter }
-import ./loss { Loss }
+import ./helpers { edited, letter_for }
 import ./panel { letter_of, listed_lines }
-import ./progress { Progress }
 
 test "whichever number in a file is damaged, it's refused or can be pinned and claimed for" {
   set_time_limit(120s)
@@ -18,12 +15,8 @@ test "whichever number in a file is damaged, it's refused or can be pinned and c
     opened += 1
 
     job = file.with_flaw(file.new_flaw(true))
-    plans = plans_for(job)
     expect job.flaws.size == 6
-    expect Letter(job, plans, Loss(plans), Progress(plans, []), "1 March").flaws
-        .last()
-        ?.contains("1 × 1 cm")
-      == true
+    expect letter_for(job).flaws.last()?.contains("1 × 1 cm") == true
   }
 
   expect (opened > 0) == (0 <= number <= 20_000)

@@ -1,6 +1,6 @@
 import ./area { Area }
 import ./cloth { Cloth, Repeat }
-import ./helpers { plans_for, progress_of }
+import ./helpers { letter_for, plans_for, progress_of }
 import ./panel { Panel, Shape }
 import ./samples { speck, wardrobe_job }
 import ./tick { Tick }
@@ -10,11 +10,6 @@ const offset_cloaks = Job {
   cloth: Cloth { length: 1000, width: 100, along: Repeat { step: 50, first: 20 } },
   flaws: [speck(1, 130)],
   panels: [Panel { name: "Cloak", shape: Shape { length: 290, width: 100, hem: 10 }, quantity: 3 }],
-}
-
-fn letter_for(job: Job) -> Letter {
-  plans = plans_for(job)
-  Letter(job, plans, Loss(plans), Progress(plans, job.ticks), "1 March")
 }
 
 // One cloak is cut, from 170 to 460, where two would have been. The new cloth is 590 and not 290.
@@ -110,8 +105,7 @@ test "ticks change no part of the letter but what's now needed, and how to deliv
 
 // All of the claim that no tick may change. A copy's letter may differ, so this goes by names.
 fn claim_for(job: Job) -> (Text, List<Entry>, List<(Text, Area)>) {
-  plans = plans_for(job)
-  letter = Letter(job, plans, Loss(plans), Progress(plans, []), "1 March")
+  (plans, letter) = (plans_for(job), letter_for(job))
   cuts = [plans.actual, plans.flawless].flat_map(plan => plan.bolt.cuts + plan.top_up.cuts)
   (letter.effect, letter.account, cuts.map(cut => (job.name_of(cut.piece), cut.area)))
 }
