@@ -6,7 +6,6 @@ import widgets/toasts
 import ./desk
 import ./typing
 import ./views/cutting_table { CuttingTable }
-import ./views/measure { leave_field }
 import ./views/sheets { Sheets }
 import ./views/toolbar { Toolbar }
 import ./views/verdict { Verdict }
@@ -21,7 +20,7 @@ const commands = [
 // A field is saved when the focus leaves it, which closing or reloading the page doesn't bring
 // about.
 task finish_entry_before_leaving {
-  window.on_pagehide(_ => leave_field())
+  window.on_pagehide(_ => typing.leave_field())
 
   await until false
 }

@@ -1,4 +1,5 @@
-// Tells a press that's meant for the cloth from one that only happens to land on it.
+// Tells a press that's meant from one that only happens to land somewhere, such as the second half
+// of a double click, or a touch that stops the cloth from scrolling.
 import browser
 
 // Toward the end of a glide, the cloth only moves a pixel now and then.
@@ -14,6 +15,7 @@ type Landing = off_cloth | on_cloth | stray
 var latest = Landing.off_cloth
 var previous = Landing.off_cloth
 var has_been_touched = false
+var is_cursor_held = false
 
 // Where the pointer was lifted, for as long as a tap there would make a double one.
 var just_lifted_at: (F64, F64)? = none
@@ -22,11 +24,20 @@ var just_lifted_at: (F64, F64)? = none
 // known until its `mousedown`, which comes just after its `pointerdown`.
 pub live is_stray = @latest == :stray
 
+// A click that comes from the keyboard has a count of 0. It had no press, so it's never stray.
+pub fn is_stray_click(click: PointerEvent) -> Bool { @is_stray and click.click_count > 0 }
+
+// A control should ignore this if its first half may have moved another control under the pointer.
+pub fn is_second_half(click: PointerEvent) -> Bool { click.click_count > 1 }
+
+// Keeps the rest of this double click from moving the cursor, wherever it lands.
+pub fn hold_cursor() { @is_cursor_held = true }
+
 // These listeners hear each event before the cloth does.
 task watch {
   window.on_scroll(_ => settle(), capture: true)
   window.on_pointerdown(event => land(event), capture: true)
-  window.on_mousedown(event => if event.detail > 1 { follow_first_half() }, capture: true)
+  window.on_mousedown(event => count_click(event), capture: true)
   window.on_pointerup(event => lift(event.client_x, event.client_y), capture: true)
 
   await until false
@@ -54,6 +65,17 @@ fn land(event: browser.PointerEvent) {
   (x, y) = @just_lifted_at else return
   distance = max((event.client_x - x).abs(), (event.client_y - y).abs())
   if distance < double_tap_reach { follow_first_half() }
+}
+
+// `detail` is the number of clicks in a row.
+fn count_click(event: MouseEvent) {
+  if event.detail <= 1 {
+    @is_cursor_held = false
+    return
+  }
+
+  follow_first_half()
+  if @is_cursor_held { event.prevent_default() }
 }
 
 // The second half of a double press is only meant for the cloth if the first was.

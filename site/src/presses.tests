@@ -163,6 +163,15 @@ test "a double tap that begins on the cloth pins one flaw, and a quick tap elsew
   }
 }
 
+test "the keyboard can select a pin straight after a stray touch" {
+  tab = open_with(stained, screen: (390, 844), is_touch: true)
+  glide(tab, "#worktop", 10.0, 0.0)
+  make(tab, :drag_pin)
+  expect not tab.is_visible("Unpin")
+  tab.press_in("Flaw 1", "enter")
+  expect tab.is_visible("Unpin")
+}
+
 test "a double click takes away no more than one click does" {
   set_time_limit(120s)
   button = each("Remove A", "Remove B", "Remove C", "Unpin", "Done", "New bolt")

@@ -5,6 +5,7 @@ import browser
 // What the field held before the typing began, for as long as it holds something else.
 var typed_over: Text? = none
 
+// The field differs from what it held, so Ctrl+Z has something there to take back.
 pub live is_half_typed = @typed_over is not none
 
 task watch {
@@ -34,4 +35,9 @@ pub fn finish() {
   (start, end) = (field.selection_start, field.selection_end)
   field.set_selection_range(0, field.value.utf16_size())
   field.set_selection_range(start, end)
+}
+
+// Takes the focus from whatever field has it, which saves or refuses its entry.
+pub fn leave_field() {
+  if document.active_element?.as<HTMLElement>() is some(field) { field.blur() }
 }

@@ -3,6 +3,7 @@ import fields
 import icons { Icon }
 import extra/data_table { column }
 import ../desk
+import ../presses
 import ../rules/area { Area }
 import ../rules/flaw { Flaw }
 import ../rules/layout { Cut, spoils }
@@ -88,7 +89,7 @@ view CutBox(tick: Tick, is_ticked: Bool) {
     type="checkbox"
     aria-label="Cut {tick.name()}"
     checked={is_ticked}
-    on.click={if event.click_count > 1 { event.prevent_default() }}
+    on.click={if presses.is_second_half(event) { event.prevent_default() }}
     on.change={if checked { desk.tick_off(tick) } else { desk.untick(tick) }}
   />
 }

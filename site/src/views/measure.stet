@@ -1,10 +1,9 @@
 // A field for a number, which says what it takes when it refuses an entry.
-import browser
 import editing { Draft }
 import page
 import ../refusals { Field, Refusal, Subject }
-import ../rules/range { Hundredths, Range }
 import ../typing
+import ../rules/range { Hundredths, Range }
 
 // `note` is added to the message, and `on.clear` hears a blank, if the range allows one.
 pub view Measure(
@@ -21,8 +20,11 @@ pub view Measure(
   // A draft reads a number as the buyer's language writes it, and leaves the complaining to us.
   var whole = Draft<Int>.blank()
   var decimal = Draft<Hundredths>.blank()
-  var is_typing = false
   var id = page.uuid()
+
+  // Something has been typed here that's yet to be saved or refused. Unlike `typing.is_half_typed`,
+  // this stays true if the typing is rubbed out again, since the entry still has to be finished.
+  var has_open_entry = false
 
   // Outside a form, a number that could be read two ways gets a notice from the runtime too.
   live form_id: HtmlName? = if subject == :new_flaw { none } else { "form-{@id}" }
@@ -56,13 +58,13 @@ pub view Measure(
   // A new flaw's message comes as it's typed. Any later, it would move a button that's being
   // pressed.
   fn follow_typing() {
-    @is_typing = true
+    @has_open_entry = true
     if @fits { refusals.forget(@field) } else if subject == :new_flaw { refuse() }
   }
 
   fn finish_entry() {
-    if not @is_typing { return }
-    @is_typing = false
+    if not @has_open_entry { return }
+    @has_open_entry = false
     typing.finish()
 
     // A new flaw has no saved value to go back to, so its slip stays to be corrected.
@@ -81,7 +83,7 @@ pub view Measure(
 
   // A tied field's on.change comes just after a press on the cloth, whose drag it would cancel.
   task finish_before_a_press {
-    run while @is_typing
+    run while @has_open_entry
 
     await Window.wait_for_press_outside(".sheet, .flaw-fields, dialog")
     finish_entry()
@@ -146,11 +148,6 @@ pub view Measure(
       <form id={form_id} hidden novalidate on.submit={finish_entry()}></form>
     }
   </div>
-}
-
-// Takes the focus from whatever field has it, which saves or refuses its entry.
-pub fn leave_field() {
-  if document.active_element?.as<HTMLElement>() is some(field) { field.blur() }
 }
 
 // The messages of fields that have left the screen, so that no refusal goes unseen.

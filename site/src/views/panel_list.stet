@@ -1,13 +1,14 @@
 // The wardrobe's list of panels, which is edited in place.
-import browser
 import fields
 import icons { Icon }
 import extra/data_table { actions_column, column }
 import ../desk
+import ../presses
+import ../typing
 import ../rules/cloth { max_length, max_width }
 import ../rules/panel { Panel, Shape, letter_of, listed_lines, max_quantity }
 import ../rules/range { Range, centimetres }
-import ./measure { Measure, leave_field }
+import ./measure { Measure }
 
 const hem_rule = "The hem has to be shorter than the panel."
 
@@ -20,20 +21,7 @@ table Garment | label: Str | shape: Shape {
 data Row { line: Int, panel: Panel, missing: Int }
 Row is fields.Fields
 
-var was_copy_pressed = false
-
 pub view PanelList() {
-  // A copy may scroll the page, so the second half of a double click can land anywhere. It mustn't
-  // take the cursor from the copy's name.
-  task keep_cursor_in_copy {
-    window.on_mousedown(event => {
-      if event.detail < 2 { @was_copy_pressed = false }
-      if @was_copy_pressed { event.prevent_default() }
-    })
-
-    await until false
-  }
-
   live rows = listed_lines(desk.panels).map(line => Row {
     line,
     panel: desk.panels[line],
@@ -129,14 +117,14 @@ view Actions(line: Int) {
       class="ghost icon"
       aria-label="Copy {letter}"
       on.mousedown={event.prevent_default()}
-      on.click={if event.click_count < 2 { await add_copy(line) }}
+      on.click={if not presses.is_second_half(event) { await add_copy(line) }}
     >
       <Icon name={icons.copy_icon}/>
     </button>
     <button
       class="ghost icon"
       aria-label="Remove {letter}"
-      on.click={if event.click_count < 2 { remove(line) }}
+      on.click={if not presses.is_second_half(event) { remove(line) }}
     >
       <Icon name={icons.trash}/>
     </button>
@@ -173,10 +161,11 @@ fn add(garment: Garment) {
 }
 
 fn add_copy(line: Int) {
-  @was_copy_pressed = true
+  // The copy may scroll the page, so that a double click ends on something else.
+  presses.hold_cursor()
 
   // What has just been typed is saved first, before its line can change its letter.
-  leave_field()
+  typing.leave_field()
   await next_draw()
 
   place = listed_lines(desk.panels).find(line) else return

@@ -111,7 +111,7 @@ view Pin(flaw: Flaw, on.grip: Grip) {
       aria-pressed={@is_selected}
       title="{flaw.kind.label} at {metres(flaw.along)}"
       on.pointerdown={on.grip(:move)}
-      on.click={if event.click_count == 0 or not presses.is_stray { desk.select(flaw.number) }}
+      on.click={if not presses.is_stray_click(event) { desk.select(flaw.number) }}
       on.keydown={press_key(flaw, event)}
     >
       "{flaw.number}"
