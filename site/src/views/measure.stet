@@ -1,9 +1,21 @@
 // A field for a number, which says what it takes when it refuses an entry.
-import editing { Draft }
 import page
 import ../refusals { Field, Refusal, Subject }
+import ../rules/range { Range }
 import ../typing
-import ../rules/range { Hundredths, Range }
+import ./number_input { NumberInput, Typed }
+
+// Most fields save each entry as it ends. A new flaw's are in a form, which saves them together.
+//
+// - `needs_own_form`: outside a form, a number that could be read two ways gets a notice from the
+//   runtime as well as our message.
+// - `refuses_as_typed`: a message that came as the entry ended would move the form's buttons, just
+//   as one was being pressed.
+// - `keeps_slip`: there's no saved value to go back to, so a slip stays to be corrected.
+table Setting | needs_own_form: Bool | refuses_as_typed: Bool | keeps_slip: Bool {
+  alone       | true                 | false                  | false
+  in_form     | false                | true                   | true
+}
 
 // `note` is added to the message, and `on.clear` hears a blank, if the range allows one.
 pub view Measure(
@@ -17,49 +29,30 @@ pub view Measure(
   on.update: Int,
   on.clear,
 ) {
-  // A draft reads a number as the buyer's language writes it, and leaves the complaining to us.
-  var whole = Draft<Int>.blank()
-  var decimal = Draft<Hundredths>.blank()
+  var typed = Typed.of(value, range)
   var id = page.uuid()
 
   // Something has been typed here that's yet to be saved or refused. Unlike `typing.is_half_typed`,
   // this stays true if the typing is rubbed out again, since the entry still has to be finished.
   var has_open_entry = false
 
-  // Outside a form, a number that could be read two ways gets a notice from the runtime too.
-  live form_id: HtmlName? = if subject == :new_flaw { none } else { "form-{@id}" }
-
+  live setting: Setting = if subject == :new_flaw { :in_form } else { :alone }
+  live form_id: HtmlName? = if @setting.needs_own_form { "form-{@id}" } else { none }
   live field = Field { subject, label }
   live takes = "{range.in_words()}. {note}"
   live is_refused = refusals.by_field.has(@field)
-  live typed = if range.is_whole() { @whole.value() } else { @decimal.value()?.units }
-  live is_blank = if range.is_whole() {
-    @whole.text().is_blank()
-  } else {
-    @decimal.text().is_blank()
-  }
 
-  live fits = if @typed is some(number) {
-    range.has(number)
-  } else {
-    @is_blank and range.allows_blank
-  }
-
-  fn show_value() {
-    @whole = Draft<Int>.blank()
-    @decimal = Draft<Hundredths>.blank()
-    number = value else return
-    @whole.set(number)
-    @decimal.set(Hundredths.units(number))
-  }
+  fn show_value() { @typed = Typed.of(value, range) }
 
   fn refuse() { refusals.add(@field, Refusal { takes: @takes, kept: value }) }
 
-  // A new flaw's message comes as it's typed. Any later, it would move a button that's being
-  // pressed.
   fn follow_typing() {
     @has_open_entry = true
-    if @fits { refusals.forget(@field) } else if subject == :new_flaw { refuse() }
+    if @typed.read(range) != :slip {
+      refusals.forget(@field)
+    } else if @setting.refuses_as_typed {
+      refuse()
+    }
   }
 
   fn finish_entry() {
@@ -67,15 +60,11 @@ pub view Measure(
     @has_open_entry = false
     typing.finish()
 
-    // A new flaw has no saved value to go back to, so its slip stays to be corrected.
-    if subject == :new_flaw and not @fits { return }
-
-    if not @fits {
-      refuse()
-    } else if @typed is some(number) {
-      on.update(number)
-    } else {
-      on.clear()
+    match @typed.read(range) {
+      :number(number) => on.update(number)
+      :blank => on.clear()
+      :slip if @setting.keeps_slip => return
+      :slip => refuse()
     }
 
     show_value()
@@ -89,6 +78,7 @@ pub view Measure(
     finish_entry()
   }
 
+  // A message was about the value that the field went back to, so it goes when that changes.
   task follow_value {
     restart on value
 
@@ -116,27 +106,14 @@ pub view Measure(
         <span>{label}</span>
       }
       <span class="input">
-        if range.is_whole() {
-          <input
-            inputmode="numeric"
-            value={edit @whole}
-            form={@form_id}
-            aria-invalid={@is_refused}
-            aria-describedby="refusal-{@id}"
-            on.input={follow_typing()}
-            on.change={finish_entry()}
-          />
-        } else {
-          <input
-            inputmode="decimal"
-            value={edit @decimal}
-            form={@form_id}
-            aria-invalid={@is_refused}
-            aria-describedby="refusal-{@id}"
-            on.input={follow_typing()}
-            on.change={finish_entry()}
-          />
-        }
+        <NumberInput
+          typed={edit @typed}
+          form={@form_id}
+          is_refused={@is_refused}
+          message_id="refusal-{@id}"
+          on.input={follow_typing()}
+          on.change={finish_entry()}
+        />
         if not unit.is_empty() { <span>{unit}</span> }
       </span>
     </label>
