@@ -7,6 +7,7 @@ import ./rules/comparison { SoundBolt }
 import ./rules/example { example_job }
 import ./rules/flaw { Flaw }
 import ./rules/job { Job }
+import ./rules/line_change { LineChange }
 import ./rules/loss { Loss }
 import ./rules/panel { pieces_of }
 import ./rules/planned_job { PlannedJob }
@@ -67,7 +68,8 @@ fn write(next: Job) {
   })
 
   if was_current {
-    refusals.follow_change(shown, next)
+    refusals.forget_unpinned(shown.flaws, next.flaws)
+    refusals.follow_lines(LineChange.between(shown, next))
   } else {
     toasts.show(
       "Another tab had changed this bolt. Check it, and make your change again.",

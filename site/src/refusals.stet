@@ -1,6 +1,7 @@
 // The numbers that were refused and haven't been put right. They're kept here, and not in their
 // fields, since the press that ends an entry may also take its field off the screen.
-import ./rules/job { Job }
+import ./rules/flaw { Flaw }
+import ./rules/line_change { LineChange }
 import ./rules/panel { letter_of }
 
 // What a field belongs to.
@@ -30,26 +31,19 @@ pub fn forget(field: Field) { @by_field.retain((other, _) => other != field) }
 
 pub fn forget_all_of(subject: Subject) { @by_field.retain((field, _) => field.subject != subject) }
 
-// Keeps each message with its own flaw or line, or else forgets it.
-pub fn follow_change(before: Job, after: Job) {
-  kept = Set.of(after.flaws.map(flaw => flaw.number))
-  for flaw in before.flaws {
+pub fn forget_unpinned(before: [Flaw], after: [Flaw]) {
+  kept = Set.of(after.map(flaw => flaw.number))
+  for flaw in before {
     if not kept.has(flaw.number) { forget_all_of(:flaw(flaw.number)) }
   }
+}
 
-  // Removing a line may change the others' letters, and so may the last untick, or undoing it.
-  is_shorter = after.panels.size < before.panels.size or after.line_count() < before.line_count()
-  is_relettered =
-    after.ticks.is_empty() != before.ticks.is_empty() and after.panels != before.panels
-  if is_shorter or is_relettered {
-    @by_field.retain((field, _) => field.subject is not :panel(_))
-  } else if after.panels.size > before.panels.size {
-    var inserted = 0
-    while inserted < before.panels.size and after.panels[inserted] == before.panels[inserted] {
-      inserted += 1
-    }
-
-    move_down_from(inserted)
+// Keeps each message with its own line, or forgets them all if the lines can't be told apart.
+pub fn follow_lines(change: LineChange) {
+  match change {
+    :unchanged => return
+    :inserted(line) => move_down_from(line)
+    :relettered => @by_field.retain((field, _) => field.subject is not :panel(_))
   }
 }
 
