@@ -13,10 +13,12 @@ pub type Distance = Int where 0 <= it <= max_length
 // each `step`. A blank repeat has a step of 1, and lets a panel start anywhere.
 pub data Repeat { step: Length = 1, first: Distance = 0 }
 
+pub fn Repeat.is_blank(self) -> Bool { @step == 1 }
+
 // The first place where a panel may start. Read this and not `first`, which a blank repeat only
 // keeps for its field.
 pub fn Repeat.first_start(self) -> Distance {
-  if @step > 1 { @first } else { 0 }
+  if @is_blank() { 0 } else { @first }
 }
 
 pub fn Repeat.has_start_at(self, position: Int) -> Bool {

@@ -41,8 +41,7 @@ pub fn lanes_for(shape: Shape, cloth: Cloth, flaws: [Flaw]) -> List<Lane> {
 
 // The first and last starts at which a flaw that's in its lane would spoil this shape.
 pub fn starts_ruled_out(flaw: Flaw, shape: Shape) -> (Int, Int) {
-  must_be_clear = if flaw.is_visible { shape.length } else { shape.length - shape.hem }
-  (flaw.along - must_be_clear + 1, flaw.along + flaw.length - 1)
+  (flaw.along - shape.length_clear_of(flaw) + 1, flaw.along + flaw.length - 1)
 }
 
 // Returns the first start that's on the pattern and clear of the flaws. `from` is on the pattern.

@@ -100,12 +100,8 @@ fn describe(flaw: Flaw) -> Text {
 }
 
 fn effect(job: Job, plan: Plan) -> Text {
-  bolt = plan.bolt
-  pattern = if job.cloth.along.step > 1 {
-    "the {job.cloth.along.step} cm repeat matched and "
-  } else {
-    ""
-  }
+  (bolt, repeat) = (plan.bolt, job.cloth.along)
+  pattern = if repeat.is_blank() { "" } else { "the {repeat.step} cm repeat matched and " }
 
   var text = "We need {bolt.required.size.with_noun("panel", "panels")}. "
   text += "With {pattern}minor flaws allowed in the hems, we can cut {bolt.cuts.size} from this bolt."
@@ -212,8 +208,8 @@ fn delivery(loss: Loss, progress: Progress) -> Text {
 
   repeat = loss.cloth.along
   var text = " Please send it in one length from the same dye lot"
-  if repeat.step > 1 {
-    text += ", beginning at the point in the pattern that is {repeat.first} cm from our cut end"
+  if not repeat.is_blank() {
+    text += ", beginning at the point in the pattern that is {repeat.first_start()} cm from our cut end"
   }
 
   purchase = loss.to_buy_after(progress)

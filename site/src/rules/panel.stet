@@ -1,6 +1,7 @@
 // The panels that the wardrobe needs.
 import ./area { Area, covers }
 import ./cloth { Distance, Length, Width }
+import ./flaw { Flaw }
 
 // A panel's size as it's cut. Its top is toward the cut end of the bolt, and the last `hem`
 // centimetres of its length are its hem allowance.
@@ -15,6 +16,11 @@ pub fn Shape.at(self, along: Int, across: Int) -> Area {
   }
 
   Area { along, across, length: @length, width: @width }
+}
+
+// How much of the panel, from its top, has to be clear of this flaw. A minor one may be in the hem.
+pub fn Shape.length_clear_of(self, flaw: Flaw) -> Int {
+  if flaw.is_visible { @length } else { @length - @hem }
 }
 
 pub const max_quantity = 200

@@ -105,10 +105,9 @@ const corner = Shape { length: 1, width: 1, hem: 0 }
 // Where this shape's top corner can't be, because of a cut or a flaw, in order along the cloth.
 fn corners_ruled_out(layout: Layout, shape: Shape) -> List<Area> {
   by_cuts = layout.cuts.map(cut => corners_reaching(cut.area, shape.length, shape.width))
-  by_flaws = layout.flaws.map(flaw => {
-    must_be_clear = if flaw.is_visible { shape.length } else { shape.length - shape.hem }
-    corners_reaching(flaw.area(), must_be_clear, shape.width)
-  })
+  by_flaws = layout.flaws.map(
+    flaw => corners_reaching(flaw.area(), shape.length_clear_of(flaw), shape.width)
+  )
 
   (by_cuts + by_flaws).sorted_by(area => area.along)
 }

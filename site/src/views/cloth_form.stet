@@ -53,7 +53,7 @@ view RepeatFields(way: Str, origin: Str, repeat: Repeat, on.update: Repeat) {
       label="Repeat {way}"
       hint="From one motif to the next. Leave it blank if panels needn't match this way."
       range={Range { ..centimetres(1, max_length), allows_blank: true }}
-      value={if repeat.step > 1 { repeat.step } else { none }}
+      value={if repeat.is_blank() { none } else { repeat.step }}
       on.update={on.update(Repeat { ..repeat, step: value })}
       on.clear={on.update(Repeat { ..repeat, step: 1 })}
     />

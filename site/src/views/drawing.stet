@@ -77,14 +77,14 @@ view Brocade(number: Int, cloth: Cloth, shown: Area) {
     viewBox="{shown.along} {shown.across} {shown.length} {shown.width}"
     aria-hidden="true"
   >
-    if along.step > 1 or across.step > 1 {
+    if not (along.is_blank() and across.is_blank()) {
       <pattern
         id="weave-{number}-{shown.along}"
         patternUnits="userSpaceOnUse"
         x={along.first_start()}
         y={across.first_start()}
-        width={if along.step > 1 { along.step } else { across.step }}
-        height={if across.step > 1 { across.step } else { along.step }}
+        width={if along.is_blank() { across.step } else { along.step }}
+        height={if across.is_blank() { along.step } else { across.step }}
         viewBox="0 0 40 40"
         preserveAspectRatio="none"
       >
