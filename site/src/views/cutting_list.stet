@@ -10,8 +10,8 @@ import ../rules/layout { Cut, spoils }
 import ../rules/panel { Piece }
 import ../rules/progress { Laid, Stage }
 import ../rules/tick { Tick }
-import ../rules/units { metres }
-import ./drawing { StageKeys }
+import ./amounts { Dimensions, InCentimetres, InMetres }
+import ./drawing { StageKeys, tint_of }
 import ./plan_figure { PlanFigure }
 
 // A missing piece has no area and no stage.
@@ -60,25 +60,21 @@ view Cell(row: Row, field: Str) {
     "stage" => if row.area is some(area) {
       <CutBox tick={Tick.of(Cut { piece: row.piece, area })} is_ticked={row.stage != :planned}/>
     }
-    "piece.line" => <b class="mark tint-{row.piece.line % 6} is-{(row.stage else :planned).name}">
+    "piece.line" => <b class="mark {tint_of(row.piece.line)} is-{(row.stage else :planned).name}">
       {row.piece.mark()}
     </b>
     "name" => "{row.name}"
     "area.along" => if row.area is some(area) {
-      <span class="amount">{metres(area.along)}</span>
-      " to "
-      <span class="amount">{metres(area.end())}</span>
+      <InMetres length={area.along}/> " to " <InMetres length={area.end()}/>
     } else {
       "—"
     }
     "area.across" => if row.area is some(area) {
-      "{area.across} to " <span class="amount">"{area.far_side()} cm"</span>
+      "{area.across} to " <InCentimetres length={area.far_side()}/>
     } else {
       "—"
     }
-    "piece.shape.length" => {
-      "{row.piece.shape.length} × " <span class="amount">"{row.piece.shape.width} cm"</span>
-    }
+    "piece.shape.length" => <Dimensions length={row.piece.shape.length} width={row.piece.shape.width}/>
     else => <span class.danger={row.stage is none | some(:spoiled)}>{row.note}</span>
   }
 }

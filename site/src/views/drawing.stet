@@ -44,13 +44,18 @@ pub view Over(area: Area, shown: Area, children: view(), ...div) {
   </div>
 }
 
+// These are the classes in drawing.css, which the lines of the list take in turn.
+const tints: List<Literal> = ["tint-0", "tint-1", "tint-2", "tint-3", "tint-4", "tint-5"]
+
+pub fn tint_of(line: Int) -> Literal { tints[line % tints.size] }
+
 // A piece is drawn as its paper pattern, until it's cut.
 view Tissue(cut: Cut, stage: Stage, shown: Area) {
   part = cut.area.within(shown) else return
   hem = (part.end() - cut.body().end()).clamp(0, part.length)
   mark = cut.piece.mark()
 
-  <Over area={part} shown={shown} class="tissue tint-{cut.piece.line % 6} is-{stage.name}">
+  <Over area={part} shown={shown} class="tissue {tint_of(cut.piece.line)} is-{stage.name}">
     <span class="caption">
       <b style.--letters={mark.size}>{mark}</b>
       <span>

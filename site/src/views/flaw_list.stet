@@ -5,7 +5,7 @@ import extra/data_table { column }
 import ../desk
 import ../rules/fate { fate_of }
 import ../rules/flaw { Flaw }
-import ../rules/units { metres }
+import ./amounts { Dimensions, InCentimetres, InMetres }
 import ./flaw_fields { NewFlawDialog }
 
 data Row { flaw: Flaw, fate: Text }
@@ -63,11 +63,9 @@ view Cell(row: Row, field: Str) {
     </button>
     "flaw.kind" => "{flaw.kind.label}"
     "flaw.is_visible" => if flaw.is_visible { "Visible" } else { "Minor" }
-    "flaw.along" => <span class="amount">{metres(flaw.along)}</span>
-    "flaw.across" => <span class="amount">"{flaw.across} cm"</span>
-    "flaw.length" => {
-      "{flaw.length} × " <span class="amount">"{flaw.width} cm"</span>
-    }
+    "flaw.along" => <InMetres length={flaw.along}/>
+    "flaw.across" => <InCentimetres length={flaw.across}/>
+    "flaw.length" => <Dimensions length={flaw.length} width={flaw.width}/>
     else => "{row.fate}"
   }
 }

@@ -4,10 +4,11 @@ import icons { Icon }
 import extra/data_table { actions_column, column }
 import ../desk
 import ../presses
-import ../typing
 import ../rules/cloth { max_length, max_width }
 import ../rules/panel { Panel, Shape, letter_of, listed_lines, max_quantity }
 import ../rules/range { Range, centimetres }
+import ../typing
+import ./drawing { tint_of }
 import ./measure { Measure }
 
 const hem_rule = "The hem has to be shorter than the panel."
@@ -65,7 +66,7 @@ view Cell(row: Row, field: Str) {
   letter = letter_of(line)
 
   match field {
-    "line" => <b class="mark tint-{line % 6}">{letter}</b>
+    "line" => <b class="mark {tint_of(line)}">{letter}</b>
     "panel.name" => <input
       id="panel-{line}"
       aria-label="Name of {letter}"
