@@ -160,6 +160,9 @@ pub table Stage | label: Str {
 
 pub data Laid { cut: Cut, stage: Stage }
 
+// The tick that records this cut, or that would once it's made.
+pub fn Laid.tick(self) -> Tick { Tick.of(@cut) }
+
 // All that has been cut from the bolt, and then all that's planned on it.
 pub fn Progress.on_bolt(self) -> List<Laid> {
   // Each cut is shown just where it was made, with its own mark, and nothing is planned over one.

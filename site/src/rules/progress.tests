@@ -132,8 +132,8 @@ test "through a day of ticking and pinning, each piece is cut, planned or missin
 
     laid = progress.on_bolt()
     expect laid[..job.ticks.size].map(it => it.stage) == stages_by_hand(job)
-    expect laid[..job.ticks.size].map(it => Tick.of(it.cut)) == job.ticks
-    expect are_apart(laid.map(it => Tick.of(it.cut)))
+    expect laid[..job.ticks.size].map(it => it.tick()) == job.ticks
+    expect are_apart(laid.map(it => it.tick()))
     placed = laid.filter(it => it.stage is :cut | :planned).map(it => it.cut.piece)
     expect (placed + progress.bolt.missing).sorted_by(piece => (piece.line, piece.number))
       == pieces_of(job.panels)

@@ -6,31 +6,27 @@ import ../desk
 import ../presses
 import ../rules/area { Area }
 import ../rules/flaw { Flaw }
-import ../rules/layout { Cut, spoils }
+import ../rules/layout { spoils }
 import ../rules/panel { Piece }
-import ../rules/progress { Laid, Stage }
-import ../rules/tick { Tick }
+import ../rules/progress { Laid }
 import ./amounts { Dimensions, InCentimetres, InMetres }
 import ./drawing { StageKeys, tint_of }
 import ./plan_figure { PlanFigure }
 
-// A missing piece has no area and no stage.
-data Row { piece: Piece, name: Text, area: Area? = none, stage: Stage? = none, note: Text }
+// A missing piece isn't laid anywhere.
+data Row { piece: Piece, name: Text, laid: Laid? = none, note: Text }
 Row is fields.Fields
 
 // A piece that's spoiled or spare has several rows. Ticking a row leaves its id as it was.
-fn Row.id(self) -> Text {
-  area = @area else return @piece.mark()
-  Tick.of(Cut { piece: @piece, area }).name()
-}
+fn Row.id(self) -> Text { @laid?.tick().name() else @piece.mark() }
 
 pub view CuttingList() {
   live columns = [
     column("piece.line", "Mark", width: 80),
-    column("stage", "Cut", sortable: false, width: 88),
+    column("laid.stage", "Cut", sortable: false, width: 88),
     column("name", "Panel", cell_class: "card-top"),
-    column("area.along", "From the cut end"),
-    column("area.across", "From the top edge"),
+    column("laid.cut.area.along", "From the cut end"),
+    column("laid.cut.area.across", "From the top edge"),
     column("piece.shape.length", "Size"),
     column("note", "Note", cell_class: "wrap"),
   ]
@@ -56,35 +52,37 @@ pub view CuttingList() {
 }
 
 view Cell(row: Row, field: Str) {
+  (shape, stage) = (row.piece.shape, row.laid?.stage)
+
   match field {
-    "stage" => if row.area is some(area) {
-      <CutBox tick={Tick.of(Cut { piece: row.piece, area })} is_ticked={row.stage != :planned}/>
-    }
-    "piece.line" => <b class="mark {tint_of(row.piece.line)} is-{(row.stage else :planned).name}">
+    "laid.stage" => if row.laid is some(laid) { <CutBox laid={laid}/> }
+    "piece.line" => <b class="mark {tint_of(row.piece.line)} is-{(stage else :planned).name}">
       {row.piece.mark()}
     </b>
     "name" => "{row.name}"
-    "area.along" => if row.area is some(area) {
+    "laid.cut.area.along" => if row.laid?.cut.area is some(area) {
       <InMetres length={area.along}/> " to " <InMetres length={area.end()}/>
     } else {
       "—"
     }
-    "area.across" => if row.area is some(area) {
+    "laid.cut.area.across" => if row.laid?.cut.area is some(area) {
       "{area.across} to " <InCentimetres length={area.far_side()}/>
     } else {
       "—"
     }
-    "piece.shape.length" => <Dimensions length={row.piece.shape.length} width={row.piece.shape.width}/>
-    else => <span class.danger={row.stage is none | some(:spoiled)}>{row.note}</span>
+    "piece.shape.length" => <Dimensions length={shape.length} width={shape.width}/>
+    else => <span class.danger={stage is none | some(:spoiled)}>{row.note}</span>
   }
 }
 
 // The second half of a double click would undo the first, or land on a row that has moved up.
-view CutBox(tick: Tick, is_ticked: Bool) {
+view CutBox(laid: Laid) {
+  tick = laid.tick()
+
   <input
     type="checkbox"
     aria-label="Cut {tick.name()}"
-    checked={is_ticked}
+    checked={laid.stage != :planned}
     on.click={if presses.is_second_half(event) { event.prevent_default() }}
     on.change={if checked { desk.tick_off(tick) } else { desk.untick(tick) }}
   />
@@ -97,8 +95,7 @@ fn rows() -> List<Row> {
     .map(laid => Row {
       piece: laid.cut.piece,
       name: job.name_of(laid.cut.piece),
-      area: laid.cut.area,
-      stage: laid.stage,
+      laid,
       note: note_on(laid),
     })
 

@@ -9,6 +9,7 @@ import ../rules/helpers as rule_helpers { progress_of }
 import ../rules/job { Job }
 import ../rules/panel { Panel, Shape }
 import ../rules/samples { cloaks, panels_of, plain_job, snag, speck, wardrobe_job }
+import ../rules/tick as rule_tick { Tick }
 
 with test_tabs
 
@@ -239,8 +240,7 @@ test "unticking a cut that's older than the plan plans afresh" {
 test "a new name moves no piece, though planning afresh would" {
   set_time_limit(120s)
   job = wardrobe_job(62)
-  rows =
-    progress_of(job).on_bolt().map(laid => Tick.of(laid.cut)).sorted_by(it => (it.along, it.across))
+  rows = progress_of(job).on_bolt().map(laid => laid.tick()).sorted_by(it => (it.along, it.across))
   begun = job.with_tick(rows[0])
   expect progress_of(begun.planned_afresh()).on_bolt() != progress_of(begun).on_bolt()
 
