@@ -5,13 +5,12 @@ import ../rules/cloth { Cloth }
 import ../rules/layout { Cut }
 import ../rules/progress { Laid, Stage }
 
-// `shown` is the part of the cloth to draw. `number` tells this cloth's woven pattern from the
-// others on the page.
-pub view Drawing(number: Int, cloth: Cloth, shown: Area, pieces: [Laid], children: view(), ...div) {
+// `shown` is the part of the cloth to draw.
+pub view Drawing(cloth: Cloth, shown: Area, pieces: [Laid], children: view(), ...div) {
   in_view = pieces.filter(laid => laid.cut.area.overlaps(shown))
 
   <div class="drawing" style.aspect-ratio={proportions(shown)} ...>
-    <Brocade number={number} cloth={cloth} shown={shown}/>
+    <Brocade cloth={cloth} shown={shown}/>
     // A fixed order keeps each piece's element in place, so that it slides when the plan changes.
     for laid in in_view.sorted_by(it => (it.cut.piece.line, it.cut.piece.number)) key id_of(laid) {
       <Tissue cut={laid.cut} stage={laid.stage} shown={shown}/>
@@ -74,7 +73,11 @@ pub view StageKeys() {
 }
 
 // The motif is only a stand-in, but it repeats at the real cloth's intervals.
-view Brocade(number: Int, cloth: Cloth, shown: Area) {
+view Brocade(cloth: Cloth, shown: Area) {
+  // A pattern is found by its id, so each drawing on the page needs its own. A fill can hold a
+  // number, but not a text such as `page.uuid` gives.
+  var id = Random.below(1 << 52)
+
   (along, across) = (cloth.along, cloth.across)
 
   <svg
@@ -84,7 +87,7 @@ view Brocade(number: Int, cloth: Cloth, shown: Area) {
   >
     if not (along.is_blank() and across.is_blank()) {
       <pattern
-        id="weave-{number}-{shown.along}"
+        id="weave-{@id}"
         patternUnits="userSpaceOnUse"
         x={along.first_start()}
         y={across.first_start()}
@@ -103,7 +106,7 @@ view Brocade(number: Int, cloth: Cloth, shown: Area) {
         x={shown.along}
         width={shown.length}
         height={cloth.width}
-        fill="url(#weave-{number}-{shown.along})"
+        fill="url(#weave-{@id})"
       />
     }
   </svg>

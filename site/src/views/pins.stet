@@ -70,7 +70,6 @@ pub view PinnedBolt(pins_visible: Bool) {
 
   <Drawing
     id="bolt"
-    number={0}
     cloth={desk.cloth}
     shown={desk.cloth.area()}
     pieces={@laid}

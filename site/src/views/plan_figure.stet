@@ -7,7 +7,8 @@ import ../rules/rows { RowLength, row_length_for, rows_of }
 import ../rules/units { metres }
 import ./drawing { Drawing, Over, percent }
 
-// `span` is the length of the longest plan that this one shares its scale with.
+// `number` tells the figures on one sheet apart. `span` is the length of the longest plan that this
+// one shares its scale with.
 pub view PlanFigure(number: Int, plan: Progress, span: Int, children: view()) {
   (bolt, top_up) = (plan.bolt, plan.top_up)
   (laid, used) = (plan.on_bolt(), plan.used())
@@ -25,7 +26,6 @@ pub view PlanFigure(number: Int, plan: Progress, span: Int, children: view()) {
     if span <= row_length {
       <div class="plan-row">
         <Delivered
-          number={2 * number}
           bolt={bolt}
           laid={laid}
           used={used}
@@ -33,27 +33,20 @@ pub view PlanFigure(number: Int, plan: Progress, span: Int, children: view()) {
           row_length={row_length}
         />
         if new_rows.first() is some(shown) {
-          <NewCloth number={2 * number + 1} top_up={top_up} shown={shown}/>
+          <NewCloth top_up={top_up} shown={shown}/>
         }
       </div>
     } else {
       for shown in bolt_rows key shown.along {
         <div class="plan-row">
           <p class="reach">{reach_of(shown)}</p>
-          <Delivered
-            number={2 * number}
-            bolt={bolt}
-            laid={laid}
-            used={used}
-            shown={shown}
-            row_length={row_length}
-          />
+          <Delivered bolt={bolt} laid={laid} used={used} shown={shown} row_length={row_length}/>
         </div>
       }
       for shown in new_rows key shown.along {
         <div class="plan-row">
           <p class="reach">"New cloth, {reach_of(shown)}"</p>
-          <NewCloth number={2 * number + 1} top_up={top_up} shown={shown}/>
+          <NewCloth top_up={top_up} shown={shown}/>
         </div>
       }
     }
@@ -62,19 +55,12 @@ pub view PlanFigure(number: Int, plan: Progress, span: Int, children: view()) {
 
 fn reach_of(shown: Area) -> Text { "{metres(shown.along)} to {metres(shown.end())}" }
 
-view Delivered(
-  number: Int,
-  bolt: Layout,
-  laid: [Laid],
-  used: Int,
-  shown: Area,
-  row_length: RowLength,
-) {
+view Delivered(bolt: Layout, laid: [Laid], used: Int, shown: Area, row_length: RowLength) {
   heads = heads_for(bolt.flaws, shown, row_length)
   headroom = heads.map(head => -head.room.across).max() else 0
 
   <div style.--length={shown.length} style.--headroom={headroom}>
-    <Drawing number={number} cloth={bolt.cloth} shown={shown} pieces={laid} class="delivered">
+    <Drawing cloth={bolt.cloth} shown={shown} pieces={laid} class="delivered">
       for head in heads key head.flaw.number { <PinnedFlaw head={head} shown={shown}/> }
     </Drawing>
     <Extent used={used} shown={shown}>{metres(used)}</Extent>
@@ -104,10 +90,9 @@ fn middle_of(area: Area) -> (F64, F64) {
   (F64(area.along + area.end()) / 2.0, F64(area.across + area.far_side()) / 2.0)
 }
 
-view NewCloth(number: Int, top_up: Layout, shown: Area) {
+view NewCloth(top_up: Layout, shown: Area) {
   <div style.--length={shown.length}>
     <Drawing
-      number={number}
       cloth={top_up.cloth}
       shown={shown}
       pieces={top_up.cuts.map(cut => Laid { cut, stage: :planned })}

@@ -3,6 +3,7 @@ import test_tabs { BoundingBox, BrowserTab, css, open_tab }
 import ../helpers { figures, open_with }
 import ../rules/area { Area }
 import ../rules/cloth { Cloth, Repeat }
+import ../rules/example { example_job }
 import ../rules/flaw { Flaw }
 import ../rules/helpers as rule_helpers { plans_for }
 import ../rules/job { Job }
@@ -85,6 +86,22 @@ test "the example stays on one row" {
   expect tab.count(css(".plan-row")) == 1
   tab.click("Claim")
   expect tab.count(css("#plan-1 .plan-row")) == 1 and tab.count(css("#plan-2 .plan-row")) == 1
+}
+
+test "each drawing is woven with its own pattern, which on new cloth starts at its end" {
+  tab = open_with(example_job, at: "Claim")
+  var ids = Set<Text>()
+  for (drawing, start) in [
+    ("#bolt", "6"), ("#plan-1 .delivered", "6"), ("#plan-1 .top-up", "0"),
+    ("#plan-2 .delivered", "6"),
+  ] {
+    id = tab.attribute(css("{drawing} pattern"), "id") else panic("it has no id")
+    expect tab.attribute(css("{drawing} .brocade > rect"), "fill") == "url(#{id})"
+    expect tab.attribute(css("{drawing} pattern"), "x") == start
+    ids.add(id)
+  }
+
+  expect ids.size == 4
 }
 
 // Bolts are short or long, and some need new cloth. Flaws may be streaks, crowd together, lie along
