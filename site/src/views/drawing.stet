@@ -102,12 +102,7 @@ view Brocade(cloth: Cloth, shown: Area) {
         <path d="M0 0H5Q1 1 0 8M40 0H35Q39 1 40 8M0 40H5Q1 39 0 32M40 40H35Q39 39 40 32"/>
         <path class="seeds" d="M18 20Q22 15 26 20Q22 25 18 20"/>
       </pattern>
-      <rect
-        x={shown.along}
-        width={shown.length}
-        height={cloth.width}
-        fill="url(#weave-{@id})"
-      />
+      <rect x={shown.along} width={shown.length} height={cloth.width} fill="url(#weave-{@id})"/>
     }
   </svg>
 }
