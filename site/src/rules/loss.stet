@@ -113,15 +113,9 @@ pub proof fn harmless_flaws_cost_nothing(sound: SoundBolt, flaws: [Flaw]) {
   }
 }
 
-// However little of the tail is charged for, the buyer gets the new cloth that the flaws make
-// necessary, or else the whole bolt again.
-pub proof fn the_request_covers_the_new_cloth(plans: Comparison) {
-  spec request = Loss(plans).to_replace()
-  claim request >= plans.actual.top_up.used() - plans.flawless.top_up.used()
-    or request == plans.actual.bolt.cloth.length
-}
-
-// The whole sum, from the four layouts to the request, with none of the arithmetic above.
+// The whole sum, from the four layouts to the request, with none of the arithmetic above. However
+// little of the tail is charged for, the buyer gets the new cloth that the flaws make necessary, or
+// else the whole bolt again.
 pub proof fn the_request_follows_from_the_layouts(plans: Comparison) {
   spec cloth = plans.actual.bolt.cloth
   spec more_bolt = plans.actual.bolt.used() - plans.flawless.bolt.used()
