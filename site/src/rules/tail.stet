@@ -35,7 +35,11 @@ pub fn spoiled_tail(bolt: Layout) -> Int {
   used = bolt.used()
   shapes = Set.of(bolt.required.map(piece => piece.shape))
   var end = used
-  for flaw in bolt.flaws {
+  for at, flaw in bolt.flaws {
+    invariant every seen in bolt.flaws[..at] {
+      if spoils_a_free_place(seen, bolt) { end >= min(seen.along + seen.length, bolt.cloth.length) }
+    }
+
     reach = min(flaw.area().end(), bolt.cloth.length)
     if reach > end and shapes.any(shape => spoils_a_place_for(shape, flaw, bolt)) { end = reach }
   }
