@@ -1,5 +1,5 @@
 import test_tabs { css, open_tab }
-import ./helpers { figures, measured, open_with, verdict }
+import ./helpers { enter, figures, measured, open_with, table_rows, verdict }
 import ./rules/cloth { Cloth, Repeat }
 import ./rules/flaw { Flaw }
 import ./rules/job { Job }
@@ -12,6 +12,39 @@ test "a first visit shows the example" {
   tab = open_tab("/")
   expect tab.count(css("#bolt .flaw")) == 5
   expect figures(tab)[0] == "7 of 9"
+}
+
+test "the example in README.md runs as it's told there" {
+  tab = open_tab("/")
+  tab.click("New bolt")
+  enter(tab, [("Length delivered m", "6"), ("Repeat along cm", "50")])
+  expect tab.value("Usable width cm") == "140"
+
+  tab.click("Panels")
+  tab.click("Add a cloak panel")
+  enter(tab, [("How many of A", "3")])
+  expect ["Length", "Width", "Hem"].map(size => tab.value("{size} of A")) == ["190", "90", "12"]
+  expect figures(tab) == ["3 of 3", "0.00 m", "0.00 m"]
+
+  tab.click("Flaws")
+  tab.click("Pin by measurement")
+  enter(tab, [("Along m", "1.20"), ("Across cm", "70")])
+  tab.click("Pin it")
+  expect verdict(tab)[..4]
+    == ["2 of 3", "Missing: A3", "1.40 m", "7.30 m needed, against 5.90 m if flawless"]
+
+  tab.click("Cutting list")
+  expect table_rows(tab, "#cuts") == [
+    "A1 |  | Cloak | 1.50 m to 3.40 m | 0 to 90 cm | 190 × 90 cm | Clear",
+    "A2 |  | Cloak | 3.50 m to 5.40 m | 0 to 90 cm | 190 × 90 cm | Clear",
+    "A3 |  | Cloak | — | — | 190 × 90 cm | Missing: needs new cloth",
+  ]
+
+  tab.click("Claim")
+  enter(tab, [("Price per metre", "80")])
+  expect tab.texts(css(".request"))[0].starts_with(
+    "Please replace 2.00 m, worth EUR 160.00. That is the 1.90 m of new cloth that the flaws make necessary, rounded up to whole repeats, since a panel has to be cut whole."
+  )
 }
 
 test "the verdict gives the missing panel, the extra cloth and the request" {
