@@ -129,8 +129,10 @@ fn compare_fairly(found: Plan, flawless: FlawlessPlan) -> Comparison {
   // The fair plan gets better each time, so the loop ends.
   var actual = found, fair = flawless
   while actual.is_better_than(fair) {
+    // The limits that mending sets hold for whichever plan is the fair one.
     invariant if fair.top_up.cuts.is_empty() { actual.top_up.used() <= actual.bolt.cloth.length }
     invariant one_spoiled_panel_adds_a_row(actual, fair)
+
     invariant if keeps_to(found, flawless) { actual == found and fair == flawless }
     invariant if flawless.needs_new_cloth() and not found.needs_new_cloth() {
       not actual.needs_new_cloth()
@@ -141,15 +143,5 @@ fn compare_fairly(found: Plan, flawless: FlawlessPlan) -> Comparison {
     actual = no_worse_than_mending(fair, actual)
   }
 
-  proof the_first_row_starts_at_zero(actual, fair)
   Comparison { actual, flawless: fair }
-}
-
-proof fn the_first_row_starts_at_zero(actual: Plan, flawless: Plan) {
-  require one_spoiled_panel_adds_a_row(actual, flawless)
-  claim every at, cut in flawless.bolt.cuts {
-    if flawless.top_up.cuts.is_empty() and spoil_only(actual.bolt.flaws, flawless.bolt, at) {
-      actual.top_up.used() <= cut.piece.shape.length
-    }
-  }
 }

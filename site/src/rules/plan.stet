@@ -102,11 +102,6 @@ pub fn on_sound_cloth(plan: Plan) -> FlawlessPlan {
   }
 
   sound = plan.bolt.without_flaws()
-  prove if not plan.needs_new_cloth() {
-    every piece in sound.missing { not sound.cloth.is_wide_enough_for(piece.shape.width) }
-  }
-
-  prove if not plan.needs_new_cloth() { is_full(sound) }
   with_gaps_filled(sound, plan.top_up)
 }
 

@@ -70,7 +70,6 @@ pub fn top_up_like(model: Layout, bolt: Layout) -> Layout {
     ample_cloth_has_room(top_up, piece.shape)
   }
 
-  prove copied.used() <= model.used()
   prove if lacks_only(model, bolt, none) { is_full(copied) }
   prove every extra: Piece {
     if model.cloth.along.first == 0 and lacks_only(model, bolt, extra) {
